@@ -1,0 +1,29 @@
+# Notes
+
+## Open questions
+The brief doesn't settle these. Each says what the app does today.
+
+- **Is an interview at risk while its card still holds it?** Yes. It's at risk until it passes the same test as a wipe, and the card never counts as a copy. Those whose card is wiped or lost are shown as more urgent.
+- **Do the copies on a lost drive count again when it's found?** Yes, with the checks that they had. If it may have been damaged, someone should listen again and mark what's faulty.
+- **May the person who made a copy be the one who listens to it?** Yes, since people often work alone in the field. Both names are shown.
+- **Can there be more than one producer?** Only if a producer gives someone that role, as when she's away. Producers can demote or disable each other.
+- **When are two places different?** When they're two entries in the list of places. The app can't know that "Office" and "Edit suite" share a roof, so it asks for one place for each building.
+
+## Who may see and do what
+| Who | May |
+|-|-|
+| A visitor, or someone who has been disabled | See nothing of the register, and change nothing. Nobody joins without an invitation |
+| An assistant | See the whole register. List places, cards and drives, and mark cards and drives moved, lost or found. Note and correct interviews. Record copies, and how they sounded |
+| The producer | All of that. Mark a card wiped, and remove an interview. See email addresses, invite people, give roles and disable accounts |
+
+## Rules that must always hold
+1. A card is marked wiped only if, at that moment, every interview on it has checked copies on two drives kept in different places.
+2. A copy is checked only if someone has listened to it, and the last to listen found it good. A copy on a lost drive doesn't count.
+3. Only the producer can mark a card wiped, and a wipe is never undone or rewritten.
+4. Nobody makes a card look safe by taking an interview off it. An interview stays on the card that it was noted on, and only the producer can remove one.
+5. An interview that's noted after a wipe is never covered by that wipe.
+6. When a card is wiped, losing any one drive, or everything in any one place, would still leave a checked copy of each of its interviews.
+7. What's shown as safe or at risk follows where the drives are now, even for interviews whose card was wiped long ago.
+8. Nobody records a copy, a check or a wipe in someone else's name.
+9. Nothing that the register relies on disappears: not a place where something is kept, a drive that has copies, or a card that has held an interview.
+10. The history is only ever added to.
