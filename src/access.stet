@@ -3,6 +3,8 @@
 // their rows from these functions, and don't test the user themselves.
 part of state
 
+pub fn is_producer(user: User) -> Bool { user.role >= Role.producer.rank() }
+
 pub fn State.place(self, _user: User, id: Str) -> Place {
   @places.get(id) else fail calls.not_found("That place is no longer listed.")
 }

@@ -1,11 +1,12 @@
 // Scenes run the real main on a simulated network, disk and clock.
+import test_tabs { css, open_tab }
 import server/scenarios
-import ./account { joined }  // so that stet eval has it
+import ./people { assistant, producer }  // so that stet eval has them
 
-// Starts the server and runs a scene. Put any settings that the server needs here, as in "LIMIT=5".
+// Starts the server and runs a scene.
 pub fn play(scene: fn()) {
   settings: [Str] = [
-    "ADMIN_EMAIL=admin@example.com",
+    "ADMIN_EMAIL=producer@example.com",
     "ADMIN_PASSWORD=a-password",
     "SMTP={scenarios.mail_relay_address("smtp")}",
     "MAIL_FROM=app@example.com",
@@ -13,4 +14,16 @@ pub fn play(scene: fn()) {
   ]
 
   scenarios.run(main, settings: settings, scene)
+}
+
+test "with no settings, the server starts and says how to add the producer"
+    with scenarios, test_tabs {
+  scenarios.run(main, () => { expect open_tab("/").has_text(css("main"), "ADMIN_EMAIL") })
+}
+
+test "once there's a producer, a visitor is only asked to sign in" with scenarios, test_tabs {
+  play(() => {
+    tab = open_tab("/")
+    expect tab.is_visible("Sign in") and not tab.has_text(css("main"), "ADMIN_EMAIL")
+  })
 }

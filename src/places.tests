@@ -1,12 +1,12 @@
 import test_tabs { css }
 import server/scenarios
-import ./account { joined }
 import ./main { play }
+import ./people { assistant }
 
 test "places are listed by name, and a second spelling isn't a second place"
     with scenarios, test_tabs {
   play(() => {
-    tab = joined("ann").open_tab("/")
+    tab = assistant("Ann").open_tab("/")
     for name in ["Home", "Edit suite", " edit  SUITE"] {
       tab.click("Add a place")
       tab.type("Name", name)

@@ -24,7 +24,7 @@ pub view Layout(children: view()) {
 }
 
 // Goes around the screens that don't need an account.
-pub view Porch(children: view()) in Layout {
+pub view Porch(children: view()) {
   <main class="flow porch">
     <p class="brand"><Icon name={icons.card_sim}/>"Safe to Wipe"</p>
     children()
@@ -33,7 +33,7 @@ pub view Porch(children: view()) in Layout {
 
 // Goes around the register's screens.
 pub view Shell(children: view()) in Layout {
-  live name = await Server.account.my_name()
+  live me = await Server.account.me()
 
   // A drive that's marked lost on one screen changes what's safe on every other.
   task live { await Server.follow_changes() }
@@ -43,9 +43,10 @@ pub view Shell(children: view()) in Layout {
       <a class="brand" href="/"><Icon name={icons.card_sim}/>"Safe to Wipe"</a>
       <menus.Menu class="ghost end" aria-label="Your menu">
         view label() {
-          <Avatar name={@name}/> <span class="wide-only">{@name}</span>
+          <Avatar name={@me.name}/> <span class="wide-only">{@me.name}</span>
         }
         <menus.MenuLink href="/account">"Your account"</menus.MenuLink>
+        if @me.is_producer { <menus.MenuLink href="/people">"Team"</menus.MenuLink> }
         <menus.MenuItem on.click={Server.sign_out("/")}>"Sign out"</menus.MenuItem>
       </menus.Menu>
     </header>

@@ -1,5 +1,6 @@
-// The staff's list of accounts. For anyone else the query is refused, and they get the error page.
-import ../../src/account
+// The producer's list of accounts. For anyone else the query is refused, and they get the error
+// page.
+import avatar { Avatar }
 import ../../src/people { Person }
 import ../../src/roles { Role }
 import ./forms { Field }
@@ -7,15 +8,18 @@ import ./layout { Shell }
 
 view PeopleScreen() at "/people" in Shell {
   live everyone = await Server.people.list()
-  live is_admin = await Server.account.is_admin()
 
-  <title>"People"</title>
-  <nav><a href="/account">"Back"</a></nav>
-  <h1>"People"</h1>
-  <ul class="list">
-    for person in @everyone { <PersonRow person={person} is_admin={@is_admin}/> }
-  </ul>
-  <h2>"Invite someone"</h2>
+  <title>"Team"</title>
+  <hgroup><h1>"Team"</h1><p>"Everyone here can see the whole register."</p></hgroup>
+  <div class="columns">
+    <ul class="list wide">
+      for person in @everyone { <PersonRow person={person}/> }
+    </ul>
+    <InvitationForm/>
+  </div>
+}
+
+view InvitationForm() {
   <form
     class="card"
     on.submit={
@@ -23,34 +27,33 @@ view PeopleScreen() at "/people" in Shell {
       form.reset()
     }
   >
+    <h2>"Invite someone"</h2>
     <Field label="Their name" name="name" required autocomplete="off"/>
     <Field label="Their email" name="email" type="email" required autocomplete="off"/>
     <label>
       "Their role"
       <select name="role">
-        for role in Role.all.filter(it => @is_admin or it is :member) key role {
-          <option value={role}>{role.name}</option>
-        }
+        for role in Role.all key role { <option value={role}>{role.name}</option> }
       </select>
     </label>
-    if @is_admin {
-      <p class="muted">"An admin can demote or disable any other admin, including you."</p>
-    }
+    <p class="muted">"Another producer could mark cards wiped, and demote or disable you."</p>
     <button class="primary">"Invite"</button>
   </form>
 }
 
-view PersonRow(person: Person, is_admin: Bool) {
+view PersonRow(person: Person) {
   <li tabindex="-1">
+    <Avatar name={person.name}/>
     <div>
-      "{person.name} ({person.email})"
+      {person.name}
       <small>
-        {person.role.name}
-        if person.is_invited { ", invited" }
+        "{person.email} · {person.role.name}"
+        if person.is_invited { " · invited" }
+        if person.is_disabled { " · disabled" }
       </small>
     </div>
     if person.may_change {
-      for role in Role.all.filter(it => is_admin and it != person.role) key role {
+      for role in Role.all.filter(it => it != person.role) key role {
         <button
           aria-label="Make {person.email} {role.name}"
           on.click={await Server.people.set_role(person.id, role)}

@@ -2,9 +2,11 @@
 import router
 import ../../src/reset
 import ./forms { Field }
-import ./layout { Porch }
+import ./layout { Layout, Porch }
 
-view ForgotPassword() at "/forgot-password" in Porch {
+view ResetLayout(children: view()) in Layout { <Porch>children()</Porch> }
+
+view ForgotPassword() at "/forgot-password" in ResetLayout {
   var is_sent = false
 
   <title>"Forgot your password?"</title>
@@ -29,7 +31,7 @@ view ForgotPassword() at "/forgot-password" in Porch {
 }
 
 // The mailed link is /reset#CODE. Opening a second one in the same tab changes only the code.
-view ChoosePassword() at "/reset" in Porch {
+view ChoosePassword() at "/reset" in ResetLayout {
   var is_set = false
 
   <title>"Choose a password"</title>
