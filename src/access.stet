@@ -10,3 +10,11 @@ pub fn State.place(self, _user: User, id: Str) -> Place {
 }
 
 pub fn State.all_places(self, _user: User) -> List<(Text, Place)> { @places.all().to_list() }
+
+pub fn State.device(self, _user: User, id: Str) -> Device {
+  @devices.get(id) else fail calls.not_found("That card or drive is no longer listed.")
+}
+
+pub fn State.device_ids(self, _user: User, kind: Kind) -> List<Text> {
+  @devices.all().keys().filter(id => @devices.get(id)?.kind == kind)
+}

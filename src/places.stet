@@ -3,12 +3,11 @@
 import calls
 import server/backend { Tx, User }
 import ./records { Label, Place, label_key }
+import ./shown { ShownPlace }
 import ./state { State }
 
-pub data ListedPlace { key id: Text, name: Label }
-
-export query list(user: User, db: State) -> List<ListedPlace> {
-  listed = db.all_places(user).map(((id, place)) => ListedPlace { id, name: place.name })
+export query list(user: User, db: State) -> List<ShownPlace> {
+  listed = db.all_places(user).map(((id, place)) => ShownPlace { id, name: place.name })
   listed.sorted_by(place => label_key(place.name))
 }
 

@@ -1,5 +1,6 @@
 // The rows that the register is made of. A form shows the message that follows each `where`.
 import unicode
+import server/saved_state { Tx }
 import server/store
 
 pub type UserName = Text
@@ -8,6 +9,8 @@ pub type UserName = Text
 pub type Label = Text
   where not unicode.trim(it).is_empty() and it.char_count() <= 40,
     "Enter a name of up to 40 characters."
+
+pub type Note = Text where it.char_count() <= 500, "Keep this to 500 characters."
 
 // Labels that differ only in capitals or spacing have the same key. Otherwise "Edit suite" and
 // "edit  suite" would pass for two places.
@@ -20,6 +23,11 @@ pub fn label_key(label: Str) -> Text {
   unicode.name_key(key)
 }
 
+// Who did something, and when.
+pub data Stamp { user_id: Text, at: Moment }
+
+pub fn Stamp.new(tx: Tx) -> Stamp { Stamp { user_id: tx.user_id, at: tx.now } }
+
 // ## Places
 
 pub data Place { name: Label }
@@ -28,4 +36,23 @@ pub data PlaceIndexes { name: store.Index<Text> }
 
 pub PlaceIndexes is store.Indexes<Text, Place> {
   fn add_keys(edit self, _id: Text, place: Place) { @name.add_unique(label_key(place.name)) }
+}
+
+// ## Cards and drives
+
+pub type Kind = card | drive
+pub type Whereabouts = kept(place_id: Text) | lost
+
+pub data DeviceDetails { label: Label, note: Note = "" }
+
+// A card or a drive. `placed` is the last change to its whereabouts.
+pub data Device { kind: Kind, details: DeviceDetails, whereabouts: Whereabouts, placed: Stamp }
+
+pub data DeviceIndexes { label: store.Index<(Text, Text)>, place: store.Index<Text> }
+
+pub DeviceIndexes is store.Indexes<Text, Device> {
+  fn add_keys(edit self, _id: Text, device: Device) {
+    @label.add_unique((device.kind.name, label_key(device.details.label)))
+    if device.whereabouts is :kept(place_id) { @place.add(place_id) }
+  }
 }

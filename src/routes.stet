@@ -3,8 +3,9 @@ import server/backend
 import server/http
 import ./account
 import ./account_mail
-import ./places
+import ./devices
 import ./people
+import ./places
 import ./reset
 import ./state { database }
 
@@ -18,8 +19,9 @@ pub fn config() -> http.Config {
 // A file's add_routes serves its queries and mutations.
 pub fn add(edit router: backend.Router) {
   account.add_routes(edit router)
-  places.add_routes(edit router)
+  devices.add_routes(edit router)
   people.add_routes(edit router)
+  places.add_routes(edit router)
   reset.add_routes(edit router)
   backend.add_sign_out(edit router, database)
   router.background(() => account_mail.send_links(database))

@@ -1,17 +1,45 @@
-// These tests break each rule in `State.rules` on purpose. The mutations never do, so nothing else
-// would notice if a rule were weakened or removed. The same works for a rule that you add.
+// These tests break each rule on purpose. The mutations never do, so nothing else would notice if a
+// rule were weakened or removed.
+import ./records { DeviceDetails, Stamp, Whereabouts }
 
-// Returns whether the rules let `user_id` make this edit.
-fn is_allowed(user_id: Str, role: Int = 0, make_edit: fn(edit State)) -> Bool {
-  before = State {}
-  var after = copy before, tx = saved_state.fake_tx(user_id, Moment.epoch(), role)
+fn stamp(user_id: Str) -> Stamp { Stamp { user_id, at: Moment.epoch() } }
+
+fn put_device(edit db: State, id: Str, kind: Kind, whereabouts: Whereabouts) {
+  details = DeviceDetails { label: id }
+  db.devices.put(id, Device { kind, details, whereabouts, placed: stamp("ann") })
+}
+
+fn sample_state() -> State {
+  var db = State {}
+  for id in ["studio", "home", "van"] { db.places.insert(id, Place { name: id }) }
+  put_device(edit db, "card", :card, :kept("studio"))
+  put_device(edit db, "red", :drive, :kept("studio"))
+  put_device(edit db, "blue", :drive, :kept("home"))
+  db
+}
+
+// Returns the name of the rule that this edit breaks, if any. Maren is the producer.
+fn broken_by(user_id: Str, make_edit: fn(edit State), before: State = sample_state()) -> Text? {
+  role: Role = if user_id == "maren" { :producer } else { :assistant }
+  var after = copy before, tx = saved_state.fake_tx(user_id, Moment.epoch(), role.rank())
   make_edit(edit after)
   saved_state.run_rules(before, after, edit tx)
-  tx.broken_rule is none  // It's an Error, whose text() is the rule's message, or else its name.
+  tx.broken_rule.map(broken => "{broken.text()}")
 }
 
 test "only a producer can set someone else's name" {
-  expect is_allowed("ann", current => current.names.put("ann", "Ann"))
-  expect not is_allowed("bo", current => current.names.put("ann", "Ann"))
-  expect is_allowed("bo", Role.producer.rank(), current => current.names.put("ann", "Ann"))
+  expect broken_by(each("ann", "maren"), db => db.names.put("ann", "Ann")) is none
+  expect broken_by("bo", db => db.names.put("ann", "Ann")) is not none
+}
+
+test "a card never becomes a drive" {
+  expect broken_by("maren", db => put_device(edit db, "card", :card, :lost)) is none
+  expect broken_by("maren", db => put_device(edit db, "card", :drive, :lost)) is not none
+}
+
+test "things are only kept in places that are listed" {
+  expect broken_by("ann", db => put_device(edit db, "red", :drive, :kept("van"))) is none
+  expect broken_by("ann", db => put_device(edit db, "red", :drive, :kept("moon"))) is not none
+  expect broken_by("ann", db => db.places.remove("van")) is none
+  expect broken_by("ann", db => db.places.remove("home")) is not none
 }

@@ -1,0 +1,83 @@
+// Listing cards and drives, and saying where they are.
+import calls { Edit, Seen }
+import extra/text_order
+import server/backend { Tx, User }
+import ./records { Device, DeviceDetails, Kind, Stamp, Whereabouts, label_key }
+import ./shown { ShownDevice }
+import ./state { State }
+
+export query list(user: User, db: State, kind: Kind) -> List<ShownDevice> {
+  var listed = db.device_ids(user, kind).map(id => shown.device(db, user, id))
+  text_order.sort_by(edit listed, device => device.details.label)
+  listed
+}
+
+export mutation add(
+  user: User,
+  edit db: State,
+  edit tx: Tx,
+  kind: Kind,
+  details: DeviceDetails,
+  place_id: Text,
+) -> Text {
+  id = tx.new_id()
+  check_label_is_free(db, id, kind, details.label)
+  _ = db.place(user, place_id)
+  db.devices.insert(id, Device { kind, details, whereabouts: :kept(place_id), placed: Stamp(tx) })
+  id
+}
+
+export mutation update(
+  user: User,
+  edit db: State,
+  id: Text,
+  change: Edit<DeviceDetails>,
+) -> DeviceDetails {
+  saved = db.device(user, id)
+  details = change.over(saved.details)
+  check_label_is_free(db, id, saved.kind, details.label)
+  db.devices.put(id, Device { ..saved, details })
+  details
+}
+
+// This is also how a lost one is marked found.
+export mutation move(
+  user: User,
+  edit db: State,
+  edit tx: Tx,
+  seen: Seen<ShownDevice>,
+  place_id: Text,
+) {
+  id = seen.value.id
+  seen.check_unchanged(shown.device(db, user, id))
+  _ = db.place(user, place_id)
+  set_whereabouts(edit db, edit tx, user, id, :kept(place_id))
+}
+
+// Bad news is taken even from a screen that's out of date, since it can't make anything look safe.
+export mutation mark_lost(user: User, edit db: State, edit tx: Tx, id: Text) {
+  set_whereabouts(edit db, edit tx, user, id, :lost)
+}
+
+// For one that was listed by mistake.
+export mutation remove(user: User, edit db: State, seen: Seen<ShownDevice>) {
+  id = seen.value.id
+  seen.check_unchanged(shown.device(db, user, id))
+  db.devices.remove(id)
+}
+
+fn set_whereabouts(edit db: State, edit tx: Tx, user: User, id: Str, whereabouts: Whereabouts) {
+  saved = db.device(user, id)
+  if saved.whereabouts == whereabouts { return }
+  db.devices.put(id, Device { ..saved, whereabouts, placed: Stamp(tx) })
+}
+
+fn check_label_is_free(db: State, id: Str, kind: Kind, label: Str) {
+  found = db.devices.find(it => it.label, (kind.name, label_key(label)))
+  if found is some((other_id, other)) and other_id != id {
+    fail calls.invalid(
+      "There's already a {kind.name} called {other.details.label}.",
+      field: "label",
+    )
+  }
+}

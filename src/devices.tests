@@ -1,0 +1,46 @@
+import server/scenarios
+import ./helpers { Team, add_device }
+import ./main { play }
+
+with scenarios
+
+test "cards are listed apart from drives, with 2 before 10" {
+  play(() => {
+    team = Team()
+    for label in ["SD 10", "SD 2"] { _ = add_device(team.ann, :card, label, team.home) }
+    cards = team.producer.send(Server.devices.list(:card))
+    expect cards.map(card => card.details.label) == ["SD 1", "SD 2", "SD 10"]
+  })
+}
+
+test "two drives can't share a label, though a card and a drive can" {
+  play(() => {
+    team = Team()
+    expect add_device(team.ann, :drive, " RED", team.home) fails e
+      and e.message == "There's already a drive called Red."
+    renaming = Edit.of(DeviceDetails { label: "Blue" }, DeviceDetails { label: "red" })
+    expect team.ann.send(Server.devices.update(team.blue, renaming)) fails e and e.kind is :invalid
+    _ = add_device(team.ann, :card, "Red", team.home)
+  })
+}
+
+test "a move from a screen that's out of date doesn't bring back a lost drive" {
+  play(() => {
+    team = Team()
+    seen = Seen.of(team.device(team.red))
+    team.lose(team.red)
+    expect team.ann.send(Server.devices.move(seen, team.home)) fails e
+      and e.code == "changed_elsewhere"
+    expect team.device(team.red).place is none
+    team.move(team.red, team.home)
+    expect team.device(team.red).place?.name == "Home"
+  })
+}
+
+test "nothing is kept in a place that isn't listed" {
+  play(() => {
+    team = Team()
+    expect add_device(team.ann, :drive, "Grey", "nowhere") fails e and e.kind is :not_found
+    expect team.move(team.red, "nowhere") fails e and e.kind is :not_found
+  })
+}

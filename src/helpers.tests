@@ -1,0 +1,51 @@
+// What the scenes share. Each helper makes the calls that the page would.
+import calls { Seen }
+import server/scenarios { TestClient }
+import ./devices
+import ./people { assistant, producer }
+import ./places
+import ./records { DeviceDetails, Kind }
+import ./shown { ShownDevice }
+
+// The producer and her assistant Ann, with the ids of two places, a card and three drives. Red and
+// Green are in the studio with the card, and Blue is at home.
+pub data Team {
+  producer: TestClient,
+  ann: TestClient,
+  studio: Text,
+  home: Text,
+  card: Text,
+  red: Text,
+  green: Text,
+  blue: Text,
+}
+
+pub fn Team.new() -> Team {
+  ann = assistant("Ann")
+  (studio, home) = (ann.send(Server.places.add("Studio")), ann.send(Server.places.add("Home")))
+  Team {
+    producer: producer(),
+    card: add_device(ann, :card, "SD 1", studio),
+    red: add_device(ann, :drive, "Red", studio),
+    green: add_device(ann, :drive, "Green", studio),
+    blue: add_device(ann, :drive, "Blue", home),
+    ann,
+    studio,
+    home,
+  }
+}
+
+pub fn add_device(person: TestClient, kind: Kind, label: Str, place_id: Str) -> Text {
+  person.send(Server.devices.add(kind, DeviceDetails { label }, place_id))
+}
+
+pub fn Team.device(self, id: Str) -> ShownDevice {
+  listed = @ann.send(Server.devices.list(:card)) + @ann.send(Server.devices.list(:drive))
+  listed.first_where(device => device.id == id) else panic("not listed")
+}
+
+pub fn Team.move(self, id: Str, place_id: Str) {
+  @ann.send(Server.devices.move(Seen.of(@device(id)), place_id))
+}
+
+pub fn Team.lose(self, id: Str) { @ann.send(Server.devices.mark_lost(id)) }
