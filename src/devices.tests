@@ -1,3 +1,4 @@
+import test_tabs { css }
 import server/scenarios
 import ./helpers { Team, add_device }
 import ./main { play }
@@ -42,5 +43,26 @@ test "nothing is kept in a place that isn't listed" {
     team = Team()
     expect add_device(team.ann, :drive, "Grey", "nowhere") fails e and e.kind is :not_found
     expect team.move(team.red, "nowhere") fails e and e.kind is :not_found
+  })
+}
+
+test "an assistant lists a card and a drive, and each drive is under its place" with test_tabs {
+  play(() => {
+    team = Team()
+    team.lose(team.green)
+    tab = team.ann.open_tab("/")
+    tab.click("Add a card")
+    tab.type("Label", "SD 2")
+    tab.type("Kept at", "Home")
+    tab.click("Add card")
+    expect tab.texts(css("h3")) == ["SD 1", "SD 2"]
+
+    tab.click("Drives")
+    tab.click("Add a drive")
+    tab.type("Label", "Amber")
+    tab.type("Kept at", "Studio")
+    tab.click("Add drive")
+    expect tab.texts(css(".place h2, .place li a"))
+      == ["Home", "Blue", "Studio", "Amber", "Red", "Lost", "Green"]
   })
 }

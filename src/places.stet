@@ -1,6 +1,6 @@
 // The places where cards and drives are kept. People choose from this list, and don't type a place
 // each time, so that a second spelling can't make one place look like two.
-import calls
+import calls { Edit, Seen }
 import server/backend { Tx, User }
 import ./records { Label, Place, label_key }
 import ./shown { ShownPlace }
@@ -16,6 +16,24 @@ export mutation add(_user: User, edit db: State, edit tx: Tx, name: Label) -> Te
   check_name_is_free(db, id, name)
   db.places.insert(id, Place { name })
   id
+}
+
+export mutation rename(user: User, edit db: State, id: Text, change: Edit<Label>) -> Label {
+  name = change.over(db.place(user, id).name)
+  check_name_is_free(db, id, name)
+  db.places.put(id, Place { name })
+  name
+}
+
+export mutation remove(user: User, edit db: State, seen: Seen<ShownPlace>) {
+  id = seen.value.id
+  name = db.place(user, id).name
+  seen.check_unchanged(ShownPlace { id, name })
+  if db.devices.count_by(it => it.place, id) > 0 {
+    fail calls.invalid("A card or a drive is still kept at {name}. Move it first.")
+  }
+
+  db.places.remove(id)
 }
 
 fn check_name_is_free(db: State, id: Str, name: Str) {

@@ -4,7 +4,8 @@ import calls { CallError }
 import site
 import ./layout { Porch, Shell }
 import ./account_screen
-import ./places_screen
+import ./cards_screen
+import ./drives_screen
 import ./people_screen
 import ./reset_screens
 import ./sign_in { SignInForm }

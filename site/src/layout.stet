@@ -1,6 +1,7 @@
 // The frame around the screens.
 import avatar { Avatar }
 import icons { Icon }
+import router
 import widgets/dialog
 import widgets/menus
 import widgets/toasts
@@ -41,6 +42,7 @@ pub view Shell(children: view()) in Layout {
   <div class="shell">
     <header>
       <a class="brand" href="/"><Icon name={icons.card_sim}/>"Safe to Wipe"</a>
+      <Navigation/>
       <menus.Menu class="ghost end" aria-label="Your menu">
         view label() {
           <Avatar name={@me.name}/> <span class="wide-only">{@me.name}</span>
@@ -52,4 +54,17 @@ pub view Shell(children: view()) in Layout {
     </header>
     <main class="flow">children()</main>
   </div>
+}
+
+view Navigation() {
+  live section = router.segments().first() else "cards"
+
+  <nav>
+    <a href="/" aria-current={if @section == "cards" { "page" }}>
+      <Icon name={icons.card_sim}/>"Cards"
+    </a>
+    <a href="/drives" aria-current={if @section == "drives" { "page" }}>
+      <Icon name={icons.hard_drive}/>"Drives"
+    </a>
+  </nav>
 }
