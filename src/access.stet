@@ -5,6 +5,10 @@ part of state
 
 pub fn is_producer(user: User) -> Bool { user.role >= Role.producer.rank() }
 
+pub fn check_is_producer(tx: saved_state.Tx, action: Str) {
+  if tx.role < Role.producer.rank() { fail calls.forbidden("Only the producer can {action}.") }
+}
+
 pub fn State.place(self, _user: User, id: Str) -> Place {
   @places.get(id) else fail calls.not_found("That place is no longer listed.")
 }
@@ -17,4 +21,17 @@ pub fn State.device(self, _user: User, id: Str) -> Device {
 
 pub fn State.device_ids(self, _user: User, kind: Kind) -> List<Text> {
   @devices.all().keys().filter(id => @devices.get(id)?.kind == kind)
+}
+
+pub fn State.device_of_kind(self, _user: User, id: Str, kind: Kind) -> Device {
+  if @devices.get(id) is some(found) and found.kind == kind { return found }
+  fail calls.not_found("That {kind.name} is no longer listed.")
+}
+
+pub fn State.interview(self, _user: User, id: Str) -> Interview {
+  @interviews.get(id) else fail calls.not_found("That interview is no longer in the register.")
+}
+
+pub fn State.has_held_interviews(self, _user: User, card_id: Str) -> Bool {
+  @interviews.count_by(it => it.card, card_id) > 0
 }

@@ -63,6 +63,10 @@ export mutation mark_lost(user: User, edit db: State, edit tx: Tx, id: Text) {
 export mutation remove(user: User, edit db: State, seen: Seen<ShownDevice>) {
   id = seen.value.id
   seen.check_unchanged(shown.device(db, user, id))
+  if db.has_held_interviews(user, id) {
+    fail calls.invalid("Interviews have been noted on this card. If it's gone, mark it lost.")
+  }
+
   db.devices.remove(id)
 }
 

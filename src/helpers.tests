@@ -1,11 +1,13 @@
 // What the scenes share. Each helper makes the calls that the page would.
 import calls { Seen }
+import time
 import server/scenarios { TestClient }
 import ./devices
+import ./interviews
 import ./people { assistant, producer }
 import ./places
-import ./records { DeviceDetails, Kind }
-import ./shown { ShownDevice }
+import ./records { DeviceDetails, InterviewDetails, Kind }
+import ./shown { ShownDevice, ShownInterview }
 
 // The producer and her assistant Ann, with the ids of two places, a card and three drives. Red and
 // Green are in the studio with the card, and Blue is at home.
@@ -49,3 +51,14 @@ pub fn Team.move(self, id: Str, place_id: Str) {
 }
 
 pub fn Team.lose(self, id: Str) { @ann.send(Server.devices.mark_lost(id)) }
+
+pub fn details_of(title: Str, day: Str = "2027-02-26") -> InterviewDetails {
+  InterviewDetails { title, recorded_on: time.Date.parse(day) else panic("not a date") }
+}
+
+// Notes an interview on the team's card, and returns its id.
+pub fn Team.note(self, title: Str) -> Text {
+  @ann.send(Server.interviews.add(@card, details_of(title)))
+}
+
+pub fn Team.interview(self, id: Str) -> ShownInterview { @ann.send(Server.interviews.one(id)) }

@@ -1,4 +1,5 @@
 // The rows that the register is made of. A form shows the message that follows each `where`.
+import time
 import unicode
 import server/saved_state { Tx }
 import server/store
@@ -55,4 +56,27 @@ pub DeviceIndexes is store.Indexes<Text, Device> {
     @label.add_unique((device.kind.name, label_key(device.details.label)))
     if device.whereabouts is :kept(place_id) { @place.add(place_id) }
   }
+}
+
+// ## Interviews
+
+pub type Title = Text
+  where not unicode.trim(it).is_empty() and it.char_count() <= 100,
+    "Say who was interviewed, in up to 100 characters."
+
+pub type Program = Text where it.char_count() <= 100, "Keep this to 100 characters."
+
+pub data InterviewDetails {
+  title: Title,
+  recorded_on: time.Date,
+  program: Program = "",
+  note: Note = "",
+}
+
+pub data Interview { card_id: Text, details: InterviewDetails, noted: Stamp }
+
+pub data InterviewIndexes { card: store.Index<Text> }
+
+pub InterviewIndexes is store.Indexes<Text, Interview> {
+  fn add_keys(edit self, _id: Text, interview: Interview) { @card.add(interview.card_id) }
 }

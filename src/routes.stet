@@ -4,6 +4,7 @@ import server/http
 import ./account
 import ./account_mail
 import ./devices
+import ./interviews
 import ./people
 import ./places
 import ./reset
@@ -20,6 +21,7 @@ pub fn config() -> http.Config {
 pub fn add(edit router: backend.Router) {
   account.add_routes(edit router)
   devices.add_routes(edit router)
+  interviews.add_routes(edit router)
   people.add_routes(edit router)
   places.add_routes(edit router)
   reset.add_routes(edit router)

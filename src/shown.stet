@@ -1,7 +1,7 @@
 // The register's rows as the page is given them, with names in place of ids.
 import server/backend { User }
 import ./account
-import ./records { Device, DeviceDetails, Kind, Label, Stamp }
+import ./records { Device, DeviceDetails, InterviewDetails, Kind, Label, Stamp }
 import ./state { State }
 
 pub data Signature { name: Text, at: Moment }
@@ -29,4 +29,21 @@ pub fn device(db: State, user: User, id: Str) -> ShownDevice {
   }
 
   ShownDevice { id, kind, details, place, placed: signature(db, placed) }
+}
+
+pub data ShownInterview {
+  key id: Text,
+  details: InterviewDetails,
+  noted: Signature,
+  card: ShownDevice,
+}
+
+pub fn interview(db: State, user: User, id: Str) -> ShownInterview {
+  saved = db.interview(user, id)
+  ShownInterview {
+    id,
+    details: saved.details,
+    noted: signature(db, saved.noted),
+    card: device(db, user, saved.card_id),
+  }
 }

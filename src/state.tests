@@ -1,5 +1,6 @@
 // These tests break each rule on purpose. The mutations never do, so nothing else would notice if a
 // rule were weakened or removed.
+import ./helpers { details_of }
 import ./records { DeviceDetails, Stamp, Whereabouts }
 
 fn stamp(user_id: Str) -> Stamp { Stamp { user_id, at: Moment.epoch() } }
@@ -9,12 +10,18 @@ fn put_device(edit db: State, id: Str, kind: Kind, whereabouts: Whereabouts) {
   db.devices.put(id, Device { kind, details, whereabouts, placed: stamp("ann") })
 }
 
+fn note(edit db: State, id: Str, card_id: Str) {
+  db.interviews.put(id, Interview { card_id, details: details_of(id), noted: stamp("ann") })
+}
+
 fn sample_state() -> State {
   var db = State {}
   for id in ["studio", "home", "van"] { db.places.insert(id, Place { name: id }) }
   put_device(edit db, "card", :card, :kept("studio"))
   put_device(edit db, "red", :drive, :kept("studio"))
   put_device(edit db, "blue", :drive, :kept("home"))
+  put_device(edit db, "spare", :card, :kept("studio"))
+  note(edit db, "ferryman", "card")
   db
 }
 
@@ -42,4 +49,17 @@ test "things are only kept in places that are listed" {
   expect broken_by("ann", db => put_device(edit db, "red", :drive, :kept("moon"))) is not none
   expect broken_by("ann", db => db.places.remove("van")) is none
   expect broken_by("ann", db => db.places.remove("home")) is not none
+}
+
+test "an interview stays on its card, unless the producer removes it" {
+  expect broken_by("maren", db => db.remove_interview("ferryman")) is none
+  expect broken_by("ann", db => db.remove_interview("ferryman")) is not none
+  expect broken_by(each("ann", "maren"), db => note(edit db, "ferryman", "spare")) is not none
+}
+
+test "each interview's card is listed" {
+  expect broken_by("ann", db => note(edit db, "baker", "spare")) is none
+  expect broken_by("ann", db => note(edit db, "baker", each("red", "unlisted"))) is not none
+  expect broken_by("ann", db => db.devices.remove("spare")) is none
+  expect broken_by("ann", db => db.devices.remove("card")) is not none
 }

@@ -1,0 +1,54 @@
+// Noting each interview on the card that it was recorded on.
+import calls { Edit, Seen }
+import time
+import server/backend { Tx, User }
+import ./records { Interview, InterviewDetails, Stamp }
+import ./shown { ShownInterview }
+import ./state { State }
+
+export query one(user: User, db: State, id: Text) -> ShownInterview {
+  shown.interview(db, user, id)
+}
+
+// A lost card takes one too, so that the register can say what went missing with it.
+export mutation add(
+  user: User,
+  edit db: State,
+  edit tx: Tx,
+  card_id: Text,
+  details: InterviewDetails,
+) -> Text {
+  _ = db.device_of_kind(user, card_id, :card)
+  check_day_has_come(details.recorded_on, tx.now)
+  id = tx.new_id()
+  db.add_interview(id, Interview { card_id, details, noted: Stamp(tx) })
+  id
+}
+
+export mutation update(
+  user: User,
+  edit db: State,
+  edit tx: Tx,
+  id: Text,
+  change: Edit<InterviewDetails>,
+) -> InterviewDetails {
+  saved = db.interview(user, id)
+  details = change.over(saved.details)
+  check_day_has_come(details.recorded_on, tx.now)
+  db.put_interview(id, Interview { ..saved, details })
+  details
+}
+
+export mutation remove(user: User, edit db: State, edit tx: Tx, seen: Seen<ShownInterview>) {
+  state.check_is_producer(tx, "remove an interview")
+  id = seen.value.id
+  seen.check_unchanged(shown.interview(db, user, id))
+  db.remove_interview(id)
+}
+
+// The team may be recording anywhere, and no clock is more than 14 hours ahead of UTC.
+fn check_day_has_come(day: time.Date, now: Moment) {
+  if day > time.date(now + 14h) {
+    fail calls.invalid("That day hasn't come yet.", field: "recorded_on")
+  }
+}

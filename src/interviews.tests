@@ -1,0 +1,55 @@
+import server/scenarios { kill, start }
+import ./helpers { Team, details_of }
+import ./main { play }
+import ./devices
+
+with scenarios
+
+test "an interview goes on a card, and not on a drive" {
+  play(() => {
+    team = Team()
+    noted = team.interview(team.note("Ferryman"))
+    expect noted.card.details.label == "SD 1" and noted.noted.name == "Ann"
+    expect team.ann.send(Server.interviews.add(team.red, details_of("Baker"))) fails e
+      and e.message == "That card is no longer listed."
+  })
+}
+
+test "an interview can't be dated on a day that hasn't begun anywhere" {
+  play(() => {
+    team = Team()  // It's just after 09:00 UTC on March 1.
+    tomorrow = details_of("Baker", day: "2027-03-02")
+    id = team.note("Baker")
+    expect team.ann.send(Server.interviews.add(team.card, tomorrow)) fails e
+      and e.message == "That day hasn't come yet."
+    expect team.ann.send(
+      Server.interviews.update(id, Edit.of(details_of("Baker"), tomorrow))
+    ) fails e and e.message == "That day hasn't come yet."
+    scenarios.wait(1h)
+    _ = team.ann.send(Server.interviews.add(team.card, tomorrow))
+  })
+}
+
+test "an interview is noted once, even if it's sent again after the server is killed" {
+  play(() => {
+    team = Team()
+    same_call = team.ann.with_header("idempotency-key", "first")
+    id = same_call.send(Server.interviews.add(team.card, details_of("Baker")))
+    kill()
+    start([])
+    expect same_call.send(Server.interviews.add(team.card, details_of("Baker"))) == id
+  })
+}
+
+test "only the producer can remove an interview, and its card can't go before it" {
+  play(() => {
+    team = Team()
+    removing = Server.interviews.remove(Seen.of(team.interview(team.note("Ferryman"))))
+    removing_card = Server.devices.remove(Seen.of(team.device(team.card)))
+    expect team.ann.send(removing) fails e
+      and e.message == "Only the producer can remove an interview."
+    expect team.producer.send(removing_card) fails e and e.kind is :invalid
+    team.producer.send(removing)
+    team.ann.send(removing_card)
+  })
+}

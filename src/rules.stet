@@ -1,0 +1,76 @@
+// The rules that every change has to follow. NOTES.md has them in a user's words.
+part of state
+
+pub State is saved_state.Stored {
+  keeps_members = true
+  keeps_jobs = true
+  staff_role = Role.producer.rank()  // The lowest rank for an export that takes `Staff`.
+
+  // This runs after every change, whichever mutation, job or sign-up made it. If a rule is broken,
+  // nothing is saved. Each `proved require` shows that no mutation can break that rule.
+  fn rules(before: State, after: State, edit tx: saved_state.Tx) {
+    // A new table won't compile until it's listed here. Give it a rule, or write `name: _`.
+    State { names, places: _, devices, interviews } = after
+
+    only_own_name = names.all_changes(before.names, (member_id, _, _) => member_id == tx.user_id)
+    tx.guard_rule(
+      "only a producer can set someone else's name",
+      only_own_name or tx.role >= Role.producer.rank(),
+    )
+
+    same_kinds = devices.all_changes(before.devices, (_, old_device, new_device) => {
+      old_device is none or new_device is none or old_device?.kind == new_device?.kind
+    })
+
+    kept_kinds = tx.keeps_rule("a card stays a card, and a drive a drive", same_kinds)
+    proved require kept_kinds
+
+    stays_on_card = interviews.all_changes(before.interviews, (_, old_row, new_row) => {
+      previous = old_row else return true
+      current = new_row else return tx.role >= Role.producer.rank()
+      current.card_id == previous.card_id
+    })
+
+    kept_interviews =
+      tx.keeps_rule("an interview stays on its card, unless the producer removes it", stays_on_card)
+    proved require kept_interviews
+  }
+
+  // These are about how rows agree with each other. A release also tests them on its stored rows.
+  fn invariants(before: State, after: State, edit checks: saved_state.Checks) {
+    kept_places =
+      checks.keeps_rule("things are only kept in listed places", places_exist(before, after))
+    proved require kept_places
+
+    kept_cards = checks.keeps_rule("each interview's card is listed", cards_exist(before, after))
+    proved require kept_cards
+  }
+}
+
+fn places_exist(before: State, after: State) -> Bool {
+  State { places, devices, .. } = after
+  is_listed = devices.all_new_values(
+    before.devices,
+    device => device.whereabouts,
+    whereabouts => {
+      if whereabouts is :kept(place_id) { places.has(place_id) } else { true }
+    },
+  )
+
+  is_listed and places.all_changes(before.places, (id, _, _) => {
+    places.has(id) or devices.count_by(it => it.place, id) == 0
+  })
+}
+
+fn cards_exist(before: State, after: State) -> Bool {
+  State { devices, interviews, .. } = after
+  is_on_card = interviews.all_new_values(
+    before.interviews,
+    row => row.card_id,
+    id => devices.get(id)?.kind == :card,
+  )
+
+  is_on_card and devices.all_changes(before.devices, (id, _, _) => {
+    devices.has(id) or interviews.count_by(it => it.card, id) == 0
+  })
+}
