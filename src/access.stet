@@ -35,3 +35,16 @@ pub fn State.interview(self, _user: User, id: Str) -> Interview {
 pub fn State.has_held_interviews(self, _user: User, card_id: Str) -> Bool {
   @interviews.count_by(it => it.card, card_id) > 0
 }
+
+pub fn State.copy_of(self, _user: User, interview_id: Str, drive_id: Str) -> DriveCopy {
+  @copies.get((interview_id, drive_id))
+    else fail calls.not_found("That copy is no longer in the register.")
+}
+
+pub fn State.drives_holding(self, _user: User, interview_id: Str) -> List<Text> {
+  @copies.all().under(interview_id).keys().map(key => key.1)
+}
+
+pub fn State.interviews_on_drive(self, _user: User, drive_id: Str) -> List<Text> {
+  @copies.all_with_key(it => it.drive, drive_id).keys().map(key => key.0)
+}

@@ -67,6 +67,10 @@ export mutation remove(user: User, edit db: State, seen: Seen<ShownDevice>) {
     fail calls.invalid("Interviews have been noted on this card. If it's gone, mark it lost.")
   }
 
+  if db.copies.count_by(it => it.drive, id) > 0 {
+    fail calls.invalid("This drive has copies on it. If it's gone, mark it lost.")
+  }
+
   db.devices.remove(id)
 }
 

@@ -2,12 +2,13 @@
 import calls { Seen }
 import time
 import server/scenarios { TestClient }
+import ./copies
 import ./devices
 import ./interviews
 import ./people { assistant, producer }
 import ./places
 import ./records { DeviceDetails, InterviewDetails, Kind }
-import ./shown { ShownDevice, ShownInterview }
+import ./shown { ShownCopy, ShownDevice, ShownInterview }
 
 // The producer and her assistant Ann, with the ids of two places, a card and three drives. Red and
 // Green are in the studio with the card, and Blue is at home.
@@ -62,3 +63,20 @@ pub fn Team.note(self, title: Str) -> Text {
 }
 
 pub fn Team.interview(self, id: Str) -> ShownInterview { @ann.send(Server.interviews.one(id)) }
+
+pub fn Team.copy_to(self, id: Str, drive_id: Str) {
+  @ann.send(Server.copies.record(drive_id, [id]))
+}
+
+pub fn Team.copy_on(self, id: Str, drive_id: Str) -> ShownCopy {
+  @interview(id).copies.first_where(it => it.drive.id == drive_id) else panic("no such copy")
+}
+
+pub fn Team.listen(self, id: Str, drive_id: Str) {
+  @ann.send(Server.copies.mark_good(Seen.of(@copy_on(id, drive_id))))
+}
+
+pub fn Team.copy_and_check(self, id: Str, drive_id: Str) {
+  @copy_to(id, drive_id)
+  @listen(id, drive_id)
+}

@@ -80,3 +80,19 @@ pub data InterviewIndexes { card: store.Index<Text> }
 pub InterviewIndexes is store.Indexes<Text, Interview> {
   fn add_keys(edit self, _id: Text, interview: Interview) { @card.add(interview.card_id) }
 }
+
+// ## Copies
+
+// What the last person to listen to a copy found.
+pub type Verdict = unheard | good(heard: Stamp) | faulty(heard: Stamp, problem: Note)
+
+pub data DriveCopy { made: Stamp, verdict: Verdict = :unheard }
+
+// The interview's id and the drive's. So a drive has at most one copy of an interview.
+pub type CopyKey = (Text, Text)
+
+pub data CopyIndexes { drive: store.Index<Text> }
+
+pub CopyIndexes is store.Indexes<CopyKey, DriveCopy> {
+  fn add_keys(edit self, key: CopyKey, _row: DriveCopy) { @drive.add(key.1) }
+}

@@ -10,7 +10,7 @@ pub State is saved_state.Stored {
   // nothing is saved. Each `proved require` shows that no mutation can break that rule.
   fn rules(before: State, after: State, edit tx: saved_state.Tx) {
     // A new table won't compile until it's listed here. Give it a rule, or write `name: _`.
-    State { names, places: _, devices, interviews } = after
+    State { names, places: _, devices, copies, interviews } = after
 
     only_own_name = names.all_changes(before.names, (member_id, _, _) => member_id == tx.user_id)
     tx.guard_rule(
@@ -34,6 +34,14 @@ pub State is saved_state.Stored {
     kept_interviews =
       tx.keeps_rule("an interview stays on its card, unless the producer removes it", stays_on_card)
     proved require kept_interviews
+
+    in_own_name = copies.all_changes(before.copies, (_, old_row, new_row) => {
+      if new_row is some(current) { is_own_work(old_row, current, tx.user_id) } else { true }
+    })
+
+    kept_own_name =
+      tx.keeps_rule("nobody records a copy or a check in someone else's name", in_own_name)
+    proved require kept_own_name
   }
 
   // These are about how rows agree with each other. A release also tests them on its stored rows.
@@ -44,6 +52,18 @@ pub State is saved_state.Stored {
 
     kept_cards = checks.keeps_rule("each interview's card is listed", cards_exist(before, after))
     proved require kept_cards
+
+    kept_copies =
+      checks.keeps_rule("each copy's interview and drive are listed", copies_belong(before, after))
+    proved require kept_copies
+  }
+}
+
+// A copy that's new, or has been made again, also has to begin unheard.
+fn is_own_work(previous: DriveCopy?, current: DriveCopy, user_id: Str) -> Bool {
+  match current.verdict {
+    :unheard => current.made.user_id == user_id
+    :good(heard) | :faulty(heard, _) => heard.user_id == user_id and previous?.made == current.made
   }
 }
 
@@ -73,4 +93,22 @@ fn cards_exist(before: State, after: State) -> Bool {
   is_on_card and devices.all_changes(before.devices, (id, _, _) => {
     devices.has(id) or interviews.count_by(it => it.card, id) == 0
   })
+}
+
+fn copies_belong(before: State, after: State) -> Bool {
+  State { devices, copies, interviews, .. } = after
+  has_both = copies.all_changes(before.copies, (key, old_row, new_row) => {
+    is_new = old_row is none and new_row is not none
+    not is_new or (interviews.has(key.0) and devices.get(key.1)?.kind == :drive)
+  })
+
+  drives_stay = devices.all_changes(before.devices, (id, _, _) => {
+    devices.has(id) or copies.count_by(it => it.drive, id) == 0
+  })
+
+  interviews_stay = interviews.all_changes(before.interviews, (id, _, _) => {
+    interviews.has(id) or copies.count_under(id) == 0
+  })
+
+  has_both and drives_stay and interviews_stay
 }

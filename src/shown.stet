@@ -31,11 +31,43 @@ pub fn device(db: State, user: User, id: Str) -> ShownDevice {
   ShownDevice { id, kind, details, place, placed: signature(db, placed) }
 }
 
+pub type Sound = unheard | good | faulty
+
+pub data ShownCopy {
+  interview_id: Text,
+  drive: ShownDevice,
+  made: Signature,
+  sound: Sound = :unheard,
+  heard: Signature? = none,
+  problem: Text = "",
+}
+
+pub fn copy_of(db: State, user: User, interview_id: Str, drive_id: Str) -> ShownCopy {
+  saved = db.copy_of(user, interview_id, drive_id)
+  unheard = ShownCopy {
+    interview_id,
+    drive: device(db, user, drive_id),
+    made: signature(db, saved.made),
+  }
+
+  match saved.verdict {
+    :unheard => unheard
+    :good(heard) => ShownCopy { ..unheard, sound: :good, heard: signature(db, heard) }
+    :faulty(heard, problem) => ShownCopy {
+      ..unheard,
+      sound: :faulty,
+      heard: signature(db, heard),
+      problem,
+    }
+  }
+}
+
 pub data ShownInterview {
   key id: Text,
   details: InterviewDetails,
   noted: Signature,
   card: ShownDevice,
+  copies: List<ShownCopy>,
 }
 
 pub fn interview(db: State, user: User, id: Str) -> ShownInterview {
@@ -45,5 +77,6 @@ pub fn interview(db: State, user: User, id: Str) -> ShownInterview {
     details: saved.details,
     noted: signature(db, saved.noted),
     card: device(db, user, saved.card_id),
+    copies: db.drives_holding(user, id).map(drive_id => copy_of(db, user, id, drive_id)),
   }
 }

@@ -9,7 +9,8 @@ import server/members
 import server/saved_state
 import server/store
 import ./records {
-  Device, DeviceIndexes, Interview, InterviewIndexes, Kind, Place, PlaceIndexes, UserName,
+  CopyIndexes, CopyKey, Device, DeviceIndexes, DriveCopy, Interview, InterviewIndexes, Kind, Place,
+  PlaceIndexes, UserName,
 }
 import ./roles { Role }
 
@@ -18,6 +19,7 @@ pub type State {
   pub names: store.Table<Text, UserName> = store.Table(),
   pub places: store.Table<Text, Place, store.InMemory, PlaceIndexes> = store.Table(),
   pub devices: store.Table<Text, Device, store.InMemory, DeviceIndexes> = store.Table(),
+  pub copies: store.Table<CopyKey, DriveCopy, store.InMemory, CopyIndexes> = store.Table(),
 
   // This names the people who were interviewed, so other modules can only read it by access.stet.
   interviews: store.Table<Text, Interview, store.InMemory, InterviewIndexes> = store.Table(),
@@ -27,7 +29,11 @@ pub State is store.Tables
 
 pub fn State.add_interview(edit self, id: Str, take row: Interview) { @interviews.insert(id, row) }
 pub fn State.put_interview(edit self, id: Str, take row: Interview) { @interviews.put(id, row) }
-pub fn State.remove_interview(edit self, id: Str) { @interviews.remove(id) }
+
+pub fn State.remove_interview(edit self, id: Str) {
+  _ = @copies.remove_range(:under(id))
+  @interviews.remove(id)
+}
 
 pub const database = saved_state.Database<State>.new()
 

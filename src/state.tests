@@ -1,7 +1,7 @@
 // These tests break each rule on purpose. The mutations never do, so nothing else would notice if a
 // rule were weakened or removed.
 import ./helpers { details_of }
-import ./records { DeviceDetails, Stamp, Whereabouts }
+import ./records { DeviceDetails, Stamp, Verdict, Whereabouts }
 
 fn stamp(user_id: Str) -> Stamp { Stamp { user_id, at: Moment.epoch() } }
 
@@ -14,6 +14,11 @@ fn note(edit db: State, id: Str, card_id: Str) {
   db.interviews.put(id, Interview { card_id, details: details_of(id), noted: stamp("ann") })
 }
 
+fn put_copy(edit db: State, id: Str, drive_id: Str, verdict: Verdict = :unheard) {
+  db.copies.put((id, drive_id), DriveCopy { made: stamp("ann"), verdict })
+}
+
+// The card holds one interview, which has checked copies in two places.
 fn sample_state() -> State {
   var db = State {}
   for id in ["studio", "home", "van"] { db.places.insert(id, Place { name: id }) }
@@ -22,6 +27,7 @@ fn sample_state() -> State {
   put_device(edit db, "blue", :drive, :kept("home"))
   put_device(edit db, "spare", :card, :kept("studio"))
   note(edit db, "ferryman", "card")
+  for drive_id in ["red", "blue"] { put_copy(edit db, "ferryman", drive_id, :good(stamp("ann"))) }
   db
 }
 
@@ -62,4 +68,26 @@ test "each interview's card is listed" {
   expect broken_by("ann", db => note(edit db, "baker", each("red", "unlisted"))) is not none
   expect broken_by("ann", db => db.devices.remove("spare")) is none
   expect broken_by("ann", db => db.devices.remove("card")) is not none
+}
+
+test "nobody records a copy or a check in someone else's name" {
+  expect broken_by("ann", db => put_copy(edit db, "ferryman", "red")) is none
+  expect broken_by("bo", db => put_copy(edit db, "ferryman", "red")) is not none
+
+  by_bo = each(Verdict.good(stamp("bo")), Verdict.faulty(stamp("bo"), ""))
+  expect broken_by("bo", db => put_copy(edit db, "ferryman", "red", by_bo)) is none
+  expect broken_by("maren", db => put_copy(edit db, "ferryman", "red", by_bo)) is not none
+}
+
+test "a copy that's made again doesn't keep its check" {
+  remade = DriveCopy { made: stamp("bo"), verdict: :good(stamp("bo")) }
+  expect broken_by("bo", db => db.copies.put(("ferryman", "red"), remade)) is not none
+}
+
+test "each copy's interview and drive are listed" {
+  expect broken_by("ann", db => put_copy(edit db, "unlisted", "red")) is not none
+  expect broken_by("ann", db => put_copy(edit db, "ferryman", each("spare", "unlisted")))
+    is not none
+  expect broken_by("maren", db => db.devices.remove("red")) is not none
+  expect broken_by("maren", db => db.interviews.remove("ferryman")) is not none
 }

@@ -1,0 +1,64 @@
+// Recording that an interview was copied to a drive, and how the copy sounded.
+import calls { Seen }
+import server/backend { Tx, User }
+import ./records { DriveCopy, Note, Stamp }
+import ./shown { ShownCopy }
+import ./state { State }
+
+// This takes the interviews and not their card, so that one which is noted meanwhile isn't counted
+// as copied. A new copy takes the place of a faulty one.
+export mutation record(
+  user: User,
+  edit db: State,
+  edit tx: Tx,
+  drive_id: Text,
+  interview_ids: List<Text>,
+) {
+  check_drive_is_in_use(db, user, drive_id)
+  if interview_ids.is_empty() { fail calls.invalid("Tick the interviews that you copied.") }
+
+  for id in interview_ids {
+    title = db.interview(user, id).details.title
+    if db.copies.get((id, drive_id)) is some(earlier) and earlier.verdict is not :faulty(_, _) {
+      fail calls.invalid("A copy of “{title}” has already been recorded on that drive.")
+    }
+
+    db.copies.put((id, drive_id), DriveCopy { made: Stamp(tx) })
+  }
+}
+
+// If the copy was made again or found faulty since the listener saw it, they have to look again.
+export mutation mark_good(user: User, edit db: State, edit tx: Tx, seen: Seen<ShownCopy>) {
+  (id, drive_id) = (seen.value.interview_id, seen.value.drive.id)
+  saved = db.copy_of(user, id, drive_id)
+  check_drive_is_in_use(db, user, drive_id)
+  seen.check_unchanged(shown.copy_of(db, user, id, drive_id))
+  db.copies.put((id, drive_id), DriveCopy { ..saved, verdict: :good(Stamp(tx)) })
+}
+
+// As with a lost drive, this is taken even from a screen that's out of date.
+export mutation mark_faulty(
+  user: User,
+  edit db: State,
+  edit tx: Tx,
+  id: Text,
+  drive_id: Text,
+  problem: Note,
+) {
+  saved = db.copy_of(user, id, drive_id)
+  db.copies.put((id, drive_id), DriveCopy { ..saved, verdict: :faulty(Stamp(tx), problem) })
+}
+
+// For a copy that has been deleted from its drive, or was recorded by mistake.
+export mutation remove(user: User, edit db: State, seen: Seen<ShownCopy>) {
+  (id, drive_id) = (seen.value.interview_id, seen.value.drive.id)
+  seen.check_unchanged(shown.copy_of(db, user, id, drive_id))
+  db.copies.remove((id, drive_id))
+}
+
+fn check_drive_is_in_use(db: State, user: User, drive_id: Str) {
+  drive = db.device_of_kind(user, drive_id, :drive)
+  if drive.whereabouts is :lost {
+    fail calls.invalid("{drive.details.label} is marked lost. If you have it, mark it found first.")
+  }
+}

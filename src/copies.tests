@@ -1,0 +1,72 @@
+import server/scenarios { wait }
+import ./devices
+import ./helpers { Team }
+import ./interviews
+import ./main { play }
+
+with scenarios
+
+test "a copy begins unheard, and shows who made it and who listened" {
+  play(() => {
+    team = Team()
+    id = team.note("Ferryman")
+    team.copy_to(id, team.red)
+    expect team.copy_on(id, team.red).sound is :unheard
+    team.producer.send(Server.copies.mark_good(Seen.of(team.copy_on(id, team.red))))
+    checked = team.copy_on(id, team.red)
+    expect checked.sound is :good
+      and checked.made.name == "Ann"
+      and checked.heard?.name == "Producer"
+  })
+}
+
+test "if one of several copies is refused, none is recorded" {
+  play(() => {
+    team = Team()
+    (ferryman, baker) = (team.note("Ferryman"), team.note("Baker"))
+    team.copy_and_check(baker, team.red)
+    expect team.ann.send(Server.copies.record(team.red, [ferryman, baker])) fails e
+      and e.message == "A copy of “Baker” has already been recorded on that drive."
+    expect team.interview(ferryman).copies.is_empty()
+    expect team.copy_on(baker, team.red).sound is :good
+  })
+}
+
+test "a check isn't taken for a copy that has been found faulty or made again since" {
+  play(() => {
+    team = Team()
+    id = team.note("Ferryman")
+    team.copy_to(id, team.red)
+    late_check = Server.copies.mark_good(Seen.of(team.copy_on(id, team.red)))
+    team.ann.send(Server.copies.mark_faulty(id, team.red, "Cuts out"))
+    expect team.producer.send(late_check) fails e and e.code == "changed_elsewhere"
+    wait(1m)
+    team.copy_to(id, team.red)
+    expect team.producer.send(late_check) fails e and e.code == "changed_elsewhere"
+    expect team.copy_on(id, team.red).sound is :unheard
+  })
+}
+
+test "nothing is copied to a card or a lost drive, or checked on a lost drive" {
+  play(() => {
+    team = Team()
+    (ferryman, baker) = (team.note("Ferryman"), team.note("Baker"))
+    team.copy_to(ferryman, team.red)
+    team.lose(team.red)
+    expect team.copy_to(baker, team.card) fails e and e.kind is :not_found
+    expect team.copy_to(baker, team.red) fails e and e.message.starts_with("Red is marked lost.")
+    expect team.listen(ferryman, team.red) fails e and e.message.starts_with("Red is marked lost.")
+  })
+}
+
+test "a drive can't be removed until its copies have gone, as they do with their interview" {
+  play(() => {
+    team = Team()
+    id = team.note("Ferryman")
+    team.copy_to(id, team.red)
+    removing_drive = Server.devices.remove(Seen.of(team.device(team.red)))
+    expect team.ann.send(removing_drive) fails e and e.kind is :invalid
+    team.producer.send(Server.interviews.remove(Seen.of(team.interview(id))))
+    team.ann.send(removing_drive)
+  })
+}
