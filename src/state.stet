@@ -2,6 +2,7 @@
 // the reply is sent.
 part access
 part rules
+part standing
 
 import calls
 import server/backend { User }
@@ -13,6 +14,7 @@ import ./records {
   PlaceIndexes, UserName,
 }
 import ./roles { Role }
+import ./safety { UsableCopy }
 
 pub type State {
   // By user id. Show these to others, and not email addresses.
