@@ -48,3 +48,13 @@ pub fn State.drives_holding(self, _user: User, interview_id: Str) -> List<Text> 
 pub fn State.interviews_on_drive(self, _user: User, drive_id: Str) -> List<Text> {
   @copies.all_with_key(it => it.drive, drive_id).keys().map(key => key.0)
 }
+
+pub fn State.interviews_on_card(self, _user: User, card_id: Str) -> List<Text> {
+  @recorded_in(@current_round(card_id))
+}
+
+pub fn State.wipe_of(self, _user: User, round: Round) -> Stamp? { @wipes.get(round) }
+
+pub fn State.last_wipe(self, _user: User, card_id: Str) -> Stamp? {
+  @wipes.all().under(card_id).reversed().limit(1).values().first()
+}

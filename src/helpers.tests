@@ -1,7 +1,8 @@
 // What the scenes share. Each helper makes the calls that the page would.
-import calls { Seen }
+import calls { ExportCall, Seen }
 import time
 import server/scenarios { TestClient }
+import ./cards { CardStatus, Contents }
 import ./copies
 import ./devices
 import ./interviews
@@ -80,3 +81,21 @@ pub fn Team.copy_and_check(self, id: Str, drive_id: Str) {
   @copy_to(id, drive_id)
   @listen(id, drive_id)
 }
+
+// Notes an interview, and gives it checked copies on Red and Blue.
+pub fn Team.note_safely(self, title: Str) -> Text {
+  id = @note(title)
+  @copy_and_check(id, @red)
+  @copy_and_check(id, @blue)
+  id
+}
+
+pub fn Team.status(self) -> CardStatus { @ann.send(Server.cards.one(@card)).status }
+
+// The call that the wipe button would make, on a screen that was drawn just now.
+pub fn Team.wiping(self) -> ExportCall<()> {
+  interview_ids = @ann.send(Server.cards.one(@card)).interviews.map(it => it.id)
+  Server.cards.wipe(Seen.of(Contents { card_id: @card, interview_ids }))
+}
+
+pub fn Team.wipe(self) { @producer.send(@wiping()) }

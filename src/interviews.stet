@@ -21,7 +21,7 @@ export mutation add(
   _ = db.device_of_kind(user, card_id, :card)
   check_day_has_come(details.recorded_on, tx.now)
   id = tx.new_id()
-  db.add_interview(id, Interview { card_id, details, noted: Stamp(tx) })
+  db.add_interview(id, Interview { round: db.current_round(card_id), details, noted: Stamp(tx) })
   id
 }
 

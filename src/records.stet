@@ -73,12 +73,22 @@ pub data InterviewDetails {
   note: Note = "",
 }
 
-pub data Interview { card_id: Text, details: InterviewDetails, noted: Stamp }
+// One use of a card, from when it's empty until it's wiped. This is the card's id, and the number
+// of times that it had been wiped before.
+pub type Round = (Text, Int)
 
-pub data InterviewIndexes { card: store.Index<Text> }
+// It's on its card until its round has a wipe.
+pub data Interview { round: Round, details: InterviewDetails, noted: Stamp }
+
+pub fn Interview.card_id(self) -> Text { @round.0 }
+
+pub data InterviewIndexes { card: store.Index<Text>, round: store.Index<Round> }
 
 pub InterviewIndexes is store.Indexes<Text, Interview> {
-  fn add_keys(edit self, _id: Text, interview: Interview) { @card.add(interview.card_id) }
+  fn add_keys(edit self, _id: Text, interview: Interview) {
+    @card.add(interview.card_id())
+    @round.add(interview.round)
+  }
 }
 
 // ## Copies

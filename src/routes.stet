@@ -3,6 +3,7 @@ import server/backend
 import server/http
 import ./account
 import ./account_mail
+import ./cards
 import ./copies
 import ./devices
 import ./interviews
@@ -21,6 +22,7 @@ pub fn config() -> http.Config {
 // A file's add_routes serves its queries and mutations.
 pub fn add(edit router: backend.Router) {
   account.add_routes(edit router)
+  cards.add_routes(edit router)
   copies.add_routes(edit router)
   devices.add_routes(edit router)
   interviews.add_routes(edit router)

@@ -10,7 +10,7 @@ pub State is saved_state.Stored {
   // nothing is saved. Each `proved require` shows that no mutation can break that rule.
   fn rules(before: State, after: State, edit tx: saved_state.Tx) {
     // A new table won't compile until it's listed here. Give it a rule, or write `name: _`.
-    State { names, places: _, devices, copies, interviews } = after
+    State { names, places: _, devices, copies, wipes, interviews } = after
 
     only_own_name = names.all_changes(before.names, (member_id, _, _) => member_id == tx.user_id)
     tx.guard_rule(
@@ -26,9 +26,8 @@ pub State is saved_state.Stored {
     proved require kept_kinds
 
     stays_on_card = interviews.all_changes(before.interviews, (_, old_row, new_row) => {
-      previous = old_row else return true
       current = new_row else return tx.role >= Role.producer.rank()
-      current.card_id == previous.card_id
+      current.round == (old_row?.round else after.current_round(current.card_id()))
     })
 
     kept_interviews =
@@ -42,6 +41,27 @@ pub State is saved_state.Stored {
     kept_own_name =
       tx.keeps_rule("nobody records a copy or a check in someone else's name", in_own_name)
     proved require kept_own_name
+
+    by_producer = wipes.all_changes(before.wipes, (_, old_wipe, new_wipe) => {
+      old_wipe is none and new_wipe?.user_id == tx.user_id and tx.role >= Role.producer.rank()
+    })
+
+    kept_by_producer =
+      tx.keeps_rule("only the producer wipes a card, and that's never undone", by_producer)
+    proved require kept_by_producer
+
+    only_when_safe = wipes.all_changes(before.wipes, (round, _, _) => {
+      round == before.current_round(round.0)
+        and after.recorded_in(round).all(id => after.is_safe(id))
+    })
+
+    kept_only_when_safe =
+      tx.keeps_rule("a card is only wiped when every interview on it is safe", only_when_safe)
+    proved require kept_only_when_safe
+
+    if not tx.skips_proof {
+      proved require wiping_loses_nothing(before, after)
+    }
   }
 
   // These are about how rows agree with each other. A release also tests them on its stored rows.
@@ -57,6 +77,30 @@ pub State is saved_state.Stored {
       checks.keeps_rule("each copy's interview and drive are listed", copies_belong(before, after))
     proved require kept_copies
   }
+}
+
+// The harm that the app is there to prevent. Whatever has just been wiped would outlive the loss of
+// any one drive, and a fire in any one place.
+spec fn wiping_loses_nothing(before: State, after: State) -> Bool {
+  every id: Text {
+    if after.is_wiped(id) and not before.is_wiped(id) {
+      every destroyed: Text { after.would_outlive(id, destroyed) }
+    }
+  }
+}
+
+spec fn State.is_wiped(self, id: Text) -> Bool {
+  @interviews.row(id) is some(interview) and @wipes.row(interview.round) is not none
+}
+
+// `destroyed` is the id of a drive or of a place.
+spec fn State.would_outlive(self, id: Text, destroyed: Text) -> Bool {
+  (any drive_id: Text {
+    drive_id != destroyed and @place_of_checked_copy(id, drive_id) is not none
+  })
+    and (any drive_id: Text {
+      @place_of_checked_copy(id, drive_id) is some(place_id) and place_id != destroyed
+    })
 }
 
 // A copy that's new, or has been made again, also has to begin unheard.
@@ -86,7 +130,7 @@ fn cards_exist(before: State, after: State) -> Bool {
   State { devices, interviews, .. } = after
   is_on_card = interviews.all_new_values(
     before.interviews,
-    row => row.card_id,
+    row => row.card_id(),
     id => devices.get(id)?.kind == :card,
   )
 

@@ -67,6 +67,7 @@ pub data ShownInterview {
   details: InterviewDetails,
   noted: Signature,
   card: ShownDevice,
+  wiped: Signature?,
   copies: List<ShownCopy>,
 }
 
@@ -76,7 +77,8 @@ pub fn interview(db: State, user: User, id: Str) -> ShownInterview {
     id,
     details: saved.details,
     noted: signature(db, saved.noted),
-    card: device(db, user, saved.card_id),
+    card: device(db, user, saved.card_id()),
+    wiped: db.wipe_of(user, saved.round).map(stamp => signature(db, stamp)),
     copies: db.drives_holding(user, id).map(drive_id => copy_of(db, user, id, drive_id)),
   }
 }

@@ -55,3 +55,22 @@ fn State.usable_copy(self, key: CopyKey) -> UsableCopy? {
   :kept(place_id) = (try @devices.get(key.1)).whereabouts else return none
   UsableCopy { drive_id: key.1, place_id, is_checked: verdict is :good(_) }
 }
+
+// ## What's on a card
+
+pub fn State.current_round(self, card_id: Str) -> Round {
+  round: Round = (card_id, @wipes.count_under(card_id))
+  if @wipes.has(round) {
+    panic("the rules number a card's wipes from 0, with no gaps")
+  }
+
+  round
+}
+
+pub spec fn State.is_on_card(self, id: Text, card_id: Text) -> Bool {
+  @interviews.row(id) is some(interview) and interview.round == @current_round(card_id)
+}
+
+fn State.recorded_in(self, round: Round) -> List<Text> {
+  @interviews.all_with_key(it => it.round, round).keys()
+}

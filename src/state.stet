@@ -11,7 +11,7 @@ import server/saved_state
 import server/store
 import ./records {
   CopyIndexes, CopyKey, Device, DeviceIndexes, DriveCopy, Interview, InterviewIndexes, Kind, Place,
-  PlaceIndexes, UserName,
+  PlaceIndexes, Round, Stamp, UserName,
 }
 import ./roles { Role }
 import ./safety { UsableCopy }
@@ -22,6 +22,7 @@ pub type State {
   pub places: store.Table<Text, Place, store.InMemory, PlaceIndexes> = store.Table(),
   pub devices: store.Table<Text, Device, store.InMemory, DeviceIndexes> = store.Table(),
   pub copies: store.Table<CopyKey, DriveCopy, store.InMemory, CopyIndexes> = store.Table(),
+  pub wipes: store.Table<Round, Stamp> = store.Table(),
 
   // This names the people who were interviewed, so other modules can only read it by access.stet.
   interviews: store.Table<Text, Interview, store.InMemory, InterviewIndexes> = store.Table(),

@@ -1,7 +1,7 @@
 // These tests break each rule on purpose. The mutations never do, so nothing else would notice if a
 // rule were weakened or removed.
 import ./helpers { details_of }
-import ./records { DeviceDetails, Stamp, Verdict, Whereabouts }
+import ./records { DeviceDetails, Verdict, Whereabouts }
 
 fn stamp(user_id: Str) -> Stamp { Stamp { user_id, at: Moment.epoch() } }
 
@@ -10,8 +10,12 @@ fn put_device(edit db: State, id: Str, kind: Kind, whereabouts: Whereabouts) {
   db.devices.put(id, Device { kind, details, whereabouts, placed: stamp("ann") })
 }
 
-fn note(edit db: State, id: Str, card_id: Str) {
-  db.interviews.put(id, Interview { card_id, details: details_of(id), noted: stamp("ann") })
+fn note(edit db: State, id: Str, card_id: Str, earlier_wipes: Int = 0) {
+  db.interviews.put(id, Interview {
+    round: (card_id, earlier_wipes),
+    details: details_of(id),
+    noted: stamp("ann"),
+  })
 }
 
 fn put_copy(edit db: State, id: Str, drive_id: Str, verdict: Verdict = :unheard) {
@@ -90,4 +94,38 @@ test "each copy's interview and drive are listed" {
     is not none
   expect broken_by("maren", db => db.devices.remove("red")) is not none
   expect broken_by("maren", db => db.interviews.remove("ferryman")) is not none
+}
+
+fn wipe(edit db: State, user_id: Str = "maren") { db.wipes.put(("card", 0), stamp(user_id)) }
+
+test "only the producer wipes a card, and that's never undone" {
+  expect broken_by("maren", db => wipe(edit db)) is none
+  expect broken_by(each("ann", "maren"), db => wipe(edit db, "ann")) is not none
+
+  var wiped = sample_state()
+  wipe(edit wiped)
+  expect broken_by("maren", db => db.wipes.remove(("card", 0)), before: wiped) is not none
+}
+
+test "a card is only wiped when every interview on it is safe" {
+  var risky = sample_state()
+  match each(0..6) {
+    0 => put_device(edit risky, "blue", :drive, :lost)
+    1 => put_device(edit risky, "blue", :drive, :kept("studio"))
+    2 => put_copy(edit risky, "ferryman", "blue", :unheard)
+    3 => put_copy(edit risky, "ferryman", "blue", :faulty(stamp("ann"), ""))
+    4 => risky.copies.remove(("ferryman", "blue"))
+    else => note(edit risky, "baker", "card")
+  }
+
+  expect broken_by("maren", db => wipe(edit db), before: risky)
+    == "a card is only wiped when every interview on it is safe"
+}
+
+test "an interview can't be slipped in under an earlier wipe" {
+  var wiped = sample_state()
+  wipe(edit wiped)
+  expect broken_by("ann", db => note(edit db, "baker", "card", 1), before: wiped) is none
+  expect broken_by("ann", db => note(edit db, "baker", "card", each(0, 2)), before: wiped)
+    is not none
 }

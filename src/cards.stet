@@ -1,0 +1,76 @@
+// Which cards can be reused, and marking one wiped.
+import calls { Seen }
+import extra/text_order
+import server/backend { Tx, User }
+import ./records { Stamp }
+import ./shown { ShownDevice, ShownInterview, Signature }
+import ./state { State }
+
+pub type CardStatus = safe | not_safe | empty | lost
+
+// What the producer means to erase when she marks a card wiped.
+pub data Contents { card_id: Text, interview_ids: List<Text> }
+
+pub data Card {
+  device: ShownDevice,
+  status: CardStatus,
+  interviews: List<ShownInterview>,
+  last_wipe: Signature?,
+}
+
+export query list(user: User, db: State) -> List<Card> {
+  var listed = db.device_ids(user, :card).map(id => describe(db, user, id))
+  text_order.sort_by(edit listed, card => card.device.details.label)
+  listed
+}
+
+export query one(user: User, db: State, id: Text) -> Card { describe(db, user, id) }
+
+// The test is repeated here, in the transaction that saves the wipe.
+export mutation wipe(user: User, edit db: State, edit tx: Tx, seen: Seen<Contents>) {
+  state.check_is_producer(tx, "mark a card wiped")
+  card_id = seen.value.card_id
+  match status_of(db, user, card_id) {
+    :safe => {}
+    :not_safe => fail calls.invalid(why_not_safe(db, user, card_id))
+    :empty =>
+      fail calls.invalid("Nothing is noted on that card. It may have been marked wiped already.")
+    :lost => fail calls.invalid("That card is marked lost. If you have it, mark it found first.")
+  }
+
+  seen.check_unchanged(Contents { card_id, interview_ids: db.interviews_on_card(user, card_id) })
+  db.wipes.insert(db.current_round(card_id), Stamp(tx))
+}
+
+fn describe(db: State, user: User, id: Text) -> Card {
+  Card {
+    status: status_of(db, user, id),
+    device: shown.device(db, user, id),
+    interviews: db.interviews_on_card(user, id).map(it => shown.interview(db, user, it)),
+    last_wipe: db.last_wipe(user, id).map(stamp => shown.signature(db, stamp)),
+  }
+}
+
+fn status_of(db: State, user: User, card_id: Text) -> CardStatus {
+  claim if succeeds and result is :safe | :not_safe {
+    (result is :safe) == every id: Text {
+      if db.is_on_card(id, card_id) { db.is_safely_copied(id) }
+    }
+  }
+
+  claim if succeeds and result is :empty {
+    every id: Text { not db.is_on_card(id, card_id) }
+  }
+
+  if db.device_of_kind(user, card_id, :card).whereabouts is :lost { return :lost }
+  ids = db.interviews_on_card(user, card_id)
+  if ids.is_empty() { return :empty }
+  if ids.all(id => db.is_safe(id)) { :safe } else { :not_safe }
+}
+
+fn why_not_safe(db: State, user: User, card_id: Text) -> Text {
+  label = db.device(user, card_id).details.label
+  at_risk = db.interviews_on_card(user, card_id).filter(id => not db.is_safe(id))
+  titles = at_risk.map(id => "“{db.interview(user, id).details.title}”").join(", ")
+  "Don't erase {label}. There aren't checked copies in two places of {titles}."
+}

@@ -1,0 +1,101 @@
+import tasks
+import server/scenarios { kill, start }
+import ./copies
+import ./helpers { Team, details_of }
+import ./interviews
+import ./main { play }
+
+with scenarios
+
+test "a card is safe only once its last interview is checked in a second place" {
+  play(() => {
+    team = Team()
+    expect team.status() is :empty
+    (_, baker) = (team.note_safely("Ferryman"), team.note("Baker"))
+    team.copy_and_check(baker, team.red)
+    team.copy_and_check(baker, team.green)
+    team.copy_to(baker, team.blue)
+    expect team.status() is :not_safe
+    expect team.wipe() fails e
+      and e.message == "Don't erase SD 1. There aren't checked copies in two places of “Baker”."
+
+    team.listen(baker, team.blue)
+    expect team.status() is :safe
+    team.wipe()
+    expect team.status() is :empty and team.interview(baker).wiped?.name == "Producer"
+  })
+}
+
+test "an assistant can't mark even a safe card wiped" {
+  play(() => {
+    team = Team()
+    _ = team.note_safely("Ferryman")
+    expect team.ann.send(team.wiping()) fails e
+      and e.message == "Only the producer can mark a card wiped."
+    expect team.status() is :safe
+  })
+}
+
+test "the test is repeated when the producer presses the button" {
+  play(() => {
+    team = Team()
+    id = team.note_safely("Ferryman")
+    press = team.wiping()
+    match each(0..7) {
+      0 => team.lose(team.blue)
+      1 => team.move(team.blue, team.studio)
+      2 => team.ann.send(Server.copies.mark_faulty(id, team.red, ""))
+      3 => team.ann.send(Server.copies.remove(Seen.of(team.copy_on(id, team.red))))
+      4 => _ = team.note("Baker")
+      5 => _ = team.note_safely("Baker")
+      else => team.lose(team.card)
+    }
+
+    expect team.producer.send(press) fails e and e.kind is :invalid
+    expect team.interview(id).wiped is none
+  })
+}
+
+test "a wipe doesn't cover what's recorded afterward, even if it's sent again" {
+  play(() => {
+    team = Team()
+    _ = team.note_safely("Ferryman")
+    press = team.wiping()
+    team.producer.send(press)
+    expect team.producer.send(press) fails e and e.message.starts_with("Nothing is noted")
+    baker = team.note_safely("Baker")
+    expect team.producer.send(press) fails e and e.code == "changed_elsewhere"
+
+    kill()
+    start([])
+    expect team.ann.send(Server.cards.one(team.card)).interviews.map(it => it.id) == [baker]
+    expect team.interview(baker).wiped is none
+  })
+}
+
+test "an interview that's noted just as the card is wiped stays on it" {
+  play(() => {
+    simulate(only: [], () => {
+      team = Team()
+      _ = team.note_safely("Ferryman")
+      noting = team.ann.new_call(Server.interviews.add(team.card, details_of("Baker")))
+      both = [team.producer.new_call(team.wiping()), noting]
+      replies = tasks.map_index(both.size, i => both[i].send())
+
+      left = team.ann.send(Server.cards.one(team.card)).interviews.map(it => it.details.title)
+      expect left.join(", ") == if replies[0].status() == 200 { "Baker" } else { "Ferryman, Baker" }
+      expect team.status() is :not_safe
+    })
+  })
+}
+
+test "a wipe is saved once, even if the server crashes or its disk fails" {
+  play(() => {
+    team = Team()
+    _ = team.note_safely("Ferryman")
+    (same_call, press) = (team.producer.with_header("idempotency-key", "wipe"), team.wiping())
+    _ = simulate(() => same_call.post_call(press))
+    same_call.send(press)
+    expect team.status() is :empty
+  })
+}
