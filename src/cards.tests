@@ -1,9 +1,12 @@
 import tasks
+import test_tabs { css }
 import server/scenarios { kill, start }
 import ./copies
 import ./helpers { Team, details_of }
 import ./interviews
 import ./main { play }
+import ./people { producer }
+import ./samples { busy_week }
 
 with scenarios
 
@@ -97,5 +100,38 @@ test "a wipe is saved once, even if the server crashes or its disk fails" {
     _ = simulate(() => same_call.post_call(press))
     same_call.send(press)
     expect team.status() is :empty
+  })
+}
+
+// ## Through the page
+
+test "the first screen says which cards are safe, and what the others lack" with test_tabs {
+  play(() => {
+    tab = busy_week().ann.open_tab("/")
+    expect tab.is_visible("1 card is safe to wipe")
+    expect tab.texts(css("main h2, main h3"))
+      == ["Safe to wipe", "SD 2", "Don't wipe yet", "SD 3", "SD 4", "Empty", "SD 1", "Lost", "SD 5"]
+    expect tab.texts(css(".summary")) == [
+      "Studio · 2 interviews",
+      "Home · 2 interviews",
+      "Studio · 1 interview",
+      "Studio",
+      "Lost · 1 interview",
+    ]
+    expect tab.texts(css("#cards-not_safe .title a, #cards-not_safe .need")) == [
+      "Lighthouse keeper",
+      "Listen to the copy on Blue (Home).",
+      "Lifeboat crew",
+      "Copy it to a drive kept away from Studio, and listen.",
+      "Chapel choir",
+      "Copy it to two drives in different places, and listen.",
+    ]
+    expect tab.count(css("#cards-safe .lit")) == 4 and tab.count(css("#cards-not_safe .lit")) == 2
+  })
+}
+
+test "an empty register says where to begin" with test_tabs {
+  play(() => {
+    expect producer().open_tab("/").is_visible("1. Places and drives")
   })
 }

@@ -2,6 +2,7 @@
 import server/backend { User }
 import ./account
 import ./records { Device, DeviceDetails, InterviewDetails, Kind, Label, Stamp }
+import ./safety { Need }
 import ./state { State }
 
 pub data Signature { name: Text, at: Moment }
@@ -62,6 +63,19 @@ pub fn copy_of(db: State, user: User, interview_id: Str, drive_id: Str) -> Shown
   }
 }
 
+// These go from best to worst, and all but the first are at risk.
+pub type Risk = safe | still_on_card | card_gone | no_copy_left
+
+table risk_of(is_safe: Bool, has_card: Bool, has_copy: Bool) -> Risk {
+  true  | _     | _     => :safe
+  false | true  | _     => :still_on_card
+  false | false | true  => :card_gone
+  false | false | false => :no_copy_left
+}
+
+pub data ShownNeed { need: Need, text: Text }
+
+// `checked_places` stops counting at 2.
 pub data ShownInterview {
   key id: Text,
   details: InterviewDetails,
@@ -69,16 +83,48 @@ pub data ShownInterview {
   card: ShownDevice,
   wiped: Signature?,
   copies: List<ShownCopy>,
+  risk: Risk,
+  checked_places: Int,
+  needs: List<ShownNeed>,
 }
 
-pub fn interview(db: State, user: User, id: Str) -> ShownInterview {
+pub fn interview(db: State, user: User, id: Text) -> ShownInterview {
+  claim if succeeds { (result.risk is :safe) == db.is_safely_copied(id) }
+
   saved = db.interview(user, id)
+  card = device(db, user, saved.card_id())
+  wiped = db.wipe_of(user, saved.round).map(stamp => signature(db, stamp))
+  needs = db.needs(id)
+  has_copy = not needs.has(:two_copies)
+  risk = risk_of(
+    is_safe: needs.is_empty(),
+    has_card: wiped is none and card.place is not none,
+    has_copy: has_copy,
+  )
+
   ShownInterview {
     id,
     details: saved.details,
     noted: signature(db, saved.noted),
-    card: device(db, user, saved.card_id()),
-    wiped: db.wipe_of(user, saved.round).map(stamp => signature(db, stamp)),
+    card,
+    wiped,
     copies: db.drives_holding(user, id).map(drive_id => copy_of(db, user, id, drive_id)),
+    risk,
+    checked_places: if has_copy { 2 - needs.size } else { 0 },
+    needs: needs.map(need => ShownNeed { need, text: instruction(db, user, need, risk) }),
+  }
+}
+
+fn instruction(db: State, user: User, need: Need, risk: Risk) -> Text {
+  match need {
+    :listen(unheard) => {
+      (drive, place) = (db.device(user, unheard.drive_id), db.place(user, unheard.place_id))
+      "Listen to the copy on {drive.details.label} ({place.name})."
+    }
+    :copy_away_from(id) =>
+      "Copy it to a drive kept away from {db.place(user, id).name}, and listen."
+    :two_copies if risk is :no_copy_left =>
+      "Nothing is left to copy from, unless a lost card or drive turns up."
+    :two_copies => "Copy it to two drives in different places, and listen."
   }
 }

@@ -1,21 +1,73 @@
 // The first screen, which says which cards can be reused.
-import ../../src/devices
+import ../../src/cards { Card, CardStatus }
 import ../../src/places
+import ./card_tile { CardTile }
 import ./device_dialogs { AddDeviceButton }
 import ./layout { Shell }
 
+table heading(status: CardStatus) -> Str {
+  :safe     => "Safe to wipe"
+  :not_safe => "Don't wipe yet"
+  :empty    => "Empty"
+  :lost     => "Lost"
+}
+
+table meaning(status: CardStatus) -> Str {
+  :safe     => "Every interview has checked copies on two drives in different places."
+  :not_safe => "These still lack a copy, or someone to listen to one."
+  :empty    => "No interviews are noted on these."
+  :lost     => "What was on these now depends on its copies."
+}
+
 view CardsScreen() at "/" in Shell {
   live all_places = await Server.places.list()
-  live all_cards = await Server.devices.list(:card)
+  live all_cards = await Server.cards.list()
+  live safe_count = @all_cards.count(card => card.status is :safe)
 
   <title>"Cards"</title>
   <header>
-    <h1>"Cards"</h1>
+    <h1>
+      if @all_cards.is_empty() {
+        "Start your register"
+      } else if @safe_count == 0 {
+        "No card is ready to wipe"
+      } else {
+        "{@safe_count.with_noun("card is", "cards are")} safe to wipe"
+      }
+    </h1>
     if not @all_places.is_empty() { <AddDeviceButton kind={:card} places={@all_places}/> }
   </header>
-  <div class="tiles">
-    for card in @all_cards {
-      <article class="card"><h3>{card.details.label}</h3></article>
-    }
+  if @all_cards.is_empty() { <FirstSteps/> }
+  for status in CardStatus.all key status {
+    <CardGroup status={status} group={@all_cards.filter(card => card.status == status)}/>
+  }
+}
+
+view CardGroup(status: CardStatus, group: [Card]) {
+  if not group.is_empty() {
+    <section id="cards-{status.name}">
+      <hgroup><h2>{heading(status)}</h2><p>{meaning(status)}</p></hgroup>
+      <div class="tiles">
+        for card in group key card.device.id { <CardTile card={card}/> }
+      </div>
+    </section>
+  }
+}
+
+view FirstSteps() {
+  <div class="columns">
+    <div class="card stack">
+      <h2>"1. Places and drives"</h2>
+      <p>"List where you keep things, and a drive in at least two of those places."</p>
+      <a href="/drives">"Go to drives and places"</a>
+    </div>
+    <div class="card stack">
+      <h2>"2. Cards"</h2>
+      <p>"Add your memory cards here, and note each interview on the card that it's on."</p>
+    </div>
+    <div class="card stack">
+      <h2>"3. Copy and listen"</h2>
+      <p>"A card is safe to wipe once all its interviews have been checked in two places."</p>
+    </div>
   </div>
 }
