@@ -66,3 +66,33 @@ test "an assistant lists a card and a drive, and each drive is under its place" 
       == ["Home", "Blue", "Studio", "Amber", "Red", "Lost", "Green"]
   })
 }
+
+test "an assistant moves, loses, finds, relabels and removes a drive" with test_tabs {
+  play(() => {
+    tab = Team().ann.open_tab("/drives")
+    tab.click("Red")
+    tab.click("Move")
+    tab.type("Kept at", "Home")
+    tab.click("Save")
+    expect tab.texts(css("#whereabouts")) == ["Kept at Home"]
+
+    tab.click("Mark lost")
+    tab.click("Yes, it's lost")
+    expect tab.texts(css("#whereabouts")) == ["Lost"]
+    tab.click("Mark found")
+    tab.type("Kept at", "Studio")
+    tab.click("Save")
+    expect tab.texts(css("#whereabouts")) == ["Kept at Studio"]
+
+    tab.click("More for this drive")
+    tab.click("Edit label or note")
+    tab.type("Label", "Crimson")
+    tab.click("Save")
+    expect tab.texts(css("h1")) == ["Crimson"]
+
+    tab.click("More for this drive")
+    tab.click("Remove")
+    tab.click("Remove it")
+    expect tab.texts(css(".place li a")) == ["Blue", "Green"]
+  })
+}

@@ -6,6 +6,7 @@ import ./account_mail
 import ./cards
 import ./copies
 import ./devices
+import ./drives
 import ./interviews
 import ./people
 import ./places
@@ -25,6 +26,7 @@ pub fn add(edit router: backend.Router) {
   cards.add_routes(edit router)
   copies.add_routes(edit router)
   devices.add_routes(edit router)
+  drives.add_routes(edit router)
   interviews.add_routes(edit router)
   people.add_routes(edit router)
   places.add_routes(edit router)

@@ -4,7 +4,9 @@ import calls { CallError }
 import site
 import ./layout { Porch, Shell }
 import ./account_screen
+import ./card_screen
 import ./cards_screen
+import ./drive_screen
 import ./drives_screen
 import ./people_screen
 import ./reset_screens
