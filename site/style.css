@@ -9,6 +9,8 @@
 
 h1, h2, h3, p, li { overflow-wrap: anywhere }
 
+article.card :is(p, h2, h3, ul, header) { margin-block: 0 }
+
 .tiles {
   display: grid;
   grid-template-columns: repeat(auto-fill, minmax(min(100%, 20rem), 1fr));
@@ -17,6 +19,15 @@ h1, h2, h3, p, li { overflow-wrap: anywhere }
 
 .tiles > * { align-content: start }
 .place.lost { border-style: dashed; background: none; box-shadow: none }
+
+/* The one thing to know on a screen. */
+.banner { display: flex; flex-wrap: wrap; gap: .75rem 1rem; align-items: center; padding: 1rem 1.25rem; border-radius: var(--radius); background: var(--secondary) }
+.banner > svg { width: 1.75rem; height: 1.75rem }
+.banner > p { display: grid; flex: 1 1 12rem }
+.banner strong { font-size: 1.125rem }
+.banner.is-safe { background: var(--success-soft); color: var(--success) }
+.banner.is-not_safe { background: var(--warning-soft); color: var(--warning) }
+.banner.is-lost { background: var(--destructive-soft); color: var(--destructive) }
 
 /* Signing in */
 .porch { max-width: 28rem; padding-top: 12vh }

@@ -38,7 +38,10 @@ export mutation wipe(user: User, edit db: State, edit tx: Tx, seen: Seen<Content
     :lost => fail calls.invalid("That card is marked lost. If you have it, mark it found first.")
   }
 
-  seen.check_unchanged(Contents { card_id, interview_ids: db.interviews_on_card(user, card_id) })
+  seen.check_unchanged(
+    Contents { card_id, interview_ids: db.interviews_on_card(user, card_id) },
+    message: "What's on this card has changed. Cancel, and look at it again before you erase it.",
+  )
   db.wipes.insert(db.current_round(card_id), Stamp(tx))
 }
 

@@ -1,6 +1,6 @@
 import tasks
 import test_tabs { css }
-import server/scenarios { kill, start }
+import server/scenarios { becomes_true, kill, start, wait }
 import ./copies
 import ./helpers { Team, details_of }
 import ./interviews
@@ -133,5 +133,37 @@ test "the first screen says which cards are safe, and what the others lack" with
 test "an empty register says where to begin" with test_tabs {
   play(() => {
     expect producer().open_tab("/").is_visible("1. Places and drives")
+  })
+}
+
+test "the producer wipes a card, and her assistant, who has no button, sees it" with test_tabs {
+  play(() => {
+    team = Team()
+    _ = team.note_safely("Ferryman")
+    (hers, anns) = (team.producer.open_tab("/"), team.ann.open_tab("/"))
+    expect not anns.is_visible("Mark SD 1 wiped")
+    anns.click("SD 1")
+    expect anns.is_visible("Safe to wipe") and not anns.is_visible("Mark SD 1 wiped")
+
+    hers.click("Mark SD 1 wiped")
+    hers.set_network(each(:ok, :lost_reply(1)))
+    hers.click("Test and mark wiped")
+    expect becomes_true(30s, () => hers.is_visible("SD 1 passed the test. You can erase it now."))
+    expect becomes_true(5s, () => anns.is_visible("No interviews are noted on this card"))
+  })
+}
+
+test "if a drive is lost while she's being asked, she's told not to erase the card" with test_tabs {
+  play(() => {
+    team = Team()
+    _ = team.note_safely("Ferryman")
+    tab = team.producer.open_tab("/cards/{team.card}")
+    tab.click("Mark SD 1 wiped")
+    team.lose(team.blue)
+    wait(each(0s, 5s))
+    tab.click("Test and mark wiped")
+    expect tab.has_text(css("dialog"), "Don't erase SD 1.")
+    tab.click("Cancel")
+    expect becomes_true(5s, () => tab.is_visible("At risk: 1 of 1 interview."))
   })
 }

@@ -1,12 +1,59 @@
 // One card, with the interviews that are on it.
-import ../../src/cards
+import icons { Icon }
+import ../../src/account
+import ../../src/cards { Card }
 import ../../src/places
 import ./device_header { DeviceHeader }
 import ./layout { Shell }
+import ./parts { signed }
+import ./wipe_button { WipeButton }
 
 view CardScreen(id: Text) at "/cards/{id}" in Shell {
+  live me = await Server.account.me()
   live card = await Server.cards.one(id)
   live all_places = await Server.places.list()
 
   <DeviceHeader device={@card.device} places={@all_places}/>
+  <Verdict card={@card} is_producer={@me.is_producer}/>
+}
+
+view Verdict(card: Card, is_producer: Bool) {
+  live at_risk = card.interviews.count(it => it.risk != :safe)
+  live tally = "At risk: {@at_risk} of {card.interviews.size.with_noun("interview", "interviews")}."
+
+  <div class="banner is-{card.status.name}" role="status">
+    match card.status {
+      :safe => {
+        <Icon name={icons.shield_check}/>
+        <p>
+          <strong>"Safe to wipe"</strong>
+          <span>"Every interview has checked copies in two places."</span>
+        </p>
+        if is_producer {
+          <WipeButton card={card}/>
+        } else {
+          <span>"Only the producer can mark it wiped."</span>
+        }
+      }
+      :not_safe => {
+        <Icon name={icons.hand}/>
+        <p><strong>"Don't wipe this card yet"</strong><span>{@tally}</span></p>
+      }
+      :empty => {
+        <Icon name={icons.card_sim}/>
+        <p>
+          <strong>"No interviews are noted on this card"</strong>
+          if card.last_wipe is some(wipe) { <span>"Last wiped by {signed(wipe)}."</span> }
+        </p>
+      }
+      :lost => {
+        <Icon name={icons.map_pin_off}/>
+        <p>
+          <strong>"This card is lost"</strong> if not card.interviews.is_empty() {
+            <span>{@tally}</span>
+          }
+        </p>
+      }
+    }
+  </div>
 }

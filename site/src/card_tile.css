@@ -1,6 +1,6 @@
 .tile { --tone: var(--muted-foreground); --gap: .75rem }
-.is-safe { --tone: var(--success); border-color: var(--success) }
-.is-not_safe { --tone: var(--warning) }
+.is-safe { --tone: var(--success-mark); border-color: var(--success-mark) }
+.is-not_safe { --tone: var(--warning-mark) }
 .is-lost { --tone: var(--destructive); border-style: dashed; background: none; box-shadow: none }
 
 header { display: flex; gap: .875rem; align-items: center }

@@ -1,8 +1,9 @@
 // One card on the first screen, with what each of its interviews still lacks.
 import ../../src/cards { Card }
 import ./parts { Lamps, Needs, signed, whereabouts }
+import ./wipe_button { WipeButton }
 
-pub view CardTile(card: Card) {
+pub view CardTile(card: Card, is_producer: Bool) {
   live device = card.device
 
   <article class="card stack tile is-{card.status.name}">
@@ -30,6 +31,7 @@ pub view CardTile(card: Card) {
     if card.status is :empty and card.last_wipe is some(wipe) {
       <p class="muted recording">"Wiped by {signed(wipe)}"</p>
     }
+    if is_producer and card.status is :safe { <WipeButton card={card}/> }
   </article>
 }
 

@@ -1,4 +1,5 @@
 // The first screen, which says which cards can be reused.
+import ../../src/account
 import ../../src/cards { Card, CardStatus }
 import ../../src/places
 import ./card_tile { CardTile }
@@ -13,13 +14,14 @@ table heading(status: CardStatus) -> Str {
 }
 
 table meaning(status: CardStatus) -> Str {
-  :safe     => "Every interview has checked copies on two drives in different places."
+  :safe     => "Every interview has checked copies in two places."
   :not_safe => "These still lack a copy, or someone to listen to one."
   :empty    => "No interviews are noted on these."
   :lost     => "What was on these now depends on its copies."
 }
 
 view CardsScreen() at "/" in Shell {
+  live me = await Server.account.me()
   live all_places = await Server.places.list()
   live all_cards = await Server.cards.list()
   live safe_count = @all_cards.count(card => card.status is :safe)
@@ -38,20 +40,23 @@ view CardsScreen() at "/" in Shell {
     if not @all_places.is_empty() { <AddDeviceButton kind={:card} places={@all_places}/> }
   </header>
   if @all_cards.is_empty() { <FirstSteps/> }
-  for status in CardStatus.all key status {
-    <CardGroup status={status} group={@all_cards.filter(card => card.status == status)}/>
-  }
+  <div class="board">
+    for status in CardStatus.all key status {
+      group = @all_cards.filter(card => card.status == status)
+      if not group.is_empty() {
+        <CardGroup status={status} group={group} is_producer={@me.is_producer}/>
+      }
+    }
+  </div>
 }
 
-view CardGroup(status: CardStatus, group: [Card]) {
-  if not group.is_empty() {
-    <section id="cards-{status.name}">
-      <hgroup><h2>{heading(status)}</h2><p>{meaning(status)}</p></hgroup>
-      <div class="tiles">
-        for card in group key card.device.id { <CardTile card={card}/> }
-      </div>
-    </section>
-  }
+view CardGroup(status: CardStatus, group: [Card], is_producer: Bool) {
+  <section id="cards-{status.name}" class="stack span-{min(group.size, 3)}">
+    <hgroup><h2>{heading(status)}</h2><p>{meaning(status)}</p></hgroup>
+    <div class="tiles">
+      for card in group key card.device.id { <CardTile card={card} is_producer={is_producer}/> }
+    </div>
+  </section>
 }
 
 view FirstSteps() {

@@ -8,6 +8,7 @@ import widgets/toasts
 import widgets/tooltips
 import ../../src/account
 import ./sign_in { SignInAgain }
+import ./wipe_button { WipeQuestion }
 
 // Goes around every screen, including the sign-in form.
 pub view Layout(children: view()) {
@@ -55,6 +56,7 @@ pub view Shell(children: view()) in Layout {
       </menus.Menu>
     </header>
     <main class="flow">children()</main>
+    <WipeQuestion/>
   </div>
 }
 

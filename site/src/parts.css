@@ -1,7 +1,7 @@
-.lamps { display: inline-flex; flex: none; gap: 3px; color: var(--warning) }
-.lamps.both { color: var(--success) }
+.lamps { display: inline-flex; flex: none; gap: 3px; color: var(--warning-mark) }
+.lamps.both { color: var(--success-mark) }
 .lamp { width: .7rem; height: .7rem; border: 1.5px solid var(--muted-foreground); border-radius: 50%; opacity: .55 }
 .lamp.lit { border-color: currentColor; background: currentColor; opacity: 1; print-color-adjust: exact }
 
 .need { display: flex; gap: .5rem; font-size: .875rem }
-.need :global(svg) { flex: none; margin-top: .15em; color: var(--warning) }
+.need :global(svg) { flex: none; margin-top: .15em; color: var(--warning-mark) }

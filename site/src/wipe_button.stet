@@ -1,0 +1,59 @@
+// The producer's button. Nobody else is shown it, and the server would refuse them.
+import calls { Seen }
+import icons { Icon }
+import widgets/toasts
+import ../../src/cards { Card, Contents }
+import ./forms { FormButtons, FormDialog }
+
+// The card that she's being asked about, as it was when she pressed its button. If it stops being
+// safe meanwhile, the question stays open, and the server's refusal tells her not to erase it.
+var asked_about: Card? = none
+
+pub view WipeButton(card: Card) {
+  <button
+    class="primary"
+    aria-label="Mark {card.device.details.label} wiped"
+    on.click={@asked_about = card}
+  >
+    <Icon name={icons.eraser}/>
+    "Mark wiped"
+  </button>
+}
+
+// The layout draws this once.
+pub view WipeQuestion() {
+  if @asked_about is some(card) { <WipeDialog card={card} on.close={@asked_about = none}/> }
+}
+
+view WipeDialog(card: Card, on.close) {
+  live label = card.device.details.label
+  live contents = Contents {
+    card_id: card.device.id,
+    interview_ids: card.interviews.map(it => it.id),
+  }
+
+  <FormDialog title="Wipe {@label}?" on.close={on.close()}>
+    <form
+      on.submit={
+        await Server.cards.wipe(Seen.of(@contents))
+        toasts.show(
+          "{@label} passed the test. You can erase it now.",
+          kind: :success,
+          duration: 15s,
+        )
+        on.close()
+      }
+    >
+      <p>"Check that the card holds nothing but:"</p>
+      <ul class="list">
+        for interview in card.interviews {
+          <li><Icon name={icons.mic}/><div>{interview.details.title}</div></li>
+        }
+      </ul>
+      <p class="muted">
+        "The copies are tested again when you confirm. Wait for that before you erase it."
+      </p>
+      <FormButtons submit="Test and mark wiped" on.cancel={on.close()}/>
+    </form>
+  </FormDialog>
+}
