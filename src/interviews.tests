@@ -1,3 +1,4 @@
+import test_tabs { css }
 import server/scenarios { kill, start }
 import ./helpers { Team, details_of }
 import ./main { play }
@@ -51,5 +52,39 @@ test "only the producer can remove an interview, and its card can't go before it
     expect team.producer.send(removing_card) fails e and e.kind is :invalid
     team.producer.send(removing)
     team.ann.send(removing_card)
+  })
+}
+
+// ## Through the page
+
+test "an assistant notes an interview and corrects it, and the producer removes it" with test_tabs {
+  play(() => {
+    team = Team()
+    tab = team.ann.open_tab("/cards/{team.card}")
+    tab.click("Note an interview")
+    expect tab.value("Recorded on") == "2027-03-01"
+    tab.type("Who was interviewed", "Feryman")
+    tab.type("Program", "Tides")
+    tab.type("Recorded on", "2028-02-20")
+    tab.click("Note it")
+    expect tab.has_text(css("dialog"), "That day hasn't come yet.")
+    tab.type("Recorded on", "2027-02-20")
+    tab.click("Note it")
+    expect tab.is_visible("Don't wipe this card yet")
+      and tab.is_visible("Tides · Recorded Feb 20, 2027")
+
+    tab.click("More for Feryman")
+    expect tab.texts(css("[role=menuitem]")) == ["Edit"]
+    tab.click("Edit")
+    tab.type("Who was interviewed", "Ferryman")
+    tab.click("Save")
+
+    hers = team.producer.open_tab("/")
+    hers.click("Ferryman")
+    expect hers.texts(css(".original")) == ["On SD 1, kept at Studio"]
+    hers.click("More for Ferryman")
+    hers.click("Remove")
+    hers.click("Remove it")
+    expect hers.is_visible("No interviews are noted on this card")
   })
 }

@@ -64,7 +64,12 @@ pub fn copy_of(db: State, user: User, interview_id: Str, drive_id: Str) -> Shown
 }
 
 // These go from best to worst, and all but the first are at risk.
-pub type Risk = safe | still_on_card | card_gone | no_copy_left
+pub table Risk  | label: Str {
+  safe          | "Safe"
+  still_on_card | "At risk"
+  card_gone     | "At risk, card gone"
+  no_copy_left  | "No copy left"
+}
 
 table risk_of(is_safe: Bool, has_card: Bool, has_copy: Bool) -> Risk {
   true  | _     | _     => :safe

@@ -8,6 +8,7 @@ import ./card_screen
 import ./cards_screen
 import ./drive_screen
 import ./drives_screen
+import ./interview_screen
 import ./people_screen
 import ./reset_screens
 import ./sign_in { SignInForm }

@@ -4,6 +4,8 @@ import ../../src/account
 import ../../src/cards { Card }
 import ../../src/places
 import ./device_header { DeviceHeader }
+import ./interview_dialogs { NoteInterviewButton }
+import ./interview_panel { InterviewPanel }
 import ./layout { Shell }
 import ./parts { signed }
 import ./wipe_button { WipeButton }
@@ -15,6 +17,20 @@ view CardScreen(id: Text) at "/cards/{id}" in Shell {
 
   <DeviceHeader device={@card.device} places={@all_places}/>
   <Verdict card={@card} is_producer={@me.is_producer}/>
+  <section>
+    <header>
+      <h2>"On this card"</h2>
+      <NoteInterviewButton card={@card.device}/>
+    </header>
+    if @card.interviews.is_empty() {
+      <p class="empty">
+        "Note each interview as soon as it's recorded. The register can't protect one that it doesn't know of."
+      </p>
+    }
+    for interview in @card.interviews {
+      <InterviewPanel interview={interview} is_producer={@me.is_producer}/>
+    }
+  </section>
 }
 
 view Verdict(card: Card, is_producer: Bool) {

@@ -1,7 +1,7 @@
 // Small things that several screens draw.
 import icons { Icon }
 import locale
-import ../../src/shown { ShownDevice, ShownInterview, Signature }
+import ../../src/shown { Risk, ShownDevice, ShownInterview, Signature }
 
 pub fn whereabouts(device: ShownDevice) -> Text { device.place?.name else "Lost" }
 
@@ -31,4 +31,29 @@ pub view Needs(interview: ShownInterview) {
       <span>{step.text}</span>
     </p>
   }
+}
+
+table tone(risk: Risk) -> Literal {
+  :safe                       => "success"
+  :still_on_card              => "warning"
+  :card_gone or :no_copy_left => "danger"
+}
+
+pub view RiskBadge(risk: Risk) { <span class="badge {tone(risk)}">{risk.label}</span> }
+
+// Says what has become of the recording on the card.
+pub view Original(interview: ShownInterview) {
+  live card = interview.card
+
+  <span class="original">
+    if interview.wiped is none { "On " } else { "Wiped from " }
+    <a href="/cards/{@card.id}">{@card.details.label}</a>
+    if interview.wiped is some(wipe) {
+      " by {signed(wipe)}"
+    } else if @card.place is some(place) {
+      ", kept at {place.name}"
+    } else {
+      ", which is lost"
+    }
+  </span>
 }

@@ -1,0 +1,73 @@
+// The dialogs that note an interview, and correct one.
+import editing { Draft }
+import icons { Icon }
+import locale
+import ../../src/interviews
+import ../../src/records { InterviewDetails }
+import ../../src/shown { ShownDevice, ShownInterview }
+import ./forms { Field, FormButtons, FormDialog }
+
+pub view NoteInterviewButton(card: ShownDevice) {
+  var is_open = false
+
+  <button on.click={@is_open = true}><Icon name={icons.mic}/>"Note an interview"</button>
+  if @is_open {
+    <NewInterviewDialog card={card} on.close={@is_open = false}/>
+  }
+}
+
+view NewInterviewDialog(card: ShownDevice, on.close) {
+  var today = locale.local_date(Clock.now())
+  var draft = Draft<InterviewDetails>.blank()
+    .preset((edit new) => if @today is some(day) { new.recorded_on.set(day) })
+
+  <FormDialog title="New interview on {card.details.label}" on.close={on.close()}>
+    <form
+      edits={edit @draft}
+      key={card.id}
+      on.submit={
+        _ = await Server.interviews.add(card.id, form)
+        on.close()
+      }
+    >
+      <InterviewFields details={edit @draft}/>
+      <FormButtons submit="Note it" on.cancel={on.close()}/>
+    </form>
+  </FormDialog>
+}
+
+pub view EditInterviewDialog(interview: ShownInterview, on.close) {
+  var draft = Draft.of(interview.details)
+
+  <FormDialog title="Edit this interview" on.close={on.close()}>
+    <form
+      edits={edit @draft}
+      key={interview.id}
+      on.submit={
+        await Server.interviews.update(interview.id, form)
+        on.close()
+      }
+    >
+      <InterviewFields details={edit @draft}/>
+      <FormButtons submit="Save" on.cancel={on.close()}/>
+    </form>
+  </FormDialog>
+}
+
+view InterviewFields(edit details: Draft<InterviewDetails>) {
+  <Field
+    label="Who was interviewed"
+    value={edit @details.title}
+    required
+    autofocus
+    autocomplete="off"
+  />
+  <Field label="Recorded on" type="date" value={edit @details.recorded_on} required/>
+  <Field label="Program" value={edit @details.program} placeholder="Optional"/>
+  <Field
+    label="Note"
+    value={edit @details.note}
+    placeholder="File names, or what to listen for"
+    autocomplete="off"
+  />
+}

@@ -1,0 +1,63 @@
+// An interview, with its copies and what it still lacks.
+import calls
+import icons { Icon }
+import locale
+import router
+import widgets/dialog
+import widgets/menus
+import ../../src/interviews
+import ../../src/shown { ShownInterview }
+import ./interview_dialogs { EditInterviewDialog }
+import ./parts { Lamps, Needs, RiskBadge }
+
+pub view InterviewPanel(interview: ShownInterview, is_producer: Bool) {
+  live details = interview.details
+
+  <article class="card stack interview">
+    <header class="row">
+      <hgroup>
+        <h3>{@details.title}</h3>
+        <p class="muted">
+          if not @details.program.is_blank() { "{@details.program} · " }
+          "Recorded {locale.date(@details.recorded_on)}"
+        </p>
+      </hgroup>
+      <div class="row end">
+        <Lamps interview={interview}/>
+        <RiskBadge risk={interview.risk}/>
+        <InterviewMenu interview={interview} is_producer={is_producer}/>
+      </div>
+    </header>
+    if not @details.note.is_blank() { <p>{@details.note}</p> }
+    <Needs interview={interview}/>
+  </article>
+}
+
+view InterviewMenu(interview: ShownInterview, is_producer: Bool) {
+  live decision = calls.deciding_on(interview)
+  var is_editing = false
+
+  fn remove() {
+    detail = "It will no longer stop its card from being wiped, and its copies will be forgotten."
+    if await dialog.confirm(
+      "Remove “{interview.details.title}”?",
+      detail: detail,
+      accept: "Remove it",
+      is_destructive: true,
+    ) {
+      await Server.interviews.remove(@decision.seen)
+      router.replace("/cards/{interview.card.id}")
+    }
+  }
+
+  <menus.Menu class="ghost icon small" aria-label="More for {interview.details.title}">
+    view label() { <Icon name={icons.ellipsis}/> }
+    <menus.MenuItem on.click={@is_editing = true}>"Edit"</menus.MenuItem>
+    if is_producer {
+      <menus.MenuItem on.click={await remove()}>"Remove"</menus.MenuItem>
+    }
+  </menus.Menu>
+  if @is_editing {
+    <EditInterviewDialog interview={interview} on.close={@is_editing = false}/>
+  }
+}

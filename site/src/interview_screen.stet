@@ -1,0 +1,18 @@
+// One interview, which can still be copied and checked here after its card has been wiped.
+import ../../src/account
+import ../../src/interviews
+import ./interview_panel { InterviewPanel }
+import ./layout { Shell }
+import ./parts { Original }
+
+view InterviewScreen(id: Text) at "/interviews/{id}" in Shell {
+  live me = await Server.account.me()
+  live interview = await Server.interviews.one(id)
+
+  <title>{@interview.details.title}</title>
+  <hgroup>
+    <h1>{@interview.details.title}</h1>
+    <p><Original interview={@interview}/></p>
+  </hgroup>
+  <InterviewPanel interview={@interview} is_producer={@me.is_producer}/>
+}
