@@ -1,3 +1,4 @@
+import test_tabs { css }
 import server/scenarios { wait }
 import ./devices
 import ./helpers { Team }
@@ -68,5 +69,68 @@ test "a drive can't be removed until its copies have gone, as they do with their
     expect team.ann.send(removing_drive) fails e and e.kind is :invalid
     team.producer.send(Server.interviews.remove(Seen.of(team.interview(id))))
     team.ann.send(removing_drive)
+  })
+}
+
+// ## Through the page
+
+test "an assistant copies a card to two places and listens, and only then is it safe"
+    with test_tabs {
+  play(() => {
+    team = Team()
+    for title in ["Ferryman", "Baker"] { _ = team.note(title) }
+    tab = team.ann.open_tab("/cards/{team.card}")
+    for drive in ["Red (Studio)", "Blue (Home)"] {
+      tab.click("Record copying them all")
+      tab.type("Copied to", drive)
+      tab.click("Record")
+    }
+
+    for name in ["Ferryman on Red", "Ferryman on Blue", "Baker on Blue"] {
+      tab.click("Sounds good: {name}")
+    }
+
+    expect tab.is_visible("At risk: 1 of 2 interviews.")
+    expect tab.texts(css(".copy .status")) == ["Checked", "Checked", "Not heard yet", "Checked"]
+    expect tab.texts(css(".need")) == ["Listen to the copy on Red (Studio)."]
+    tab.click("Sounds good: Baker on Red")
+    expect tab.is_visible("Safe to wipe")
+  })
+}
+
+test "only the interviews that were shown and ticked are recorded as copied" with test_tabs {
+  play(() => {
+    team = Team()
+    (ferryman, baker) = (team.note("Ferryman"), team.note("Baker"))
+    tab = team.producer.open_tab("/cards/{team.card}")
+    tab.click("Record copying them all")
+    latecomer = team.note("Latecomer")
+    wait(5s)
+    tab.click("Baker")
+    tab.type("Copied to", "Red (Studio)")
+    tab.click("Record")
+    expect [ferryman, baker, latecomer].map(id => team.interview(id).copies.size) == [1, 0, 0]
+  })
+}
+
+test "a copy that turns out faulty stops counting, and can be made again or removed"
+    with test_tabs {
+  play(() => {
+    team = Team()
+    tab = team.ann.open_tab("/interviews/{team.note_safely("Ferryman")}")
+    tab.click("More for Ferryman on Blue")
+    tab.click("Report a fault")
+    tab.type("What's wrong with it", "Only one channel")
+    tab.click("Mark faulty")
+    expect tab.texts(css("main .badge, .copy .status")) == ["At risk", "Checked", "Faulty"]
+    expect tab.is_visible("Only one channel")
+
+    tab.click("Record a copy of Ferryman")
+    tab.type("Copied to", "Blue (Home)")
+    tab.click("Record")
+    tab.click("More for Ferryman on Red")
+    tab.click("Remove this copy")
+    tab.click("Remove it")
+    expect tab.texts(css(".copy .what, .copy .status")) == ["Blue (Home)", "Not heard yet"]
   })
 }

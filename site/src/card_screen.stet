@@ -8,6 +8,7 @@ import ./interview_dialogs { NoteInterviewButton }
 import ./interview_panel { InterviewPanel }
 import ./layout { Shell }
 import ./parts { signed }
+import ./record_copies { RecordCopiesButton }
 import ./wipe_button { WipeButton }
 
 view CardScreen(id: Text) at "/cards/{id}" in Shell {
@@ -20,6 +21,9 @@ view CardScreen(id: Text) at "/cards/{id}" in Shell {
   <section>
     <header>
       <h2>"On this card"</h2>
+      if @card.interviews.size > 1 {
+        <RecordCopiesButton label="Record copying them all" interviews={@card.interviews}/>
+      }
       <NoteInterviewButton card={@card.device}/>
     </header>
     if @card.interviews.is_empty() {

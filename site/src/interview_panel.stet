@@ -7,8 +7,10 @@ import widgets/dialog
 import widgets/menus
 import ../../src/interviews
 import ../../src/shown { ShownInterview }
+import ./copy_row { CopyRow }
 import ./interview_dialogs { EditInterviewDialog }
-import ./parts { Lamps, Needs, RiskBadge }
+import ./parts { Lamps, Needs, RiskBadge, whereabouts }
+import ./record_copies { RecordCopiesButton }
 
 pub view InterviewPanel(interview: ShownInterview, is_producer: Bool) {
   live details = interview.details
@@ -29,7 +31,25 @@ pub view InterviewPanel(interview: ShownInterview, is_producer: Bool) {
       </div>
     </header>
     if not @details.note.is_blank() { <p>{@details.note}</p> }
-    <Needs interview={interview}/>
+    if not interview.copies.is_empty() {
+      <ul class="list">
+        for held in interview.copies key held.drive.id {
+          <CopyRow held={held} title={@details.title}>
+            <a href="/drives/{held.drive.id}">{held.drive.details.label}</a>
+            " ({whereabouts(held.drive)})"
+          </CopyRow>
+        }
+      </ul>
+    }
+    <div class="row">
+      <div><Needs interview={interview}/></div>
+      <RecordCopiesButton
+        class="small end"
+        label="Record a copy"
+        aria-label="Record a copy of {@details.title}"
+        interviews={[interview]}
+      />
+    </div>
   </article>
 }
 

@@ -1,0 +1,101 @@
+// One copy in a list, with the buttons that say how it sounded.
+import calls
+import icons { Icon }
+import widgets/dialog
+import widgets/menus
+import ../../src/copies
+import ../../src/shown { ShownCopy, Sound }
+import ./forms { Field, FormButtons, FormDialog }
+import ./parts { signed }
+
+// `title` is its interview's. `children` is the row's heading, which depends on the list.
+pub view CopyRow(held: ShownCopy, title: Str, children: view()) {
+  <li class="copy" tabindex="-1">
+    <div>
+      <span class="what">children()</span>
+      <small>
+        "Copied by {signed(held.made)}"
+        if held.heard is some(heard) { " · Heard by {signed(heard)}" }
+      </small>
+      if not held.problem.is_blank() { <small class="danger">{held.problem}</small> }
+    </div>
+    <div class="row actions">
+      (word, tone) = status_of(held.sound, is_lost: held.drive.place is none)
+      <span class="status {tone}">{word}</span>
+      <CopyButtons held={held} name="{title} on {held.drive.details.label}"/>
+    </div>
+  </li>
+}
+
+table status_of(sound: Sound, is_lost: Bool) -> (Str, Literal) {
+  _        | true  => ("Drive lost", "danger")
+  :unheard | false => ("Not heard yet", "warning")
+  :good    | false => ("Checked", "success")
+  :faulty  | false => ("Faulty", "danger")
+}
+
+view CopyButtons(held: ShownCopy, name: Str) {
+  live decision = calls.deciding_on(held)
+  live can_be_played = held.drive.place is not none
+  var is_reporting = false
+
+  fn remove() {
+    detail = "Do this if it has been deleted from the drive, or was never there."
+    if await dialog.confirm(
+      "Remove the copy of {name}?",
+      detail: detail,
+      accept: "Remove it",
+      is_destructive: true,
+    ) {
+      await Server.copies.remove(@decision.seen)
+    }
+  }
+
+  if @can_be_played and held.sound is :unheard {
+    <button
+      class="small"
+      aria-label="Sounds good: {name}"
+      on.click={await Server.copies.mark_good(@decision.seen)}
+    >
+      <Icon name={icons.headphones}/>
+      "Sounds good"
+    </button>
+    <button class="small ghost" aria-label="Faulty: {name}" on.click={@is_reporting = true}>
+      "Faulty"
+    </button>
+  }
+  <menus.Menu class="ghost icon small" aria-label="More for {name}">
+    view label() { <Icon name={icons.ellipsis}/> }
+    if @can_be_played and held.sound != :unheard {
+      <menus.MenuItem on.click={await Server.copies.mark_good(@decision.seen)}>
+        "I listened again, and it's good"
+      </menus.MenuItem>
+      <menus.MenuItem on.click={@is_reporting = true}>"Report a fault"</menus.MenuItem>
+    }
+    <menus.MenuItem on.click={await remove()}>"Remove this copy"</menus.MenuItem>
+  </menus.Menu>
+  if @is_reporting {
+    <FaultDialog held={held} name={name} on.close={@is_reporting = false}/>
+  }
+}
+
+view FaultDialog(held: ShownCopy, name: Str, on.close) {
+  <FormDialog title="A fault in {name}" on.close={on.close()}>
+    <form
+      on.submit={
+        await Server.copies.mark_faulty(held.interview_id, held.drive.id, form)
+        on.close()
+      }
+    >
+      <Field
+        label="What's wrong with it"
+        name="problem"
+        placeholder="Cuts out after 12 minutes"
+        autofocus
+        autocomplete="off"
+      />
+      <p class="muted">"It won't count until it's copied again, or someone finds it good."</p>
+      <FormButtons submit="Mark faulty" on.cancel={on.close()}/>
+    </form>
+  </FormDialog>
+}
