@@ -58,3 +58,11 @@ pub fn State.wipe_of(self, _user: User, round: Round) -> Stamp? { @wipes.get(rou
 pub fn State.last_wipe(self, _user: User, card_id: Str) -> Stamp? {
   @wipes.all().under(card_id).reversed().limit(1).values().first()
 }
+
+pub fn State.interviews_at_risk(self, _user: User) -> List<Text> {
+  claim every id: Text {
+    result.has(id) == (@interviews.row(id) is not none and not @is_safely_copied(id))
+  }
+
+  @interviews.all().keys().filter(id => not @is_safe(id))
+}

@@ -11,6 +11,7 @@ import ./interviews
 import ./people
 import ./places
 import ./reset
+import ./risks
 import ./state { database }
 
 // To keep one user from filling the server, add `calls_per_tenant` (`stet doc OVERLOAD`).
@@ -31,6 +32,7 @@ pub fn add(edit router: backend.Router) {
   people.add_routes(edit router)
   places.add_routes(edit router)
   reset.add_routes(edit router)
+  risks.add_routes(edit router)
   backend.add_sign_out(edit router, database)
   router.background(() => account_mail.send_links(database))
 }

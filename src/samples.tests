@@ -14,6 +14,7 @@ pub fn busy_week() -> Team {
   team.copy_and_check(pilot, team.red)
   team.copy_and_check(pilot, travel)
   team.wipe()
+  team.lose(travel)
 
   // SD 2 is safe.
   second = add_device(team.ann, :card, "SD 2", team.studio)

@@ -11,6 +11,7 @@ import ./drives_screen
 import ./interview_screen
 import ./people_screen
 import ./reset_screens
+import ./risks_screen
 import ./sign_in { SignInForm }
 
 // The page's settings, which an ordinary app leaves as they are.

@@ -1,7 +1,9 @@
 // The first screen, which says which cards can be reused.
+import icons { Icon }
 import ../../src/account
 import ../../src/cards { Card, CardStatus }
 import ../../src/places
+import ../../src/risks
 import ./card_tile { CardTile }
 import ./device_dialogs { AddDeviceButton }
 import ./layout { Shell }
@@ -24,6 +26,7 @@ view CardsScreen() at "/" in Shell {
   live me = await Server.account.me()
   live all_places = await Server.places.list()
   live all_cards = await Server.cards.list()
+  live tally = await Server.risks.tally()
   live safe_count = @all_cards.count(card => card.status is :safe)
 
   <title>"Cards"</title>
@@ -40,6 +43,7 @@ view CardsScreen() at "/" in Shell {
     if not @all_places.is_empty() { <AddDeviceButton kind={:card} places={@all_places}/> }
   </header>
   if @all_cards.is_empty() { <FirstSteps/> }
+  if @tally.without_card > 0 { <Alarm count={@tally.without_card}/> }
   <div class="board">
     for status in CardStatus.all key status {
       group = @all_cards.filter(card => card.status == status)
@@ -47,6 +51,18 @@ view CardsScreen() at "/" in Shell {
         <CardGroup status={status} group={group} is_producer={@me.is_producer}/>
       }
     }
+  </div>
+}
+
+view Alarm(count: Int) {
+  <div class="banner is-lost">
+    <Icon name={icons.siren}/>
+    <p>
+      <strong>
+        "{count.with_noun("interview is", "interviews are")} at risk, with no card to fall back on"
+      </strong>
+    </p>
+    <a class="button" href="/at-risk">"See which"</a>
   </div>
 }
 

@@ -7,6 +7,7 @@ import widgets/menus
 import widgets/toasts
 import widgets/tooltips
 import ../../src/account
+import ../../src/risks
 import ./sign_in { SignInAgain }
 import ./wipe_button { WipeQuestion }
 
@@ -38,6 +39,7 @@ pub view Porch(children: view()) {
 // Goes around the register's screens.
 pub view Shell(children: view()) in Layout {
   live me = await Server.account.me()
+  live tally = await Server.risks.tally()
 
   // A drive that's marked lost on one screen changes what's safe on every other.
   task live { await Server.follow_changes() }
@@ -45,7 +47,7 @@ pub view Shell(children: view()) in Layout {
   <div class="shell">
     <header>
       <a class="brand" href="/"><Icon name={icons.card_sim}/>"Safe to Wipe"</a>
-      <Navigation/>
+      <Navigation at_risk={@tally.at_risk}/>
       <menus.Menu class="ghost end" aria-label="Your menu">
         view label() {
           <Avatar name={@me.name}/> <span class="wide-only">{@me.name}</span>
@@ -60,12 +62,19 @@ pub view Shell(children: view()) in Layout {
   </div>
 }
 
-view Navigation() {
+view Navigation(at_risk: Int) {
   live section = router.segments().first() else "cards"
 
   <nav>
     <a href="/" aria-current={if @section == "cards" { "page" }}>
       <Icon name={icons.card_sim}/>"Cards"
+    </a>
+    <a href="/at-risk" aria-current={if @section == "at-risk" { "page" }}>
+      <Icon name={icons.triangle_alert}/>
+      "At risk"
+      if at_risk > 0 {
+        <span id="risk-count" class="badge warning">"{at_risk}"</span>
+      }
     </a>
     <a href="/drives" aria-current={if @section == "drives" { "page" }}>
       <Icon name={icons.hard_drive}/>"Drives"

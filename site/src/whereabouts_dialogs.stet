@@ -1,12 +1,16 @@
 // The dialogs that mark a card or a drive moved, found or lost.
 import calls
 import ../../src/devices
+import ../../src/records { Whereabouts }
+import ../../src/risks
 import ../../src/shown { ShownDevice, ShownPlace }
 import ./device_dialogs { PlaceSelect }
 import ./forms { FormButtons, FormDialog }
+import ./parts { RiskBadge }
 
 pub view MoveDialog(device: ShownDevice, places: [ShownPlace], on.close) {
   live decision = calls.deciding_on(device)
+  var chosen_id = ""
 
   <FormDialog title="Where is {device.details.label} now?" on.close={on.close()}>
     <form
@@ -15,7 +19,13 @@ pub view MoveDialog(device: ShownDevice, places: [ShownPlace], on.close) {
         on.close()
       }
     >
-      <PlaceSelect places={places.filter(place => place.id != device.place?.id)}/>
+      <PlaceSelect
+        places={places.filter(place => place.id != device.place?.id)}
+        on.change={@chosen_id = value}
+      />
+      if not @chosen_id.is_empty() {
+        <Forecast id={device.id} whereabouts={:kept(@chosen_id)}/>
+      }
       <FormButtons submit="Save" on.cancel={on.close()}/>
     </form>
   </FormDialog>
@@ -30,7 +40,29 @@ pub view LostDialog(device: ShownDevice, on.close) {
       }
     >
       <p>"Say so if it's missing, stolen or broken. You can mark it found later."</p>
+      <Forecast id={device.id} whereabouts={:lost}/>
       <FormButtons submit="Yes, it's lost" on.cancel={on.close()}/>
     </form>
   </FormDialog>
+}
+
+view Forecast(id: Text, whereabouts: Whereabouts) {
+  live forecast = Server.risks.forecast(id, whereabouts)
+
+  <div role="status">
+    if @forecast is some(consequences) {
+      <p class="muted">
+        if consequences.is_empty() {
+          "That doesn't change what's at risk."
+        } else {
+          "These interviews will then be:"
+        }
+      </p>
+      <ul class="list">
+        for change in consequences {
+          <li><div>{change.title}</div><RiskBadge risk={change.risk}/></li>
+        }
+      </ul>
+    }
+  </div>
 }

@@ -1,0 +1,53 @@
+// Every interview that isn't safe, with the most urgent first.
+import icons { Icon }
+import ../../src/risks
+import ../../src/shown { Risk, ShownInterview }
+import ./layout { Shell }
+import ./parts { Lamps, Needs, Original }
+
+table heading(risk: Risk) -> Str {
+  :no_copy_left  => "No copy left"
+  :card_gone     => "The card is gone, so do these first"
+  :still_on_card => "Still on their cards"
+  :safe          => "Safe"
+}
+
+view RisksScreen() at "/at-risk" in Shell {
+  live at_risk = await Server.risks.list()
+
+  <title>"At risk"</title>
+  <hgroup>
+    <h1>"At risk"</h1>
+    <p>
+      "An interview is listed here while it lacks checked copies on two drives in different places."
+    </p>
+  </hgroup>
+  if @at_risk.is_empty() {
+    <div class="banner is-safe">
+      <Icon name={icons.shield_check}/><p><strong>"Nothing is at risk"</strong></p>
+    </div>
+  }
+  for risk in Risk.all.reversed() key risk {
+    group = @at_risk.filter(it => it.risk == risk)
+    if group.is_empty() { continue }
+    <section>
+      <h2 class.danger={risk != :still_on_card}>{heading(risk)}</h2>
+      <div class="tiles">
+        for interview in group { <RiskTile interview={interview}/> }
+      </div>
+    </section>
+  }
+}
+
+view RiskTile(interview: ShownInterview) {
+  <article class="card stack">
+    <hgroup>
+      <div class="row">
+        <h3><a href="/interviews/{interview.id}">{interview.details.title}</a></h3>
+        <span class="end"><Lamps interview={interview}/></span>
+      </div>
+      <p><Original interview={interview}/></p>
+    </hgroup>
+    <Needs interview={interview}/>
+  </article>
+}

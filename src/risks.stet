@@ -1,0 +1,43 @@
+// Which interviews are at risk, and how a move or a loss would change that.
+import server/backend { User }
+import ./records { Device, Whereabouts }
+import ./shown { Risk, ShownInterview }
+import ./state { State }
+
+// The most urgent come first, and then the oldest.
+export query list(user: User, db: State) -> List<ShownInterview> {
+  listed = db.interviews_at_risk(user).map(id => shown.interview(db, user, id))
+  listed.sorted_by(it => (-Int(it.risk), it.details.recorded_on))
+}
+
+// `without_card` is how many of those at risk have no original to fall back on.
+pub data Tally { at_risk: Int, without_card: Int }
+
+export query tally(user: User, db: State) -> Tally {
+  risks = db.interviews_at_risk(user).map(id => shown.interview(db, user, id).risk)
+  Tally { at_risk: risks.size, without_card: risks.count(risk => risk != :still_on_card) }
+}
+
+pub data Consequence { key interview_id: Text, title: Text, risk: Risk }
+
+// Returns the interviews whose risk would change if a card or a drive were somewhere else. It tries
+// that on a copy of the register, so the forecast comes from the same code as the real answer.
+export query forecast(
+  user: User,
+  db: State,
+  id: Text,
+  whereabouts: Whereabouts,
+) -> List<Consequence> {
+  var imagined = copy db
+  imagined.devices.put(id, Device { ..db.device(user, id), whereabouts })
+
+  var consequences = List<Consequence>()
+  for interview_id in db.interviews_on_card(user, id) + db.interviews_on_drive(user, id) {
+    after = shown.interview(imagined, user, interview_id)
+    if after.risk != shown.interview(db, user, interview_id).risk {
+      consequences.push(Consequence { interview_id, title: after.details.title, risk: after.risk })
+    }
+  }
+
+  consequences
+}

@@ -1,0 +1,62 @@
+import test_tabs { css }
+import server/scenarios { becomes_true }
+import ./helpers { Team }
+import ./main { play }
+import ./samples { busy_week }
+
+with scenarios
+
+test "the interviews at risk are counted, and listed with the most urgent first" with test_tabs {
+  play(() => {
+    tab = busy_week().ann.open_tab("/")
+    expect tab.texts(css("#risk-count")) == ["5"]
+    expect tab.is_visible("2 interviews are at risk, with no card to fall back on")
+    tab.click("See which")
+    expect tab.texts(css("main h2, main h3")) == [
+      "No copy left", "Fish auction",
+      "The card is gone, so do these first", "Harbour pilot",
+      "Still on their cards", "Lighthouse keeper", "Lifeboat crew", "Chapel choir",
+    ]
+    expect tab.texts(css(".original"))[..3] == [
+      "On SD 5, which is lost",
+      "Wiped from SD 1 by Producer, Mar 1, 2027",
+      "On SD 3, kept at Home",
+    ]
+  })
+}
+
+test "a move or a loss shows at once on another screen, even after the wipe" with test_tabs {
+  play(() => {
+    team = Team()
+    _ = team.note_safely("Ferryman")
+    team.wipe()
+    tab = team.producer.open_tab("/at-risk")
+    expect tab.is_visible("Nothing is at risk")
+
+    if each(true, false) { team.lose(team.blue) } else { team.move(team.blue, team.studio) }
+    expect becomes_true(2s, () => tab.texts(css("main h3")) == ["Ferryman"])
+    team.move(team.blue, team.home)
+    expect becomes_true(2s, () => tab.is_visible("Nothing is at risk"))
+  })
+}
+
+test "a dialog says what a move or a loss would do, and changes nothing until it's saved"
+    with test_tabs {
+  play(() => {
+    tab = busy_week().ann.open_tab("/drives")
+    tab.click("Red")
+    tab.click("Move")
+    tab.type("Kept at", "Home")
+    expect tab.texts(css("dialog li > *"))
+      == ["Ferry skipper", "At risk", "Net mender", "At risk", "Lifeboat crew", "Safe"]
+    tab.click("Cancel")
+    tab.reload()
+    expect tab.texts(css("#risk-count")) == ["5"]
+
+    tab.click("Mark lost")
+    expect tab.texts(css("dialog li > *"))
+      == ["Harbour pilot", "No copy left", "Ferry skipper", "At risk", "Net mender", "At risk"]
+    tab.click("Yes, it's lost")
+    expect tab.texts(css("#risk-count")) == ["7"]
+  })
+}
