@@ -11,6 +11,8 @@ h1, h2, h3, p, li { overflow-wrap: anywhere }
 
 article.card :is(p, h2, h3, ul, header) { margin-block: 0 }
 
+.what { font-weight: 550 }
+
 .tiles {
   display: grid;
   grid-template-columns: repeat(auto-fill, minmax(min(100%, 20rem), 1fr));

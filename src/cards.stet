@@ -1,6 +1,5 @@
 // Which cards can be reused, and marking one wiped.
 import calls { Seen }
-import extra/text_order
 import server/backend { Tx, User }
 import ./records { Stamp }
 import ./shown { ShownDevice, ShownInterview, Signature }
@@ -19,9 +18,7 @@ pub data Card {
 }
 
 export query list(user: User, db: State) -> List<Card> {
-  var listed = db.device_ids(user, :card).map(id => describe(db, user, id))
-  text_order.sort_by(edit listed, card => card.device.details.label)
-  listed
+  shown.devices(db, user, :card).map(card => describe(db, user, card.id))
 }
 
 export query one(user: User, db: State, id: Text) -> Card { describe(db, user, id) }

@@ -1,15 +1,12 @@
 // Listing cards and drives, and saying where they are.
 import calls { Edit, Seen }
-import extra/text_order
 import server/backend { Tx, User }
 import ./records { Device, DeviceDetails, Kind, Stamp, Whereabouts, label_key }
 import ./shown { ShownDevice }
 import ./state { State }
 
 export query list(user: User, db: State, kind: Kind) -> List<ShownDevice> {
-  var listed = db.device_ids(user, kind).map(id => shown.device(db, user, id))
-  text_order.sort_by(edit listed, device => device.details.label)
-  listed
+  shown.devices(db, user, kind)
 }
 
 export mutation add(

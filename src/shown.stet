@@ -1,4 +1,5 @@
 // The register's rows as the page is given them, with names in place of ids.
+import extra/text_order
 import server/backend { User }
 import ./account
 import ./records { Device, DeviceDetails, InterviewDetails, Kind, Label, Stamp }
@@ -30,6 +31,13 @@ pub fn device(db: State, user: User, id: Str) -> ShownDevice {
   }
 
   ShownDevice { id, kind, details, place, placed: signature(db, placed) }
+}
+
+// They're in the order of their labels, with "SD 2" before "SD 10".
+pub fn devices(db: State, user: User, kind: Kind) -> List<ShownDevice> {
+  var listed = db.device_ids(user, kind).map(id => device(db, user, id))
+  text_order.sort_by(edit listed, it => it.details.label)
+  listed
 }
 
 pub type Sound = unheard | good | faulty

@@ -9,6 +9,7 @@ import ./cards_screen
 import ./drive_screen
 import ./drives_screen
 import ./interview_screen
+import ./listening_screen
 import ./people_screen
 import ./reset_screens
 import ./risks_screen

@@ -1,4 +1,3 @@
 .copy { flex-wrap: wrap }
 .copy > div:first-child { flex: 1 1 16rem }
 .copy > .actions { flex: 0 1 auto }
-.what { font-weight: 550 }

@@ -4,9 +4,21 @@ import icons { Icon }
 import widgets/dialog
 import widgets/menus
 import ../../src/copies
+import ../../src/drives { ListedCopy }
 import ../../src/shown { ShownCopy, Sound }
 import ./forms { Field, FormButtons, FormDialog }
-import ./parts { signed }
+import ./parts { RiskBadge, signed }
+
+pub view CopiesOnDrive(listed: [ListedCopy]) {
+  <ul class="list">
+    for row in listed key row.held.interview_id row_height 64 {
+      <CopyRow held={row.held} title={row.title}>
+        <a href="/interviews/{row.held.interview_id}">{row.title}</a>
+        if row.risk != :safe { " " <RiskBadge risk={row.risk}/> }
+      </CopyRow>
+    }
+  </ul>
+}
 
 // `title` is its interview's. `children` is the row's heading, which depends on the list.
 pub view CopyRow(held: ShownCopy, title: Str, children: view()) {

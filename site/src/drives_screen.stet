@@ -1,16 +1,15 @@
 // The drives, grouped by the place where they're kept.
 import icons { Icon }
-import ../../src/devices
+import ../../src/drives { DriveSummary }
 import ../../src/places
-import ../../src/shown { ShownDevice }
 import ./device_dialogs { AddDeviceButton }
 import ./layout { Shell }
 import ./place_dialogs { AddPlaceButton, PlaceMenu }
 
 view DrivesScreen() at "/drives" in Shell {
   live all_places = await Server.places.list()
-  live drives = await Server.devices.list(:drive)
-  live lost = @drives.filter(drive => drive.place is none)
+  live all_drives = await Server.drives.list()
+  live lost = @all_drives.filter(drive => drive.device.place is none)
 
   <title>"Drives and places"</title>
   <header>
@@ -34,26 +33,35 @@ view DrivesScreen() at "/drives" in Shell {
           <h2>{place.name}</h2>
           <PlaceMenu place={place}/>
         </header>
-        <DriveList drives={@drives.filter(drive => drive.place?.id == place.id)}/>
+        <DriveList listed={@all_drives.filter(drive => drive.device.place?.id == place.id)}/>
       </article>
     }
     if not @lost.is_empty() {
       <article class="card stack place lost">
         <header class="row"><Icon name={icons.map_pin_off}/><h2>"Lost"</h2></header>
-        <DriveList drives={@lost}/>
+        <DriveList listed={@lost}/>
       </article>
     }
   </div>
 }
 
-view DriveList(drives: [ShownDevice]) {
-  if drives.is_empty() { <p class="muted">"No drives are kept here."</p> }
+view DriveList(listed: [DriveSummary]) {
+  if listed.is_empty() { <p class="muted">"No drives are kept here."</p> }
   <ul class="list">
-    for drive in drives {
+    for drive in listed key drive.device.id {
       <li>
         <Icon name={icons.hard_drive}/>
-        <div><a href="/drives/{drive.id}">{drive.details.label}</a></div>
+        <div>
+          <a class="what" href="/drives/{drive.device.id}">{drive.device.details.label}</a>
+          <small>{describe_copies(drive)}</small>
+        </div>
       </li>
     }
   </ul>
+}
+
+fn describe_copies(drive: DriveSummary) -> Text {
+  counts = [(drive.checked, "checked"), (drive.unheard, "not heard"), (drive.faulty, "faulty")]
+  phrases = counts.filter(it => it.0 > 0).map(((count, words)) => "{count} {words}")
+  if phrases.is_empty() { "No copies yet" } else { phrases.join(", ") }
 }

@@ -76,6 +76,9 @@ view Navigation(at_risk: Int) {
         <span id="risk-count" class="badge warning">"{at_risk}"</span>
       }
     </a>
+    <a href="/listening" aria-current={if @section == "listening" { "page" }}>
+      <Icon name={icons.headphones}/>"Listen"
+    </a>
     <a href="/drives" aria-current={if @section == "drives" { "page" }}>
       <Icon name={icons.hard_drive}/>"Drives"
     </a>
