@@ -19,6 +19,8 @@ pub fn State.device(self, _user: User, id: Str) -> Device {
   @devices.get(id) else fail calls.not_found("That card or drive is no longer listed.")
 }
 
+pub fn State.label_of(self, user: User, id: Str) -> Text { @device(user, id).details.label }
+
 pub fn State.device_ids(self, _user: User, kind: Kind) -> List<Text> {
   @devices.all().keys().filter(id => @devices.get(id)?.kind == kind)
 }
@@ -31,6 +33,8 @@ pub fn State.device_of_kind(self, _user: User, id: Str, kind: Kind) -> Device {
 pub fn State.interview(self, _user: User, id: Str) -> Interview {
   @interviews.get(id) else fail calls.not_found("That interview is no longer in the register.")
 }
+
+pub fn State.title_of(self, user: User, id: Str) -> Text { @interview(user, id).details.title }
 
 pub fn State.has_held_interviews(self, _user: User, card_id: Str) -> Bool {
   @interviews.count_by(it => it.card, card_id) > 0
@@ -65,4 +69,19 @@ pub fn State.interviews_at_risk(self, _user: User) -> List<Text> {
   }
 
   @interviews.all().keys().filter(id => not @is_safe(id))
+}
+
+pub fn State.events(
+  self,
+  _user: User,
+  subject_id: Text?,
+  cursor: Str,
+  limit: Int,
+) -> store.Page<(Text, Event)> {
+  id = subject_id
+    else return @history.all().reversed().page(cursor, limit, (key, event) => (key, event))
+  @history
+    .all_with_key(it => it.subject, id)
+    .reversed()
+    .page(cursor, limit, (key, event) => (key, event))
 }

@@ -35,11 +35,13 @@ export mutation wipe(user: User, edit db: State, edit tx: Tx, seen: Seen<Content
     :lost => fail calls.invalid("That card is marked lost. If you have it, mark it found first.")
   }
 
+  interview_ids = db.interviews_on_card(user, card_id)
   seen.check_unchanged(
-    Contents { card_id, interview_ids: db.interviews_on_card(user, card_id) },
+    Contents { card_id, interview_ids },
     message: "What's on this card has changed. Cancel, and look at it again before you erase it.",
   )
   db.wipes.insert(db.current_round(card_id), Stamp(tx))
+  db.log(edit tx, "marked {db.label_of(user, card_id)} wiped", interview_ids + [card_id])
 }
 
 fn describe(db: State, user: User, id: Text) -> Card {
@@ -69,8 +71,8 @@ fn status_of(db: State, user: User, card_id: Text) -> CardStatus {
 }
 
 fn why_not_safe(db: State, user: User, card_id: Text) -> Text {
-  label = db.device(user, card_id).details.label
+  label = db.label_of(user, card_id)
   at_risk = db.interviews_on_card(user, card_id).filter(id => not db.is_safe(id))
-  titles = at_risk.map(id => "“{db.interview(user, id).details.title}”").join(", ")
+  titles = at_risk.map(id => "“{db.title_of(user, id)}”").join(", ")
   "Don't erase {label}. There aren't checked copies in two places of {titles}."
 }

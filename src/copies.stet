@@ -18,12 +18,13 @@ export mutation record(
   if interview_ids.is_empty() { fail calls.invalid("Tick the interviews that you copied.") }
 
   for id in interview_ids {
-    title = db.interview(user, id).details.title
+    title = db.title_of(user, id)
     if db.copies.get((id, drive_id)) is some(earlier) and earlier.verdict is not :faulty(_, _) {
       fail calls.invalid("A copy of “{title}” has already been recorded on that drive.")
     }
 
     db.copies.put((id, drive_id), DriveCopy { made: Stamp(tx) })
+    db.log(edit tx, "copied “{title}” to {db.label_of(user, drive_id)}", [id, drive_id])
   }
 }
 
@@ -34,6 +35,10 @@ export mutation mark_good(user: User, edit db: State, edit tx: Tx, seen: Seen<Sh
   check_drive_is_in_use(db, user, drive_id)
   seen.check_unchanged(shown.copy_of(db, user, id, drive_id))
   db.copies.put((id, drive_id), DriveCopy { ..saved, verdict: :good(Stamp(tx)) })
+  db.log(edit tx, "listened to {name_of(db, user, id, drive_id)}, and found it good", [
+    id,
+    drive_id,
+  ])
 }
 
 // As with a lost drive, this is taken even from a screen that's out of date.
@@ -47,13 +52,20 @@ export mutation mark_faulty(
 ) {
   saved = db.copy_of(user, id, drive_id)
   db.copies.put((id, drive_id), DriveCopy { ..saved, verdict: :faulty(Stamp(tx), problem) })
+  detail = if problem.is_blank() { "" } else { ": {problem}" }
+  db.log(edit tx, "found a fault in {name_of(db, user, id, drive_id)}{detail}", [id, drive_id])
 }
 
 // For a copy that has been deleted from its drive, or was recorded by mistake.
-export mutation remove(user: User, edit db: State, seen: Seen<ShownCopy>) {
+export mutation remove(user: User, edit db: State, edit tx: Tx, seen: Seen<ShownCopy>) {
   (id, drive_id) = (seen.value.interview_id, seen.value.drive.id)
   seen.check_unchanged(shown.copy_of(db, user, id, drive_id))
   db.copies.remove((id, drive_id))
+  db.log(edit tx, "removed the copy of {name_of(db, user, id, drive_id)}", [id, drive_id])
+}
+
+fn name_of(db: State, user: User, id: Str, drive_id: Str) -> Text {
+  "“{db.title_of(user, id)}” on {db.label_of(user, drive_id)}"
 }
 
 fn check_drive_is_in_use(db: State, user: User, drive_id: Str) {

@@ -19,14 +19,16 @@ export mutation add(
 ) -> Text {
   id = tx.new_id()
   check_label_is_free(db, id, kind, details.label)
-  _ = db.place(user, place_id)
+  place = db.place(user, place_id)
   db.devices.insert(id, Device { kind, details, whereabouts: :kept(place_id), placed: Stamp(tx) })
+  db.log(edit tx, "listed the {kind.name} {details.label}, kept at {place.name}", [id])
   id
 }
 
 export mutation update(
   user: User,
   edit db: State,
+  edit tx: Tx,
   id: Text,
   change: Edit<DeviceDetails>,
 ) -> DeviceDetails {
@@ -34,6 +36,12 @@ export mutation update(
   details = change.over(saved.details)
   check_label_is_free(db, id, saved.kind, details.label)
   db.devices.put(id, Device { ..saved, details })
+  if details.label != saved.details.label {
+    db.log(edit tx, "relabeled {saved.details.label} as {details.label}", [id])
+  } else if details != saved.details {
+    db.log(edit tx, "changed the note on {details.label}", [id])
+  }
+
   details
 }
 
@@ -47,7 +55,6 @@ export mutation move(
 ) {
   id = seen.value.id
   seen.check_unchanged(shown.device(db, user, id))
-  _ = db.place(user, place_id)
   set_whereabouts(edit db, edit tx, user, id, :kept(place_id))
 }
 
@@ -57,7 +64,7 @@ export mutation mark_lost(user: User, edit db: State, edit tx: Tx, id: Text) {
 }
 
 // For one that was listed by mistake.
-export mutation remove(user: User, edit db: State, seen: Seen<ShownDevice>) {
+export mutation remove(user: User, edit db: State, edit tx: Tx, seen: Seen<ShownDevice>) {
   id = seen.value.id
   seen.check_unchanged(shown.device(db, user, id))
   if db.has_held_interviews(user, id) {
@@ -68,13 +75,25 @@ export mutation remove(user: User, edit db: State, seen: Seen<ShownDevice>) {
     fail calls.invalid("This drive has copies on it. If it's gone, mark it lost.")
   }
 
+  db.log(edit tx, "removed {db.label_of(user, id)} from the register")
   db.devices.remove(id)
 }
 
 fn set_whereabouts(edit db: State, edit tx: Tx, user: User, id: Str, whereabouts: Whereabouts) {
   saved = db.device(user, id)
   if saved.whereabouts == whereabouts { return }
+
+  label = saved.details.label
+  news = match (saved.whereabouts, whereabouts) {
+    (:kept(from), :kept(to)) =>
+      "moved {label} from {db.place(user, from).name} to {db.place(user, to).name}"
+    (:kept(from), :lost) => "marked {label} lost. It was last at {db.place(user, from).name}"
+    (:lost, :kept(to)) => "found {label}, which is now at {db.place(user, to).name}"
+    (:lost, :lost) => never
+  }
+
   db.devices.put(id, Device { ..saved, whereabouts, placed: Stamp(tx) })
+  db.log(edit tx, news, [id])
 }
 
 fn check_label_is_free(db: State, id: Str, kind: Kind, label: Str) {

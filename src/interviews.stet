@@ -18,10 +18,11 @@ export mutation add(
   card_id: Text,
   details: InterviewDetails,
 ) -> Text {
-  _ = db.device_of_kind(user, card_id, :card)
+  card = db.device_of_kind(user, card_id, :card)
   check_day_has_come(details.recorded_on, tx.now)
   id = tx.new_id()
   db.add_interview(id, Interview { round: db.current_round(card_id), details, noted: Stamp(tx) })
+  db.log(edit tx, "noted “{details.title}” on {card.details.label}", [id, card_id])
   id
 }
 
@@ -36,6 +37,12 @@ export mutation update(
   details = change.over(saved.details)
   check_day_has_come(details.recorded_on, tx.now)
   db.put_interview(id, Interview { ..saved, details })
+  if details.title != saved.details.title {
+    db.log(edit tx, "renamed “{saved.details.title}” to “{details.title}”", [id])
+  } else if details != saved.details {
+    db.log(edit tx, "corrected the details of “{details.title}”", [id])
+  }
+
   details
 }
 
@@ -43,7 +50,9 @@ export mutation remove(user: User, edit db: State, edit tx: Tx, seen: Seen<Shown
   state.check_is_producer(tx, "remove an interview")
   id = seen.value.id
   seen.check_unchanged(shown.interview(db, user, id))
+  saved = db.interview(user, id)
   db.remove_interview(id)
+  db.log(edit tx, "removed “{saved.details.title}” from the register", [saved.card_id()])
 }
 
 // The team may be recording anywhere, and no clock is more than 14 hours ahead of UTC.

@@ -55,7 +55,7 @@ test "an assistant can't see the team, invite anyone or promote themselves"
 
     tab = ann.open_tab("/")
     tab.click("Your menu")
-    expect tab.texts(css("[role=menuitem]")) == ["Your account", "Sign out"]
+    expect tab.texts(css("[role=menuitem]")) == ["History", "Your account", "Sign out"]
   })
 }
 

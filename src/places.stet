@@ -15,17 +15,26 @@ export mutation add(_user: User, edit db: State, edit tx: Tx, name: Label) -> Te
   id = tx.new_id()
   check_name_is_free(db, id, name)
   db.places.insert(id, Place { name })
+  db.log(edit tx, "listed the place {name}")
   id
 }
 
-export mutation rename(user: User, edit db: State, id: Text, change: Edit<Label>) -> Label {
-  name = change.over(db.place(user, id).name)
+export mutation rename(
+  user: User,
+  edit db: State,
+  edit tx: Tx,
+  id: Text,
+  change: Edit<Label>,
+) -> Label {
+  old_name = db.place(user, id).name
+  name = change.over(old_name)
   check_name_is_free(db, id, name)
   db.places.put(id, Place { name })
+  if name != old_name { db.log(edit tx, "renamed the place {old_name} to {name}") }
   name
 }
 
-export mutation remove(user: User, edit db: State, seen: Seen<ShownPlace>) {
+export mutation remove(user: User, edit db: State, edit tx: Tx, seen: Seen<ShownPlace>) {
   id = seen.value.id
   name = db.place(user, id).name
   seen.check_unchanged(ShownPlace { id, name })
@@ -34,6 +43,7 @@ export mutation remove(user: User, edit db: State, seen: Seen<ShownPlace>) {
   }
 
   db.places.remove(id)
+  db.log(edit tx, "removed the place {name}")
 }
 
 fn check_name_is_free(db: State, id: Str, name: Str) {

@@ -106,3 +106,17 @@ pub data CopyIndexes { drive: store.Index<Text> }
 pub CopyIndexes is store.Indexes<CopyKey, DriveCopy> {
   fn add_keys(edit self, key: CopyKey, _row: DriveCopy) { @drive.add(key.1) }
 }
+
+// ## History
+
+// `text` follows the person's name, and has the labels as they were then. `subject_ids` are the
+// cards, drives and interviews on whose screens it's shown.
+pub data Event { stamp: Stamp, text: Text, subject_ids: List<Text> }
+
+pub data EventIndexes { subject: store.Index<Text> }
+
+pub EventIndexes is store.Indexes<Text, Event> {
+  fn add_keys(edit self, _id: Text, event: Event) {
+    for id in event.subject_ids { @subject.add(id) }
+  }
+}

@@ -29,6 +29,8 @@ export query forecast(
   whereabouts: Whereabouts,
 ) -> List<Consequence> {
   var imagined = copy db
+
+  // allow(lost-edit): a forecast isn't meant to be saved.
   imagined.devices.put(id, Device { ..db.device(user, id), whereabouts })
 
   var consequences = List<Consequence>()

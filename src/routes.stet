@@ -7,6 +7,7 @@ import ./cards
 import ./copies
 import ./devices
 import ./drives
+import ./history
 import ./interviews
 import ./people
 import ./places
@@ -28,6 +29,7 @@ pub fn add(edit router: backend.Router) {
   copies.add_routes(edit router)
   devices.add_routes(edit router)
   drives.add_routes(edit router)
+  history.add_routes(edit router)
   interviews.add_routes(edit router)
   people.add_routes(edit router)
   places.add_routes(edit router)

@@ -10,7 +10,7 @@ pub State is saved_state.Stored {
   // nothing is saved. Each `proved require` shows that no mutation can break that rule.
   fn rules(before: State, after: State, edit tx: saved_state.Tx) {
     // A new table won't compile until it's listed here. Give it a rule, or write `name: _`.
-    State { names, places: _, devices, copies, wipes, interviews } = after
+    State { names, places: _, devices, copies, wipes, interviews, history } = after
 
     only_own_name = names.all_changes(before.names, (member_id, _, _) => member_id == tx.user_id)
     tx.guard_rule(
@@ -58,6 +58,10 @@ pub State is saved_state.Stored {
     kept_only_when_safe =
       tx.keeps_rule("a card is only wiped when every interview on it is safe", only_when_safe)
     proved require kept_only_when_safe
+
+    only_grows = history.all_old_rows(before.history, _ => false)
+    kept_history = tx.keeps_rule("the history is only added to", only_grows)
+    proved require kept_history
 
     if not tx.skips_proof {
       proved require wiping_loses_nothing(before, after)

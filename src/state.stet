@@ -10,8 +10,8 @@ import server/members
 import server/saved_state
 import server/store
 import ./records {
-  CopyIndexes, CopyKey, Device, DeviceIndexes, DriveCopy, Interview, InterviewIndexes, Kind, Place,
-  PlaceIndexes, Round, Stamp, UserName,
+  CopyIndexes, CopyKey, Device, DeviceIndexes, DriveCopy, Event, EventIndexes, Interview,
+  InterviewIndexes, Kind, Place, PlaceIndexes, Round, Stamp, UserName,
 }
 import ./roles { Role }
 import ./safety { UsableCopy }
@@ -24,8 +24,9 @@ pub type State {
   pub copies: store.Table<CopyKey, DriveCopy, store.InMemory, CopyIndexes> = store.Table(),
   pub wipes: store.Table<Round, Stamp> = store.Table(),
 
-  // This names the people who were interviewed, so other modules can only read it by access.stet.
+  // These name the people who were interviewed, so other modules can only read them by access.stet.
   interviews: store.Table<Text, Interview, store.InMemory, InterviewIndexes> = store.Table(),
+  history: store.Table<Text, Event, store.InMemory, EventIndexes> = store.Table(),
 }
 
 pub State is store.Tables
@@ -36,6 +37,10 @@ pub fn State.put_interview(edit self, id: Str, take row: Interview) { @interview
 pub fn State.remove_interview(edit self, id: Str) {
   _ = @copies.remove_range(:under(id))
   @interviews.remove(id)
+}
+
+pub fn State.log(edit self, edit tx: saved_state.Tx, text: Str, subject_ids: [Text] = []) {
+  @history.insert(tx.new_id(), Event { stamp: Stamp(tx), text, subject_ids })
 }
 
 pub const database = saved_state.Database<State>.new()

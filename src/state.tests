@@ -129,3 +129,14 @@ test "an interview can't be slipped in under an earlier wipe" {
   expect broken_by("ann", db => note(edit db, "baker", "card", each(0, 2)), before: wiped)
     is not none
 }
+
+test "the history is only added to" {
+  event = Event { stamp: stamp("ann"), text: "listed the place Van", subject_ids: [] }
+  expect broken_by("ann", db => db.history.put("1", event)) is none
+
+  var logged = sample_state()
+  logged.history.put("1", event)
+  expect broken_by("maren", db => db.history.remove("1"), before: logged) is not none
+  expect broken_by("maren", db => db.history.put("1", Event { ..event, text: "" }), before: logged)
+    is not none
+}

@@ -8,6 +8,7 @@ import ./card_screen
 import ./cards_screen
 import ./drive_screen
 import ./drives_screen
+import ./history_screen
 import ./interview_screen
 import ./listening_screen
 import ./people_screen

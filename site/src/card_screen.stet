@@ -4,6 +4,7 @@ import ../../src/account
 import ../../src/cards { Card }
 import ../../src/places
 import ./device_header { DeviceHeader }
+import ./history_screen { HistorySection }
 import ./interview_dialogs { NoteInterviewButton }
 import ./interview_panel { InterviewPanel }
 import ./layout { Shell }
@@ -35,6 +36,7 @@ view CardScreen(id: Text) at "/cards/{id}" in Shell {
       <InterviewPanel interview={interview} is_producer={@me.is_producer}/>
     }
   </section>
+  <HistorySection subject_id={id}/>
 }
 
 view Verdict(card: Card, is_producer: Bool) {

@@ -5,6 +5,7 @@ import ../../src/drives { Drive }
 import ../../src/places
 import ./copy_row { CopiesOnDrive }
 import ./device_header { DeviceHeader }
+import ./history_screen { HistorySection }
 import ./layout { Shell }
 import ./parts { Original }
 
@@ -30,6 +31,7 @@ view DriveScreen(id: Text) at "/drives/{id}" in Shell {
     }
     <CopiesOnDrive listed={@drive.copies}/>
   </section>
+  <HistorySection subject_id={id}/>
 }
 
 view Wanted(drive: Drive) {

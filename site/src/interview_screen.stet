@@ -1,6 +1,7 @@
 // One interview, which can still be copied and checked here after its card has been wiped.
 import ../../src/account
 import ../../src/interviews
+import ./history_screen { HistorySection }
 import ./interview_panel { InterviewPanel }
 import ./layout { Shell }
 import ./parts { Original }
@@ -15,4 +16,5 @@ view InterviewScreen(id: Text) at "/interviews/{id}" in Shell {
     <p><Original interview={@interview}/></p>
   </hgroup>
   <InterviewPanel interview={@interview} is_producer={@me.is_producer}/>
+  <HistorySection subject_id={id}/>
 }

@@ -52,6 +52,7 @@ pub view Shell(children: view()) in Layout {
         view label() {
           <Avatar name={@me.name}/> <span class="wide-only">{@me.name}</span>
         }
+        <menus.MenuLink href="/history">"History"</menus.MenuLink>
         <menus.MenuLink href="/account">"Your account"</menus.MenuLink>
         if @me.is_producer { <menus.MenuLink href="/people">"Team"</menus.MenuLink> }
         <menus.MenuItem on.click={Server.sign_out("/")}>"Sign out"</menus.MenuItem>
