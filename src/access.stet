@@ -36,6 +36,8 @@ pub fn State.interview(self, _user: User, id: Str) -> Interview {
 
 pub fn State.title_of(self, user: User, id: Str) -> Text { @interview(user, id).details.title }
 
+pub fn State.interview_ids(self, _user: User) -> List<Text> { @interviews.all().keys() }
+
 pub fn State.has_held_interviews(self, _user: User, card_id: Str) -> Bool {
   @interviews.count_by(it => it.card, card_id) > 0
 }

@@ -4,6 +4,7 @@ import server/http
 import ./account
 import ./account_mail
 import ./cards
+import ./catalog
 import ./copies
 import ./devices
 import ./drives
@@ -26,6 +27,7 @@ pub fn config() -> http.Config {
 pub fn add(edit router: backend.Router) {
   account.add_routes(edit router)
   cards.add_routes(edit router)
+  catalog.add_routes(edit router)
   copies.add_routes(edit router)
   devices.add_routes(edit router)
   drives.add_routes(edit router)

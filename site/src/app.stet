@@ -6,6 +6,7 @@ import ./layout { Porch, Shell }
 import ./account_screen
 import ./card_screen
 import ./cards_screen
+import ./catalog_screen
 import ./drive_screen
 import ./drives_screen
 import ./history_screen

@@ -80,6 +80,9 @@ view Navigation(at_risk: Int) {
     <a href="/listening" aria-current={if @section == "listening" { "page" }}>
       <Icon name={icons.headphones}/>"Listen"
     </a>
+    <a href="/interviews" aria-current={if @section == "interviews" { "page" }}>
+      <Icon name={icons.mic}/>"Interviews"
+    </a>
     <a href="/drives" aria-current={if @section == "drives" { "page" }}>
       <Icon name={icons.hard_drive}/>"Drives"
     </a>
