@@ -18,6 +18,29 @@ export query tally(user: User, db: State) -> Tally {
   Tally { at_risk: risks.size, without_card: risks.count(risk => risk != :still_on_card) }
 }
 
+// An interview that a fire in one place would destroy.
+pub data Exposure { key interview_id: Text, title: Text, place_id: Text }
+
+// Here the card counts, and so does a copy that hasn't been heard, since either could be a rescue.
+export query in_one_place(user: User, db: State) -> List<Exposure> {
+  db.interviews_at_risk(user).filter_map(id => {
+    interview = shown.interview(db, user, id)
+    Exposure {
+      interview_id: id,
+      title: interview.details.title,
+      place_id: try only_place(interview),
+    }
+  })
+}
+
+fn only_place(interview: ShownInterview) -> Text? {
+  var holders = interview.copies.filter(it => it.sound != :faulty).map(it => it.drive)
+  if interview.wiped is none { holders.push(interview.card) }
+  place_ids = holders.filter_map(device => device.place?.id)
+  first = try place_ids.first()
+  if place_ids.all(id => id == first) { first } else { none }
+}
+
 pub data Consequence { key interview_id: Text, title: Text, risk: Risk }
 
 // Returns the interviews whose risk would change if a card or a drive were somewhere else. It tries

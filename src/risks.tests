@@ -60,3 +60,20 @@ test "a dialog says what a move or a loss would do, and changes nothing until it
     expect tab.texts(css("#risk-count")) == ["7"]
   })
 }
+
+test "each place shows its cards, and what a fire there would destroy" with test_tabs {
+  play(() => {
+    tab = busy_week().ann.open_tab("/drives")
+    expect tab.texts(css(".place h2, .place .button, .fire")) == [
+      "Home",
+      "SD 3",
+      "Nothing is kept only here.",
+      "Studio",
+      "SD 1",
+      "SD 2",
+      "SD 4",
+      "A fire here would destroy all that you have of “Harbour pilot”, “Chapel choir”.",
+      "Lost",
+    ]
+  })
+}

@@ -1,7 +1,10 @@
 // The drives, grouped by the place where they're kept.
 import icons { Icon }
+import ../../src/devices
 import ../../src/drives { DriveSummary }
 import ../../src/places
+import ../../src/risks { Exposure }
+import ../../src/shown { ShownDevice }
 import ./device_dialogs { AddDeviceButton }
 import ./layout { Shell }
 import ./place_dialogs { AddPlaceButton, PlaceMenu }
@@ -9,6 +12,8 @@ import ./place_dialogs { AddPlaceButton, PlaceMenu }
 view DrivesScreen() at "/drives" in Shell {
   live all_places = await Server.places.list()
   live all_drives = await Server.drives.list()
+  live all_cards = await Server.devices.list(:card)
+  live exposures = await Server.risks.in_one_place()
   live lost = @all_drives.filter(drive => drive.device.place is none)
 
   <title>"Drives and places"</title>
@@ -34,6 +39,8 @@ view DrivesScreen() at "/drives" in Shell {
           <PlaceMenu place={place}/>
         </header>
         <DriveList listed={@all_drives.filter(drive => drive.device.place?.id == place.id)}/>
+        <CardList listed={@all_cards.filter(card => card.place?.id == place.id)}/>
+        <FireWarning exposures={@exposures.filter(it => it.place_id == place.id)}/>
       </article>
     }
     if not @lost.is_empty() {
@@ -58,6 +65,34 @@ view DriveList(listed: [DriveSummary]) {
       </li>
     }
   </ul>
+}
+
+view CardList(listed: [ShownDevice]) {
+  if listed.is_empty() { return }
+  <div class="row">
+    for card in listed {
+      <a class="button small" href="/cards/{card.id}">
+        <Icon name={icons.card_sim}/>{card.details.label}
+      </a>
+    }
+  </div>
+}
+
+const titles_to_name = 3
+
+view FireWarning(exposures: [Exposure]) {
+  if exposures.is_empty() {
+    <p class="status success fire">"Nothing is kept only here."</p>
+  } else {
+    <p class="alert danger fire">
+      <span>
+        "A fire here would destroy all that you have of "
+        {exposures[..min(exposures.size, titles_to_name)].map(it => "“{it.title}”").join(", ")}
+        if exposures.size > titles_to_name { " and {exposures.size - titles_to_name} more" }
+        "."
+      </span>
+    </p>
+  }
 }
 
 fn describe_copies(drive: DriveSummary) -> Text {
