@@ -11,7 +11,10 @@ h1, h2, h3, p, li { overflow-wrap: anywhere }
 
 article.card :is(p, h2, h3, ul, header) { margin-block: 0 }
 
+#risk-count { background: var(--destructive-fill); color: var(--destructive-foreground); border-radius: 1rem }
 .what { font-weight: 550 }
+
+dialog .list { max-height: 40vh; overflow-y: auto }
 
 .tiles {
   display: grid;
@@ -25,7 +28,8 @@ article.card :is(p, h2, h3, ul, header) { margin-block: 0 }
 /* The one thing to know on a screen. */
 .banner { display: flex; flex-wrap: wrap; gap: .75rem 1rem; align-items: center; padding: 1rem 1.25rem; border-radius: var(--radius); background: var(--secondary) }
 .banner > svg { width: 1.75rem; height: 1.75rem }
-.banner > p { display: grid; flex: 1 1 12rem }
+.banner > p { display: grid; flex: 1 1 12rem; max-width: none; margin: 0 }
+.banner > .button { background: var(--card) }
 .banner strong { font-size: 1.125rem }
 .banner.is-safe { background: var(--success-soft); color: var(--success) }
 .banner.is-not_safe { background: var(--warning-soft); color: var(--warning) }

@@ -22,10 +22,12 @@ view CardScreen(id: Text) at "/cards/{id}" in Shell {
   <section>
     <header>
       <h2>"On this card"</h2>
-      if @card.interviews.size > 1 {
-        <RecordCopiesButton label="Record copying them all" interviews={@card.interviews}/>
-      }
-      <NoteInterviewButton card={@card.device}/>
+      <div class="row">
+        <NoteInterviewButton card={@card.device}/>
+        if @card.interviews.size > 1 {
+          <RecordCopiesButton label="Record copying them all" interviews={@card.interviews}/>
+        }
+      </div>
     </header>
     if @card.interviews.is_empty() {
       <p class="empty">
@@ -33,7 +35,11 @@ view CardScreen(id: Text) at "/cards/{id}" in Shell {
       </p>
     }
     for interview in @card.interviews {
-      <InterviewPanel interview={interview} is_producer={@me.is_producer}/>
+      <InterviewPanel
+        heading={interview.details.title}
+        interview={interview}
+        is_producer={@me.is_producer}
+      />
     }
   </section>
   <HistorySection subject_id={id}/>

@@ -4,22 +4,17 @@ import ../../src/account
 import ../../src/cards { Card, CardStatus }
 import ../../src/places
 import ../../src/risks
+import ./board { Board, TileGroup }
 import ./card_tile { CardTile }
 import ./device_dialogs { AddDeviceButton }
 import ./layout { Shell }
 
-table heading(status: CardStatus) -> Str {
-  :safe     => "Safe to wipe"
-  :not_safe => "Don't wipe yet"
-  :empty    => "Empty"
-  :lost     => "Lost"
-}
-
-table meaning(status: CardStatus) -> Str {
-  :safe     => "Every interview has checked copies in two places."
-  :not_safe => "These still lack a copy, or someone to listen to one."
-  :empty    => "No interviews are noted on these."
-  :lost     => "What was on these now depends on its copies."
+// Gives a group's heading, its meaning and its tone.
+table describe(status: CardStatus) -> (Str, Str, Literal) {
+  :safe     => ("Safe to wipe", "Every interview has checked copies in two places.", "success")
+  :not_safe => ("Don't wipe yet", "These lack a copy, or someone to listen to one.", "warning")
+  :empty    => ("Empty", "No interviews are noted on these.", "plain")
+  :lost     => ("Lost", "What was on these now depends on its copies.", "danger")
 }
 
 view CardsScreen() at "/" in Shell {
@@ -44,14 +39,12 @@ view CardsScreen() at "/" in Shell {
   </header>
   if @all_cards.is_empty() { <FirstSteps/> }
   if @tally.without_card > 0 { <Alarm count={@tally.without_card}/> }
-  <div class="board">
+  <Board>
     for status in CardStatus.all key status {
       group = @all_cards.filter(card => card.status == status)
-      if not group.is_empty() {
-        <CardGroup status={status} group={group} is_producer={@me.is_producer}/>
-      }
+      <CardGroup status={status} group={group} is_producer={@me.is_producer}/>
     }
-  </div>
+  </Board>
 }
 
 view Alarm(count: Int) {
@@ -67,12 +60,19 @@ view Alarm(count: Int) {
 }
 
 view CardGroup(status: CardStatus, group: [Card], is_producer: Bool) {
-  <section id="cards-{status.name}" class="stack span-{min(group.size, 3)}">
-    <hgroup><h2>{heading(status)}</h2><p>{meaning(status)}</p></hgroup>
-    <div class="tiles">
-      for card in group key card.device.id { <CardTile card={card} is_producer={is_producer}/> }
-    </div>
-  </section>
+  if group.is_empty() { return }
+
+  (heading, meaning, tone) = describe(status)
+
+  <TileGroup
+    id="cards-{status.name}"
+    heading={heading}
+    meaning={meaning}
+    tone={tone}
+    count={group.size}
+  >
+    for card in group key card.device.id { <CardTile card={card} is_producer={is_producer}/> }
+  </TileGroup>
 }
 
 view FirstSteps() {

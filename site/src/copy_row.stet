@@ -29,7 +29,7 @@ pub view CopyRow(held: ShownCopy, title: Str, children: view()) {
         "Copied by {signed(held.made)}"
         if held.heard is some(heard) { " · Heard by {signed(heard)}" }
       </small>
-      if not held.problem.is_blank() { <small class="danger">{held.problem}</small> }
+      if not held.problem.is_blank() { <small class="problem">{held.problem}</small> }
     </div>
     <div class="row actions">
       (word, tone) = status_of(held.sound, is_lost: held.drive.place is none)

@@ -12,13 +12,13 @@ import ./interview_dialogs { EditInterviewDialog }
 import ./parts { Lamps, Needs, RiskBadge, whereabouts }
 import ./record_copies { RecordCopiesButton }
 
-pub view InterviewPanel(interview: ShownInterview, is_producer: Bool) {
+pub view InterviewPanel(heading: Str, interview: ShownInterview, is_producer: Bool) {
   live details = interview.details
 
   <article class="card stack interview">
     <header class="row">
       <hgroup>
-        <h3>{@details.title}</h3>
+        <h3>{heading}</h3>
         <p class="muted">
           if not @details.program.is_blank() { "{@details.program} · " }
           "Recorded {locale.date(@details.recorded_on)}"
@@ -31,6 +31,7 @@ pub view InterviewPanel(interview: ShownInterview, is_producer: Bool) {
       </div>
     </header>
     if not @details.note.is_blank() { <p>{@details.note}</p> }
+    if interview.risk != :safe { <div class="lacking"><Needs interview={interview}/></div> }
     if not interview.copies.is_empty() {
       <ul class="list">
         for held in interview.copies key held.drive.id {
@@ -42,9 +43,8 @@ pub view InterviewPanel(interview: ShownInterview, is_producer: Bool) {
       </ul>
     }
     <div class="row">
-      <div><Needs interview={interview}/></div>
       <RecordCopiesButton
-        class="small end"
+        class="small"
         label="Record a copy"
         aria-label="Record a copy of {@details.title}"
         interviews={[interview]}

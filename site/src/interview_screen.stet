@@ -15,6 +15,6 @@ view InterviewScreen(id: Text) at "/interviews/{id}" in Shell {
     <h1>{@interview.details.title}</h1>
     <p><Original interview={@interview}/></p>
   </hgroup>
-  <InterviewPanel interview={@interview} is_producer={@me.is_producer}/>
+  <InterviewPanel heading="Copies" interview={@interview} is_producer={@me.is_producer}/>
   <HistorySection subject_id={id}/>
 }

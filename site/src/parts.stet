@@ -33,7 +33,7 @@ pub view Needs(interview: ShownInterview) {
   }
 }
 
-table tone(risk: Risk) -> Literal {
+pub table tone(risk: Risk) -> Literal {
   :safe                       => "success"
   :still_on_card              => "warning"
   :card_gone or :no_copy_left => "danger"

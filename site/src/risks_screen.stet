@@ -2,14 +2,16 @@
 import icons { Icon }
 import ../../src/risks
 import ../../src/shown { Risk, ShownInterview }
+import ./board { Board, TileGroup }
 import ./layout { Shell }
-import ./parts { Lamps, Needs, Original }
+import ./parts { Lamps, Needs, Original, tone }
 
-table heading(risk: Risk) -> Str {
-  :no_copy_left  => "No copy left"
-  :card_gone     => "The card is gone, so do these first"
-  :still_on_card => "Still on their cards"
-  :safe          => "Safe"
+// Gives a group's heading and its meaning.
+table describe(risk: Risk) -> (Str, Str) {
+  :no_copy_left  => ("No copy left", "The card is gone, and no drive has a usable copy.")
+  :card_gone     => ("The card is gone, so do these first", "Their copies are all that's left.")
+  :still_on_card => ("Still on their cards", "These are why a card can't be wiped yet.")
+  :safe          => ("Safe", "These are checked in two places.")
 }
 
 view RisksScreen() at "/at-risk" in Shell {
@@ -27,16 +29,16 @@ view RisksScreen() at "/at-risk" in Shell {
       <Icon name={icons.shield_check}/><p><strong>"Nothing is at risk"</strong></p>
     </div>
   }
-  for risk in Risk.all.reversed() key risk {
-    group = @at_risk.filter(it => it.risk == risk)
-    if group.is_empty() { continue }
-    <section>
-      <h2 class.danger={risk != :still_on_card}>{heading(risk)}</h2>
-      <div class="tiles">
+  <Board>
+    for risk in Risk.all.reversed() key risk {
+      group = @at_risk.filter(it => it.risk == risk)
+      if group.is_empty() { continue }
+      (heading, meaning) = describe(risk)
+      <TileGroup heading={heading} meaning={meaning} tone={tone(risk)} count={group.size}>
         for interview in group { <RiskTile interview={interview}/> }
-      </div>
-    </section>
-  }
+      </TileGroup>
+    }
+  </Board>
 }
 
 view RiskTile(interview: ShownInterview) {

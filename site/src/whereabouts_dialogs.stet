@@ -55,7 +55,7 @@ view Forecast(id: Text, whereabouts: Whereabouts) {
         if consequences.is_empty() {
           "That doesn't change what's at risk."
         } else {
-          "These interviews will then be:"
+          "That changes {consequences.size.with_noun("interview", "interviews")} to:"
         }
       </p>
       <ul class="list">
