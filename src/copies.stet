@@ -41,6 +41,15 @@ export mutation mark_good(user: User, edit db: State, edit tx: Tx, seen: Seen<Sh
   ])
 }
 
+// For a check that was recorded by mistake.
+export mutation mark_unheard(user: User, edit db: State, edit tx: Tx, seen: Seen<ShownCopy>) {
+  (id, drive_id) = (seen.value.interview_id, seen.value.drive.id)
+  saved = db.copy_of(user, id, drive_id)
+  seen.check_unchanged(shown.copy_of(db, user, id, drive_id))
+  db.copies.put((id, drive_id), DriveCopy { ..saved, verdict: :unheard })
+  db.log(edit tx, "took back the check of {name_of(db, user, id, drive_id)}", [id, drive_id])
+}
+
 // As with a lost drive, this is taken even from a screen that's out of date.
 export mutation mark_faulty(
   user: User,

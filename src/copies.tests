@@ -134,3 +134,21 @@ test "a copy that turns out faulty stops counting, and can be made again or remo
     expect tab.texts(css(".copy .what, .copy .status")) == ["Blue (Home)", "Not heard yet"]
   })
 }
+
+test "a double click checks one copy and not the next, and the check can be taken back"
+    with test_tabs {
+  play(() => {
+    team = Team()
+    ids = ["Ferryman", "Baker"].map(title => team.note(title))
+    team.ann.send(Server.copies.record(team.red, ids))
+    tab = team.producer.open_tab("/listening")
+    tab.double_click("Sounds good: Ferryman on Red")
+    expect ids.map(id => team.copy_on(id, team.red).sound) == [:good, :unheard]
+
+    tab.visit("/cards/{team.card}")
+    tab.click("More for Ferryman on Red")
+    tab.click("Nobody has listened to it")
+    expect tab.texts(css(".copy .status")) == ["Not heard yet", "Not heard yet"]
+    expect team.copy_on(ids[0], team.red).made.name == "Ann"
+  })
+}

@@ -110,7 +110,7 @@ spec fn State.would_outlive(self, id: Text, destroyed: Text) -> Bool {
 // A copy that's new, or has been made again, also has to begin unheard.
 fn is_own_work(previous: DriveCopy?, current: DriveCopy, user_id: Str) -> Bool {
   match current.verdict {
-    :unheard => current.made.user_id == user_id
+    :unheard => current.made.user_id == user_id or previous?.made == current.made
     :good(heard) | :faulty(heard, _) => heard.user_id == user_id and previous?.made == current.made
   }
 }

@@ -75,8 +75,10 @@ test "each interview's card is listed" {
 }
 
 test "nobody records a copy or a check in someone else's name" {
-  expect broken_by("ann", db => put_copy(edit db, "ferryman", "red")) is none
-  expect broken_by("bo", db => put_copy(edit db, "ferryman", "red")) is not none
+  var uncopied = sample_state()
+  uncopied.copies.remove(("ferryman", "red"))
+  expect broken_by("ann", db => put_copy(edit db, "ferryman", "red"), before: uncopied) is none
+  expect broken_by("bo", db => put_copy(edit db, "ferryman", "red"), before: uncopied) is not none
 
   by_bo = each(Verdict.good(stamp("bo")), Verdict.faulty(stamp("bo"), ""))
   expect broken_by("bo", db => put_copy(edit db, "ferryman", "red", by_bo)) is none

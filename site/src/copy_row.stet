@@ -83,6 +83,9 @@ view CopyButtons(held: ShownCopy, name: Str) {
         "I listened again, and it's good"
       </menus.MenuItem>
       <menus.MenuItem on.click={@is_reporting = true}>"Report a fault"</menus.MenuItem>
+      <menus.MenuItem on.click={await Server.copies.mark_unheard(@decision.seen)}>
+        "Nobody has listened to it"
+      </menus.MenuItem>
     }
     <menus.MenuItem on.click={await remove()}>"Remove this copy"</menus.MenuItem>
   </menus.Menu>
