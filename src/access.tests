@@ -1,8 +1,12 @@
 import server/access_test { Customer }
 import server/scenarios { anonymous }
 import server/two_worlds
+import ./cards
+import ./helpers { Team, add_device, details_of }
+import ./interviews
 import ./main { play }
 import ./people { assistant, invited, producer }
+import ./places
 
 // The whole team shares the register, so this is about everyone else. It finds each export by
 // itself.
@@ -26,6 +30,20 @@ test "only a producer can tell what someone's email address is" with scenarios {
   })
 }
 
+test "a visitor, or someone who has left, can't tell who was interviewed" with scenarios {
+  set_time_limit(5m)
+  two_worlds.run(play, worlds => {
+    (team, (leaver, leaver_id)) = (Team(), invited("Bo", :assistant))
+    team.producer.send(Server.people.set_disabled(leaver_id, true))
+    _ = worlds.secretly_either(
+      owner: team.ann,
+      outsiders: [leaver, anonymous()],
+      () => team.ann.post_call(Server.interviews.add(team.card, details_of("The whistleblower"))),
+      () => team.ann.post_call(Server.interviews.add(team.card, details_of("The minister"))),
+    )
+  })
+}
+
 const only_for_the_team = "/_calls/* except /_calls/account/sign_in /_calls/account/has_producer /_calls/reset/* /_calls/sign_out"
 
 // This is called for each of two users, on one server.
@@ -33,6 +51,9 @@ fn set_up_users(name: Str) -> Customer {
   (user, signed_out, host) = (assistant(name), assistant("old-{name}"), producer())
   expect signed_out.post("/_calls/sign_out", "").status() == 204
   (leaver, leaver_id) = invited("left-{name}", :assistant)
+  card_id = add_device(user, :card, name, user.send(Server.places.add(name)))
+  _ = user.send(Server.interviews.add(card_id, details_of(name)))
+  _ = leaver.send(Server.cards.one(card_id))
   Customer {
     people: [user],
     staff: [copy host],
