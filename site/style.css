@@ -14,6 +14,7 @@ article.card :is(p, h2, h3, ul, header) { margin-block: 0 }
 #risk-count { background: var(--destructive-fill); color: var(--destructive-foreground); border-radius: 1rem }
 .what { font-weight: 550 }
 
+dialog form p { margin-block: 0 }
 dialog .list { max-height: 40vh; overflow-y: auto }
 
 .tiles {

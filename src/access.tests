@@ -1,7 +1,6 @@
 import server/access_test { Customer }
 import server/scenarios { anonymous }
 import server/two_worlds
-import ./cards
 import ./helpers { Team, add_device, details_of }
 import ./interviews
 import ./main { play }
@@ -52,8 +51,8 @@ fn set_up_users(name: Str) -> Customer {
   expect signed_out.post("/_calls/sign_out", "").status() == 204
   (leaver, leaver_id) = invited("left-{name}", :assistant)
   card_id = add_device(user, :card, name, user.send(Server.places.add(name)))
-  _ = user.send(Server.interviews.add(card_id, details_of(name)))
-  _ = leaver.send(Server.cards.one(card_id))
+  _ = leaver.send(Server.interviews.add(card_id, details_of(name)))
+  _ = user.send(Server.places.add("spare-{name}"))  // Only an unused place can be removed.
   Customer {
     people: [user],
     staff: [copy host],

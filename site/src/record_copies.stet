@@ -24,6 +24,7 @@ view RecordCopiesDialog(interviews: [ShownInterview], on.close) {
   <FormDialog title="Record copying" on.close={on.close()}>
     <form
       on.submit={
+        // allow(unchecked-edit): this only adds copies, and is refused if one is there already.
         await Server.copies.record(@drive_id, form)
         on.close()
       }

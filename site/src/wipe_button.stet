@@ -35,6 +35,7 @@ view WipeDialog(card: Card, on.close) {
   <FormDialog title="Wipe {@label}?" on.close={on.close()}>
     <form
       on.submit={
+        // allow(unchecked-edit): the card is a snapshot, which no refresh changes.
         await Server.cards.wipe(Seen.of(@contents))
         toasts.show(
           "{@label} passed the test. You can erase it now.",
