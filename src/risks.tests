@@ -77,3 +77,14 @@ test "each place shows its cards, and what a fire there would destroy" with test
     ]
   })
 }
+
+test "a long list says how many more are at risk" with test_tabs {
+  play(() => {
+    team = Team()
+    for number in 1..=32 { _ = team.note("Take {number}") }
+    tab = team.ann.open_tab("/at-risk")
+    expect tab.count(css("main h3")) == 30
+    tab.click("Show more (2 left)")
+    expect tab.count(css("main h3")) == 32
+  })
+}

@@ -32,13 +32,25 @@ view RisksScreen() at "/at-risk" in Shell {
   <Board>
     for risk in Risk.all.reversed() key risk {
       group = @at_risk.filter(it => it.risk == risk)
-      if group.is_empty() { continue }
-      (heading, meaning) = describe(risk)
-      <TileGroup heading={heading} meaning={meaning} tone={tone(risk)} count={group.size}>
-        for interview in group { <RiskTile interview={interview}/> }
-      </TileGroup>
+      if not group.is_empty() { <RiskGroup risk={risk} group={group}/> }
     }
   </Board>
+}
+
+// Losing an archive drive can put years of interviews at risk at once.
+const tiles_at_a_time = 30
+
+view RiskGroup(risk: Risk, group: [ShownInterview]) {
+  var limit = tiles_at_a_time
+
+  (heading, meaning) = describe(risk)
+
+  <TileGroup heading={heading} meaning={meaning} tone={tone(risk)} count={group.size}>
+    for interview in group[..min(group.size, @limit)] { <RiskTile interview={interview}/> }
+    if group.size > @limit {
+      <button on.click={@limit += tiles_at_a_time}>"Show more ({group.size - @limit} left)"</button>
+    }
+  </TileGroup>
 }
 
 view RiskTile(interview: ShownInterview) {
