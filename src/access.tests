@@ -6,6 +6,7 @@ import ./interviews
 import ./main { play }
 import ./people { assistant, invited, producer }
 import ./places
+import ./devices
 
 // The whole team shares the register, so this is about everyone else. It finds each export by
 // itself.
@@ -52,7 +53,7 @@ fn set_up_users(name: Str) -> Customer {
   (leaver, leaver_id) = invited("left-{name}", :assistant)
   card_id = add_device(user, :card, name, user.send(Server.places.add(name)))
   _ = leaver.send(Server.interviews.add(card_id, details_of(name)))
-  _ = user.send(Server.places.add("spare-{name}"))  // Only an unused place can be removed.
+  user.send(Server.devices.mark_lost(card_id))  // so that the test can remove its place
   Customer {
     people: [user],
     staff: [copy host],

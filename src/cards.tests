@@ -167,3 +167,16 @@ test "if a drive is lost while she's being asked, she's told not to erase the ca
     expect becomes_true(5s, () => tab.is_visible("At risk: 1 of 1 interview."))
   })
 }
+
+test "an empty card shows its latest wipe" with test_tabs {
+  play(() => {
+    team = Team()
+    for title in ["Ferryman", "Baker"] {
+      wait(24h)
+      _ = team.note_safely(title)
+      team.wipe()
+    }
+
+    expect team.ann.open_tab("/").is_visible("Wiped by Producer, Mar 3, 2027")
+  })
+}

@@ -1,6 +1,7 @@
 import test_tabs { css }
 import server/scenarios { becomes_true }
-import ./helpers { Team }
+import ./helpers { Team, details_of }
+import ./interviews
 import ./main { play }
 import ./samples { busy_week }
 
@@ -86,5 +87,28 @@ test "a long list says how many more are at risk" with test_tabs {
     expect tab.count(css("main h3")) == 30
     tab.click("Show more (2 left)")
     expect tab.count(css("main h3")) == 32
+  })
+}
+
+test "of those that are equally urgent, the oldest recording comes first" {
+  play(() => {
+    team = Team()
+    recent = team.note("Ferryman")
+    older = team.ann.send(Server.interviews.add(team.card, details_of("Baker", day: "2026-12-31")))
+    expect team.ann.send(Server.risks.list()).map(it => it.id) == [older, recent]
+  })
+}
+
+test "an unheard copy elsewhere might survive a fire, but it lights no lamp" with test_tabs {
+  play(() => {
+    team = Team()
+    team.copy_to(team.note("Ferryman"), team.blue)
+    tab = team.ann.open_tab("/at-risk")
+    expect tab.count(css(".lamp")) == 2 and tab.count(css(".lit")) == 0
+    expect tab.texts(css(".need")) == [
+      "Listen to the copy on Blue (Home).",
+      "Copy it to a drive kept away from Home, and listen.",
+    ]
+    expect team.ann.send(Server.risks.in_one_place()).is_empty()
   })
 }
