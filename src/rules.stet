@@ -9,8 +9,8 @@ pub State is saved_state.Stored {
   // This runs after every change, whichever mutation, job or sign-up made it. If a rule is broken,
   // nothing is saved. Each `proved require` shows that no mutation can break that rule.
   fn rules(before: State, after: State, edit tx: saved_state.Tx) {
-    // A new table won't compile until it's listed here. Give it a rule, or write `name: _`.
-    State { names, places: _, devices, copies, wipes, interviews, history } = after
+    // A new table won't compile until it's listed here.
+    State { names, history, places: _, devices: _, copies: _, wipes: _, interviews: _ } = after
 
     only_own_name = names.all_changes(before.names, (member_id, _, _) => member_id == tx.user_id)
     tx.guard_rule(
@@ -18,46 +18,33 @@ pub State is saved_state.Stored {
       only_own_name or tx.role >= Role.producer.rank(),
     )
 
-    same_kinds = devices.all_changes(before.devices, (_, old_device, new_device) => {
-      old_device is none or new_device is none or old_device?.kind == new_device?.kind
-    })
+    kept_safe = tx.keeps_rule(
+      "a card is only wiped when every interview on it is safe",
+      wipes_are_safe(before, after),
+    )
+    proved require kept_safe
 
-    kept_kinds = tx.keeps_rule("a card stays a card, and a drive a drive", same_kinds)
-    proved require kept_kinds
-
-    stays_on_card = interviews.all_changes(before.interviews, (_, old_row, new_row) => {
-      current = new_row else return tx.role >= Role.producer.rank()
-      current.round == (old_row?.round else after.current_round(current.card_id()))
-    })
-
-    kept_interviews =
-      tx.keeps_rule("an interview stays on its card, unless the producer removes it", stays_on_card)
-    proved require kept_interviews
-
-    in_own_name = copies.all_changes(before.copies, (_, old_row, new_row) => {
-      if new_row is some(current) { is_own_work(old_row, current, tx.user_id) } else { true }
-    })
-
-    kept_own_name =
-      tx.keeps_rule("nobody records a copy or a check in someone else's name", in_own_name)
-    proved require kept_own_name
-
-    by_producer = wipes.all_changes(before.wipes, (_, old_wipe, new_wipe) => {
-      old_wipe is none and new_wipe?.user_id == tx.user_id and tx.role >= Role.producer.rank()
-    })
-
-    kept_by_producer =
-      tx.keeps_rule("only the producer wipes a card, and that's never undone", by_producer)
+    kept_by_producer = tx.keeps_rule(
+      "only the producer wipes a card, and that's never undone",
+      producer_wipes(before, after, tx),
+    )
     proved require kept_by_producer
 
-    only_when_safe = wipes.all_changes(before.wipes, (round, _, _) => {
-      round == before.current_round(round.0)
-        and after.recorded_in(round).all(id => after.is_safe(id))
-    })
+    kept_on_card = tx.keeps_rule(
+      "an interview stays on its card, unless the producer removes it",
+      interviews_stay_put(before, after, tx),
+    )
+    proved require kept_on_card
 
-    kept_only_when_safe =
-      tx.keeps_rule("a card is only wiped when every interview on it is safe", only_when_safe)
-    proved require kept_only_when_safe
+    kept_own_name = tx.keeps_rule(
+      "nobody records a copy or a check in someone else's name",
+      copies_are_own_work(before, after, tx),
+    )
+    proved require kept_own_name
+
+    kept_kinds =
+      tx.keeps_rule("a card stays a card, and a drive a drive", kinds_stay(before, after))
+    proved require kept_kinds
 
     only_grows = history.all_old_rows(before.history, _ => false)
     kept_history = tx.keeps_rule("the history is only added to", only_grows)
@@ -81,6 +68,20 @@ pub State is saved_state.Stored {
       checks.keeps_rule("each copy's interview and drive are listed", copies_belong(before, after))
     proved require kept_copies
   }
+}
+
+// ## Wipes
+
+fn wipes_are_safe(before: State, after: State) -> Bool {
+  after.wipes.all_changes(before.wipes, (round, _, _) => {
+    round == before.current_round(round.0) and after.recorded_in(round).all(id => after.is_safe(id))
+  })
+}
+
+fn producer_wipes(before: State, after: State, tx: saved_state.Tx) -> Bool {
+  after.wipes.all_changes(before.wipes, (_, old_wipe, new_wipe) => {
+    old_wipe is none and new_wipe?.user_id == tx.user_id and tx.role >= Role.producer.rank()
+  })
 }
 
 // The harm that the app is there to prevent. Whatever has just been wiped would outlive the loss of
@@ -107,6 +108,28 @@ spec fn State.would_outlive(self, id: Text, destroyed: Text) -> Bool {
     })
 }
 
+// ## How other rows may change
+
+// A new interview also has to be in its card's current round, which no wipe has covered.
+fn interviews_stay_put(before: State, after: State, tx: saved_state.Tx) -> Bool {
+  after.interviews.all_changes(before.interviews, (_, old_row, new_row) => {
+    current = new_row else return tx.role >= Role.producer.rank()
+    current.round == (old_row?.round else after.current_round(current.card_id()))
+  })
+}
+
+fn kinds_stay(before: State, after: State) -> Bool {
+  after.devices.all_changes(before.devices, (_, old_device, new_device) => {
+    old_device is none or new_device is none or old_device?.kind == new_device?.kind
+  })
+}
+
+fn copies_are_own_work(before: State, after: State, tx: saved_state.Tx) -> Bool {
+  after.copies.all_changes(before.copies, (_, old_row, new_row) => {
+    if new_row is some(current) { is_own_work(old_row, current, tx.user_id) } else { true }
+  })
+}
+
 // A copy that's new, or has been made again, also has to begin unheard.
 fn is_own_work(previous: DriveCopy?, current: DriveCopy, user_id: Str) -> Bool {
   match current.verdict {
@@ -114,6 +137,8 @@ fn is_own_work(previous: DriveCopy?, current: DriveCopy, user_id: Str) -> Bool {
     :good(heard) | :faulty(heard, _) => heard.user_id == user_id and previous?.made == current.made
   }
 }
+
+// ## References between rows
 
 fn places_exist(before: State, after: State) -> Bool {
   State { places, devices, .. } = after
