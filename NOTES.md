@@ -25,5 +25,16 @@ The brief doesn't settle these. Each says what the app does today.
 6. When a card is wiped, losing any one drive, or everything in any one place, would still leave a checked copy of each of its interviews.
 7. What's shown as safe or at risk follows where the drives are now, even for interviews whose card was wiped long ago.
 8. Nobody records a copy, a check or a wipe in someone else's name.
-9. Nothing that the register relies on disappears: not a place where something is kept, a drive that has copies, or a card that has held an interview.
+9. Nothing that the register relies on disappears: not a place where something is kept, a drive that has copies, or a card that an interview in the register was noted on.
 10. The history is only ever added to.
+
+## Other rules
+- A card with no interviews noted on it is shown as empty. It can't be marked wiped, and nor can a lost card.
+- A wipe is refused if the card's interviews aren't the ones that the producer was shown, even if they're all safe.
+- An interview can be noted on a lost card, to record what went missing. It can't be dated on a day that hasn't begun anywhere on Earth.
+- An interview that was noted on the wrong card is noted again on the right one, and the producer removes the first. Removing an interview removes the record of its copies.
+- A drive has at most one copy of an interview. A faulty one can be made again, and then has to be heard again.
+- Several interviews can be recorded as copied at once, but each copy is checked by itself. Anyone can take a check back, or remove a copy.
+- No copy can be recorded on a lost drive, or found good there. A drive that's broken, stolen or retired is marked lost too.
+- A loss or a fault is always accepted. A move, a good check or a removal is refused if someone else has changed the thing meanwhile.
+- No two places, cards or drives of a kind share a name, whatever the capitals and spaces. Nobody can rename themselves to a colleague's name.
