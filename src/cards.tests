@@ -78,13 +78,12 @@ test "a wipe doesn't cover what's recorded afterward, even if it's sent again" {
 
 test "an interview that's noted just as the card is wiped stays on it" {
   play(() => {
+    team = Team()
+    _ = team.note_safely("Ferryman")
+    noting = team.ann.new_call(Server.interviews.add(team.card, details_of("Baker")))
+    both = [team.producer.new_call(team.wiping()), noting]
     simulate(only: [], () => {
-      team = Team()
-      _ = team.note_safely("Ferryman")
-      noting = team.ann.new_call(Server.interviews.add(team.card, details_of("Baker")))
-      both = [team.producer.new_call(team.wiping()), noting]
       replies = tasks.map_index(both.size, i => both[i].send())
-
       left = team.ann.send(Server.cards.one(team.card)).interviews.map(it => it.details.title)
       expect left.join(", ") == if replies[0].status() == 200 { "Baker" } else { "Ferryman, Baker" }
       expect team.status() is :not_safe
