@@ -137,7 +137,7 @@ fn instruction(db: State, user: User, need: Need, risk: Risk) -> Text {
     :copy_away_from(id) =>
       "Copy it to a drive kept away from {db.place(user, id).name}, and listen."
     :two_copies if risk is :no_copy_left =>
-      "Nothing is left to copy from, unless a lost card or drive turns up."
+      "No good copy is left, unless a lost card or drive turns up."
     :two_copies => "Copy it to two drives in different places, and listen."
   }
 }
