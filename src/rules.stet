@@ -18,17 +18,17 @@ pub State is saved_state.Stored {
       only_own_name or tx.role >= Role.producer.rank(),
     )
 
-    kept_safe = tx.keeps_rule(
-      "a card is only wiped when every interview on it is safe",
-      wipes_are_safe(before, after),
-    )
-    proved require kept_safe
-
     kept_by_producer = tx.keeps_rule(
       "only the producer wipes a card, and that's never undone",
       producer_wipes(before, after, tx),
     )
     proved require kept_by_producer
+
+    kept_safe = tx.keeps_rule(
+      "a card is only wiped when every interview on it is safe",
+      wipes_are_safe(before, after),
+    )
+    proved require kept_safe
 
     kept_on_card = tx.keeps_rule(
       "an interview stays on its card, unless the producer removes it",

@@ -1,5 +1,5 @@
 // These tests break each rule on purpose. The mutations never do, so nothing else would notice if a
-// rule were weakened or removed.
+// rule were weakened or removed. Each names the rule, so that another can't stand in for it.
 import ./helpers { details_of }
 import ./records { DeviceDetails, Verdict, Whereabouts }
 
@@ -45,68 +45,78 @@ fn broken_by(user_id: Str, make_edit: fn(edit State), before: State = sample_sta
 }
 
 test "only a producer can set someone else's name" {
+  rule = "only a producer can set someone else's name"
   expect broken_by(each("ann", "maren"), db => db.names.put("ann", "Ann")) is none
-  expect broken_by("bo", db => db.names.put("ann", "Ann")) is not none
+  expect broken_by("bo", db => db.names.put("ann", "Ann")) == rule
 }
 
 test "a card never becomes a drive" {
+  rule = "a card stays a card, and a drive a drive"
   expect broken_by("maren", db => put_device(edit db, "card", :card, :lost)) is none
-  expect broken_by("maren", db => put_device(edit db, "card", :drive, :lost)) is not none
+  expect broken_by("maren", db => put_device(edit db, "card", :drive, :lost)) == rule
 }
 
 test "things are only kept in places that are listed" {
+  rule = "things are only kept in listed places"
   expect broken_by("ann", db => put_device(edit db, "red", :drive, :kept("van"))) is none
-  expect broken_by("ann", db => put_device(edit db, "red", :drive, :kept("moon"))) is not none
+  expect broken_by("ann", db => put_device(edit db, "red", :drive, :kept("moon"))) == rule
   expect broken_by("ann", db => db.places.remove("van")) is none
-  expect broken_by("ann", db => db.places.remove("home")) is not none
+  expect broken_by("ann", db => db.places.remove("home")) == rule
 }
 
 test "an interview stays on its card, unless the producer removes it" {
+  rule = "an interview stays on its card, unless the producer removes it"
   expect broken_by("maren", db => db.remove_interview("ferryman")) is none
-  expect broken_by("ann", db => db.remove_interview("ferryman")) is not none
-  expect broken_by(each("ann", "maren"), db => note(edit db, "ferryman", "spare")) is not none
+  expect broken_by("ann", db => db.remove_interview("ferryman")) == rule
+  expect broken_by(each("ann", "maren"), db => note(edit db, "ferryman", "spare")) == rule
 }
 
 test "each interview's card is listed" {
+  rule = "each interview's card is listed"
   expect broken_by("ann", db => note(edit db, "baker", "spare")) is none
-  expect broken_by("ann", db => note(edit db, "baker", each("red", "unlisted"))) is not none
+  expect broken_by("ann", db => note(edit db, "baker", each("red", "unlisted"))) == rule
   expect broken_by("ann", db => db.devices.remove("spare")) is none
-  expect broken_by("ann", db => db.devices.remove("card")) is not none
+  expect broken_by("ann", db => db.devices.remove("card")) == rule
 }
 
 test "nobody records a copy or a check in someone else's name" {
+  rule = "nobody records a copy or a check in someone else's name"
   var uncopied = sample_state()
   uncopied.copies.remove(("ferryman", "red"))
   expect broken_by("ann", db => put_copy(edit db, "ferryman", "red"), before: uncopied) is none
-  expect broken_by("bo", db => put_copy(edit db, "ferryman", "red"), before: uncopied) is not none
+  expect broken_by("bo", db => put_copy(edit db, "ferryman", "red"), before: uncopied) == rule
 
   by_bo = each(Verdict.good(stamp("bo")), Verdict.faulty(stamp("bo"), ""))
   expect broken_by("bo", db => put_copy(edit db, "ferryman", "red", by_bo)) is none
-  expect broken_by("maren", db => put_copy(edit db, "ferryman", "red", by_bo)) is not none
+  expect broken_by("maren", db => put_copy(edit db, "ferryman", "red", by_bo)) == rule
 }
 
 test "a copy that's made again doesn't keep its check" {
+  rule = "nobody records a copy or a check in someone else's name"
   remade = DriveCopy { made: stamp("bo"), verdict: :good(stamp("bo")) }
-  expect broken_by("bo", db => db.copies.put(("ferryman", "red"), remade)) is not none
+  expect broken_by("bo", db => db.copies.put(("ferryman", "red"), remade)) == rule
 }
 
 test "each copy's interview and drive are listed" {
-  expect broken_by("ann", db => put_copy(edit db, "unlisted", "red")) is not none
-  expect broken_by("ann", db => put_copy(edit db, "ferryman", each("spare", "unlisted")))
-    is not none
-  expect broken_by("maren", db => db.devices.remove("red")) is not none
-  expect broken_by("maren", db => db.interviews.remove("ferryman")) is not none
+  rule = "each copy's interview and drive are listed"
+  expect broken_by("ann", db => put_copy(edit db, "unlisted", "red")) == rule
+  expect broken_by("ann", db => put_copy(edit db, "ferryman", each("spare", "unlisted"))) == rule
+  expect broken_by("maren", db => db.devices.remove("red")) == rule
+  expect broken_by("maren", db => db.interviews.remove("ferryman")) == rule
 }
 
 fn wipe(edit db: State, user_id: Str = "maren") { db.wipes.put(("card", 0), stamp(user_id)) }
 
 test "only the producer wipes a card, and that's never undone" {
+  rule = "only the producer wipes a card, and that's never undone"
   expect broken_by("maren", db => wipe(edit db)) is none
-  expect broken_by(each("ann", "maren"), db => wipe(edit db, "ann")) is not none
+  expect broken_by(each("ann", "maren"), db => wipe(edit db, "ann")) == rule
 
   var wiped = sample_state()
   wipe(edit wiped)
-  expect broken_by("maren", db => db.wipes.remove(("card", 0)), before: wiped) is not none
+  expect broken_by("maren", db => db.wipes.remove(("card", 0)), before: wiped) == rule
+  later = Stamp { user_id: "maren", at: Moment.epoch() + 1h }
+  expect broken_by("maren", db => db.wipes.put(("card", 0), later), before: wiped) == rule
 }
 
 test "a card is only wiped when every interview on it is safe" {
@@ -125,20 +135,21 @@ test "a card is only wiped when every interview on it is safe" {
 }
 
 test "an interview can't be slipped in under an earlier wipe" {
+  rule = "an interview stays on its card, unless the producer removes it"
   var wiped = sample_state()
   wipe(edit wiped)
   expect broken_by("ann", db => note(edit db, "baker", "card", 1), before: wiped) is none
-  expect broken_by("ann", db => note(edit db, "baker", "card", each(0, 2)), before: wiped)
-    is not none
+  expect broken_by("ann", db => note(edit db, "baker", "card", each(0, 2)), before: wiped) == rule
 }
 
 test "the history is only added to" {
+  rule = "the history is only added to"
   event = Event { stamp: stamp("ann"), text: "listed the place Van", subject_ids: [] }
   expect broken_by("ann", db => db.history.put("1", event)) is none
 
   var logged = sample_state()
   logged.history.put("1", event)
-  expect broken_by("maren", db => db.history.remove("1"), before: logged) is not none
+  expect broken_by("maren", db => db.history.remove("1"), before: logged) == rule
   expect broken_by("maren", db => db.history.put("1", Event { ..event, text: "" }), before: logged)
-    is not none
+    == rule
 }
