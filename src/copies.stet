@@ -17,7 +17,9 @@ export mutation record(
   check_drive_is_in_use(db, user, drive_id)
   if interview_ids.is_empty() { fail calls.invalid("Tick the interviews that you copied.") }
 
-  for id in interview_ids {
+  for done, id in interview_ids {
+    invariant db.history_size() == (old db).history_size() + done
+
     title = db.title_of(user, id)
     if db.copies.get((id, drive_id)) is some(earlier) and earlier.verdict is not :faulty(_, _) {
       fail calls.invalid("A copy of “{title}” has already been recorded on that drive.")

@@ -30,6 +30,10 @@ pub State is saved_state.Stored {
     )
     proved require kept_safe
 
+    kept_in_hand =
+      tx.keeps_rule("a lost or empty card isn't wiped", wiped_cards_are_in_use(before, after))
+    proved require kept_in_hand
+
     kept_on_card = tx.keeps_rule(
       "an interview stays on its card, unless the producer removes it",
       interviews_stay_put(before, after, tx),
@@ -42,6 +46,18 @@ pub State is saved_state.Stored {
     )
     proved require kept_own_name
 
+    kept_own_stamps = tx.keeps_rule(
+      "nobody notes an interview, or moves a card or a drive, in someone else's name",
+      notes_are_own_work(before, after, tx) and moves_are_own_work(before, after, tx),
+    )
+    proved require kept_own_stamps
+
+    kept_off_lost = tx.keeps_rule(
+      "no copy is recorded on a lost drive, or found good there",
+      lost_drives_gain_nothing(before, after),
+    )
+    proved require kept_off_lost
+
     kept_kinds =
       tx.keeps_rule("a card stays a card, and a drive a drive", kinds_stay(before, after))
     proved require kept_kinds
@@ -49,6 +65,22 @@ pub State is saved_state.Stored {
     only_grows = history.all_old_rows(before.history, _ => false)
     kept_history = tx.keeps_rule("the history is only added to", only_grows)
     proved require kept_history
+
+    kept_logged =
+      tx.keeps_rule("every change to the register is in the history", is_logged(before, after))
+    proved require kept_logged
+
+    kept_own_entries = tx.keeps_rule(
+      "an entry in the history says truly who made it, and when",
+      history.all_changes(before.history, (_, _, event) => is_signed(event?.stamp, tx)),
+    )
+    proved require kept_own_entries
+
+    // A proof doesn't know that a signed-in user's id is never empty, so this is only a guard.
+    tx.guard_rule(
+      "a visitor doesn't change the register",
+      tx.user_id != "" or history.size() == before.history.size(),
+    )
 
     if not tx.skips_proof {
       proved require wiping_loses_nothing(before, after)
@@ -75,6 +107,12 @@ pub State is saved_state.Stored {
 fn wipes_are_safe(before: State, after: State) -> Bool {
   after.wipes.all_changes(before.wipes, (round, _, _) => {
     round == before.current_round(round.0) and after.recorded_in(round).all(id => after.is_safe(id))
+  })
+}
+
+fn wiped_cards_are_in_use(before: State, after: State) -> Bool {
+  after.wipes.all_changes(before.wipes, (round, _, _) => {
+    not after.is_lost(round.0) and not after.recorded_in(round).is_empty()
   })
 }
 
@@ -137,6 +175,50 @@ fn is_own_work(previous: DriveCopy?, current: DriveCopy, user_id: Str) -> Bool {
     :good(heard) | :faulty(heard, _) => heard.user_id == user_id and previous?.made == current.made
   }
 }
+
+// A correction leaves an interview in the name of whoever noted it.
+fn notes_are_own_work(before: State, after: State, tx: saved_state.Tx) -> Bool {
+  after.interviews.all_changes(before.interviews, (_, old_row, new_row) => {
+    current = new_row else return true
+    previous = old_row else return is_signed(current.noted, tx)
+    current.noted == previous.noted
+  })
+}
+
+fn moves_are_own_work(before: State, after: State, tx: saved_state.Tx) -> Bool {
+  after.devices.all_changes(before.devices, (_, old_row, new_row) => {
+    current = new_row else return true
+    is_signed(current.placed, tx)
+      or (old_row?.placed == current.placed and old_row?.whereabouts == current.whereabouts)
+  })
+}
+
+// This doesn't call Stamp.new, so that it would notice a mistake there.
+fn is_signed(stamp: Stamp?, tx: saved_state.Tx) -> Bool {
+  stamp is some(given) and given.user_id == tx.user_id and given.at == tx.now
+}
+
+// People's names belong to their accounts, and aren't part of the register.
+fn is_logged(before: State, after: State) -> Bool {
+  State { history, places, devices, interviews, copies, wipes, names: _ } = after
+  if history.size() > before.history.size() { return true }
+
+  places.all_changes(before.places, (_, _, _) => false)
+    and devices.all_changes(before.devices, (_, _, _) => false)
+    and interviews.all_changes(before.interviews, (_, _, _) => false)
+    and copies.all_changes(before.copies, (_, _, _) => false)
+    and wipes.all_changes(before.wipes, (_, _, _) => false)
+}
+
+// A copy there can still be removed or found faulty, or have its verdict taken back.
+fn lost_drives_gain_nothing(before: State, after: State) -> Bool {
+  after.copies.all_changes(before.copies, (key, old_row, new_row) => {
+    current = new_row else return true
+    not after.is_lost(key.1) or (old_row?.made == current.made and current.verdict is not :good(_))
+  })
+}
+
+fn State.is_lost(self, device_id: Str) -> Bool { @devices.get(device_id)?.whereabouts == :lost }
 
 // ## References between rows
 

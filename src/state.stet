@@ -43,6 +43,8 @@ pub fn State.log(edit self, edit tx: saved_state.Tx, text: Str, subject_ids: [Te
   @history.insert(tx.new_id(), Event { stamp: Stamp(tx), text, subject_ids })
 }
 
+pub spec fn State.history_size(self) -> Int { @history.size() }
+
 pub const database = saved_state.Database<State>.new()
 
 // Users sign in with an email address that they've shown is theirs. Their session is in a cookie.

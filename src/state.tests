@@ -36,10 +36,16 @@ fn sample_state() -> State {
 }
 
 // Returns the name of the rule that this edit breaks, if any. Maren is the producer.
-fn broken_by(user_id: Str, make_edit: fn(edit State), before: State = sample_state()) -> Text? {
+fn broken_by(
+  user_id: Str,
+  make_edit: fn(edit State),
+  before: State = sample_state(),
+  adds_entry: Bool = true,
+) -> Text? {
   role: Role = if user_id == "maren" { :producer } else { :assistant }
   var after = copy before, tx = saved_state.fake_tx(user_id, Moment.epoch(), role.rank())
   make_edit(edit after)
+  if adds_entry { after.log(edit tx, "made a change") }
   saved_state.run_rules(before, after, edit tx)
   tx.broken_rule.map(broken => "{broken.text()}")
 }
@@ -52,8 +58,8 @@ test "only a producer can set someone else's name" {
 
 test "a card never becomes a drive" {
   rule = "a card stays a card, and a drive a drive"
-  expect broken_by("maren", db => put_device(edit db, "card", :card, :lost)) is none
-  expect broken_by("maren", db => put_device(edit db, "card", :drive, :lost)) == rule
+  expect broken_by("ann", db => put_device(edit db, "card", :card, :lost)) is none
+  expect broken_by("ann", db => put_device(edit db, "card", :drive, :lost)) == rule
 }
 
 test "things are only kept in places that are listed" {
@@ -97,6 +103,35 @@ test "a copy that's made again doesn't keep its check" {
   expect broken_by("bo", db => db.copies.put(("ferryman", "red"), remade)) == rule
 }
 
+test "nobody notes an interview, or moves a card or a drive, in someone else's name" {
+  rule = "nobody notes an interview, or moves a card or a drive, in someone else's name"
+  expect broken_by("bo", db => note(edit db, "baker", "card")) == rule
+  expect broken_by("bo", db => put_device(edit db, each("red", "new"), :drive, :lost)) == rule
+  expect broken_by("bo", db => {
+    _ = db.interviews.update("ferryman", row => { row.noted = stamp("bo") })
+  }) == rule
+
+  expect broken_by("bo", db => {
+    _ = db.interviews.update("ferryman", row => { row.details.title = "Skipper" })
+    _ = db.devices.update("red", row => { row.details.label = "Crimson" })
+  }) is none
+}
+
+test "no copy is recorded on a lost drive, or found good there" {
+  rule = "no copy is recorded on a lost drive, or found good there"
+  var lost = sample_state()
+  note(edit lost, "baker", "card")
+  put_device(edit lost, "red", :drive, :lost)
+  (good, remade) = (Verdict.good(stamp("bo")), DriveCopy { made: stamp("bo") })
+  expect broken_by("ann", db => put_copy(edit db, "baker", "red"), before: lost) == rule
+  expect broken_by("bo", db => db.copies.put(("ferryman", "red"), remade), before: lost) == rule
+  expect broken_by("bo", db => put_copy(edit db, "ferryman", "red", good), before: lost) == rule
+
+  bad_news = each(Verdict.unheard, Verdict.faulty(stamp("bo"), ""))
+  expect broken_by("bo", db => put_copy(edit db, "ferryman", "red", bad_news), before: lost) is none
+  expect broken_by("bo", db => db.copies.remove(("ferryman", "red")), before: lost) is none
+}
+
 test "each copy's interview and drive are listed" {
   rule = "each copy's interview and drive are listed"
   expect broken_by("ann", db => put_copy(edit db, "unlisted", "red")) == rule
@@ -134,6 +169,20 @@ test "a card is only wiped when every interview on it is safe" {
     == "a card is only wiped when every interview on it is safe"
 }
 
+test "a lost or empty card isn't wiped" {
+  rule = "a lost or empty card isn't wiped"
+  var mislaid = sample_state()
+  put_device(edit mislaid, "card", :card, :lost)
+  expect broken_by("maren", db => wipe(edit db), before: mislaid) == rule
+
+  holds_nothing = each("spare", "red", "unlisted")
+  expect broken_by("maren", db => db.wipes.put((holds_nothing, 0), stamp("maren"))) == rule
+
+  var wiped = sample_state()
+  wipe(edit wiped)
+  expect broken_by("maren", db => db.wipes.put(("card", 1), stamp("maren")), before: wiped) == rule
+}
+
 test "an interview can't be slipped in under an earlier wipe" {
   rule = "an interview stays on its card, unless the producer removes it"
   var wiped = sample_state()
@@ -152,4 +201,35 @@ test "the history is only added to" {
   expect broken_by("maren", db => db.history.remove("1"), before: logged) == rule
   expect broken_by("maren", db => db.history.put("1", Event { ..event, text: "" }), before: logged)
     == rule
+}
+
+test "every change to the register is in the history" {
+  table_number = each(0..5)
+  expect broken_by("maren", db => change_table(edit db, table_number)) is none
+  expect broken_by("maren", db => change_table(edit db, table_number), adds_entry: false)
+    == "every change to the register is in the history"
+  expect broken_by("ann", db => db.names.put("ann", "Ann"), adds_entry: false) is none
+}
+
+fn change_table(edit db: State, table_number: Int) {
+  match table_number {
+    0 => db.places.remove("van")
+    1 => db.devices.remove("spare")
+    2 => _ = db.interviews.update("ferryman", row => { row.details.title = "Skipper" })
+    3 => db.copies.remove(("ferryman", "red"))
+    else => wipe(edit db)
+  }
+}
+
+test "an entry in the history says truly who made it, and when" {
+  rule = "an entry in the history says truly who made it, and when"
+  event = Event { stamp: stamp("ann"), text: "listed the place Van", subject_ids: [] }
+  expect broken_by(each("bo", "maren"), db => db.history.put("1", event)) == rule
+
+  misdated = Event { ..event, stamp: Stamp { user_id: "ann", at: Moment.epoch() + 1h } }
+  expect broken_by("ann", db => db.history.put("1", misdated)) == rule
+}
+
+test "a change that nobody signed in to make can't touch the register" {
+  expect broken_by("", db => db.places.remove("van")) == "a visitor doesn't change the register"
 }
