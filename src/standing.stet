@@ -26,8 +26,73 @@ pub spec fn State.place_of_checked_copy(self, id: Text, drive_id: Text) -> Text?
   }
 }
 
-pub fn State.needs(self, id: Text) -> List<safety.Need> {
+// The same, for a copy that nobody has listened to. A faulty copy is neither.
+pub spec fn State.place_of_unheard_copy(self, id: Text, drive_id: Text) -> Text? {
+  if @copies.row((id, drive_id)) is some(held)
+      and held.verdict is :unheard
+      and @devices.row(drive_id) is some(drive)
+      and drive.whereabouts is :kept(place_id) {
+    place_id
+  } else {
+    none
+  }
+}
+
+pub spec fn State.place_of_usable_copy(self, id: Text, drive_id: Text) -> Text? {
+  if @place_of_checked_copy(id, drive_id) is some(place_id) { return place_id }
+  @place_of_unheard_copy(id, drive_id)
+}
+
+pub spec fn State.has_checked_copy(self, id: Text) -> Bool {
+  any drive_id: Text { @place_of_checked_copy(id, drive_id) is not none }
+}
+
+pub spec fn State.has_usable_copy(self, id: Text) -> Bool {
+  any drive_id: Text { @place_of_usable_copy(id, drive_id) is not none }
+}
+
+// ## What an interview lacks
+
+// The work would leave checked copies in two places, and no less would. A new copy is only asked
+// for if there's no unheard one that would do.
+pub spec fn State.lacks_exactly(self, id: Text, work: [Need]) -> Bool {
+  if @is_safely_copied(id) { return work.is_empty() }
+
+  match work {
+    [:two_copies] => not @has_usable_copy(id)
+    [need] => any drive_id: Text {
+      @place_of_checked_copy(id, drive_id) is some(place_id)
+        and @gains_second_place(id, need, place_id)
+    }
+    [:listen(first), need] => not @has_checked_copy(id)
+      and @place_of_unheard_copy(id, first.drive_id) == first.place_id
+      and @gains_second_place(id, need, first.place_id)
+    else => false
+  }
+}
+
+spec fn State.gains_second_place(self, id: Text, need: Need, first_place: Text) -> Bool {
+  match need {
+    :listen(second) => second.place_id != first_place
+      and @place_of_unheard_copy(id, second.drive_id) == second.place_id
+    :copy_away_from(avoided) => avoided == first_place and every drive_id: Text {
+      if @place_of_usable_copy(id, drive_id) is some(place_id) { place_id == first_place }
+    }
+    :two_copies => false
+  }
+}
+
+pub fn State.needs(self, id: Text) -> List<Need> {
   claim result.is_empty() == @is_safely_copied(id)
+  claim @lacks_exactly(id, result)
+
+  // Nobody is sent to listen to a copy that's faulty, or to look for a drive that's lost.
+  claim every need in result {
+    if need is :listen(held) {
+      @copies.row((id, held.drive_id))?.verdict == :unheard
+        and @devices.row(held.drive_id)?.whereabouts == :kept(held.place_id)
+    }
+  }
 
   safety.needs(@usable_copies(id))
 }
@@ -43,6 +108,17 @@ fn State.usable_copies(self, id: Text) -> List<UsableCopy> {
   claim every drive_id: Text {
     if @place_of_checked_copy(id, drive_id) is some(place_id) {
       result.has(UsableCopy { drive_id, place_id, is_checked: true })
+    }
+  }
+
+  // The others are exactly those that could be listened to.
+  claim every held in result {
+    if not held.is_checked { @place_of_unheard_copy(id, held.drive_id) == held.place_id }
+  }
+
+  claim every drive_id: Text {
+    if @place_of_unheard_copy(id, drive_id) is some(place_id) {
+      result.has(UsableCopy { drive_id, place_id, is_checked: false })
     }
   }
 

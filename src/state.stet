@@ -14,7 +14,7 @@ import ./records {
   InterviewIndexes, Kind, Place, PlaceIndexes, Round, Stamp, UserName,
 }
 import ./roles { Role }
-import ./safety { UsableCopy }
+import ./safety { Need, UsableCopy }
 
 pub type State {
   // By user id. Show these to others, and not email addresses.
