@@ -40,7 +40,7 @@ export mutation wipe(user: User, edit db: State, edit tx: Tx, seen: Seen<Content
     Contents { card_id, interview_ids },
     message: "What's on this card has changed. Cancel, and look at it again before you erase it.",
   )
-  db.wipes.insert(db.current_round(card_id), Stamp(tx))
+  db.add_wipe(card_id, Stamp(tx))
   db.log(edit tx, "marked {db.label_of(user, card_id)} wiped", interview_ids + [card_id])
 }
 

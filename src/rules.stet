@@ -99,6 +99,13 @@ pub State is saved_state.Stored {
     kept_copies =
       checks.keeps_rule("each copy's interview and drive are listed", copies_belong(before, after))
     proved require kept_copies
+
+    // This reads every row, but only at a start, or while no card or drive is listed.
+    rows_agree = before.devices.size() > 0 or after.all_rows_agree()
+    checks.guard_rule("the register is consistent", rows_agree)
+    proved require if before.is_consistent() and rows_agree and checks.have_passed() {
+      after.is_consistent()
+    }
   }
 }
 

@@ -1,6 +1,7 @@
 // What the server saves. Rows are held in memory, and each change is synced to a log on disk before
 // the reply is sent.
 part access
+part consistency
 part rules
 part standing
 
@@ -37,6 +38,13 @@ pub fn State.put_interview(edit self, id: Str, take row: Interview) { @interview
 pub fn State.remove_interview(edit self, id: Str) {
   _ = @copies.remove_range(:under(id))
   @interviews.remove(id)
+}
+
+// The claim is here to keep the proof of the rules short.
+pub fn State.add_wipe(edit self, card_id: Text, take stamp: Stamp) {
+  claim if (old self).is_consistent() { @is_consistent() }
+
+  @wipes.insert(@current_round(card_id), stamp)
 }
 
 pub fn State.log(edit self, edit tx: saved_state.Tx, text: Str, subject_ids: [Text] = []) {

@@ -233,3 +233,23 @@ test "an entry in the history says truly who made it, and when" {
 test "a change that nobody signed in to make can't touch the register" {
   expect broken_by("", db => db.places.remove("van")) == "a visitor doesn't change the register"
 }
+
+test "rows are inconsistent if a wipe is missing, or an interview is in a round that hasn't begun" {
+  var db = sample_state()
+  wipe(edit db)
+  note(edit db, "baker", "card", 1)
+  expect db.all_rows_agree()
+  if each(true, false) {
+    db.wipes.put(("card", 2), stamp("maren"))
+  } else {
+    note(edit db, "baker", "card", 2)
+  }
+
+  expect not db.all_rows_agree()
+}
+
+test "with no cards listed before, as at a start, every row is tested" {
+  var gapped = State {}
+  gapped.wipes.put(("card", 1), stamp("maren"))
+  expect broken_by("ann", _ => {}, before: gapped) == "the register is consistent"
+}
