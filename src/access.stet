@@ -48,6 +48,11 @@ pub fn State.copy_of(self, _user: User, interview_id: Str, drive_id: Str) -> Dri
 }
 
 pub fn State.drives_holding(self, _user: User, interview_id: Str) -> List<Text> {
+  claim every drive_id in result { @copies.row((interview_id, drive_id)) is not none }
+  claim every drive_id: Text {
+    if @copies.row((interview_id, drive_id)) is not none { result.has(drive_id) }
+  }
+
   @copies.all().under(interview_id).keys().map(key => key.1)
 }
 

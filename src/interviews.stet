@@ -7,6 +7,9 @@ import ./shown { ShownInterview }
 import ./state { State }
 
 export query one(user: User, db: State, id: Text) -> ShownInterview {
+  claim if succeeds { result.id == id and result.is_true_to(db) }
+  claim if db.is_consistent() { succeeds == db.is_noted(id) }
+
   shown.interview(db, user, id)
 }
 

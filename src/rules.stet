@@ -139,10 +139,6 @@ spec fn wiping_loses_nothing(before: State, after: State) -> Bool {
   }
 }
 
-spec fn State.is_wiped(self, id: Text) -> Bool {
-  @interviews.row(id) is some(interview) and @wipes.row(interview.round) is not none
-}
-
 // `destroyed` is the id of a drive or of a place.
 spec fn State.would_outlive(self, id: Text, destroyed: Text) -> Bool {
   (any drive_id: Text {

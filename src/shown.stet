@@ -1,4 +1,6 @@
 // The register's rows as the page is given them, with names in place of ids.
+part truth
+
 import extra/text_order
 import server/backend { User }
 import ./account
@@ -24,6 +26,9 @@ pub data ShownDevice {
 }
 
 pub fn device(db: State, user: User, id: Str) -> ShownDevice {
+  claim if succeeds { result.id == id and result.is_true_to(db) }
+  claim if db.is_consistent() and db.devices.row(id) is not none { succeeds }
+
   Device { kind, details, whereabouts, placed } = db.device(user, id)
   place: ShownPlace? = match whereabouts {
     :kept(place_id) => ShownPlace { id: place_id, name: db.place(user, place_id).name }
@@ -52,6 +57,12 @@ pub data ShownCopy {
 }
 
 pub fn copy_of(db: State, user: User, interview_id: Str, drive_id: Str) -> ShownCopy {
+  claim if succeeds {
+    result.interview_id == interview_id and result.drive.id == drive_id and result.is_true_to(db)
+  }
+
+  claim if db.is_consistent() and db.copies.row((interview_id, drive_id)) is not none { succeeds }
+
   saved = db.copy_of(user, interview_id, drive_id)
   unheard = ShownCopy {
     interview_id,
@@ -103,6 +114,15 @@ pub data ShownInterview {
 
 pub fn interview(db: State, user: User, id: Text) -> ShownInterview {
   claim if succeeds { (result.risk is :safe) == db.is_safely_copied(id) }
+  claim if succeeds { result.id == id and result.is_true_to(db) }
+  claim if db.is_consistent() { succeeds == db.is_noted(id) }
+
+  // Nobody is told to give up on an interview that could be rescued, or to rely on a wiped card.
+  claim if succeeds and result.risk is :no_copy_left {
+    not db.has_original(id) and not db.has_usable_copy(id)
+  }
+
+  claim if succeeds and db.is_wiped(id) { result.risk != :still_on_card }
 
   saved = db.interview(user, id)
   card = device(db, user, saved.card_id())

@@ -147,6 +147,23 @@ pub spec fn State.is_on_card(self, id: Text, card_id: Text) -> Bool {
   @interviews.row(id) is some(interview) and interview.round == @current_round(card_id)
 }
 
+pub spec fn State.is_wiped(self, id: Text) -> Bool {
+  @interviews.row(id) is some(interview) and @wipes.row(interview.round) is not none
+}
+
+// Its card hasn't been wiped since it was noted, and isn't lost.
+pub spec fn State.has_original(self, id: Text) -> Bool {
+  @interviews.row(id) is some(interview)
+    and @wipes.row(interview.round) is none
+    and @devices.row(interview.round.0)?.whereabouts is some(:kept(_))
+}
+
+pub spec fn State.is_noted(self, id: Text) -> Bool { @interviews.row(id) is not none }
+
+pub spec fn State.has_details(self, id: Text, details: records.InterviewDetails) -> Bool {
+  @interviews.row(id)?.details == details
+}
+
 fn State.recorded_in(self, round: Round) -> List<Text> {
   @interviews.all_with_key(it => it.round, round).keys()
 }
