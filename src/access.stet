@@ -75,6 +75,8 @@ pub fn State.interviews_at_risk(self, _user: User) -> List<Text> {
     result.has(id) == (@interviews.row(id) is not none and not @is_safely_copied(id))
   }
 
+  claim result == @ids_at_risk()
+
   @interviews.all().keys().filter(id => not @is_safe(id))
 }
 

@@ -6,14 +6,47 @@ import ./state { State }
 
 // The most urgent come first, and then the oldest.
 export query list(user: User, db: State) -> List<ShownInterview> {
+  claim if db.is_consistent() { succeeds }
+  claim if succeeds { is_permutation(result.map(it => it.id), db.ids_at_risk()) }
+  claim if succeeds {
+    every row in result { row.is_true_to(db) }
+  }
+
+  claim if succeeds {
+    every i in 1..result.size { may_come_before(result[i - 1], result[i]) }
+  }
+
+  // No interview is in danger without anyone being told.
+  claim if succeeds {
+    every id: Text {
+      if db.is_noted(id) and not db.is_safely_copied(id) {
+        any row in result { row.id == id }
+      }
+    }
+  }
+
   listed = db.interviews_at_risk(user).map(id => shown.interview(db, user, id))
   listed.sorted_by(it => (-Int(it.risk), it.details.recorded_on))
+}
+
+spec fn may_come_before(first: ShownInterview, second: ShownInterview) -> Bool {
+  if first.risk == second.risk {
+    return first.details.recorded_on <= second.details.recorded_on
+  }
+
+  first.risk is :no_copy_left or second.risk is :still_on_card
 }
 
 // `without_card` is how many of those at risk have no original to fall back on.
 pub data Tally { at_risk: Int, without_card: Int }
 
 export query tally(user: User, db: State) -> Tally {
+  claim if db.is_consistent() { succeeds }
+  claim if succeeds { result.at_risk == db.ids_at_risk().size }
+  claim if succeeds {
+    result.without_card == db.ids_at_risk().count(id => not db.has_original(id))
+  }
+
   risks = db.interviews_at_risk(user).map(id => shown.interview(db, user, id).risk)
   Tally { at_risk: risks.size, without_card: risks.count(risk => risk != :still_on_card) }
 }

@@ -97,6 +97,10 @@ pub fn State.needs(self, id: Text) -> List<Need> {
   safety.needs(@usable_copies(id))
 }
 
+pub spec fn State.ids_at_risk(self) -> [Text] {
+  @interviews.all().keys().filter(id => not @is_safely_copied(id))
+}
+
 pub fn State.is_safe(self, id: Text) -> Bool { @needs(id).is_empty() }
 
 fn State.usable_copies(self, id: Text) -> List<UsableCopy> {
