@@ -21,7 +21,13 @@ pub fn State.device(self, _user: User, id: Str) -> Device {
 
 pub fn State.label_of(self, user: User, id: Str) -> Text { @device(user, id).details.label }
 
+pub spec fn State.ids_of_kind(self, kind: Kind) -> [Text] {
+  @devices.all().keys().filter(id => @devices.row(id)?.kind == kind)
+}
+
 pub fn State.device_ids(self, _user: User, kind: Kind) -> List<Text> {
+  claim result == @ids_of_kind(kind)
+
   @devices.all().keys().filter(id => @devices.get(id)?.kind == kind)
 }
 
@@ -60,7 +66,9 @@ pub fn State.interviews_on_drive(self, _user: User, drive_id: Str) -> List<Text>
   @copies.all_with_key(it => it.drive, drive_id).keys().map(key => key.0)
 }
 
-pub fn State.interviews_on_card(self, _user: User, card_id: Str) -> List<Text> {
+pub fn State.interviews_on_card(self, _user: User, card_id: Text) -> List<Text> {
+  claim every id: Text { result.has(id) == @is_on_card(id, card_id) }
+
   @recorded_in(@current_round(card_id))
 }
 

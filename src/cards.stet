@@ -18,10 +18,29 @@ pub data Card {
 }
 
 export query list(user: User, db: State) -> List<Card> {
+  claim if db.is_consistent() { succeeds }
+  claim if succeeds { result.size == db.ids_of_kind(:card).size }
+  claim if succeeds {
+    every card in result { card.is_true_to(db) }
+  }
+
+  claim if succeeds {
+    every id: Text {
+      if db.devices.row(id)?.kind == :card {
+        any card in result { card.device.id == id }
+      }
+    }
+  }
+
   shown.devices(db, user, :card).map(card => describe(db, user, card.id))
 }
 
-export query one(user: User, db: State, id: Text) -> Card { describe(db, user, id) }
+export query one(user: User, db: State, id: Text) -> Card {
+  claim if db.is_consistent() { succeeds == (db.devices.row(id)?.kind == :card) }
+  claim if succeeds { result.device.id == id and result.is_true_to(db) }
+
+  describe(db, user, id)
+}
 
 // The test is repeated here, in the transaction that saves the wipe.
 export mutation wipe(user: User, edit db: State, edit tx: Tx, seen: Seen<Contents>) {
@@ -45,6 +64,9 @@ export mutation wipe(user: User, edit db: State, edit tx: Tx, seen: Seen<Content
 }
 
 fn describe(db: State, user: User, id: Text) -> Card {
+  claim if db.is_consistent() { succeeds == (db.devices.row(id)?.kind == :card) }
+  claim if succeeds { result.device.id == id and result.is_true_to(db) }
+
   Card {
     status: status_of(db, user, id),
     device: shown.device(db, user, id),
@@ -54,6 +76,8 @@ fn describe(db: State, user: User, id: Text) -> Card {
 }
 
 fn status_of(db: State, user: User, card_id: Text) -> CardStatus {
+  claim succeeds == (db.devices.row(card_id)?.kind == :card)
+  claim if succeeds { result == right_status(db, card_id) }
   claim if succeeds and result is :safe | :not_safe {
     (result is :safe) == every id: Text {
       if db.is_on_card(id, card_id) { db.is_safely_copied(id) }
@@ -75,4 +99,35 @@ fn why_not_safe(db: State, user: User, card_id: Text) -> Text {
   at_risk = db.interviews_on_card(user, card_id).filter(id => not db.is_safe(id))
   titles = at_risk.map(id => "“{db.title_of(user, id)}”").join(", ")
   "Don't erase {label}. There aren't checked copies in two places of {titles}."
+}
+
+// ## What the claims mean
+
+spec fn right_status(db: State, card_id: Text) -> CardStatus {
+  if db.devices.row(card_id)?.whereabouts == :lost { return :lost }
+
+  is_empty = every id: Text { not db.is_on_card(id, card_id) }
+  is_safe = every id: Text {
+    if db.is_on_card(id, card_id) { db.is_safely_copied(id) }
+  }
+
+  if is_empty { :empty } else if is_safe { :safe } else { :not_safe }
+}
+
+spec fn Card.is_true_to(self, db: State) -> Bool {
+  shows_no_others = every row in @interviews {
+    db.is_on_card(row.id, @device.id) and row.is_true_to(db)
+  }
+
+  shows_them_all = every id: Text {
+    if db.is_on_card(id, @device.id) {
+      any row in @interviews { row.id == id }
+    }
+  }
+
+  @device.kind is :card
+    and @device.is_true_to(db)
+    and @status == right_status(db, @device.id)
+    and shows_no_others
+    and shows_them_all
 }

@@ -40,9 +40,25 @@ pub fn device(db: State, user: User, id: Str) -> ShownDevice {
 
 // They're in the order of their labels, with "SD 2" before "SD 10".
 pub fn devices(db: State, user: User, kind: Kind) -> List<ShownDevice> {
-  var listed = db.device_ids(user, kind).map(id => device(db, user, id))
-  text_order.sort_by(edit listed, it => it.details.label)
-  listed
+  claim if db.is_consistent() { succeeds }
+  claim if succeeds {
+    every row in result { row.kind == kind and row.is_true_to(db) }
+  }
+
+  claim if succeeds {
+    is_permutation(result.map(it => it.id), db.ids_of_kind(kind))
+  }
+
+  claim if succeeds {
+    every id: Text {
+      if db.devices.row(id)?.kind == kind {
+        any row in result { row.id == id }
+      }
+    }
+  }
+
+  listed = db.device_ids(user, kind).map(id => device(db, user, id))
+  listed.sorted_by(it => text_order.sort_key(it.details.label))
 }
 
 pub type Sound = unheard | good | faulty

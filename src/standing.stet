@@ -148,7 +148,15 @@ pub fn State.current_round(self, card_id: Str) -> Round {
 }
 
 pub spec fn State.is_on_card(self, id: Text, card_id: Text) -> Bool {
-  @interviews.row(id) is some(interview) and interview.round == @current_round(card_id)
+  // In a user's words, it was noted on that card and hasn't been wiped.
+  claim if @is_consistent() {
+    result
+      == (@interviews.row(id) is some(noted) and noted.round.0 == card_id and not @is_wiped(id))
+  }
+
+  @interviews.row(id) is some(interview)
+    and interview.round.0 == card_id
+    and interview.round.1 == @wipes.count_in(:under(interview.round.0))
 }
 
 pub spec fn State.is_wiped(self, id: Text) -> Bool {
