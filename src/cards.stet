@@ -2,6 +2,7 @@
 import calls { Seen }
 import server/backend { Tx, User }
 import ./records { Stamp }
+import ./roles { Role }
 import ./shown { ShownDevice, ShownInterview, Signature }
 import ./state { State }
 
@@ -21,7 +22,7 @@ export query list(user: User, db: State) -> List<Card> {
   claim if db.is_consistent() { succeeds }
   claim if succeeds { result.size == db.ids_of_kind(:card).size }
   claim if succeeds {
-    every card in result { card.is_true_to(db) }
+    every card in result { card.is_true_to(db, user) }
   }
 
   claim if succeeds {
@@ -37,13 +38,27 @@ export query list(user: User, db: State) -> List<Card> {
 
 export query one(user: User, db: State, id: Text) -> Card {
   claim if db.is_consistent() { succeeds == (db.devices.row(id)?.kind == :card) }
-  claim if succeeds { result.device.id == id and result.is_true_to(db) }
+  claim if succeeds { result.device.id == id and result.is_true_to(db, user) }
 
   describe(db, user, id)
 }
 
 // The test is repeated here, in the transaction that saves the wipe.
 export mutation wipe(user: User, edit db: State, edit tx: Tx, seen: Seen<Contents>) {
+  // It's accepted whenever it should be, and not just refused whenever it shouldn't.
+  claim succeeds
+    == ((old tx).role >= Role.producer.rank()
+      and (old db).devices.row(seen.value.card_id)?.kind == :card
+      and right_status(old db, seen.value.card_id) is :safe
+      and seen.value.interview_ids == (old db).interviews_on_card(user, seen.value.card_id))
+
+  // It covers the interviews that she was shown, and no others.
+  claim if succeeds {
+    every id: Text {
+      db.is_wiped(id) == ((old db).is_wiped(id) or seen.value.interview_ids.has(id))
+    }
+  }
+
   state.check_is_producer(tx, "mark a card wiped")
   card_id = seen.value.card_id
   match status_of(db, user, card_id) {
@@ -65,7 +80,7 @@ export mutation wipe(user: User, edit db: State, edit tx: Tx, seen: Seen<Content
 
 fn describe(db: State, user: User, id: Text) -> Card {
   claim if db.is_consistent() { succeeds == (db.devices.row(id)?.kind == :card) }
-  claim if succeeds { result.device.id == id and result.is_true_to(db) }
+  claim if succeeds { result.device.id == id and result.is_true_to(db, user) }
 
   Card {
     status: status_of(db, user, id),
@@ -114,7 +129,7 @@ spec fn right_status(db: State, card_id: Text) -> CardStatus {
   if is_empty { :empty } else if is_safe { :safe } else { :not_safe }
 }
 
-spec fn Card.is_true_to(self, db: State) -> Bool {
+spec fn Card.is_true_to(self, db: State, user: User) -> Bool {
   shows_no_others = every row in @interviews {
     db.is_on_card(row.id, @device.id) and row.is_true_to(db)
   }
@@ -125,9 +140,12 @@ spec fn Card.is_true_to(self, db: State) -> Bool {
     }
   }
 
+  is_what_a_wipe_expects = @interviews.map(it => it.id) == db.interviews_on_card(user, @device.id)
+
   @device.kind is :card
     and @device.is_true_to(db)
     and @status == right_status(db, @device.id)
     and shows_no_others
     and shows_them_all
+    and is_what_a_wipe_expects
 }
