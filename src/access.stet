@@ -63,6 +63,11 @@ pub fn State.drives_holding(self, _user: User, interview_id: Str) -> List<Text> 
 }
 
 pub fn State.interviews_on_drive(self, _user: User, drive_id: Str) -> List<Text> {
+  claim every id in result { @copies.row((id, drive_id)) is not none }
+  claim every id: Text {
+    if @copies.row((id, drive_id)) is not none { result.has(id) }
+  }
+
   @copies.all_with_key(it => it.drive, drive_id).keys().map(key => key.0)
 }
 

@@ -32,6 +32,9 @@ export mutation record(
 
 // If the copy was made again or found faulty since the listener saw it, they have to look again.
 export mutation mark_good(user: User, edit db: State, edit tx: Tx, seen: Seen<ShownCopy>) {
+  // Listening to one copy vouches for no other.
+  claim db.copies.differs_only_at(old db.copies, (seen.value.interview_id, seen.value.drive.id))
+
   (id, drive_id) = (seen.value.interview_id, seen.value.drive.id)
   saved = db.copy_of(user, id, drive_id)
   check_drive_is_in_use(db, user, drive_id)
@@ -61,6 +64,16 @@ export mutation mark_faulty(
   drive_id: Text,
   problem: Note,
 ) {
+  claim if (old db).is_consistent() {
+    succeeds == ((old db).copies.row((id, drive_id)) is not none)
+  }
+
+  claim if succeeds {
+    db.copies.row((id, drive_id))?.verdict is some(:faulty(_, _))
+  }
+
+  claim db.copies.differs_only_at(old db.copies, (id, drive_id))
+
   saved = db.copy_of(user, id, drive_id)
   db.copies.put((id, drive_id), DriveCopy { ..saved, verdict: :faulty(Stamp(tx), problem) })
   detail = if problem.is_blank() { "" } else { ": {problem}" }

@@ -53,6 +53,12 @@ export mutation move(
   seen: Seen<ShownDevice>,
   place_id: Text,
 ) {
+  claim if succeeds {
+    db.devices.row(seen.value.id)?.whereabouts == :kept(place_id)
+  }
+
+  claim db.devices.differs_only_at(old db.devices, seen.value.id)
+
   id = seen.value.id
   seen.check_unchanged(shown.device(db, user, id))
   set_whereabouts(edit db, edit tx, user, id, :kept(place_id))
@@ -60,6 +66,10 @@ export mutation move(
 
 // Bad news is taken even from a screen that's out of date, since it can't make anything look safe.
 export mutation mark_lost(user: User, edit db: State, edit tx: Tx, id: Text) {
+  claim if (old db).is_consistent() { succeeds == ((old db).devices.row(id) is not none) }
+  claim if succeeds { db.devices.row(id)?.whereabouts == :lost }
+  claim db.devices.differs_only_at(old db.devices, id)
+
   set_whereabouts(edit db, edit tx, user, id, :lost)
 }
 

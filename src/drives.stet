@@ -39,21 +39,61 @@ pub data ListeningList { drive: ShownDevice, copies: List<ListedCopy> }
 
 // The copies that nobody has heard, by drive, since that's what a listener plugs in.
 export query to_listen_to(user: User, db: State) -> List<ListeningList> {
-  var lists = List<ListeningList>()
-  for drive in shown.devices(db, user, :drive) {
-    unheard = db.interviews_on_drive(user, drive.id)
-      .filter(id => db.copy_of(user, id, drive.id).verdict is :unheard)
-    if drive.place is none or unheard.is_empty() { continue }
-    lists.push(ListeningList {
-      drive,
-      copies: unheard.map(id => listed_copy(db, user, id, drive.id)),
-    })
+  claim if db.is_consistent() { succeeds }
+  claim if succeeds {
+    every group in result { group.is_true_to(db) }
   }
 
-  lists
+  claim if succeeds and db.is_consistent() {
+    every id: Text {
+      every drive_id: Text {
+        if db.place_of_unheard_copy(id, drive_id) is not none {
+          any group in result { group.drive.id == drive_id }
+        }
+      }
+    }
+  }
+
+  in_use = shown.devices(db, user, :drive).filter(drive => drive.place is not none)
+  groups = in_use.map(drive => waiting_on(db, user, drive))
+
+  waiting = groups.filter(group => not group.copies.is_empty())
+
+  waiting
+}
+
+fn waiting_on(db: State, user: User, drive: ShownDevice) -> ListeningList {
+  claim if db.is_consistent() { succeeds }
+  claim if succeeds { result.drive.id == drive.id }
+  claim if succeeds and drive.is_true_to(db) and drive.place is not none { result.is_true_to(db) }
+
+  unheard = db.interviews_on_drive(user, drive.id)
+    .filter(id => db.copies.get((id, drive.id))?.verdict == :unheard)
+  ListeningList { drive, copies: unheard.map(id => listed_copy(db, user, id, drive.id)) }
+}
+
+// It has every unheard copy on its drive, and nothing that's faulty, checked or lost.
+spec fn ListeningList.is_true_to(self, db: State) -> Bool {
+  shows_no_others = every row in @copies {
+    row.held.drive.id == @drive.id
+      and db.place_of_unheard_copy(row.held.interview_id, @drive.id) is not none
+  }
+
+  shows_them_all = every id: Text {
+    if db.place_of_unheard_copy(id, @drive.id) is not none {
+      any row in @copies { row.held.interview_id == id }
+    }
+  }
+
+  @drive.is_true_to(db) and shows_no_others and shows_them_all
 }
 
 fn listed_copy(db: State, user: User, interview_id: Text, drive_id: Str) -> ListedCopy {
+  claim if db.is_consistent() and db.copies.row((interview_id, drive_id)) is not none { succeeds }
+  claim if succeeds {
+    result.held.interview_id == interview_id and result.held.drive.id == drive_id
+  }
+
   interview = shown.interview(db, user, interview_id)
   held = shown.copy_of(db, user, interview_id, drive_id)
   ListedCopy { held, title: interview.details.title, risk: interview.risk }
