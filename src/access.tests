@@ -1,12 +1,18 @@
+import calls { ExportCall, Seen }
 import server/access_test { Customer }
-import server/scenarios { anonymous }
+import server/scenarios { anonymous, kill, start }
 import server/two_worlds
+import ./copies
+import ./devices
 import ./helpers { Team, add_device, details_of }
+import ./history
 import ./interviews
 import ./main { play }
 import ./people { assistant, invited, producer }
 import ./places
-import ./devices
+import ./risks
+import ./cards
+import ./drives
 
 // The whole team shares the register, so this is about everyone else. It finds each export by
 // itself.
@@ -20,13 +26,17 @@ test "visitors and leavers are kept out, and only a producer manages the team" w
 test "only a producer can tell what someone's email address is" with scenarios {
   set_time_limit(5m)
   two_worlds.run(play, worlds => {
-    (host, bo) = (producer(), assistant("Bo"))
+    team = Team()
+    _ = team.note_safely("Ferryman")
+    (host, outsiders) = (team.producer, [assistant("Bo"), anonymous()])
     _ = worlds.secretly_either(
       owner: host,
-      outsiders: [bo, anonymous()],
-      () => host.post_call(Server.people.invite("Ann", "ann@example.com", :assistant)),
-      () => host.post_call(Server.people.invite("Ann", "amy@example.com", :assistant)),
+      outsiders: outsiders,
+      () => host.post_call(Server.people.invite("Cy", "cy@example.com", :assistant)),
+      () => host.post_call(Server.people.invite("Cy", "si@example.com", :assistant)),
     )
+
+    for outsider in outsiders { _ = outsider.post_call(team.wiping()) }
   })
 }
 
@@ -35,12 +45,71 @@ test "a visitor, or someone who has left, can't tell who was interviewed" with s
   two_worlds.run(play, worlds => {
     (team, (leaver, leaver_id)) = (Team(), invited("Bo", :assistant))
     team.producer.send(Server.people.set_disabled(leaver_id, true))
-    _ = worlds.secretly_either(
+    noted = worlds.secretly_either(
       owner: team.ann,
       outsiders: [leaver, anonymous()],
       () => team.ann.post_call(Server.interviews.add(team.card, details_of("The whistleblower"))),
       () => team.ann.post_call(Server.interviews.add(team.card, details_of("The minister"))),
     )
+
+    id = noted.text_at("")
+    team.copy_to(id, team.red)
+    for call in decisions_about(team, id) {
+      for outsider in [leaver, anonymous()] { _ = outsider.post_call(call) }
+    }
+  })
+}
+
+// two_worlds can't make these up, since each takes a whole row as a screen showed it.
+fn decisions_about(team: Team, id: Str) -> List<ExportCall<()>> {
+  held = Seen.of(team.copy_on(id, team.red))
+  [
+    team.wiping(),
+    Server.copies.mark_good(held),
+    Server.copies.mark_unheard(held),
+    Server.copies.remove(held),
+    Server.devices.move(Seen.of(team.device(team.red)), team.home),
+    Server.devices.remove(Seen.of(team.device(team.card))),
+    Server.devices.remove(Seen.of(team.device(team.red))),
+    Server.devices.remove(Seen.of(team.device(team.green))),
+  ]
+}
+
+test "a producer who has left can't use the ids that she knew, or repeat an old call"
+    with scenarios {
+  play(() => {
+    (team, (leaver, leaver_id)) = (Team(), invited("Bo", :producer))
+    repeating = leaver.with_header("idempotency-key", "her-note")
+    noting = Server.interviews.add(team.card, details_of("Ferryman"))
+    id = repeating.send(noting)
+    for drive_id in [team.red, team.blue] { team.copy_and_check(id, drive_id) }
+    reads = [
+      leaver.new_call(Server.cards.one(team.card)),
+      leaver.new_call(Server.drives.one(team.red)),
+      leaver.new_call(Server.interviews.one(id)),
+      leaver.new_call(Server.history.page(id, "")),
+      leaver.new_call(Server.risks.forecast(team.red, :lost)),
+    ]
+    for call in reads { expect call.send().contains("Ferryman") }
+
+    team.producer.send(Server.people.set_disabled(leaver_id, true))
+    if each(false, true) {
+      kill()
+      start([])
+    }
+
+    history_before = team.ann.send(Server.history.page(none, ""))
+    for call in reads { expect call.send().status() == 401 }
+    expect repeating.post_call(noting).status() == 401
+    others: List<ExportCall<()>> = [
+      Server.copies.record(team.green, [id]),
+      Server.copies.mark_faulty(id, team.red, ""),
+      Server.devices.mark_lost(team.red),
+      Server.interviews.remove(Seen.of(team.interview(id))),
+      Server.people.set_disabled(leaver_id, false),
+    ]
+    for call in decisions_about(team, id) + others { expect leaver.post_call(call).status() == 401 }
+    expect team.ann.send(Server.history.page(none, "")) == history_before
   })
 }
 
@@ -50,15 +119,18 @@ const only_for_the_team = "/_calls/* except /_calls/account/sign_in /_calls/acco
 fn set_up_users(name: Str) -> Customer {
   (user, signed_out, host) = (assistant(name), assistant("old-{name}"), producer())
   expect signed_out.post("/_calls/sign_out", "").status() == 204
-  (leaver, leaver_id) = invited("left-{name}", :assistant)
   card_id = add_device(user, :card, name, user.send(Server.places.add(name)))
+
+  // She's listed as `refused`, since `leavers` may go on using whatever is shared.
+  (leaver, leaver_id) = invited("left-{name}", :producer)
   _ = leaver.send(Server.interviews.add(card_id, details_of(name)))
+  host.send(Server.people.set_disabled(leaver_id, true))
+
   user.send(Server.devices.mark_lost(card_id))  // so that the test can remove its place
   Customer {
     people: [user],
-    staff: [copy host],
+    staff: [host],
     staff_only: ["/_calls/people/*"],
-    refused: [(signed_out, only_for_the_team)],
-    leavers: [(leaver, host.new_call(Server.people.set_disabled(leaver_id, true)))],
+    refused: [(signed_out, only_for_the_team), (leaver, only_for_the_team)],
   }
 }
