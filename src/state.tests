@@ -22,6 +22,8 @@ fn put_copy(edit db: State, id: Str, drive_id: Str, verdict: Verdict = :unheard)
   db.copies.put((id, drive_id), DriveCopy { made: stamp("ann"), verdict })
 }
 
+pub fn empty_state() -> State { State {} }
+
 // The card holds one interview, which has checked copies in two places.
 fn sample_state() -> State {
   var db = State {}
