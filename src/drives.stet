@@ -56,8 +56,16 @@ export query to_listen_to(user: User, db: State) -> List<ListeningList> {
 
   in_use = shown.devices(db, user, :drive).filter(drive => drive.place is not none)
   groups = in_use.map(drive => waiting_on(db, user, drive))
-
   waiting = groups.filter(group => not group.copies.is_empty())
+
+  // A drive with an unheard copy isn't filtered out.
+  prove every group in groups {
+    every id: Text {
+      if db.place_of_unheard_copy(id, group.drive.id) is not none {
+        any kept in waiting { kept.drive.id == group.drive.id }
+      }
+    }
+  }
 
   waiting
 }

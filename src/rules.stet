@@ -103,6 +103,8 @@ pub State is saved_state.Stored {
     // This reads every row, but only at a start, or while no card or drive is listed.
     rows_agree = before.devices.size() > 0 or after.all_rows_agree()
     checks.guard_rule("the register is consistent", rows_agree)
+
+    // `have_passed` implies `rows_agree`, but the proof doesn't find that by itself.
     proved require if before.is_consistent() and rows_agree and checks.have_passed() {
       after.is_consistent()
     }
