@@ -8,6 +8,7 @@ The brief doesn't settle these. Each says what the app does today.
 - **May the person who made a copy be the one who listens to it?** Yes, since people often work alone in the field. Both names are shown.
 - **Can there be more than one producer?** Only if a producer gives someone that role, as when she's away. Producers can demote or disable each other.
 - **When are two places different?** When they're two entries in the list of places. The app can't know that "Office" and "Edit suite" share a roof, so it asks for one place for each building.
+- **May two people go by the same name?** Only if a producer invites someone under a name that's in use. Their work is saved under separate accounts, but looks the same on screen. Old entries show a person's present name.
 
 ## Who may see and do what
 | Who | May |
@@ -24,17 +25,21 @@ The brief doesn't settle these. Each says what the app does today.
 5. An interview that's noted after a wipe is never covered by that wipe.
 6. When a card is wiped, losing any one drive, or everything in any one place, would still leave a checked copy of each of its interviews.
 7. What's shown as safe or at risk follows where the drives are now, even for interviews whose card was wiped long ago.
-8. Nobody records a copy, a check or a wipe in someone else's name.
+8. Nobody records an interview, a copy, a check, a move, a loss or a wipe in someone else's name.
 9. Nothing that the register relies on disappears: not a place where something is kept, a drive that has copies, or a card that an interview in the register was noted on.
-10. The history is only ever added to.
+10. Every change to the register is in the history, which says truly who made it and when, and is only ever added to.
+11. A lost or empty card is never marked wiped. No copy is recorded on a lost drive, or found good there.
+12. No card is left off the list of cards, and no interview that isn't safe is left off the list of those at risk.
+13. Nobody is asked to listen to a copy that's faulty, or is on a lost drive.
 
 ## Other rules
-- A card with no interviews noted on it is shown as empty. It can't be marked wiped, and nor can a lost card.
+- A card with no interviews noted on it is shown as empty.
+- An interview whose card is wiped or lost is shown as "No copy left" if every copy is faulty or on a lost drive. An unheard copy is enough to prevent that.
 - A wipe is refused if the card's interviews aren't the ones that the producer was shown, even if they're all safe.
 - An interview can be noted on a lost card, to record what went missing. It can't be dated on a day that hasn't begun anywhere on Earth.
 - An interview that was noted on the wrong card is noted again on the right one, and the producer removes the first. Removing an interview removes the record of its copies.
 - A drive has at most one copy of an interview. A faulty one can be made again, and then has to be heard again.
 - Several interviews can be recorded as copied at once, but each copy is checked by itself. Anyone can take a check back, or remove a copy.
-- No copy can be recorded on a lost drive, or found good there. A drive that's broken, stolen or retired is marked lost too.
+- A drive that's broken, stolen or retired is marked lost too.
 - A loss or a fault is always accepted. A move, a good check or a removal is refused if someone else has changed the thing meanwhile.
 - No two places, cards or drives of a kind share a name, whatever the capitals and spaces. Nobody can rename themselves to a colleague's name.
