@@ -1,5 +1,5 @@
 // What the scenes share. Each helper makes the calls that the page would.
-import calls { ExportCall, Seen }
+import calls { Edit, ExportCall, Seen }
 import time
 import server/scenarios { TestClient }
 import ./cards { CardStatus, Contents }
@@ -53,6 +53,10 @@ pub fn Team.move(self, id: Str, place_id: Str) {
 }
 
 pub fn Team.lose(self, id: Str) { @ann.send(Server.devices.mark_lost(id)) }
+
+pub fn Team.relabel(self, id: Str, label: Str) {
+  _ = @ann.send(Server.devices.update(id, Edit.of(@device(id).details, DeviceDetails { label })))
+}
 
 pub fn details_of(title: Str, day: Str = "2027-02-26") -> InterviewDetails {
   InterviewDetails { title, recorded_on: time.Date.parse(day) else panic("not a date") }
