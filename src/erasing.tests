@@ -1,10 +1,12 @@
 // The producer erases the real card when the page tells her to, so that has to be right even if her
 // question has been open for a long time.
+import calls { Edit, Seen }
 import test_tabs { css }
 import server/scenarios { wait }
 import ./helpers { Team, add_device, details_of }
 import ./interviews
 import ./main { play }
+import ./records { InterviewDetails }
 
 with scenarios
 
@@ -25,5 +27,39 @@ test "she isn't told to erase SD 1 once that's the label of an uncopied card" wi
     tab.click("Test and mark wiped")
     expect not tab.is_visible(go_ahead)
     expect tab.has_text(css("dialog"), "look at it again before you erase it.")
+  })
+}
+
+fn correct_interview(team: Team, id: Str, details: InterviewDetails) {
+  _ = team.ann.send(Server.interviews.update(id, Edit.of(team.interview(id).details, details)))
+}
+
+test "an old question is accepted just when a new one would read the same" with test_tabs {
+  set_time_limit(5m)
+  change = each(0..8)
+  play(() => {
+    team = Team()
+    (id, baker) = (team.note_safely("Ferryman"), team.note_safely("Baker"))
+    tab = team.producer.open_tab("/")
+    tab.click("Mark SD 1 wiped")
+    question = tab.texts(css("dialog"))
+
+    match change {
+      0 => team.relabel(team.card, "SD 7")
+      1 => team.relabel(team.red, "Crimson")
+      2 => team.move(team.card, team.home)
+      3 => correct_interview(team, id, details_of("Skipper"))
+      4 => correct_interview(team, id, details_of("Ferryman", day: "2027-01-01"))
+      5 => team.copy_to(id, team.green)
+      6 => _ = team.note_safely("Pilot")
+      else => team.producer.send(Server.interviews.remove(Seen.of(team.interview(baker))))
+    }
+
+    fresh = team.producer.open_tab("/")
+    fresh.click(css(".tile button"))
+    is_same = fresh.texts(css("dialog")) == question
+    tab.click("Test and mark wiped")
+    expect tab.is_visible(go_ahead) == is_same
+    expect (team.status() is :empty) == is_same
   })
 }
