@@ -35,7 +35,7 @@ The brief doesn't settle these. Each says what the app does today.
 ## Other rules
 - A card with no interviews noted on it is shown as empty.
 - An interview whose card is wiped or lost is shown as "No copy left" if every copy is faulty or on a lost drive. An unheard copy is enough to prevent that.
-- A wipe is refused if the card's interviews aren't the ones that the producer was shown, even if they're all safe.
+- A wipe is refused if the card's label, its interviews or their titles aren't the ones that the producer was shown, even if they're all safe.
 - An interview can be noted on a lost card, to record what went missing. It can't be dated on a day that hasn't begun anywhere on Earth.
 - An interview that was noted on the wrong card is noted again on the right one, and the producer removes the first. Removing an interview removes the record of its copies.
 - A drive has at most one copy of an interview. A faulty one can be made again, and then has to be heard again.

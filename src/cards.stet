@@ -8,13 +8,16 @@ import ./state { State }
 
 pub type CardStatus = safe | not_safe | empty | lost
 
-// What the producer means to erase when she marks a card wiped.
-pub data Contents { card_id: Text, interview_ids: List<Text> }
+// What the producer means to erase when she marks a card wiped. She knows the real card by its
+// label, and its recordings by their titles.
+pub data Contents { card_id: Text, label: Text, recordings: List<Recording> }
+pub data Recording { key id: Text, title: Text }
 
 pub data Card {
   device: ShownDevice,
   status: CardStatus,
   interviews: List<ShownInterview>,
+  contents: Contents,
   last_wipe: Signature?,
 }
 
@@ -50,12 +53,12 @@ export mutation wipe(user: User, edit db: State, edit tx: Tx, seen: Seen<Content
     == ((old tx).role >= Role.producer.rank()
       and (old db).devices.row(seen.value.card_id)?.kind == :card
       and right_status(old db, seen.value.card_id) is :safe
-      and seen.value.interview_ids == (old db).interviews_on_card(user, seen.value.card_id))
+      and seen.value.is_true_to(old db, user))
 
   // It covers the interviews that she was shown, and no others.
   claim if succeeds {
     every id: Text {
-      db.is_wiped(id) == ((old db).is_wiped(id) or seen.value.interview_ids.has(id))
+      db.is_wiped(id) == ((old db).is_wiped(id) or seen.value.recordings.map(it => it.id).has(id))
     }
   }
 
@@ -71,7 +74,7 @@ export mutation wipe(user: User, edit db: State, edit tx: Tx, seen: Seen<Content
 
   interview_ids = db.interviews_on_card(user, card_id)
   seen.check_unchanged(
-    Contents { card_id, interview_ids },
+    contents_of(db, user, card_id),
     message: "What's on this card has changed. Cancel, and look at it again before you erase it.",
   )
   db.add_wipe(card_id, Stamp(tx))
@@ -86,7 +89,20 @@ fn describe(db: State, user: User, id: Text) -> Card {
     status: status_of(db, user, id),
     device: shown.device(db, user, id),
     interviews: db.interviews_on_card(user, id).map(it => shown.interview(db, user, it)),
+    contents: contents_of(db, user, id),
     last_wipe: db.last_wipe(user, id).map(stamp => shown.signature(db, stamp)),
+  }
+}
+
+fn contents_of(db: State, user: User, card_id: Text) -> Contents {
+  claim succeeds == (db.devices.row(card_id) is not none)
+  claim if succeeds { result.card_id == card_id and result.is_true_to(db, user) }
+
+  ids = db.interviews_on_card(user, card_id)
+  Contents {
+    card_id,
+    label: db.label_of(user, card_id),
+    recordings: ids.map(id => Recording { id, title: db.title_of(user, id) }),
   }
 }
 
@@ -129,6 +145,13 @@ spec fn right_status(db: State, card_id: Text) -> CardStatus {
   if is_empty { :empty } else if is_safe { :safe } else { :not_safe }
 }
 
+spec fn Contents.is_true_to(self, db: State, user: User) -> Bool {
+  db.devices.row(@card_id) is some(card)
+    and card.details.label == @label
+    and @recordings.map(it => it.id) == db.interviews_on_card(user, @card_id)
+    and every it in @recordings { db.has_title(it.id, it.title) }
+}
+
 spec fn Card.is_true_to(self, db: State, user: User) -> Bool {
   shows_no_others = every row in @interviews {
     db.is_on_card(row.id, @device.id) and row.is_true_to(db)
@@ -140,7 +163,7 @@ spec fn Card.is_true_to(self, db: State, user: User) -> Bool {
     }
   }
 
-  is_what_a_wipe_expects = @interviews.map(it => it.id) == db.interviews_on_card(user, @device.id)
+  is_what_a_wipe_expects = @contents.card_id == @device.id and @contents.is_true_to(db, user)
 
   @device.kind is :card
     and @device.is_true_to(db)

@@ -2,7 +2,7 @@
 import calls { Edit, ExportCall, Seen }
 import time
 import server/scenarios { TestClient }
-import ./cards { CardStatus, Contents }
+import ./cards { CardStatus }
 import ./copies
 import ./devices
 import ./interviews
@@ -98,8 +98,7 @@ pub fn Team.status(self) -> CardStatus { @ann.send(Server.cards.one(@card)).stat
 
 // The call that the wipe button would make, on a screen that was drawn just now.
 pub fn Team.wiping(self) -> ExportCall<()> {
-  interview_ids = @ann.send(Server.cards.one(@card)).interviews.map(it => it.id)
-  Server.cards.wipe(Seen.of(Contents { card_id: @card, interview_ids }))
+  Server.cards.wipe(Seen.of(@ann.send(Server.cards.one(@card)).contents))
 }
 
 pub fn Team.wipe(self) { @producer.send(@wiping()) }

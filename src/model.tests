@@ -5,7 +5,7 @@ import calls { Seen }
 import sim
 import server/backend
 import server/saved_state
-import ./cards { Contents }
+import ./cards
 import ./catalog
 import ./copies
 import ./devices
@@ -152,9 +152,8 @@ fn Register.apply(edit self, edit tx: saved_state.Tx, step: Step) {
       copies.mark_unheard(user, edit @db, edit tx, @seen(guest, drive))
     :erase(guest, drive) => copies.remove(user, edit @db, edit tx, @seen(guest, drive))
     :wipe(card) => {
-      card_id = @id(card.name)
-      interview_ids = cards.one(user, @db, card_id).interviews.map(it => it.id)
-      cards.wipe(user, edit @db, edit tx, Seen.of(Contents { card_id, interview_ids }))
+      seen = Seen.of(cards.one(user, @db, @id(card.name)).contents)
+      cards.wipe(user, edit @db, edit tx, seen)
     }
   }
 }

@@ -176,6 +176,10 @@ pub spec fn State.has_details(self, id: Text, details: records.InterviewDetails)
   @interviews.row(id)?.details == details
 }
 
+pub spec fn State.has_title(self, id: Text, title: Text) -> Bool {
+  @interviews.row(id) is some(interview) and interview.details.title == title
+}
+
 fn State.recorded_in(self, round: Round) -> List<Text> {
   @interviews.all_with_key(it => it.round, round).keys()
 }

@@ -64,8 +64,10 @@ async function main() {
   const [red, blue] = [await addDevice("drive", "Red"), await addDevice("drive", "Blue")];
   for (let round = 0; round < rounds; round++) {
     const noting = Array.from({ length: perRound }, () => noteSafely(card_id, [red, blue]));
-    const interview_ids = (await Promise.all(noting)).sort(); // as the card lists them
-    await call("cards/wipe", { seen: { card_id, interview_ids } });
+    const ids = (await Promise.all(noting)).sort(); // as the card lists them
+    const { contents } = await call("cards/one", { id: card_id });
+    assert.deepEqual(contents.recordings.map((it) => it.id), ids);
+    await call("cards/wipe", { seen: contents });
   }
 
   const total = rounds * perRound;

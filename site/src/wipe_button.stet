@@ -7,13 +7,13 @@ import ./forms { FormButtons, FormDialog }
 
 // The card that she's being asked about, as it was when she pressed its button. If it stops being
 // safe meanwhile, the question stays open, and the server's refusal tells her not to erase it.
-var asked_about: Card? = none
+var asked_about: Contents? = none
 
 pub view WipeButton(card: Card) {
   <button
     class="primary"
     aria-label="Mark {card.device.details.label} wiped"
-    on.click={@asked_about = card}
+    on.click={@asked_about = card.contents}
   >
     <Icon name={icons.eraser}/>
     "Mark wiped"
@@ -22,23 +22,20 @@ pub view WipeButton(card: Card) {
 
 // The layout draws this once.
 pub view WipeQuestion() {
-  if @asked_about is some(card) { <WipeDialog card={card} on.close={@asked_about = none}/> }
+  if @asked_about is some(contents) {
+    <WipeDialog contents={contents} on.close={@asked_about = none}/>
+  }
 }
 
-view WipeDialog(card: Card, on.close) {
-  live label = card.device.details.label
-  live contents = Contents {
-    card_id: card.device.id,
-    interview_ids: card.interviews.map(it => it.id),
-  }
-
-  <FormDialog title="Wipe {@label}?" on.close={on.close()}>
+// This shows nothing but `contents`, so the server compares all that she has read.
+view WipeDialog(contents: Contents, on.close) {
+  <FormDialog title="Wipe {contents.label}?" on.close={on.close()}>
     <form
       on.submit={
         // allow(unchecked-edit): the card is a snapshot, which no refresh changes.
-        await Server.cards.wipe(Seen.of(@contents))
+        await Server.cards.wipe(Seen.of(contents))
         toasts.show(
-          "{@label} passed the test. You can erase it now.",
+          "{contents.label} passed the test. You can erase it now.",
           kind: :success,
           duration: 15s,
         )
@@ -47,8 +44,8 @@ view WipeDialog(card: Card, on.close) {
     >
       <p>"Check that the card holds nothing but:"</p>
       <ul class="list">
-        for interview in card.interviews {
-          <li><Icon name={icons.mic}/><div>{interview.details.title}</div></li>
+        for recording in contents.recordings {
+          <li><Icon name={icons.mic}/><div>{recording.title}</div></li>
         }
       </ul>
       <p class="muted">
