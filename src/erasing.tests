@@ -1,6 +1,7 @@
 // The producer erases the real card when the page tells her to, so that has to be right even if her
 // question has been open for a long time.
 import calls { Edit, Seen }
+import test_server
 import test_tabs { css }
 import server/scenarios { wait }
 import ./helpers { Team, add_device, details_of }
@@ -61,5 +62,26 @@ test "an old question is accepted just when a new one would read the same" with 
     tab.click("Test and mark wiped")
     expect tab.is_visible(go_ahead) == is_same
     expect (team.status() is :empty) == is_same
+  })
+}
+
+// ## A wipe whose reply is lost
+
+test "a second press doesn't tell her to erase a card that has been used since" with test_tabs {
+  play(() => {
+    team = Team()
+    _ = team.note_safely("Ferryman")
+    tab = team.producer.open_tab("/")
+    tab.click("Mark SD 1 wiped")
+    tab.set_network(:lost_reply(test_server.every_time))
+    tab.click("Test and mark wiped")
+    wait(1m)
+    expect tab.has_text(css("dialog"), "This may or may not have been saved.")
+
+    _ = team.note("Baker")
+    tab.set_network(:ok)
+    tab.click("Test and mark wiped")
+    expect not tab.is_visible(go_ahead)
+    expect tab.has_text(css("dialog"), "Don't erase SD 1.")
   })
 }
