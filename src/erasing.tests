@@ -3,11 +3,12 @@
 import calls { Edit, Seen }
 import test_server
 import test_tabs { css }
-import server/scenarios { wait }
+import server/scenarios { becomes_true, wait }
 import ./helpers { Team, add_device, details_of }
 import ./interviews
 import ./main { play }
 import ./records { InterviewDetails }
+import ./copies
 
 with scenarios
 
@@ -83,5 +84,61 @@ test "a second press doesn't tell her to erase a card that has been used since" 
     tab.click("Test and mark wiped")
     expect not tab.is_visible(go_ahead)
     expect tab.has_text(css("dialog"), "Don't erase SD 1.")
+  })
+}
+
+table Meanwhile  | may_erase: Bool {
+  nothing        | true
+  harmless_loss  | true
+  card_used      | false
+  wiped_again    | false
+  card_relabeled | false
+  drive_lost     | false
+  drive_moved    | false
+  fault_found    | false
+}
+
+fn Meanwhile.happen(self, team: Team, id: Str) {
+  match self {
+    :nothing => {}
+    :harmless_loss => team.lose(team.green)
+    :card_used => _ = team.note("Baker")
+    :wiped_again => {
+      baker = team.note_safely("Baker")
+      team.wipe()
+      team.ann.send(Server.copies.mark_faulty(baker, team.red, ""))
+    }
+    :card_relabeled => team.relabel(team.card, "SD 7")
+    :drive_lost => team.lose(team.blue)
+    :drive_moved => team.move(team.blue, team.studio)
+    :fault_found => team.ann.send(Server.copies.mark_faulty(id, team.red, ""))
+  }
+}
+
+test "however late a wipe's answer comes, she's told to erase just what's safe then"
+    with test_tabs {
+  set_time_limit(5m)
+  (meanwhile, is_outage) = (Meanwhile.all[each(0..Meanwhile.all.size)], each(false, true))
+  play(() => {
+    team = Team()
+    id = team.note_safely("Ferryman")
+    tab = team.producer.open_tab("/")
+    tab.click("Mark SD 1 wiped")
+
+    // After an outage the page finds the answer by itself. Otherwise she presses again.
+    lost_calls = if is_outage { "/_calls/" } else { "" }
+    tab.set_network(:lost_reply(test_server.every_time), only: lost_calls)
+    tab.click("Test and mark wiped")
+    wait(1m)
+    expect team.status() is :empty
+    meanwhile.happen(team, id)
+    tab.set_network(:ok)
+    if not is_outage { tab.click("Test and mark wiped") }
+
+    expect becomes_true(1m, () => {
+      tab.is_visible(go_ahead) or tab.screen().contains("Don't erase SD 1.")
+    })
+
+    expect tab.is_visible(go_ahead) == meanwhile.may_erase
   })
 }
