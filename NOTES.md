@@ -31,6 +31,7 @@ The brief doesn't settle these. Each says what the app does today.
 11. A lost or empty card is never marked wiped. No copy is recorded on a lost drive, or found good there.
 12. No card is left off the list of cards, and no interview that isn't safe is left off the list of those at risk.
 13. Nobody is asked to listen to a copy that's faulty, or is on a lost drive.
+14. The producer is only told to erase a card if it's safe then, however late the answer to her wipe comes.
 
 ## Other rules
 - A card with no interviews noted on it is shown as empty.

@@ -77,6 +77,12 @@ pub fn State.interviews_on_card(self, _user: User, card_id: Text) -> List<Text> 
   @recorded_in(@current_round(card_id))
 }
 
+pub fn State.interviews_last_wiped(self, _user: User, card_id: Text) -> List<Text> {
+  claim every id: Text { result.has(id) == @is_in_last_wipe(id, card_id) }
+
+  @recorded_in((card_id, @wipes.count_under(card_id) - 1))
+}
+
 pub fn State.wipe_of(self, _user: User, round: Round) -> Stamp? { @wipes.get(round) }
 
 pub fn State.last_wipe(self, _user: User, card_id: Str) -> Stamp? {

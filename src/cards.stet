@@ -64,21 +64,54 @@ export mutation wipe(user: User, edit db: State, edit tx: Tx, seen: Seen<Content
 
   state.check_is_producer(tx, "mark a card wiped")
   card_id = seen.value.card_id
+  interview_ids = db.interviews_on_card(user, card_id)
   match status_of(db, user, card_id) {
     :safe => {}
-    :not_safe => fail calls.invalid(why_not_safe(db, user, card_id))
+    :not_safe => fail calls.invalid(why_not_safe(db, user, card_id, interview_ids))
     :empty =>
       fail calls.invalid("Nothing is noted on that card. It may have been marked wiped already.")
     :lost => fail calls.invalid("That card is marked lost. If you have it, mark it found first.")
   }
 
-  interview_ids = db.interviews_on_card(user, card_id)
   seen.check_unchanged(
     contents_of(db, user, card_id),
     message: "What's on this card has changed. Cancel, and look at it again before you erase it.",
   )
   db.add_wipe(card_id, Stamp(tx))
   db.log(edit tx, "marked {db.label_of(user, card_id)} wiped", interview_ids + [card_id])
+}
+
+// A wipe that's sent again is given its first answer, which may be hours old. So the page asks this
+// too, before it tells her to erase the card.
+export query check_erasable(user: User, db: State, wiped: Contents) {
+  claim succeeds
+    == (db.devices.row(wiped.card_id) is some(card)
+      and card.details.label == wiped.label
+      and (every id: Text { not db.is_on_card(id, wiped.card_id) })
+      and wiped.recordings.map(it => it.id) == db.interviews_last_wiped(user, wiped.card_id)
+      and every it in wiped.recordings { db.is_safely_copied(it.id) })
+
+  // Nothing that the real card may still hold is at risk.
+  claim if succeeds {
+    every id: Text {
+      if db.is_on_card(id, wiped.card_id) or db.is_in_last_wipe(id, wiped.card_id) {
+        db.is_safely_copied(id)
+      }
+    }
+  }
+
+  ids = db.interviews_last_wiped(user, wiped.card_id)
+  if db.label_of(user, wiped.card_id) != wiped.label
+      or not db.interviews_on_card(user, wiped.card_id).is_empty()
+      or wiped.recordings.map(it => it.id) != ids {
+    fail calls.invalid(
+      "Don't erase {wiped.label}. It was marked wiped, but has been used or changed since."
+    )
+  }
+
+  if not ids.all(id => db.is_safe(id)) {
+    fail calls.invalid(why_not_safe(db, user, wiped.card_id, ids))
+  }
 }
 
 fn describe(db: State, user: User, id: Text) -> Card {
@@ -125,9 +158,9 @@ fn status_of(db: State, user: User, card_id: Text) -> CardStatus {
   if ids.all(id => db.is_safe(id)) { :safe } else { :not_safe }
 }
 
-fn why_not_safe(db: State, user: User, card_id: Text) -> Text {
+fn why_not_safe(db: State, user: User, card_id: Text, ids: [Text]) -> Text {
   label = db.label_of(user, card_id)
-  at_risk = db.interviews_on_card(user, card_id).filter(id => not db.is_safe(id))
+  at_risk = ids.filter(id => not db.is_safe(id))
   titles = at_risk.map(id => "“{db.title_of(user, id)}”").join(", ")
   "Don't erase {label}. There aren't checked copies in two places of {titles}."
 }

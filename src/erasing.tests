@@ -142,3 +142,20 @@ test "however late a wipe's answer comes, she's told to erase just what's safe t
     expect tab.is_visible(go_ahead) == meanwhile.may_erase
   })
 }
+
+test "if the last check gets no answer, she isn't told to erase it until one does" with test_tabs {
+  play(() => {
+    team = Team()
+    _ = team.note_safely("Ferryman")
+    tab = team.producer.open_tab("/")
+    tab.click("Mark SD 1 wiped")
+    tab.set_network(:lost_reply(test_server.every_time), only: "/_calls/cards/check_erasable")
+    tab.click("Test and mark wiped")
+    wait(1m)
+    expect team.status() is :empty and tab.is_visible("Wipe SD 1?")
+
+    tab.set_network(:ok)
+    tab.click("Test and mark wiped")
+    expect tab.is_visible(go_ahead)
+  })
+}

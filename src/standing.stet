@@ -159,6 +159,12 @@ pub spec fn State.is_on_card(self, id: Text, card_id: Text) -> Bool {
     and interview.round.1 == @wipes.count_in(:under(interview.round.0))
 }
 
+pub spec fn State.is_in_last_wipe(self, id: Text, card_id: Text) -> Bool {
+  @interviews.row(id) is some(interview)
+    and interview.round.0 == card_id
+    and interview.round.1 + 1 == @wipes.count_in(:under(interview.round.0))
+}
+
 pub spec fn State.is_wiped(self, id: Text) -> Bool {
   @interviews.row(id) is some(interview) and @wipes.row(interview.round) is not none
 }

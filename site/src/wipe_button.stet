@@ -29,19 +29,27 @@ pub view WipeQuestion() {
 
 // This shows nothing but `contents`, so the server compares all that she has read.
 view WipeDialog(contents: Contents, on.close) {
+  var is_marked = false
+
+  // If the wipe is saved but the last check fails, another press repeats only the check.
+  fn confirm() {
+    if not @is_marked {
+      // allow(unchecked-edit): the card is a snapshot, which no refresh changes.
+      await Server.cards.wipe(Seen.of(contents))
+      @is_marked = true
+    }
+
+    await Server.cards.check_erasable(contents)
+    toasts.show(
+      "{contents.label} passed the test. You can erase it now.",
+      kind: :success,
+      duration: 15s,
+    )
+    on.close()
+  }
+
   <FormDialog title="Wipe {contents.label}?" on.close={on.close()}>
-    <form
-      on.submit={
-        // allow(unchecked-edit): the card is a snapshot, which no refresh changes.
-        await Server.cards.wipe(Seen.of(contents))
-        toasts.show(
-          "{contents.label} passed the test. You can erase it now.",
-          kind: :success,
-          duration: 15s,
-        )
-        on.close()
-      }
-    >
+    <form on.submit={await confirm()}>
       <p>"Check that the card holds nothing but:"</p>
       <ul class="list">
         for recording in contents.recordings {
