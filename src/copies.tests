@@ -152,3 +152,18 @@ test "a double click checks one copy and not the next, and the check can be take
     expect team.copy_on(ids[0], team.red).made.name == "Ann"
   })
 }
+
+test "a fault can still be reported if someone else finds the copy good meanwhile" with test_tabs {
+  play(() => {
+    team = Team()
+    id = team.note("Ferryman")
+    team.copy_and_check(id, team.red)
+    team.copy_to(id, team.blue)
+    tab = team.producer.open_tab("/listening")
+    tab.click("Faulty: Ferryman on Blue")
+    team.listen(id, team.blue)
+    wait(5s)
+    tab.click("Mark faulty")
+    expect team.status() is :not_safe
+  })
+}
