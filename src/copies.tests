@@ -167,3 +167,31 @@ test "a fault can still be reported if someone else finds the copy good meanwhil
     expect team.status() is :not_safe
   })
 }
+
+test "a report of a fault outlasts whatever happens to the screen behind it" with test_tabs {
+  set_time_limit(5m)
+  (screen, change) = (each(0..4), each(0..3))
+  play(() => {
+    team = Team()
+    id = team.note("Ferryman")
+    team.copy_and_check(id, team.red)
+    team.copy_to(id, team.blue)
+    addresses = ["/cards/{team.card}", "/drives/{team.blue}", "/interviews/{id}", "/listening"]
+    tab = team.producer.open_tab(addresses[screen])
+    tab.click("Faulty: Ferryman on Blue")
+    tab.type("What's wrong with it", "Cuts out")
+
+    match change {
+      0 => team.lose(team.blue)
+      1 => team.ann.send(Server.copies.mark_faulty(id, team.blue, "Hums"))
+      else => {
+        team.listen(id, team.blue)
+        team.wipe()
+      }
+    }
+
+    wait(5s)
+    tab.click("Mark faulty")
+    expect team.copy_on(id, team.blue).problem == "Cuts out"
+  })
+}
