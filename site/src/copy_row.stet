@@ -6,7 +6,7 @@ import widgets/menus
 import ../../src/copies
 import ../../src/drives { ListedCopy }
 import ../../src/shown { ShownCopy, Sound }
-import ./forms { Field, FormButtons, FormDialog }
+import ./fault_dialog { report_fault }
 import ./parts { RiskBadge, signed }
 
 pub view CopiesOnDrive(listed: [ListedCopy]) {
@@ -49,7 +49,6 @@ table status_of(sound: Sound, is_lost: Bool) -> (Str, Literal) {
 view CopyButtons(held: ShownCopy, name: Str) {
   live decision = calls.deciding_on(held)
   live can_be_played = held.drive.place is not none
-  var is_reporting = false
 
   fn remove() {
     detail = "Do this if it has been deleted from the drive, or was never there."
@@ -72,7 +71,7 @@ view CopyButtons(held: ShownCopy, name: Str) {
       <Icon name={icons.headphones}/>
       "Sounds good"
     </button>
-    <button class="small ghost" aria-label="Faulty: {name}" on.click={@is_reporting = true}>
+    <button class="small ghost" aria-label="Faulty: {name}" on.click={report_fault(held, name)}>
       "Faulty"
     </button>
   }
@@ -82,35 +81,11 @@ view CopyButtons(held: ShownCopy, name: Str) {
       <menus.MenuItem on.click={await Server.copies.mark_good(@decision.seen)}>
         "I listened again, and it's good"
       </menus.MenuItem>
-      <menus.MenuItem on.click={@is_reporting = true}>"Report a fault"</menus.MenuItem>
+      <menus.MenuItem on.click={report_fault(held, name)}>"Report a fault"</menus.MenuItem>
       <menus.MenuItem on.click={await Server.copies.mark_unheard(@decision.seen)}>
         "Nobody has listened to it"
       </menus.MenuItem>
     }
     <menus.MenuItem on.click={await remove()}>"Remove this copy"</menus.MenuItem>
   </menus.Menu>
-  if @is_reporting {
-    <FaultDialog held={held} name={name} on.close={@is_reporting = false}/>
-  }
-}
-
-view FaultDialog(held: ShownCopy, name: Str, on.close) {
-  <FormDialog title="A fault in {name}" on.close={on.close()}>
-    <form
-      on.submit={
-        await Server.copies.mark_faulty(held.interview_id, held.drive.id, form)
-        on.close()
-      }
-    >
-      <Field
-        label="What's wrong with it"
-        name="problem"
-        placeholder="Cuts out after 12 minutes"
-        autofocus
-        autocomplete="off"
-      />
-      <p class="muted">"It won't count until it's copied again, or someone finds it good."</p>
-      <FormButtons submit="Mark faulty" on.cancel={on.close()}/>
-    </form>
-  </FormDialog>
 }

@@ -8,6 +8,7 @@ import widgets/toasts
 import widgets/tooltips
 import ../../src/account
 import ../../src/risks
+import ./fault_dialog { FaultReport }
 import ./sign_in { SignInAgain }
 import ./wipe_button { WipeQuestion }
 
@@ -60,6 +61,7 @@ pub view Shell(children: view()) in Layout {
     </header>
     <main class="flow">children()</main>
     <WipeQuestion/>
+    <FaultReport/>
   </div>
 }
 
