@@ -195,3 +195,32 @@ test "a report of a fault outlasts whatever happens to the screen behind it" wit
     expect team.copy_on(id, team.blue).problem == "Cuts out"
   })
 }
+
+test "a fault that's found while the dialog is open isn't recorded over" with test_tabs {
+  play(() => {
+    team = Team()
+    ids = ["Ferryman", "Baker"].map(title => team.note(title))
+    team.copy_to(ids[1], team.red)
+    tab = team.producer.open_tab("/cards/{team.card}")
+    tab.click("Record copying them all")
+    tab.type("Copied to", "Red (Studio)")
+    team.ann.send(Server.copies.mark_faulty(ids[1], team.red, "Cuts out"))
+    wait(5s)
+    tab.click("Record")
+    expect ids.map(id => team.copy_on(id, team.red).sound) == [:unheard, :faulty]
+  })
+}
+
+test "a box that has been cleared stays clear when another drive is chosen" with test_tabs {
+  play(() => {
+    team = Team()
+    ids = ["Ferryman", "Baker"].map(title => team.note(title))
+    team.copy_to(ids[1], team.red)
+    tab = team.producer.open_tab("/cards/{team.card}")
+    tab.click("Record copying them all")
+    tab.click("Baker")
+    for drive in ["Red (Studio)", "Blue (Home)"] { tab.type("Copied to", drive) }
+    tab.click("Record")
+    expect ids.map(id => team.interview(id).copies.size) == [1, 1]
+  })
+}
