@@ -4,6 +4,7 @@ import ./devices
 import ./helpers { Team }
 import ./interviews
 import ./main { play }
+import ./shown { Sound }
 
 with scenarios
 
@@ -222,5 +223,37 @@ test "a box that has been cleared stays clear when another drive is chosen" with
     for drive in ["Red (Studio)", "Blue (Home)"] { tab.type("Copied to", drive) }
     tab.click("Record")
     expect ids.map(id => team.interview(id).copies.size) == [1, 1]
+  })
+}
+
+// Has Ann leave the copy on Red like this, where none is no copy.
+fn set_copy(team: Team, id: Str, sound: Sound?) {
+  for held in team.interview(id).copies { team.ann.send(Server.copies.remove(Seen.of(held))) }
+  if sound is not none { team.copy_to(id, team.red) }
+  if sound == :good { team.listen(id, team.red) }
+  if sound == :faulty { team.ann.send(Server.copies.mark_faulty(id, team.red, "")) }
+}
+
+test "a dialog that's out of date adds only what it offered, and replaces nothing" with test_tabs {
+  set_time_limit(5m)
+  at_first = each(none, some(Sound.good), some(Sound.faulty))
+  by_then = each(none, some(Sound.good), some(Sound.faulty))
+  play(() => {
+    team = Team()
+    id = team.note("Ferryman")
+    set_copy(team, id, at_first)
+    tab = team.producer.open_tab("/interviews/{id}")
+    tab.click("Record a copy of Ferryman")
+    tab.type("Copied to", "Red (Studio)")
+    set_copy(team, id, by_then)
+    anns_work = team.interview(id).copies
+
+    wait(5s)
+    tab.click("Record")
+    if at_first != :good and by_then is none {
+      expect team.copy_on(id, team.red).made.name == "Producer"
+    } else {
+      expect team.interview(id).copies == anns_work and tab.is_visible("Record copying")
+    }
   })
 }
