@@ -39,7 +39,7 @@ The brief doesn't settle these. Each says what the app does today.
 - A wipe is refused if the card's label, its interviews or their titles aren't the ones that the producer was shown, even if they're all safe.
 - An interview can be noted on a lost card, to record what went missing. It can't be dated on a day that hasn't begun anywhere on Earth.
 - An interview that was noted on the wrong card is noted again on the right one, and the producer removes the first. Removing an interview removes the record of its copies.
-- A drive has at most one copy of an interview. A faulty one can be made again, and then has to be heard again.
+- A drive has at most one copy of an interview. A faulty one can be made again, from a screen that has shown it as faulty, and then has to be heard again.
 - Several interviews can be recorded as copied at once, but each copy is checked by itself. Anyone can take a check back, or remove a copy.
 - A drive that's broken, stolen or retired is marked lost too.
 - A loss or a fault is always accepted. A move, a good check or a removal is refused if someone else has changed the thing meanwhile.

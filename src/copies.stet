@@ -6,13 +6,15 @@ import ./shown { ShownCopy }
 import ./state { State }
 
 // This takes the interviews and not their card, so that one which is noted meanwhile isn't counted
-// as copied. A new copy takes the place of a faulty one.
+// as copied. A new copy takes the place of a faulty one, if the person was shown that fault.
+// Otherwise theirs may be the very copy that has just been found faulty.
 export mutation record(
   user: User,
   edit db: State,
   edit tx: Tx,
   drive_id: Text,
   interview_ids: List<Text>,
+  shown_copies: List<ShownCopy> = [],
 ) {
   check_drive_is_in_use(db, user, drive_id)
   if interview_ids.is_empty() { fail calls.invalid("Tick the interviews that you copied.") }
@@ -21,8 +23,8 @@ export mutation record(
     invariant db.history_size() == (old db).history_size() + done
 
     title = db.title_of(user, id)
-    if db.copies.get((id, drive_id)) is some(earlier) and earlier.verdict is not :faulty(_, _) {
-      fail calls.invalid("A copy of “{title}” has already been recorded on that drive.")
+    if db.copies.has((id, drive_id)) {
+      check_can_replace(shown.copy_of(db, user, id, drive_id), shown_copies, title)
     }
 
     db.copies.put((id, drive_id), DriveCopy { made: Stamp(tx) })
@@ -90,6 +92,16 @@ export mutation remove(user: User, edit db: State, edit tx: Tx, seen: Seen<Shown
 
 fn name_of(db: State, user: User, id: Str, drive_id: Str) -> Text {
   "“{db.title_of(user, id)}” on {db.label_of(user, drive_id)}"
+}
+
+fn check_can_replace(earlier: ShownCopy, shown_copies: [ShownCopy], title: Str) {
+  if earlier.sound != :faulty {
+    fail calls.invalid("A copy of “{title}” has already been recorded on that drive.")
+  }
+
+  if not shown_copies.has(earlier) {
+    fail calls.invalid("The copy of “{title}” on that drive is faulty. Look at it again first.")
+  }
 }
 
 fn check_drive_is_in_use(db: State, user: User, drive_id: Str) {

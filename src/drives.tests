@@ -49,3 +49,13 @@ test "the listening list has the unheard copies, apart from those on a lost driv
     expect tab.is_visible("No copies are waiting to be heard.")
   })
 }
+
+test "a drive says when the copy that it asks for would replace a faulty one" with test_tabs {
+  play(() => {
+    team = busy_week()
+    tab = team.ann.open_tab("/drives/{team.blue}")
+    expect tab.texts(css("#wanted li")).map(it => it.contains("is faulty")) == [false, false, true]
+    tab.click("I've copied Chapel choir here")
+    expect tab.texts(css(".copy .what a, .copy .status"))[..2] == ["Chapel choir", "Not heard yet"]
+  })
+}

@@ -70,7 +70,7 @@ pub fn Team.note(self, title: Str) -> Text {
 pub fn Team.interview(self, id: Str) -> ShownInterview { @ann.send(Server.interviews.one(id)) }
 
 pub fn Team.copy_to(self, id: Str, drive_id: Str) {
-  @ann.send(Server.copies.record(drive_id, [id]))
+  @ann.send(Server.copies.record(drive_id, [id], @interview(id).copies))
 }
 
 pub fn Team.copy_on(self, id: Str, drive_id: Str) -> ShownCopy {

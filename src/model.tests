@@ -143,8 +143,10 @@ fn Register.apply(edit self, edit tx: saved_state.Tx, step: Step) {
       devices.move(user, edit @db, edit tx, seen, @id(spot.name))
     }
     :put(thing, none) => devices.mark_lost(user, edit @db, edit tx, @id(thing.name))
-    :record(guest, drive) =>
-      copies.record(user, edit @db, edit tx, @id(drive.name), [@id(guest.name)])
+    :record(guest, drive) => {
+      seen = interviews.one(user, @db, @id(guest.name))
+      copies.record(user, edit @db, edit tx, @id(drive.name), [seen.id], seen.copies)
+    }
     :hear(guest, drive, :faulty) =>
       copies.mark_faulty(user, edit @db, edit tx, @id(guest.name), @id(drive.name), "")
     :hear(guest, drive, :good) => copies.mark_good(user, edit @db, edit tx, @seen(guest, drive))

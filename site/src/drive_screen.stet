@@ -45,11 +45,14 @@ view Wanted(drive: Drive) {
           <div>
             <a class="what" href="/interviews/{interview.id}">{interview.details.title}</a>
             <small><Original interview={interview}/></small>
+            if interview.copies.any(it => it.drive.id == drive.device.id and it.sound is :faulty) {
+              <small>"The copy that's here is faulty, so it has to be made again."</small>
+            }
           </div>
           <button
             class="small"
             aria-label="I've copied {interview.details.title} here"
-            on.click={await Server.copies.record(drive.device.id, [interview.id])}
+            on.click={await Server.copies.record(drive.device.id, [interview.id], interview.copies)}
           >
             <Icon name={icons.copy_plus}/>
             "I've copied it here"

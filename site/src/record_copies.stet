@@ -14,18 +14,26 @@ pub view RecordCopiesButton(label: Str, interviews: [ShownInterview], ...button)
   }
 }
 
+data Offer { interview: ShownInterview, is_ticked: Bool = true }
+
 view RecordCopiesDialog(interviews: [ShownInterview], on.close) {
   live drives = Server.devices.list(:drive)
   var drive_id = ""
 
-  // An interview that someone notes while this is open mustn't appear with its box ticked.
-  var offered_ids = interviews.map(it => it.id)
+  // These are as they were when this opened, so that nobody else's change can tick a box.
+  var offers = interviews.map(interview => Offer { interview })
+  live copied = @offers
+    .filter(it => it.is_ticked and not is_on(it.interview, @drive_id))
+    .map(it => it.interview)
 
   <FormDialog title="Record copying" on.close={on.close()}>
     <form
       on.submit={
-        // allow(unchecked-edit): this only adds copies, and is refused if one is there already.
-        await Server.copies.record(@drive_id, form)
+        await Server.copies.record(
+          @drive_id,
+          @copied.map(it => it.id),
+          @copied.flat_map(it => it.copies),
+        )
         on.close()
       }
     >
@@ -44,8 +52,16 @@ view RecordCopiesDialog(interviews: [ShownInterview], on.close) {
       if @drives?.is_empty() == true {
         <p>"No drives are listed yet. " <a href="/drives">"Add one first."</a></p>
       }
-      for interview in interviews if @offered_ids.has(interview.id) {
-        <InterviewBox interview={interview} drive_id={@drive_id}/>
+      for i, offer in @offers key offer.interview.id {
+        interview = offer.interview
+        if is_on(interview, @drive_id) {
+          <p class="muted">"{interview.details.title} is already on that drive."</p>
+        } else {
+          <label>
+            <input type="checkbox" checked={edit @offers[i].is_ticked}/>
+            {interview.details.title}
+          </label>
+        }
       }
       <p class="muted">"A copy only counts once someone has listened to it."</p>
       <FormButtons submit="Record" on.cancel={on.close()}/>
@@ -53,13 +69,6 @@ view RecordCopiesDialog(interviews: [ShownInterview], on.close) {
   </FormDialog>
 }
 
-view InterviewBox(interview: ShownInterview, drive_id: Str) {
-  if interview.copies.any(it => it.drive.id == drive_id and it.sound != :faulty) {
-    <p class="muted">"{interview.details.title} is already on that drive."</p>
-  } else {
-    <label>
-      <input type="checkbox" name="interview_ids" value={interview.id} checked/>
-      {interview.details.title}
-    </label>
-  }
+fn is_on(interview: ShownInterview, drive_id: Str) -> Bool {
+  interview.copies.any(it => it.drive.id == drive_id and it.sound != :faulty)
 }
