@@ -2,7 +2,7 @@
 import calls { Edit }
 import server/scenarios
 import ./account
-import ./helpers { Team }
+import ./helpers { Team, add_device }
 import ./main { play }
 import ./places
 
@@ -15,5 +15,44 @@ test "a pasted zero-width space doesn't make a second Studio, or a second Produc
       and e.message == "Studio is already listed."
     expect ann.send(Server.account.rename(Edit.of("Ann", "Producer\u{200b}"))) fails e
       and e.message == "Someone else on the team goes by that name."
+  })
+}
+
+// Each way of giving something a name, with a name that it would clash with.
+table Naming    | taken: Str {
+  add_place     | "Studio"
+  rename_place  | "Studio"
+  add_card      | "SD 1"
+  relabel_drive | "Red"
+  rename_self   | "Producer"
+}
+
+fn Naming.give(self, team: Team, name: Text) {
+  match self {
+    :add_place => _ = team.ann.send(Server.places.add(name))
+    :rename_place => _ = team.ann.send(Server.places.rename(team.home, Edit.of("Home", name)))
+    :add_card => _ = add_device(team.ann, :card, name, team.home)
+    :relabel_drive => team.relabel(team.blue, name)
+    :rename_self => _ = team.ann.send(Server.account.rename(Edit.of("Ann", name)))
+  }
+}
+
+// A control, a soft hyphen, joiners, a direction mark, a Hangul filler, a variation selector and a
+// tag.
+const unseen = "\u{1}\u{ad}\u{34f}\u{200d}\u{2060}\u{200e}\u{3164}\u{fe0f}\u{e0041}"
+
+test "a new name has to differ from the others, and from none at all, by something visible" {
+  naming = Naming.all[each(0..Naming.all.size)]
+  play(() => {
+    team = Team()
+    for character in unseen.chars {
+      expect naming.give(team, "{character}") fails e and e.kind is :invalid
+      for at in 0..=naming.taken.size {
+        twin = "{naming.taken[..at]}{character}{naming.taken[at..]}"
+        expect naming.give(team, twin) fails e and e.kind is :invalid
+      }
+    }
+
+    naming.give(team, "{naming.taken}é")
   })
 }
