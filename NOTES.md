@@ -43,4 +43,4 @@ The brief doesn't settle these. Each says what the app does today.
 - Several interviews can be recorded as copied at once, but each copy is checked by itself. Anyone can take a check back, or remove a copy.
 - A drive that's broken, stolen or retired is marked lost too.
 - A loss or a fault is always accepted. A move, a good check or a removal is refused if someone else has changed the thing meanwhile.
-- No two places, cards or drives of a kind share a name, whatever the capitals and spaces. Nobody can rename themselves to a colleague's name.
+- A place, card or drive can't be given the name of another of its kind, whatever the capitals, spaces and invisible characters. A name has to have something visible in it. Nobody can rename themselves to a colleague's name.

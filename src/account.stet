@@ -18,6 +18,7 @@ export query has_producer(db: State) -> Bool by anyone { db.names.size() > 0 }
 // Taking a colleague's name would put it on one's own copies and checks.
 export mutation rename(user: User, edit db: State, change: Edit<UserName>) -> UserName {
   name = change.over(name_of(db, user.id))
+  records.check_is_readable(name)
   for (other_id, other_name) in db.names.all().to_list() {
     if other_id != user.id and label_key(other_name) == label_key(name) {
       fail calls.invalid("Someone else on the team goes by that name.")

@@ -107,8 +107,10 @@ fn set_whereabouts(edit db: State, edit tx: Tx, user: User, id: Str, whereabouts
 }
 
 fn check_label_is_free(db: State, id: Str, kind: Kind, label: Str) {
-  found = db.devices.find(it => it.label, (kind.name, label_key(label)))
-  if found is some((other_id, other)) and other_id != id {
+  records.check_is_readable(label)
+  found = db.devices.all_with_key(it => it.label, (kind.name, label_key(label))).to_list()
+  for (other_id, other) in found {
+    if other_id == id { continue }
     fail calls.invalid(
       "There's already a {kind.name} called {other.details.label}.",
       field: "label",

@@ -5,6 +5,7 @@ import ./account
 import ./helpers { Team, add_device }
 import ./main { play }
 import ./places
+import ./records { UserName }
 
 with scenarios
 
@@ -33,9 +34,12 @@ fn Naming.give(self, team: Team, name: Text) {
     :rename_place => _ = team.ann.send(Server.places.rename(team.home, Edit.of("Home", name)))
     :add_card => _ = add_device(team.ann, :card, name, team.home)
     :relabel_drive => team.relabel(team.blue, name)
-    :rename_self => _ = team.ann.send(Server.account.rename(Edit.of("Ann", name)))
+    :rename_self => _ = team.ann.send(Server.account.rename(Edit.of("Ann", user_name(name))))
   }
 }
+
+// The server refuses one that doesn't fit the type as it reads the request.
+fn user_name(name: Text) -> UserName { UserName.of(name) else fail calls.invalid("Enter a name.") }
 
 // A control, a soft hyphen, joiners, a direction mark, a Hangul filler, a variation selector and a
 // tag.

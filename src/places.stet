@@ -47,7 +47,10 @@ export mutation remove(user: User, edit db: State, edit tx: Tx, seen: Seen<Shown
 }
 
 fn check_name_is_free(db: State, id: Str, name: Str) {
-  if db.places.find(it => it.name, label_key(name)) is some((other_id, other)) and other_id != id {
-    fail calls.invalid("{other.name} is already listed.", field: "name")
+  records.check_is_readable(name)
+  for (other_id, other) in db.places.all_with_key(it => it.name, label_key(name)).to_list() {
+    if other_id != id {
+      fail calls.invalid("{other.name} is already listed.", field: "name")
+    }
   }
 }

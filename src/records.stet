@@ -1,4 +1,5 @@
 // The rows that the register is made of. A form shows the message that follows each `where`.
+import calls
 import time
 import unicode
 import server/saved_state { Tx }
@@ -13,15 +14,25 @@ pub type Label = Text
 
 pub type Note = Text where it.char_count() <= 500, "Keep this to 500 characters."
 
-// Labels that differ only in capitals or spacing have the same key. Otherwise "Edit suite" and
-// "edit  suite" would pass for two places.
+// Labels that differ only in capitals, spacing or invisible characters have the same key. Otherwise
+// "Edit suite" and "edit  suite" would pass for two places.
 pub fn label_key(label: Str) -> Text {
   var key = ""
   for character in label.chars {
-    if not character.is_space() { key.push_char(character) }
+    if is_visible(character) { key.push_char(character) }
   }
 
   unicode.name_key(key)
+}
+
+fn is_visible(character: Char) -> Bool {
+  not character.is_space()
+    and not unicode.is_default_ignorable(character)
+    and unicode.category(character) != :control
+}
+
+pub fn check_is_readable(name: Str) {
+  if label_key(name).is_empty() { fail calls.invalid("Enter a name that can be seen.") }
 }
 
 // Who did something, and when.
@@ -36,7 +47,7 @@ pub data Place { name: Label }
 pub data PlaceIndexes { name: store.Index<Text> }
 
 pub PlaceIndexes is store.Indexes<Text, Place> {
-  fn add_keys(edit self, _id: Text, place: Place) { @name.add_unique(label_key(place.name)) }
+  fn add_keys(edit self, _id: Text, place: Place) { @name.add(label_key(place.name)) }
 }
 
 // ## Cards and drives
@@ -53,7 +64,7 @@ pub data DeviceIndexes { label: store.Index<(Text, Text)>, place: store.Index<Te
 
 pub DeviceIndexes is store.Indexes<Text, Device> {
   fn add_keys(edit self, _id: Text, device: Device) {
-    @label.add_unique((device.kind.name, label_key(device.details.label)))
+    @label.add((device.kind.name, label_key(device.details.label)))
     if device.whereabouts is :kept(place_id) { @place.add(place_id) }
   }
 }

@@ -82,6 +82,8 @@ pub State is saved_state.Stored {
       tx.user_id != "" or history.size() == before.history.size(),
     )
 
+    tx.guard_rule("nothing is given a name that's in use", new_names_are_free(before, after))
+
     if not tx.skips_proof {
       proved require wiping_loses_nothing(before, after)
     }
@@ -165,6 +167,25 @@ fn kinds_stay(before: State, after: State) -> Bool {
   after.devices.all_changes(before.devices, (_, old_device, new_device) => {
     old_device is none or new_device is none or old_device?.kind == new_device?.kind
   })
+}
+
+// Unique indexes would stop the server from starting on rows that were saved under a looser
+// `label_key`. This lets those be loaded, and renamed.
+fn new_names_are_free(before: State, after: State) -> Bool {
+  State { places, devices, .. } = after
+  places_differ = places.all_new_values(
+    before.places,
+    place => label_key(place.name),
+    key => places.count_by(it => it.name, key) == 1,
+  )
+
+  devices_differ = devices.all_new_values(
+    before.devices,
+    device => (Text(device.kind.name), label_key(device.details.label)),
+    key => devices.count_by(it => it.label, key) == 1,
+  )
+
+  places_differ and devices_differ
 }
 
 fn copies_are_own_work(before: State, after: State, tx: saved_state.Tx) -> Bool {

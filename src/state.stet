@@ -12,7 +12,7 @@ import server/saved_state
 import server/store
 import ./records {
   CopyIndexes, CopyKey, Device, DeviceIndexes, DriveCopy, Event, EventIndexes, Interview,
-  InterviewIndexes, Kind, Place, PlaceIndexes, Round, Stamp, UserName,
+  InterviewIndexes, Kind, Place, PlaceIndexes, Round, Stamp, UserName, label_key,
 }
 import ./roles { Role }
 import ./safety { Need, UsableCopy }

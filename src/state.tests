@@ -58,6 +58,17 @@ test "only a producer can set someone else's name" {
   expect broken_by("bo", db => db.names.put("ann", "Ann")) == rule
 }
 
+test "nothing is given a name that's in use, though twins that are saved can still be moved" {
+  rule = "nothing is given a name that's in use"
+  expect broken_by("ann", db => db.places.put(each("van", "new"), Place { name: "Home" })) == rule
+  expect broken_by("ann", db => put_device(edit db, "RED", :drive, :lost)) == rule
+  expect broken_by("ann", db => put_device(edit db, "RED", :card, :lost)) is none
+
+  var twins = sample_state()
+  put_device(edit twins, "RED", :drive, :kept("van"))
+  expect broken_by("ann", db => put_device(edit db, "RED", :drive, :lost), before: twins) is none
+}
+
 test "a card never becomes a drive" {
   rule = "a card stays a card, and a drive a drive"
   expect broken_by("ann", db => put_device(edit db, "card", :card, :lost)) is none
