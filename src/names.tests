@@ -4,6 +4,7 @@ import server/scenarios
 import ./account
 import ./helpers { Team, add_device }
 import ./main { play }
+import ./people
 import ./places
 import ./records { UserName }
 
@@ -15,6 +16,13 @@ test "a pasted zero-width space doesn't make a second Studio, or a second Produc
     expect ann.send(Server.places.add("Studio\u{200b}")) fails e
       and e.message == "Studio is already listed."
     expect ann.send(Server.account.rename(Edit.of("Ann", "Producer\u{200b}"))) fails e
+      and e.message == "Someone else on the team goes by that name."
+  })
+}
+
+test "a producer can't get a second account under an assistant's name" {
+  play(() => {
+    expect Team().producer.send(Server.people.invite("Ann", "maren@example.com", :producer)) fails e
       and e.message == "Someone else on the team goes by that name."
   })
 }
