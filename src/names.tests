@@ -1,7 +1,7 @@
 // People tell places, cards, drives and each other apart by name, so no two may look the same.
 import calls { Edit }
-import server/scenarios
-import ./account
+import server/scenarios { start }
+import ./account { signed_in }
 import ./helpers { Team, add_device }
 import ./main { play }
 import ./people
@@ -34,6 +34,7 @@ table Naming    | taken: Str {
   add_card      | "SD 1"
   relabel_drive | "Red"
   rename_self   | "Producer"
+  invite        | "Ann"
 }
 
 fn Naming.give(self, team: Team, name: Text) {
@@ -43,6 +44,8 @@ fn Naming.give(self, team: Team, name: Text) {
     :add_card => _ = add_device(team.ann, :card, name, team.home)
     :relabel_drive => team.relabel(team.blue, name)
     :rename_self => _ = team.ann.send(Server.account.rename(Edit.of("Ann", user_name(name))))
+    :invite =>
+      team.producer.send(Server.people.invite(user_name(name), "cy@example.com", :assistant))
   }
 }
 
@@ -66,5 +69,24 @@ test "a new name has to differ from the others, and from none at all, by somethi
     }
 
     naming.give(team, "{naming.taken}é")
+  })
+}
+
+test "someone can be invited again under the name that they have" {
+  play(() => {
+    host = people.producer()
+    for _ in 0..2 {
+      host.send(Server.people.invite("Cy", "cy@example.com", :assistant))
+    }
+
+    expect host.send(Server.people.list()).map(it => it.name) == ["Producer", "Cy"]
+  })
+}
+
+test "each producer that ADMIN_EMAIL adds has a name of her own" {
+  play(() => {
+    for login in ["second", "third"] { start(["ADMIN_EMAIL={login}@example.com"]) }
+    expect signed_in("third").send(Server.people.list()).map(it => it.name)
+      == ["Producer", "Producer 2", "Producer 3"]
   })
 }

@@ -172,7 +172,13 @@ fn kinds_stay(before: State, after: State) -> Bool {
 // Unique indexes would stop the server from starting on rows that were saved under a looser
 // `label_key`. This lets those be loaded, and renamed.
 fn new_names_are_free(before: State, after: State) -> Bool {
-  State { places, devices, .. } = after
+  State { names, places, devices, .. } = after
+  people_differ = names.all_new_values(
+    before.names,
+    name => label_key(name),
+    key => names.all().values().count(name => label_key(name) == key) == 1,
+  )
+
   places_differ = places.all_new_values(
     before.places,
     place => label_key(place.name),
@@ -185,7 +191,7 @@ fn new_names_are_free(before: State, after: State) -> Bool {
     key => devices.count_by(it => it.label, key) == 1,
   )
 
-  places_differ and devices_differ
+  people_differ and places_differ and devices_differ
 }
 
 fn copies_are_own_work(before: State, after: State, tx: saved_state.Tx) -> Bool {

@@ -63,6 +63,9 @@ test "nothing is given a name that's in use, though twins that are saved can sti
   expect broken_by("ann", db => db.places.put(each("van", "new"), Place { name: "Home" })) == rule
   expect broken_by("ann", db => put_device(edit db, "RED", :drive, :lost)) == rule
   expect broken_by("ann", db => put_device(edit db, "RED", :card, :lost)) is none
+  expect broken_by("maren", db => {
+    for id in ["ann", "bo"] { db.names.put(id, "Ann") }
+  }) == rule
 
   var twins = sample_state()
   put_device(edit twins, "RED", :drive, :kept("van"))
