@@ -8,7 +8,7 @@ The brief doesn't settle these. Each says what the app does today.
 - **May the person who made a copy be the one who listens to it?** Yes, since people often work alone in the field. Both names are shown.
 - **Can there be more than one producer?** Only if a producer gives someone that role, as when she's away. Producers can demote or disable each other.
 - **When are two places different?** When they're two entries in the list of places. The app can't know that "Office" and "Edit suite" share a roof, so it asks for one place for each building.
-- **May two people go by the same name?** Only if a producer invites someone under a name that's in use. Their work is saved under separate accounts, but looks the same on screen. Old entries show a person's present name.
+- **Should people be able to rename themselves freely?** They can, to any name that nobody has now. Old entries show a person's present name, and the history doesn't record a rename. So once the producer calls herself Maren, an assistant can become "Producer". The alternative is that only a producer sets names.
 
 ## Who may see and do what
 | Who | May |
@@ -43,4 +43,4 @@ The brief doesn't settle these. Each says what the app does today.
 - Several interviews can be recorded as copied at once, but each copy is checked by itself. Anyone can take a check back, or remove a copy.
 - A drive that's broken, stolen or retired is marked lost too.
 - A loss or a fault is always accepted. A move, a good check or a removal is refused if someone else has changed the thing meanwhile.
-- A place, card or drive can't be given the name of another of its kind, whatever the capitals, spaces and invisible characters. A name has to have something visible in it. Nobody can rename themselves to a colleague's name.
+- A place, card or drive can't be given the name of another of its kind, whatever the capitals, spaces and invisible characters. A name has to have something visible in it. Nobody can be invited under a colleague's name, or rename themselves to it, even if that colleague has been disabled. If "Producer" is taken, a new ADMIN_EMAIL adds "Producer 2".

@@ -15,18 +15,25 @@ export query me(user: User, db: State) -> Me {
 // A new server has no accounts, and the sign-in screen then says how to add the first.
 export query has_producer(db: State) -> Bool by anyone { db.names.size() > 0 }
 
-// Taking a colleague's name would put it on one's own copies and checks.
 export mutation rename(user: User, edit db: State, change: Edit<UserName>) -> UserName {
   name = change.over(name_of(db, user.id))
+  set_name(edit db, user.id, name)
+  name
+}
+
+// Taking a colleague's name would put it on one's own copies and checks.
+pub fn set_name(edit db: State, user_id: Str, name: UserName) {
   records.check_is_readable(name)
-  for (other_id, other_name) in db.names.all().to_list() {
-    if other_id != user.id and label_key(other_name) == label_key(name) {
-      fail calls.invalid("Someone else on the team goes by that name.")
-    }
+  if is_name_taken(db, user_id, name) {
+    fail calls.invalid("Someone else on the team goes by that name.")
   }
 
-  db.names.put(user.id, name)
-  name
+  db.names.put(user_id, name)
+}
+
+pub fn is_name_taken(db: State, user_id: Str, name: Str) -> Bool {
+  everyone = db.names.all().to_list()
+  everyone.any(((id, other)) => id != user_id and label_key(other) == label_key(name))
 }
 
 export mutation sign_in(edit session: Session, email: Text, password: Password) by anyone {

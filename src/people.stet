@@ -21,8 +21,18 @@ pub fn add_first_producer() {
     "ADMIN_PASSWORD",
     database,
     Role.producer.rank(),
-    (draft, added) => { draft.state.names.insert(added.id, "Producer") },
+    (draft, added) => { name_new_producer(edit draft.state, added.id) },
   )
+}
+
+fn name_new_producer(edit db: State, id: Str) {
+  var name: UserName = "Producer", number = 1
+  while account.is_name_taken(db, id, name) {
+    number += 1
+    name = "Producer {number}"
+  }
+
+  db.names.insert(id, name)
 }
 
 pub data Person {
@@ -61,7 +71,7 @@ Invitation is backend.Change {
   fn save(self, staff: Staff, edit db: State, edit tx: Tx) {
     member = password_reset.invite(edit tx, @email, members.as_staff(staff), database)
     members.set_role(edit tx, member.id, @role.rank(), members.as_staff(staff), database)
-    db.names.put(member.id, @name)
+    account.set_name(edit db, member.id, @name)
   }
 }
 
