@@ -50,6 +50,9 @@ export mutation mark_good(user: User, edit db: State, edit tx: Tx, seen: Seen<Sh
 
 // For a check that was recorded by mistake.
 export mutation mark_unheard(user: User, edit db: State, edit tx: Tx, seen: Seen<ShownCopy>) {
+  claim if succeeds { db.copies.row((seen.value.interview_id, seen.value.drive.id))?.verdict == :unheard }
+  claim db.copies.differs_only_at(old db.copies, (seen.value.interview_id, seen.value.drive.id))
+
   (id, drive_id) = (seen.value.interview_id, seen.value.drive.id)
   saved = db.copy_of(user, id, drive_id)
   seen.check_unchanged(shown.copy_of(db, user, id, drive_id))
@@ -84,6 +87,9 @@ export mutation mark_faulty(
 
 // For a copy that has been deleted from its drive, or was recorded by mistake.
 export mutation remove(user: User, edit db: State, edit tx: Tx, seen: Seen<ShownCopy>) {
+  claim if succeeds { db.copies.row((seen.value.interview_id, seen.value.drive.id)) is none }
+  claim db.copies.differs_only_at(old db.copies, (seen.value.interview_id, seen.value.drive.id))
+
   (id, drive_id) = (seen.value.interview_id, seen.value.drive.id)
   seen.check_unchanged(shown.copy_of(db, user, id, drive_id))
   db.copies.remove((id, drive_id))

@@ -8,6 +8,9 @@ pub table Role.rank(self) -> Int {
   :producer  => 5
 }
 
+// The rules know a producer by her rank, so they'd all still be proved if an assistant had it too.
+claim every role: Role { (role.rank() >= Role.producer.rank()) == (role is :producer) }
+
 pub fn with_rank(rank: Int) -> Role {
   if rank >= Role.producer.rank() { :producer } else { :assistant }
 }
