@@ -3,11 +3,15 @@
 ## Open questions
 The brief doesn't settle these. Each says what the app does today.
 
+- **Should a dismissed producer's invitations end with her?** They don't. One that she has sent to another address of her own still works after she's disabled, and makes her a producer again. Until that's decided, delete her invitations on the Team screen.
+- **What if a card is marked wiped, but mustn't be erased after all?** A wipe is never undone. If a drive is lost before she erases the card, it's still shown as empty, and someone may record over it. The alternative is a second step, in which she says that she has erased it.
+- **Is an interview on its card if it's dated before the card's last wipe?** It's taken to be, and is shown as still on the card, though it may have been erased. The alternative is to ask whoever notes it.
+- **May anyone retitle an interview whose copies are checked?** Yes, and the checks stay. So someone who edits an old interview in place of noting a new one makes the new one look safe. The history shows it. The alternative is to leave that to the producer.
 - **Is an interview at risk while its card still holds it?** Yes. It's at risk until it passes the same test as a wipe, and the card never counts as a copy. Those whose card is wiped or lost are shown as more urgent.
 - **Do the copies on a lost drive count again when it's found?** Yes, with the checks that they had. If it may have been damaged, someone should listen again and mark what's faulty.
 - **May the person who made a copy be the one who listens to it?** Yes, since people often work alone in the field. Both names are shown.
 - **Can there be more than one producer?** Only if a producer gives someone that role, as when she's away. Producers can demote or disable each other.
-- **When are two places different?** When they're two entries in the list of places. The app can't know that "Office" and "Edit suite" share a roof, so it asks for one place for each building.
+- **When are two places different?** When they're two entries in the list of places. The app can't know that "Office" and "Edit suite" share a roof, so it asks for one place for each building. Nor does it notice a letter from another alphabet that looks the same, or merge two places that are already listed.
 - **Should people be able to rename themselves freely?** They can, to any name that nobody has now. Old entries show a person's present name, and the history doesn't record a rename. So once the producer calls herself Maren, an assistant can become "Producer". The alternative is that only a producer sets names.
 
 ## Who may see and do what
