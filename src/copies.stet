@@ -50,7 +50,10 @@ export mutation mark_good(user: User, edit db: State, edit tx: Tx, seen: Seen<Sh
 
 // For a check that was recorded by mistake.
 export mutation mark_unheard(user: User, edit db: State, edit tx: Tx, seen: Seen<ShownCopy>) {
-  claim if succeeds { db.copies.row((seen.value.interview_id, seen.value.drive.id))?.verdict == :unheard }
+  claim if succeeds {
+    db.copies.row((seen.value.interview_id, seen.value.drive.id))?.verdict == :unheard
+  }
+
   claim db.copies.differs_only_at(old db.copies, (seen.value.interview_id, seen.value.drive.id))
 
   (id, drive_id) = (seen.value.interview_id, seen.value.drive.id)
@@ -87,7 +90,10 @@ export mutation mark_faulty(
 
 // For a copy that has been deleted from its drive, or was recorded by mistake.
 export mutation remove(user: User, edit db: State, edit tx: Tx, seen: Seen<ShownCopy>) {
-  claim if succeeds { db.copies.row((seen.value.interview_id, seen.value.drive.id)) is none }
+  claim if succeeds {
+    db.copies.row((seen.value.interview_id, seen.value.drive.id)) is none
+  }
+
   claim db.copies.differs_only_at(old db.copies, (seen.value.interview_id, seen.value.drive.id))
 
   (id, drive_id) = (seen.value.interview_id, seen.value.drive.id)

@@ -46,7 +46,7 @@ view Wanted(drive: Drive) {
             <a class="what" href="/interviews/{interview.id}">{interview.details.title}</a>
             <small><Original interview={interview}/></small>
             if interview.copies.any(it => it.drive.id == drive.device.id and it.sound is :faulty) {
-              <small>"The copy that's here is faulty, so it has to be made again."</small>
+              <small>"Its copy here is faulty."</small>
             }
           </div>
           <button
