@@ -3,7 +3,7 @@
 ## Open questions
 The brief doesn't settle these. Each says what the app does today.
 
-- **Should a dismissed producer's invitations end with her?** They don't. One that she has sent to another address of her own still works after she's disabled, and makes her a producer again. Until that's decided, delete her invitations on the Team screen.
+- **Whose is an invitation that one producer sent, and another sent again?** Both of theirs, so it ends if either is disabled or demoted. An older one whose sender isn't known stays so when it's sent again. The alternative is that it belongs to whoever sent it last.
 - **What if a card is marked wiped, but mustn't be erased after all?** A wipe is never undone. If a drive is lost before she erases the card, it's still shown as empty, and someone may record over it. The alternative is a second step, in which she says that she has erased it.
 - **Is an interview on its card if it's dated before the card's last wipe?** It's taken to be, and is shown as still on the card, though it may have been erased. The alternative is to ask whoever notes it.
 - **May anyone retitle an interview whose copies are checked?** Yes, and the checks stay. So someone who edits an old interview in place of noting a new one makes the new one look safe. The history shows it. The alternative is to leave that to the producer.
@@ -36,6 +36,7 @@ The brief doesn't settle these. Each says what the app does today.
 12. No card is left off the list of cards, and no interview that isn't safe is left off the list of those at risk.
 13. Nobody is asked to listen to a copy that's faulty, or is on a lost drive.
 14. The producer is only told to erase a card if it's safe then, however late the answer to her wipe comes.
+15. Nobody joins on an invitation from someone who has been disabled or demoted since sending it.
 
 ## Other rules
 - A card with no interviews noted on it is shown as empty.
@@ -48,3 +49,4 @@ The brief doesn't settle these. Each says what the app does today.
 - A drive that's broken, stolen or retired is marked lost too.
 - A loss or a fault is always accepted. A move, a good check or a removal is refused if someone else has changed the thing meanwhile.
 - A place, card or drive can't be given the name of another of its kind, whatever the capitals, spaces and invisible characters. A name has to have something visible in it. Nobody can be invited under a colleague's name, or rename themselves to it, even if that colleague has been disabled. If "Producer" is taken, a new ADMIN_EMAIL adds "Producer 2".
+- When a producer is disabled or made an assistant, every unaccepted invitation that she sent, or sent again, is deleted, whatever its role. Restoring her doesn't revive it. Someone who has only been invited as a producer doesn't count as one for this, since she can't have sent any.

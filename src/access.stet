@@ -9,6 +9,11 @@ pub fn check_is_producer(tx: saved_state.Tx, action: Str) {
   if tx.role < Role.producer.rank() { fail calls.forbidden("Only the producer can {action}.") }
 }
 
+// She may have been disabled since.
+pub fn has_joined_as_producer(tx: saved_state.Tx, id: Str) -> Bool {
+  tx.members.get(id) is some(member) and member.role >= Role.producer.rank() and not member.invited
+}
+
 pub fn State.place(self, _user: User, id: Str) -> Place {
   @places.get(id) else fail calls.not_found("That place is no longer listed.")
 }

@@ -4,7 +4,7 @@ import tasks
 import test_tabs { css }
 import server/scenarios { Call, TestClient, anonymous, checkpoint, kill, start, wait }
 import ./account { mailed_code, signed_in }
-import ./main { play }
+import ./main { play, play_upgrade }
 import ./people { invited, producer }
 import ./reset
 import ./roles { Role }
@@ -55,6 +55,35 @@ test "a dismissed producer's invitations end, and don't come back with her" with
     expect accept(eves) fails e and e.kind is :invalid
     accept(invite(me, "Eve", :producer))
     expect signed_in("Eve").send(Server.account.me()).is_producer
+  })
+}
+
+fn invited_names(host: TestClient) -> List<Text> {
+  host.send(Server.people.list()).filter(it => it.is_invited).map(it => it.name).sorted()
+}
+
+test "an invitation whose sender isn't known ends when any producer is dismissed" {
+  play_upgrade(() => {
+    (me, (_, di), (_, ann)) = (producer(), invited("Di", :producer), invited("Ann", :assistant))
+    (eves, fays) = (invite(me, "Eve", :producer), invite(me, "Fay", :assistant))
+    _ = invite(me, "Gus", :assistant)
+    start(["FORGET_INVITERS=1"])
+    accept(fays)
+    for name in ["Gus", "Hal"] { _ = invite(me, name, :producer) }
+
+    // None of these dismisses anyone who could have sent one.
+    hal = me.send(Server.people.list()).first_where(it => it.name == "Hal") else panic("not listed")
+    me.send(Server.people.set_role(hal.id, :assistant))
+    me.send(Server.people.set_role(ann, :assistant))
+    me.send(Server.people.set_disabled(ann, true))
+    me.send(Server.people.set_role(di, :producer))
+    me.send(Server.people.set_disabled(di, false))
+    expect invited_names(me) == ["Eve", "Gus", "Hal"]
+
+    me.send(each(Server.people.set_role(di, :assistant), Server.people.set_disabled(di, true)))
+    expect invited_names(me) == ["Hal"]
+    expect accept(eves) fails e and e.kind is :invalid
+    expect signed_in("Fay").send(Server.account.me()).name == "Fay"
   })
 }
 

@@ -71,6 +71,13 @@ Invitation is backend.Change {
   fn save(self, staff: Staff, edit db: State, edit tx: Tx) {
     member = password_reset.invite(edit tx, @email, members.as_staff(staff), database)
     members.set_role(edit tx, member.id, @role.rank(), members.as_staff(staff), database)
+
+    // Sending an older invitation again doesn't tell us who sent it first.
+    if not db.names.has(member.id) { db.inviters.insert(member.id, []) }
+    _ = db.inviters.update(member.id, ids => {
+      if not ids.has(staff.id) { ids.push(staff.id) }
+    })
+
     account.set_name(edit db, member.id, @name)
   }
 }
@@ -79,21 +86,35 @@ Invitation is backend.Change {
 export mutation withdraw(staff: Staff, edit db: State, edit tx: Tx, id: Text) {
   members.withdraw_invitation(edit tx, id, members.as_staff(staff), database)
   db.names.remove(id)
+  db.inviters.remove(id)
 }
 
-export mutation set_role(staff: Staff, edit _db: State, edit tx: Tx, id: Text, role: Role) {
+// Call this before `id` is disabled or demoted. If she's a producer, it withdraws every invitation
+// that she has sent or may have sent, since she could come back by any of them.
+fn end_invitations_from(staff: Staff, edit db: State, edit tx: Tx, id: Str) {
+  if not state.has_joined_as_producer(tx, id) { return }
+
+  for member in tx.members.list().items {
+    may_be_hers = db.inviters.get(member.id)?.has(id) else true
+    if member.invited and may_be_hers { withdraw(staff, edit db, edit tx, member.id) }
+  }
+}
+
+export mutation set_role(staff: Staff, edit db: State, edit tx: Tx, id: Text, role: Role) {
+  if role != :producer { end_invitations_from(staff, edit db, edit tx, id) }
   members.set_role(edit tx, id, role.rank(), members.as_staff(staff), database)
 }
 
 // For someone who has left. They're signed out and can't sign in, and their rows stay.
 export mutation set_disabled(
   staff: Staff,
-  edit _db: State,
+  edit db: State,
   edit tx: Tx,
   id: Text,
   is_disabled: Bool,
 ) {
   if is_disabled {
+    end_invitations_from(staff, edit db, edit tx, id)
     members.disable(edit tx, id, members.as_staff(staff), database)
   } else {
     members.enable(edit tx, id, members.as_staff(staff), database)

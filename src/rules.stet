@@ -10,12 +10,18 @@ pub State is saved_state.Stored {
   // nothing is saved. Each `proved require` shows that no mutation can break that rule.
   fn rules(before: State, after: State, edit tx: saved_state.Tx) {
     // A new table won't compile until it's listed here.
-    State { names, history, places: _, devices: _, copies: _, wipes: _, interviews: _ } = after
+    State { names, history, places: _, devices: _, copies: _, wipes: _, interviews: _, inviters } =
+      after
 
     only_own_name = names.all_changes(before.names, (member_id, _, _) => member_id == tx.user_id)
     tx.guard_rule(
       "only a producer can set someone else's name",
       only_own_name or tx.role >= Role.producer.rank(),
+    )
+
+    tx.guard_rule(
+      "an invitation ends when someone who sent it is disabled or demoted",
+      inviters.all().to_list().all(((id, senders)) => invitation_may_stand(tx, id, senders)),
     )
 
     kept_by_producer = tx.keeps_rule(
@@ -111,6 +117,16 @@ pub State is saved_state.Stored {
       after.is_consistent()
     }
   }
+}
+
+// ## Invitations
+
+fn invitation_may_stand(tx: saved_state.Tx, id: Str, sender_ids: [Text]) -> Bool {
+  tx.members.get(id)?.invited != true or sender_ids.all(sender_id => {
+    tx.members.get(sender_id) is some(sender)
+      and sender.role >= Role.producer.rank()
+      and not sender.disabled
+  })
 }
 
 // ## Wipes
@@ -230,9 +246,9 @@ fn is_signed(stamp: Stamp?, tx: saved_state.Tx) -> Bool {
   stamp is some(given) and given.user_id == tx.user_id and given.at == tx.now
 }
 
-// People's names belong to their accounts, and aren't part of the register.
+// People's names and invitations belong to their accounts, and aren't part of the register.
 fn is_logged(before: State, after: State) -> Bool {
-  State { history, places, devices, interviews, copies, wipes, names: _ } = after
+  State { history, places, devices, interviews, copies, wipes, names: _, inviters: _ } = after
   if history.size() > before.history.size() { return true }
 
   places.all_changes(before.places, (_, _, _) => false)

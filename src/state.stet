@@ -25,6 +25,10 @@ pub type State {
   pub copies: store.Table<CopyKey, DriveCopy, store.InMemory, CopyIndexes> = store.Table(),
   pub wipes: store.Table<Round, Stamp> = store.Table(),
 
+  // The ids of all who sent someone's invitation, by the invited person's id. An invitation from
+  // before this was saved has no row.
+  pub inviters: store.Table<Text, List<Text>> = store.Table(),
+
   // These name the people who were interviewed, so other modules can only read them by access.stet.
   interviews: store.Table<Text, Interview, store.InMemory, InterviewIndexes> = store.Table(),
   history: store.Table<Text, Event, store.InMemory, EventIndexes> = store.Table(),

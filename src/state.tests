@@ -58,6 +58,27 @@ test "only a producer can set someone else's name" {
   expect broken_by("bo", db => db.names.put("ann", "Ann")) == rule
 }
 
+test "an invitation ends when someone who sent it is disabled or demoted" {
+  var db = sample_state(), tx = saved_state.fake_tx("maren", Moment.epoch(), Role.producer.rank())
+  allowed = members.allowed_by_app()
+  di = members.add_account(edit tx, "di@example.com", members.no_password(), database).id
+  eve = members.add_account(edit tx, "eve@example.com", members.no_password(), database).id
+  members.set_role(edit tx, di, Role.producer.rank(), allowed, database)
+  db.inviters.insert(eve, [di])
+  saved_state.run_rules(db, db, edit tx)
+  expect tx.broken_rule is none
+
+  if each(true, false) {
+    members.disable(edit tx, di, allowed, database)
+  } else {
+    members.set_role(edit tx, di, Role.assistant.rank(), allowed, database)
+  }
+
+  saved_state.run_rules(db, db, edit tx)
+  expect tx.broken_rule.map(broken => "{broken.text()}")
+    == "an invitation ends when someone who sent it is disabled or demoted"
+}
+
 test "nothing is given a name that's in use, though twins that are saved can still be moved" {
   rule = "nothing is given a name that's in use"
   expect broken_by("ann", db => db.places.put(each("van", "new"), Place { name: "Home" })) == rule
