@@ -13,12 +13,14 @@ pub type CardStatus = safe | not_safe | empty | lost
 pub data Contents { card_id: Text, label: Text, recordings: List<Recording> }
 pub data Recording { key id: Text, title: Text }
 
+// An empty card may not have been erased yet. `still_needed` is what it may then hold that's at risk.
 pub data Card {
   device: ShownDevice,
   status: CardStatus,
   interviews: List<ShownInterview>,
   contents: Contents,
   last_wipe: Signature?,
+  still_needed: List<Recording> = [],
 }
 
 export query list(user: User, db: State) -> List<Card> {
@@ -204,4 +206,22 @@ spec fn Card.is_true_to(self, db: State, user: User) -> Bool {
     and shows_no_others
     and shows_them_all
     and is_what_a_wipe_expects
+    and @warns_truly(db)
+}
+
+spec fn Card.warns_truly(self, db: State) -> Bool {
+  warns_of_no_others = every row in @still_needed {
+    @status is :empty
+      and db.is_in_last_wipe(row.id, @device.id)
+      and not db.is_safely_copied(row.id)
+      and db.has_title(row.id, row.title)
+  }
+
+  warns_of_them_all = every id: Text {
+    if @status is :empty and db.is_in_last_wipe(id, @device.id) and not db.is_safely_copied(id) {
+      any row in @still_needed { row.id == id }
+    }
+  }
+
+  warns_of_no_others and warns_of_them_all
 }

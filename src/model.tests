@@ -44,7 +44,13 @@ type Step =
 
 // ## The model
 
-data Take { card: Thing, is_wiped: Bool = false, copies: Map<Thing, Sound> = Map() }
+data Take {
+  card: Thing,
+  is_wiped: Bool = false,
+  is_in_latest_wipe: Bool = false,
+  copies: Map<Thing, Sound> = Map(),
+}
+
 data Model { kept: Map<Thing, Spot> = Map(), takes: Map<Guest, Take> = Map() }
 
 // Returns false if the step should be refused.
@@ -77,7 +83,9 @@ fn Model.apply(edit self, step: Step) -> Bool {
       if on_card.is_empty() or not @kept.has(card) { return false }
       if on_card.any(it => @risk(it) != :safe) { return false }
       for _, edit noted in @takes {
-        if noted.card == card { noted.is_wiped = true }
+        if noted.card != card { continue }
+        noted.is_in_latest_wipe = not noted.is_wiped
+        noted.is_wiped = true
       }
     }
   }
@@ -196,6 +204,16 @@ fn expect_same_catalog(register: Register, model: Model) {
   }
 }
 
+fn expect_same_warnings(register: Register, model: Model) {
+  for card in Thing.all.filter(it => it.kind is :card) {
+    is_empty = model.kept.has(card) and model.takes.all((_, it) => it.card != card or it.is_wiped)
+    warned_of = cards.one(maren(), register.db, register.id(card.name)).still_needed
+    expect warned_of.map(it => it.title).sorted() == model.titles_where(noted => {
+      is_empty and noted.card == card and noted.is_in_latest_wipe and model.risk(noted) != :safe
+    })
+  }
+}
+
 fn expect_same_fires(register: Register, model: Model) {
   exposures = risks.in_one_place(maren(), register.db)
   for spot in Spot.all {
@@ -303,6 +321,7 @@ test "the register agrees with a plain model after every step" (starts: [Spot; 5
       }
 
       expect_same_catalog(register, model)
+      expect_same_warnings(register, model)
       expect_same_fires(register, model)
       expect_same_drives(register, model)
     }
