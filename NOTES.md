@@ -4,7 +4,6 @@
 The brief doesn't settle these. Each says what the app does today.
 
 - **Whose is an invitation that one producer sent, and another sent again?** Both of theirs, so it ends if either is disabled or demoted. An older one whose sender isn't known stays so when it's sent again. The alternative is that it belongs to whoever sent it last.
-- **What if a card is marked wiped, but mustn't be erased after all?** A wipe is never undone. If a drive is lost before she erases the card, it's still shown as empty, and someone may record over it. The alternative is a second step, in which she says that she has erased it.
 - **Is an interview on its card if it's dated before the card's last wipe?** It's taken to be, and is shown as still on the card, though it may have been erased. The alternative is to ask whoever notes it.
 - **May anyone retitle an interview whose copies are checked?** Yes, and the checks stay. So someone who edits an old interview in place of noting a new one makes the new one look safe. The history shows it. The alternative is to leave that to the producer.
 - **Is an interview at risk while its card still holds it?** Yes. It's at risk until it passes the same test as a wipe, and the card never counts as a copy. Those whose card is wiped or lost are shown as more urgent.
@@ -37,9 +36,11 @@ The brief doesn't settle these. Each says what the app does today.
 13. Nobody is asked to listen to a copy that's faulty, or is on a lost drive.
 14. The producer is only told to erase a card if it's safe then, however late the answer to her wipe comes.
 15. Nobody joins on an invitation from someone who has been disabled or demoted since sending it.
+16. No card is shown as empty without a warning while an interview from its latest wipe is at risk, and no other card has that warning.
 
 ## Other rules
 - A card with no interviews noted on it is shown as empty.
+- The app doesn't ask whether a wiped card has been erased. An empty card's warning, on the first screen and on its own, links to each interview of its latest wipe that's at risk, and says not to erase it or record on it if it hasn't been erased yet. Such cards come first among the empty ones. The wipe stands.
 - An interview whose card is wiped or lost is shown as "No copy left" if every copy is faulty or on a lost drive. An unheard copy is enough to prevent that.
 - A wipe is refused if the card's label, its interviews or their titles aren't the ones that the producer was shown, even if they're all safe.
 - An interview can be noted on a lost card, to record what went missing. It can't be dated on a day that hasn't begun anywhere on Earth.

@@ -13,14 +13,15 @@ pub type CardStatus = safe | not_safe | empty | lost
 pub data Contents { card_id: Text, label: Text, recordings: List<Recording> }
 pub data Recording { key id: Text, title: Text }
 
-// An empty card may not have been erased yet. `still_needed` is what it may then hold that's at risk.
+// An empty card may not have been erased yet. `still_needed` is what it may then hold that's at
+// risk.
 pub data Card {
   device: ShownDevice,
   status: CardStatus,
   interviews: List<ShownInterview>,
   contents: Contents,
   last_wipe: Signature?,
-  still_needed: List<Recording> = [],
+  still_needed: List<Recording>,
 }
 
 export query list(user: User, db: State) -> List<Card> {
@@ -120,13 +121,28 @@ fn describe(db: State, user: User, id: Text) -> Card {
   claim if db.is_consistent() { succeeds == (db.devices.row(id)?.kind == :card) }
   claim if succeeds { result.device.id == id and result.is_true_to(db, user) }
 
+  status = status_of(db, user, id)
   Card {
-    status: status_of(db, user, id),
+    status,
     device: shown.device(db, user, id),
-    interviews: db.interviews_on_card(user, id).map(it => shown.interview(db, user, it)),
+    interviews: interviews_on(db, user, id),
     contents: contents_of(db, user, id),
     last_wipe: db.last_wipe(user, id).map(stamp => shown.signature(db, stamp)),
+    still_needed: if status is :empty { at_risk_from_last_wipe(db, user, id) } else { [] },
   }
+}
+
+fn interviews_on(db: State, user: User, card_id: Text) -> List<ShownInterview> {
+  claim if db.is_consistent() { succeeds }
+
+  db.interviews_on_card(user, card_id).map(id => shown.interview(db, user, id))
+}
+
+fn at_risk_from_last_wipe(db: State, user: User, card_id: Text) -> List<Recording> {
+  claim succeeds
+
+  ids = db.interviews_last_wiped(user, card_id).filter(id => not db.is_safe(id))
+  ids.map(id => Recording { id, title: db.title_of(user, id) })
 }
 
 fn contents_of(db: State, user: User, card_id: Text) -> Contents {

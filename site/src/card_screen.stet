@@ -4,6 +4,7 @@ import ../../src/account
 import ../../src/cards { Card }
 import ../../src/places
 import ./device_header { DeviceHeader }
+import ./erase_warning { EraseWarning }
 import ./history_screen { HistorySection }
 import ./interview_dialogs { NoteInterviewButton }
 import ./interview_panel { InterviewPanel }
@@ -18,6 +19,7 @@ view CardScreen(id: Text) at "/cards/{id}" in Shell {
   live all_places = await Server.places.list()
 
   <DeviceHeader device={@card.device} places={@all_places}/>
+  <EraseWarning card={@card} role="alert"/>
   <Verdict card={@card} is_producer={@me.is_producer}/>
   <section>
     <header>

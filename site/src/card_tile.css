@@ -1,6 +1,7 @@
 .tile { --tone: var(--muted-foreground); --gap: .75rem }
 .is-safe { --tone: var(--success-mark); border-color: var(--success-mark) }
 .is-not_safe { --tone: var(--warning-mark) }
+.is-needed { --tone: var(--destructive); border-color: var(--destructive) }
 .is-lost { --tone: var(--destructive); border-style: dashed; background: none; box-shadow: none }
 
 header { display: flex; gap: .875rem; align-items: center }

@@ -1,12 +1,13 @@
 // One card on the first screen, with what each of its interviews still lacks.
 import ../../src/cards { Card }
+import ./erase_warning { EraseWarning }
 import ./parts { Lamps, Needs, signed, whereabouts }
 import ./wipe_button { WipeButton }
 
 pub view CardTile(card: Card, is_producer: Bool) {
   live device = card.device
 
-  <article class="card stack tile is-{card.status.name}">
+  <article class="card stack tile is-{card.status.name}" class.is-needed={not card.still_needed.is_empty()}>
     <header>
       <CardPicture/>
       <div>
@@ -19,6 +20,7 @@ pub view CardTile(card: Card, is_producer: Bool) {
         </p>
       </div>
     </header>
+    <EraseWarning card={card}/>
     for interview in card.interviews {
       <div class="recording">
         <p class="title">

@@ -71,7 +71,8 @@ view CardGroup(status: CardStatus, group: [Card], is_producer: Bool) {
     tone={tone}
     count={group.size}
   >
-    for card in group key card.device.id { <CardTile card={card} is_producer={is_producer}/> }
+    // Those with a warning come first.
+    for card in group.sorted_by(it => it.still_needed.is_empty()) key card.device.id { <CardTile card={card} is_producer={is_producer}/> }
   </TileGroup>
 }
 
