@@ -4,7 +4,7 @@ import tasks
 import test_tabs { css }
 import server/scenarios { Call, TestClient, anonymous, checkpoint, kill, start, wait }
 import ./account { mailed_code, signed_in }
-import ./main { play, play_upgrade }
+import ./main { play }
 import ./people { invited, producer }
 import ./reset
 import ./roles { Role }
@@ -63,7 +63,7 @@ fn invited_names(host: TestClient) -> List<Text> {
 }
 
 test "an invitation whose sender isn't known ends when any producer is dismissed" {
-  play_upgrade(() => {
+  play(() => {
     (me, (_, di), (_, ann)) = (producer(), invited("Di", :producer), invited("Ann", :assistant))
     (eves, fays) = (invite(me, "Eve", :producer), invite(me, "Fay", :assistant))
     _ = invite(me, "Gus", :assistant)

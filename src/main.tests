@@ -5,28 +5,7 @@ import server/scenarios
 import ./samples { busy_week }  // so that stet eval has it
 
 // Starts the server and runs a scene.
-pub fn play(scene: fn()) { play_with(main, scene) }
-
-// The same, but a start with FORGET_INVITERS finds what an older release would have saved.
-pub fn play_upgrade(scene: fn()) {
-  play_with(
-    () => {
-      if settings.has("FORGET_INVITERS") { forget_inviters() }
-      main()
-    },
-    scene,
-  )
-}
-
-fn forget_inviters() {
-  with saved_state.Store = database.open(state.store_options) {
-    database.change(rules.no_caller(), (db, _) => {
-      for id in db.inviters.all().keys() { db.inviters.remove(id) }
-    })
-  }
-}
-
-fn play_with(program: concurrent fn() -> u8, scene: fn()) {
+pub fn play(scene: fn()) {
   variables: [Str] = [
     "ADMIN_EMAIL=producer@example.com",
     "ADMIN_PASSWORD=a-password",
@@ -35,7 +14,24 @@ fn play_with(program: concurrent fn() -> u8, scene: fn()) {
     "SITE_URL=https://app.example",
   ]
 
-  scenarios.run(program, settings: variables, scene)
+  scenarios.run(serve, settings: variables, scene)
+}
+
+// A start with FORGET_INVITERS finds what an older release would have saved.
+fn serve() -> u8 {
+  if settings.has("FORGET_INVITERS") {
+    forget_inviters() catch e { panic("{e}") }
+  }
+
+  main()
+}
+
+fn forget_inviters() {
+  with saved_state.Store = database.open(state.store_options) {
+    database.change(rules.no_caller(), (db, _) => {
+      for id in db.inviters.all().keys() { db.inviters.remove(id) }
+    })
+  }
 }
 
 test "with no settings, the server starts and says how to add the producer"
