@@ -69,6 +69,10 @@ pub fn Team.note(self, title: Str) -> Text {
 
 pub fn Team.interview(self, id: Str) -> ShownInterview { @ann.send(Server.interviews.one(id)) }
 
+pub fn Team.correct(self, person: TestClient, id: Str, details: InterviewDetails) {
+  _ = person.send(Server.interviews.update(id, Edit.of(@interview(id).details, details)))
+}
+
 pub fn Team.copy_to(self, id: Str, drive_id: Str) {
   @ann.send(Server.copies.record(drive_id, [id], @interview(id).copies))
 }

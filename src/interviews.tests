@@ -1,7 +1,8 @@
 import test_tabs { css }
-import server/scenarios { kill, start }
+import server/scenarios { kill, start, wait }
 import ./helpers { Team, details_of }
 import ./main { play }
+import ./copies
 import ./devices
 
 with scenarios
@@ -55,7 +56,56 @@ test "only the producer can remove an interview, and its card can't go before it
   })
 }
 
+const ask_the_producer = "A copy of this interview has been marked good, so only the producer can change its title or date. Note a new recording as a new interview, or ask the producer for a correction."
+
+test "once a copy is marked good, only the producer changes the title or the date" {
+  play(() => {
+    team = Team()
+    id = team.note("Harbour master")
+    team.copy_and_check(id, team.red)
+    (saved, crew) = (details_of("Harbour master"), details_of("Lifeboat crew"))
+    redated = details_of("Harbour master", day: "2027-02-27")
+    for details in [crew, redated, InterviewDetails { ..crew, note: "Windy" }] {
+      expect team.correct(team.ann, id, details) fails e and e.message == ask_the_producer
+      expect team.interview(id).details == saved
+    }
+
+    team.correct(team.ann, id, InterviewDetails { ..saved, note: "Windy" })
+    expect team.interview(id).details.note == "Windy"
+
+    team.lose(team.red)
+    expect team.correct(team.ann, id, crew) fails e and e.message == ask_the_producer
+    team.correct(team.producer, id, details_of("Harbour mistress"))
+    expect team.interview(id).details.title == "Harbour mistress"
+    expect team.copy_on(id, team.red).sound is :good
+  })
+}
+
 // ## Through the page
+
+test "an assistant's new title is judged when she saves it" with test_tabs {
+  play(() => {
+    team = Team()
+    id = team.note("Baker")
+    for drive_id in [team.red, team.blue] { team.copy_to(id, drive_id) }
+    team.ann.send(Server.copies.mark_faulty(id, team.blue, ""))
+    tab = team.ann.open_tab("/cards/{team.card}")
+    tab.click("More for Baker")
+    tab.click("Edit")
+    tab.type("Who was interviewed", "Bakers")
+    tab.click("Save")
+
+    tab.click("More for Bakers")
+    tab.click("Edit")
+    tab.type("Who was interviewed", "The bakers")
+    team.producer.send(Server.copies.mark_good(Seen.of(team.copy_on(id, team.red))))
+    wait(each(0s, 5s))
+    tab.click("Save")
+    expect tab.has_text(css("dialog"), ask_the_producer)
+    expect tab.value("Who was interviewed") == "The bakers"
+    expect team.interview(id).details.title == "Bakers"
+  })
+}
 
 test "an assistant notes an interview and corrects it, and the producer removes it" with test_tabs {
   play(() => {
