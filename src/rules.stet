@@ -46,6 +46,12 @@ pub State is saved_state.Stored {
     )
     proved require kept_on_card
 
+    kept_identity = tx.keeps_rule(
+      "only a producer changes the title or date of an interview that has a good copy",
+      checked_interviews_keep_identity(before, after, tx),
+    )
+    proved require kept_identity
+
     kept_own_name = tx.keeps_rule(
       "nobody records a copy or a check in someone else's name",
       copies_are_own_work(before, after, tx),
@@ -176,6 +182,16 @@ fn interviews_stay_put(before: State, after: State, tx: saved_state.Tx) -> Bool 
   after.interviews.all_changes(before.interviews, (_, old_row, new_row) => {
     current = new_row else return tx.role >= Role.producer.rank()
     current.round == (old_row?.round else after.current_round(current.card_id()))
+  })
+}
+
+// Otherwise its checks could come to vouch for another recording.
+fn checked_interviews_keep_identity(before: State, after: State, tx: saved_state.Tx) -> Bool {
+  after.interviews.all_changes(before.interviews, (id, old_row, new_row) => {
+    (some(previous), some(current)) = (old_row?.details, new_row?.details) else return true
+    (current.title == previous.title and current.recorded_on == previous.recorded_on)
+      or tx.role >= Role.producer.rank()
+      or not before.has_copy_marked_good(id)
   })
 }
 

@@ -51,6 +51,13 @@ pub spec fn State.has_usable_copy(self, id: Text) -> Bool {
   any drive_id: Text { @place_of_usable_copy(id, drive_id) is not none }
 }
 
+// Unlike a checked copy, this one may be on a lost drive.
+pub fn State.has_copy_marked_good(self, id: Text) -> Bool {
+  claim result == any drive_id: Text { @copies.row((id, drive_id))?.verdict is some(:good(_)) }
+
+  @copies.all().under(id).keys().any(key => @copies.get(key)?.verdict is some(:good(_)))
+}
+
 // ## What an interview lacks
 
 // The work would leave checked copies in two places, and no less would. A new copy is only asked

@@ -114,6 +114,25 @@ test "an interview stays on its card, unless the producer removes it" {
   expect broken_by(each("ann", "maren"), db => note(edit db, "ferryman", "spare")) == rule
 }
 
+test "only a producer changes the title or date of an interview that has a good copy" {
+  rule = "only a producer changes the title or date of an interview that has a good copy"
+  var before = sample_state()
+  put_copy(edit before, "ferryman", "blue", :unheard)
+  if each(false, true) { put_device(edit before, "red", :drive, :lost) }
+  changed = each(details_of("skipper"), details_of("ferryman", day: "2027-01-01"))
+  noted = records.InterviewDetails { ..details_of("ferryman"), program: "Tides", note: "Windy" }
+  expect broken_by("ann", db => correct(edit db, changed), before: before) == rule
+  expect broken_by("maren", db => correct(edit db, changed), before: before) is none
+  expect broken_by("ann", db => correct(edit db, noted), before: before) is none
+
+  put_copy(edit before, "ferryman", "red", :faulty(stamp("ann"), ""))
+  expect broken_by("ann", db => correct(edit db, changed), before: before) is none
+}
+
+fn correct(edit db: State, details: records.InterviewDetails) {
+  _ = db.interviews.update("ferryman", row => { row.details = details })
+}
+
 test "each interview's card is listed" {
   rule = "each interview's card is listed"
   expect broken_by("ann", db => note(edit db, "baker", "spare")) is none
@@ -148,7 +167,7 @@ test "nobody notes an interview, or moves a card or a drive, in someone else's n
     _ = db.interviews.update("ferryman", row => { row.noted = stamp("bo") })
   }) == rule
 
-  expect broken_by("bo", db => {
+  expect broken_by("maren", db => {
     _ = db.interviews.update("ferryman", row => { row.details.title = "Skipper" })
     _ = db.devices.update("red", row => { row.details.label = "Crimson" })
   }) is none
