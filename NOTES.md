@@ -5,7 +5,6 @@ The brief doesn't settle these. Each says what the app does today.
 
 - **Whose is an invitation that one producer sent, and another sent again?** Both of theirs, so it ends if either is disabled or demoted. An older one whose sender isn't known stays so when it's sent again. The alternative is that it belongs to whoever sent it last.
 - **Is an interview on its card if it's dated before the card's last wipe?** It's taken to be, and is shown as still on the card, though it may have been erased. The alternative is to ask whoever notes it.
-- **May anyone retitle an interview whose copies are checked?** Yes, and the checks stay. So someone who edits an old interview in place of noting a new one makes the new one look safe. The history shows it. The alternative is to leave that to the producer.
 - **Is an interview at risk while its card still holds it?** Yes. It's at risk until it passes the same test as a wipe, and the card never counts as a copy. Those whose card is wiped or lost are shown as more urgent.
 - **Do the copies on a lost drive count again when it's found?** Yes, with the checks that they had. If it may have been damaged, someone should listen again and mark what's faulty.
 - **May the person who made a copy be the one who listens to it?** Yes, since people often work alone in the field. Both names are shown.
@@ -17,8 +16,8 @@ The brief doesn't settle these. Each says what the app does today.
 | Who | May |
 |-|-|
 | A visitor, or someone who has been disabled | See nothing of the register, and change nothing. Nobody joins without an invitation |
-| An assistant | See the whole register. List places, cards and drives, and mark cards and drives moved, lost or found. Note and correct interviews. Record copies, and how they sounded |
-| The producer | All of that. Mark a card wiped, and remove an interview. See email addresses, invite people, give roles and disable accounts |
+| An assistant | See the whole register. List places, cards and drives, and mark cards and drives moved, lost or found. Note and correct interviews, within rule 17. Record copies, and how they sounded |
+| The producer | All of that. Mark a card wiped, remove an interview, and correct any title or date. See email addresses, invite people, give roles and disable accounts |
 
 ## Rules that must always hold
 1. A card is marked wiped only if, at that moment, every interview on it has checked copies on two drives kept in different places.
@@ -37,6 +36,7 @@ The brief doesn't settle these. Each says what the app does today.
 14. The producer is only told to erase a card if it's safe then, however late the answer to her wipe comes.
 15. Nobody joins on an invitation from someone who has been disabled or demoted since sending it.
 16. No card is shown as empty without a warning while an interview from its latest wipe is at risk, and no other card has that warning.
+17. Only a producer changes the title or date of an interview that has a copy marked good, even on a lost drive.
 
 ## Other rules
 - A card with no interviews noted on it is shown as empty.
@@ -45,6 +45,7 @@ The brief doesn't settle these. Each says what the app does today.
 - A wipe is refused if the card's label, its interviews or their titles aren't the ones that the producer was shown, even if they're all safe.
 - An interview can be noted on a lost card, to record what went missing. It can't be dated on a day that hasn't begun anywhere on Earth.
 - An interview that was noted on the wrong card is noted again on the right one, and the producer removes the first. Removing an interview removes the record of its copies.
+- Whether a title or a date may change is judged on saving. An assistant who is refused has nothing of that edit saved, and is told to note a new interview or to ask the producer. She may always change the program and the note. A correction keeps the checks.
 - A drive has at most one copy of an interview. A faulty one can be made again, from a screen that has shown it as faulty, and then has to be heard again.
 - Several interviews can be recorded as copied at once, but each copy is checked by itself. Anyone can take a check back, or remove a copy.
 - A drive that's broken, stolen or retired is marked lost too.

@@ -14,6 +14,13 @@ pub fn has_joined_as_producer(tx: saved_state.Tx, id: Str) -> Bool {
   tx.members.get(id) is some(member) and member.role >= Role.producer.rank() and not member.invited
 }
 
+pub fn State.check_may_retitle_or_redate(self, tx: saved_state.Tx, id: Text) {
+  if tx.role >= Role.producer.rank() or not @has_copy_marked_good(id) { return }
+  fail calls.forbidden(
+    "A copy of this interview has been marked good, so only the producer can change its title or date. Note a new recording as a new interview, or ask the producer for a correction."
+  )
+}
+
 pub fn State.place(self, _user: User, id: Str) -> Place {
   @places.get(id) else fail calls.not_found("That place is no longer listed.")
 }

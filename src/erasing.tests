@@ -1,13 +1,12 @@
 // The producer erases the real card when the page tells her to, so that has to be right even if her
 // question has been open for a long time.
-import calls { Edit, Seen }
+import calls { Seen }
 import test_server
 import test_tabs { css }
 import server/scenarios { becomes_true, wait }
 import ./helpers { Team, add_device, details_of }
 import ./interviews
 import ./main { play }
-import ./records { InterviewDetails }
 import ./copies
 
 with scenarios
@@ -32,10 +31,6 @@ test "she isn't told to erase SD 1 once that's the label of an uncopied card" wi
   })
 }
 
-fn correct_interview(team: Team, id: Str, details: InterviewDetails) {
-  _ = team.ann.send(Server.interviews.update(id, Edit.of(team.interview(id).details, details)))
-}
-
 test "an old question is accepted just when a new one would read the same" with test_tabs {
   set_time_limit(5m)
   change = each(0..8)
@@ -50,8 +45,8 @@ test "an old question is accepted just when a new one would read the same" with 
       0 => team.relabel(team.card, "SD 7")
       1 => team.relabel(team.red, "Crimson")
       2 => team.move(team.card, team.home)
-      3 => correct_interview(team, id, details_of("Skipper"))
-      4 => correct_interview(team, id, details_of("Ferryman", day: "2027-01-01"))
+      3 => team.correct(team.producer, id, details_of("Skipper"))
+      4 => team.correct(team.producer, id, details_of("Ferryman", day: "2027-01-01"))
       5 => team.copy_to(id, team.green)
       6 => _ = team.note_safely("Pilot")
       else => team.producer.send(Server.interviews.remove(Seen.of(team.interview(baker))))

@@ -36,8 +36,15 @@ export mutation update(
   id: Text,
   change: Edit<InterviewDetails>,
 ) -> InterviewDetails {
+  // A correction keeps the checks.
+  claim identical(db.copies, old db.copies)
+
   saved = db.interview(user, id)
   details = change.over(saved.details)
+  if details.title != saved.details.title or details.recorded_on != saved.details.recorded_on {
+    db.check_may_retitle_or_redate(tx, id)
+  }
+
   check_day_has_come(details.recorded_on, tx.now)
   db.put_interview(id, Interview { ..saved, details })
   if details.title != saved.details.title {

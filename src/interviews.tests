@@ -4,6 +4,7 @@ import ./helpers { Team, details_of }
 import ./main { play }
 import ./copies
 import ./devices
+import ./shown { Sound }
 
 with scenarios
 
@@ -78,6 +79,30 @@ test "once a copy is marked good, only the producer changes the title or the dat
     team.correct(team.producer, id, details_of("Harbour mistress"))
     expect team.interview(id).details.title == "Harbour mistress"
     expect team.copy_on(id, team.red).sound is :good
+  })
+}
+
+test "an assistant may correct everything else, whatever has become of the copy" {
+  sound = each(none, some(Sound.unheard), some(Sound.good), some(Sound.faulty))
+  play(() => {
+    team = Team()
+    id = team.note("Baker")
+    _ = team.note_safely("Ferryman")
+    if sound is not none { team.copy_and_check(id, team.red) }
+    if sound == :faulty { team.ann.send(Server.copies.mark_faulty(id, team.red, "")) }
+    if sound == :unheard {
+      team.ann.send(Server.copies.mark_unheard(Seen.of(team.copy_on(id, team.red))))
+    }
+
+    named = if sound == :good {
+      details_of("Baker")
+    } else {
+      details_of("Bakers", day: "2027-01-01")
+    }
+
+    details = InterviewDetails { ..named, program: "Tides", note: "Windy" }
+    team.correct(team.ann, id, details)
+    expect team.interview(id).details == details
   })
 }
 
