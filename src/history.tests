@@ -1,6 +1,7 @@
-import calls { Seen }
+import calls { Edit, Seen }
 import test_tabs { css }
 import server/scenarios
+import ./account
 import ./helpers { Team }
 import ./interviews
 import ./main { play }
@@ -46,5 +47,22 @@ test "a long history comes a page at a time" with test_tabs {
     tab.click("Older")
     expect tab.texts(css(".event"))
       == ["Ann noted “Take 1” on SD 1", "Ann listed the card SD 1, kept at Studio"]
+  })
+}
+
+test "a rename is in the history, which explains the names on older entries" with test_tabs {
+  play(() => {
+    team = Team()
+    _ = team.producer.send(Server.account.rename(Edit.of("Producer", "Maren")))
+    _ = team.ann.send(Server.account.rename(Edit.of("Ann", "Producer")))
+    _ = team.producer.send(Server.account.rename(Edit.of("Maren", "Maren")))
+    expect team.ann.send(Server.account.rename(Edit.of("Producer", "maren"))) fails e
+      and e.message == "Someone else on the team goes by that name."
+
+    expect team.ann.open_tab("/history").texts(css(".event"))[..3] == [
+      "Producer changed their name from Ann to Producer",
+      "Maren changed their name from Producer to Maren",
+      "Producer listed the drive Blue, kept at Home",
+    ]
   })
 }
