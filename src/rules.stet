@@ -82,6 +82,12 @@ pub State is saved_state.Stored {
       tx.keeps_rule("every change to the register is in the history", is_logged(before, after))
     proved require kept_logged
 
+    kept_renames = tx.keeps_rule(
+      "a change of one's own name is in the history",
+      rename_is_logged(before, after, tx),
+    )
+    proved require kept_renames
+
     kept_own_entries = tx.keeps_rule(
       "an entry in the history says truly who made it, and when",
       history.all_changes(before.history, (_, _, event) => is_signed(event?.stamp, tx)),
@@ -272,6 +278,14 @@ fn is_logged(before: State, after: State) -> Bool {
     and interviews.all_changes(before.interviews, (_, _, _) => false)
     and copies.all_changes(before.copies, (_, _, _) => false)
     and wipes.all_changes(before.wipes, (_, _, _) => false)
+}
+
+// Every entry shows its maker's present name, so a rename changes how their old ones read.
+fn rename_is_logged(before: State, after: State, tx: saved_state.Tx) -> Bool {
+  after.history.size() > before.history.size()
+    or after.names.all_changes(before.names, (id, old_name, new_name) => {
+      id != tx.user_id or old_name is none or new_name is none or old_name == new_name
+    })
 }
 
 // A copy there can still be removed or found faulty, or have its verdict taken back.

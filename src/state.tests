@@ -277,6 +277,16 @@ fn change_table(edit db: State, table_number: Int) {
   }
 }
 
+test "a change of one's own name is in the history" {
+  var named = sample_state()
+  named.names.put("ann", "Ann")
+  expect broken_by("ann", db => db.names.put("ann", "Anna"), before: named) is none
+  expect broken_by("ann", db => db.names.put("ann", "Ann"), before: named, adds_entry: false)
+    is none
+  expect broken_by("ann", db => db.names.put("ann", "ANN"), before: named, adds_entry: false)
+    == "a change of one's own name is in the history"
+}
+
 test "an entry in the history says truly who made it, and when" {
   rule = "an entry in the history says truly who made it, and when"
   event = Event { stamp: stamp("ann"), text: "listed the place Van", subject_ids: [] }
