@@ -10,7 +10,6 @@ The brief doesn't settle these. Each says what the app does today.
 - **May the person who made a copy be the one who listens to it?** Yes, since people often work alone in the field. Both names are shown.
 - **Can there be more than one producer?** Only if a producer gives someone that role, as when she's away. Producers can demote or disable each other.
 - **When are two places different?** When they're two entries in the list of places. The app can't know that "Office" and "Edit suite" share a roof, so it asks for one place for each building. Nor does it notice a letter from another alphabet that looks the same, or merge two places that are already listed.
-- **Should people be able to rename themselves freely?** They can, to any name that nobody has now. Old entries show a person's present name, and the history doesn't record a rename. So once the producer calls herself Maren, an assistant can become "Producer". The alternative is that only a producer sets names.
 
 ## Who may see and do what
 | Who | May |
@@ -29,7 +28,7 @@ The brief doesn't settle these. Each says what the app does today.
 7. What's shown as safe or at risk follows where the drives are now, even for interviews whose card was wiped long ago.
 8. Nobody records an interview, a copy, a check, a move, a loss or a wipe in someone else's name.
 9. Nothing that the register relies on disappears: not a place where something is kept, a drive that has copies, or a card that an interview in the register was noted on.
-10. Every change to the register is in the history, which says truly who made it and when, and is only ever added to.
+10. Every change to the register, and every change of one's own name, is in the history, which says truly who made it and when, and is only ever added to.
 11. A lost or empty card is never marked wiped. No copy is recorded on a lost drive, or found good there.
 12. No card is left off the list of cards, and no interview that isn't safe is left off the list of those at risk.
 13. Nobody is asked to listen to a copy that's faulty, or is on a lost drive.
@@ -52,3 +51,4 @@ The brief doesn't settle these. Each says what the app does today.
 - A loss or a fault is always accepted. A move, a good check or a removal is refused if someone else has changed the thing meanwhile.
 - A place, card or drive can't be given the name of another of its kind, whatever the capitals, spaces and invisible characters. A name has to have something visible in it. Nobody can be invited under a colleague's name, or rename themselves to it, even if that colleague has been disabled. If "Producer" is taken, a new ADMIN_EMAIL adds "Producer 2".
 - When a producer is disabled or made an assistant, every unaccepted invitation that she sent, or sent again, is deleted, whatever its role. Restoring her doesn't revive it. Someone who has only been invited as a producer doesn't count as one for this, since she can't have sent any.
+- People may rename themselves to any name that nobody has now, even one that was given up. The history then gives the old name and the new, and saving the same name adds nothing. Every entry shows its maker's present name.

@@ -1,6 +1,6 @@
 // Signing in, and a user's own account. Nobody joins by themselves: see people.stet.
 import calls { Edit }
-import server/backend { Password, Session, User }
+import server/backend { Password, Session, Tx, User }
 import ./records { UserName, label_key }
 import ./state { database, State }
 
@@ -15,20 +15,29 @@ export query me(user: User, db: State) -> Me {
 // A new server has no accounts, and the sign-in screen then says how to add the first.
 export query has_producer(db: State) -> Bool by anyone { db.names.size() > 0 }
 
-export mutation rename(user: User, edit db: State, change: Edit<UserName>) -> UserName {
+export mutation rename(
+  user: User,
+  edit db: State,
+  edit tx: Tx,
+  change: Edit<UserName>,
+) -> UserName {
   name = change.over(name_of(db, user.id))
-  set_name(edit db, user.id, name)
+  set_name(edit db, edit tx, user.id, name)
   name
 }
 
 // Taking a colleague's name would put it on one's own copies and checks.
-pub fn set_name(edit db: State, user_id: Str, name: UserName) {
+pub fn set_name(edit db: State, edit tx: Tx, user_id: Str, name: UserName) {
   records.check_is_readable(name)
   if is_name_taken(db, user_id, name) {
     fail calls.invalid("Someone else on the team goes by that name.")
   }
 
+  old_name = name_of(db, user_id)
   db.names.put(user_id, name)
+  if user_id == tx.user_id and name != old_name {
+    db.log(edit tx, "changed their name from {old_name} to {name}")
+  }
 }
 
 pub fn is_name_taken(db: State, user_id: Str, name: Str) -> Bool {

@@ -78,7 +78,7 @@ Invitation is backend.Change {
       if not ids.has(staff.id) { ids.push(staff.id) }
     })
 
-    account.set_name(edit db, member.id, @name)
+    account.set_name(edit db, edit tx, member.id, @name)
   }
 }
 
