@@ -52,3 +52,4 @@ The brief doesn't settle these. Each says what the app does today.
 - A place, card or drive can't be given the name of another of its kind, whatever the capitals, spaces and invisible characters. A name has to have something visible in it. Nobody can be invited under a colleague's name, or rename themselves to it, even if that colleague has been disabled. If "Producer" is taken, a new ADMIN_EMAIL adds "Producer 2".
 - When a producer is disabled or made an assistant, every unaccepted invitation that she sent, or sent again, is deleted, whatever its role. Restoring her doesn't revive it. Someone who has only been invited as a producer doesn't count as one for this, since she can't have sent any.
 - People may rename themselves to any name that nobody has now, even one that was given up. The history then gives the old name and the new, and saving the same name adds nothing. Every entry shows its maker's present name.
+- Edit and Record copying stay open on a card's screen if the card is wiped meanwhile, and save as they would from the interview's own screen. If the interview has been removed, saving says so.

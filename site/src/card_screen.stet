@@ -6,17 +6,17 @@ import ../../src/places
 import ./device_header { DeviceHeader }
 import ./erase_warning { EraseWarning }
 import ./history_screen { HistorySection }
-import ./interview_dialogs { NoteInterviewButton }
+import ./interview_dialogs { InterviewDialog, NoteInterviewButton, OpenDialog }
 import ./interview_panel { InterviewPanel }
 import ./layout { Shell }
 import ./parts { signed }
-import ./record_copies { RecordCopiesButton }
 import ./wipe_button { WipeButton }
 
 view CardScreen(id: Text) at "/cards/{id}" in Shell {
   live me = await Server.account.me()
   live card = await Server.cards.one(id)
   live all_places = await Server.places.list()
+  var open: OpenDialog? = none
 
   <DeviceHeader device={@card.device} places={@all_places}/>
   <EraseWarning card={@card} role="alert"/>
@@ -27,7 +27,10 @@ view CardScreen(id: Text) at "/cards/{id}" in Shell {
       <div class="row">
         <NoteInterviewButton card={@card.device}/>
         if @card.interviews.size > 1 {
-          <RecordCopiesButton label="Record copying them all" interviews={@card.interviews}/>
+          <button on.click={@open = :copying(@card.interviews)}>
+            <Icon name={icons.copy_plus}/>
+            "Record copying them all"
+          </button>
         }
       </div>
     </header>
@@ -41,10 +44,12 @@ view CardScreen(id: Text) at "/cards/{id}" in Shell {
         heading={interview.details.title}
         interview={interview}
         is_producer={@me.is_producer}
+        on.open={@open = value}
       />
     }
   </section>
   <HistorySection subject_id={id}/>
+  <InterviewDialog open={edit @open}/>
 }
 
 view Verdict(card: Card, is_producer: Bool) {

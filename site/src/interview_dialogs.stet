@@ -1,4 +1,4 @@
-// The dialogs that note an interview, and correct one.
+// The dialogs that note an interview, and that work on one.
 import editing { Draft }
 import icons { Icon }
 import locale
@@ -6,6 +6,7 @@ import ../../src/interviews
 import ../../src/records { InterviewDetails }
 import ../../src/shown { ShownDevice, ShownInterview }
 import ./forms { Field, FormButtons, FormDialog }
+import ./record_copies { RecordCopiesDialog }
 
 pub view NoteInterviewButton(card: ShownDevice) {
   var is_open = false
@@ -36,8 +37,22 @@ view NewInterviewDialog(card: ShownDevice, on.close) {
   </FormDialog>
 }
 
-pub view EditInterviewDialog(interview: ShownInterview, on.close) {
-  var draft = Draft.of(interview.details)
+// The interviews are as they were when the dialog opened.
+pub type OpenDialog = editing(ShownInterview) | copying(List<ShownInterview>)
+
+// A screen draws this once. An interview's panel can't, since a wipe takes that off a card's screen.
+pub view InterviewDialog(edit open: OpenDialog?) {
+  match @open {
+    some(:editing(interview)) => <EditInterviewDialog interview={interview} on.close={@open = none}/>
+    some(:copying(listed)) => <RecordCopiesDialog interviews={listed} on.close={@open = none}/>
+    none => {}
+  }
+}
+
+view EditInterviewDialog(interview: ShownInterview, on.close) {
+  // The form follows this, to show what a colleague changes meanwhile.
+  live latest = Server.interviews.one(interview.id)
+  var draft = Draft.of(@latest?.details else interview.details)
 
   <FormDialog title="Edit this interview" on.close={on.close()}>
     <form

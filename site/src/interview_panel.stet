@@ -8,11 +8,10 @@ import widgets/menus
 import ../../src/interviews
 import ../../src/shown { ShownInterview }
 import ./copy_row { CopyRow }
-import ./interview_dialogs { EditInterviewDialog }
+import ./interview_dialogs { OpenDialog }
 import ./parts { Lamps, Needs, RiskBadge, whereabouts }
-import ./record_copies { RecordCopiesButton }
 
-pub view InterviewPanel(heading: Str, interview: ShownInterview, is_producer: Bool) {
+pub view InterviewPanel(heading: Str, interview: ShownInterview, is_producer: Bool, on.open: OpenDialog) {
   live details = interview.details
 
   <article class="card stack interview">
@@ -27,7 +26,7 @@ pub view InterviewPanel(heading: Str, interview: ShownInterview, is_producer: Bo
       <div class="row end">
         <Lamps interview={interview}/>
         <RiskBadge risk={interview.risk}/>
-        <InterviewMenu interview={interview} is_producer={is_producer}/>
+        <InterviewMenu interview={interview} is_producer={is_producer} on.edit={on.open(:editing(interview))}/>
       </div>
     </header>
     if not @details.note.is_blank() { <p>{@details.note}</p> }
@@ -43,19 +42,20 @@ pub view InterviewPanel(heading: Str, interview: ShownInterview, is_producer: Bo
       </ul>
     }
     <div class="row">
-      <RecordCopiesButton
+      <button
         class="small"
-        label="Record a copy"
         aria-label="Record a copy of {@details.title}"
-        interviews={[interview]}
-      />
+        on.click={on.open(:copying([interview]))}
+      >
+        <Icon name={icons.copy_plus}/>
+        "Record a copy"
+      </button>
     </div>
   </article>
 }
 
-view InterviewMenu(interview: ShownInterview, is_producer: Bool) {
+view InterviewMenu(interview: ShownInterview, is_producer: Bool, on.edit) {
   live decision = calls.deciding_on(interview)
-  var is_editing = false
 
   fn remove() {
     detail = "It will no longer stop its card from being wiped, and its copies will be forgotten."
@@ -72,12 +72,9 @@ view InterviewMenu(interview: ShownInterview, is_producer: Bool) {
 
   <menus.Menu class="ghost icon small" aria-label="More for {interview.details.title}">
     view label() { <Icon name={icons.ellipsis}/> }
-    <menus.MenuItem on.click={@is_editing = true}>"Edit"</menus.MenuItem>
+    <menus.MenuItem on.click={on.edit()}>"Edit"</menus.MenuItem>
     if is_producer {
       <menus.MenuItem on.click={await remove()}>"Remove"</menus.MenuItem>
     }
   </menus.Menu>
-  if @is_editing {
-    <EditInterviewDialog interview={interview} on.close={@is_editing = false}/>
-  }
 }

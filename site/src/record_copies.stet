@@ -1,22 +1,12 @@
 // Recording that one or more interviews have been copied to a drive.
-import icons { Icon }
 import ../../src/copies
 import ../../src/devices
 import ../../src/shown { ShownInterview }
 import ./forms { FormButtons, FormDialog }
 
-pub view RecordCopiesButton(label: Str, interviews: [ShownInterview], ...button) {
-  var is_open = false
-
-  <button on.click={@is_open = true} ...><Icon name={icons.copy_plus}/>{label}</button>
-  if @is_open {
-    <RecordCopiesDialog interviews={interviews} on.close={@is_open = false}/>
-  }
-}
-
 data Offer { interview: ShownInterview, is_ticked: Bool = true }
 
-view RecordCopiesDialog(interviews: [ShownInterview], on.close) {
+pub view RecordCopiesDialog(interviews: [ShownInterview], on.close) {
   live drives = Server.devices.list(:drive)
   var drive_id = ""
 
