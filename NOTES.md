@@ -1,15 +1,11 @@
 # Notes
 
 ## Open questions
-The brief doesn't settle these. Each says what the app does today.
+The brief and the tickets don't settle these. Each says what the app does today.
 
 - **Whose is an invitation that one producer sent, and another sent again?** Both of theirs, so it ends if either is disabled or demoted. An older one whose sender isn't known stays so when it's sent again. The alternative is that it belongs to whoever sent it last.
-- **Is an interview on its card if it's dated before the card's last wipe?** It's taken to be, and is shown as still on the card, though it may have been erased. The alternative is to ask whoever notes it.
-- **Is an interview at risk while its card still holds it?** Yes. It's at risk until it passes the same test as a wipe, and the card never counts as a copy. Those whose card is wiped or lost are shown as more urgent.
-- **Do the copies on a lost drive count again when it's found?** Yes, with the checks that they had. If it may have been damaged, someone should listen again and mark what's faulty.
-- **May the person who made a copy be the one who listens to it?** Yes, since people often work alone in the field. Both names are shown.
-- **Can there be more than one producer?** Only if a producer gives someone that role, as when she's away. Producers can demote or disable each other.
-- **When are two places different?** When they're two entries in the list of places. The app can't know that "Office" and "Edit suite" share a roof, so it asks for one place for each building. Nor does it notice a letter from another alphabet that looks the same, or merge two places that are already listed.
+- **Should a dismissal from before senders were recorded end an invitation?** It doesn't, since the app can't tell who sent one then, or who was demoted. So rule 15 doesn't cover that case, and README.md says to look through Team once after the upgrade. The alternative is for the upgrade to end every pending invitation.
+- **Should a title stay locked once its check is taken back?** It doesn't. An assistant can take back every check, retitle the interview and mark the copies good again, all under her name in the history. The alternative is to lock it from its first good check on.
 
 ## Who may see and do what
 | Who | May |
@@ -40,6 +36,8 @@ The brief doesn't settle these. Each says what the app does today.
 ## Other rules
 - A card with no interviews noted on it is shown as empty.
 - The app doesn't ask whether a wiped card has been erased. An empty card's warning, on the first screen and on its own, links to each interview of its latest wipe that's at risk, and says not to erase it or record on it if it hasn't been erased yet. Such cards come first among the empty ones. The wipe stands.
+- An interview is at risk until it passes the same test as a wipe, even while its card still holds it. The card never counts as a copy. Those whose card is wiped or lost are shown as more urgent.
+- An interview that's noted after its card's last wipe is shown as still on the card, even if it's dated before that wipe.
 - An interview whose card is wiped or lost is shown as "No copy left" if every copy is faulty or on a lost drive. An unheard copy is enough to prevent that.
 - A wipe is refused if the card's label, its interviews or their titles aren't the ones that the producer was shown, even if they're all safe.
 - An interview can be noted on a lost card, to record what went missing. It can't be dated on a day that hasn't begun anywhere on Earth.
@@ -47,9 +45,12 @@ The brief doesn't settle these. Each says what the app does today.
 - Whether a title or a date may change is judged on saving. An assistant who is refused has nothing of that edit saved, and is told to note a new interview or to ask the producer. She may always change the program and the note. A correction keeps the checks.
 - A drive has at most one copy of an interview. A faulty one can be made again, from a screen that has shown it as faulty, and then has to be heard again.
 - Several interviews can be recorded as copied at once, but each copy is checked by itself. Anyone can take a check back, or remove a copy.
-- A drive that's broken, stolen or retired is marked lost too.
+- A drive that's broken, stolen or retired is marked lost too. When a lost drive is found, its copies count again at once, with the checks that they had.
+- The person who made a copy may be the one who listens to it. Both names are shown.
+- Two places are different when they're two entries in the list of places, so the app asks for one place for each building. It doesn't notice a letter from another alphabet that looks the same, or merge two places that are already listed.
 - A loss or a fault is always accepted. A move, a good check or a removal is refused if someone else has changed the thing meanwhile.
 - A place, card or drive can't be given the name of another of its kind, whatever the capitals, spaces and invisible characters. A name has to have something visible in it. Nobody can be invited under a colleague's name, or rename themselves to it, even if that colleague has been disabled. If "Producer" is taken, a new ADMIN_EMAIL adds "Producer 2".
+- A producer can give someone else that role. Producers can demote or disable each other.
 - When a producer is disabled or made an assistant, every unaccepted invitation that she sent, or sent again, is deleted, whatever its role. Restoring her doesn't revive it. Someone who has only been invited as a producer doesn't count as one for this, since she can't have sent any.
 - People may rename themselves to any name that nobody has now, even one that was given up. The history then gives the old name and the new, and saving the same name adds nothing. Every entry shows its maker's present name.
 - Edit and Record copying stay open on a card's screen if the card is wiped meanwhile, and save as they would from the interview's own screen. If the interview has been removed, saving says so.

@@ -33,6 +33,16 @@ test "an interview can't be dated on a day that hasn't begun anywhere" {
   })
 }
 
+test "an interview that's dated before its card's last wipe is still on the card" {
+  play(() => {
+    team = Team()
+    _ = team.note_safely("Ferryman")
+    team.wipe()
+    id = team.ann.send(Server.interviews.add(team.card, details_of("Baker", day: "2027-01-01")))
+    expect team.interview(id).risk is :still_on_card and team.status() is :not_safe
+  })
+}
+
 test "an interview is noted once, even if it's sent again after the server is killed" {
   play(() => {
     team = Team()
