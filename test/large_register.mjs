@@ -79,7 +79,9 @@ async function main() {
   assert.equal((await timed("risks/in_one_place")).length, total);
   assert.equal((await timed("catalog/list")).length, total);
   assert.equal((await timed("drives/one", { id: red })).copies.length, total);
-  assert.equal((await timed("cards/list"))[0].status, "empty");
+  const [card] = await timed("cards/list");
+  assert.equal(card.status, "empty");
+  assert.equal(card.still_needed.length, perRound); // only its latest wipe
 }
 
 const env = { ...process.env, ADMIN_EMAIL: account.email, ADMIN_PASSWORD: account.password };
