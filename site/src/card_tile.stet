@@ -7,7 +7,10 @@ import ./wipe_button { WipeButton }
 pub view CardTile(card: Card, is_producer: Bool) {
   live device = card.device
 
-  <article class="card stack tile is-{card.status.name}" class.is-needed={not card.still_needed.is_empty()}>
+  <article
+    class="card stack tile is-{card.status.name}"
+    class.is-needed={not card.still_needed.is_empty()}
+  >
     <header>
       <CardPicture/>
       <div>

@@ -72,7 +72,9 @@ view CardGroup(status: CardStatus, group: [Card], is_producer: Bool) {
     count={group.size}
   >
     // Those with a warning come first.
-    for card in group.sorted_by(it => it.still_needed.is_empty()) key card.device.id { <CardTile card={card} is_producer={is_producer}/> }
+    for card in group.sorted_by(it => it.still_needed.is_empty()) key card.device.id {
+      <CardTile card={card} is_producer={is_producer}/>
+    }
   </TileGroup>
 }
 

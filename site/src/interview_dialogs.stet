@@ -40,10 +40,14 @@ view NewInterviewDialog(card: ShownDevice, on.close) {
 // The interviews are as they were when the dialog opened.
 pub type OpenDialog = editing(ShownInterview) | copying(List<ShownInterview>)
 
-// A screen draws this once. An interview's panel can't, since a wipe takes that off a card's screen.
+// A screen draws this once. An interview's panel can't, since a wipe takes that off a card's
+// screen.
 pub view InterviewDialog(edit open: OpenDialog?) {
   match @open {
-    some(:editing(interview)) => <EditInterviewDialog interview={interview} on.close={@open = none}/>
+    some(:editing(interview)) => <EditInterviewDialog
+      interview={interview}
+      on.close={@open = none}
+    />
     some(:copying(listed)) => <RecordCopiesDialog interviews={listed} on.close={@open = none}/>
     none => {}
   }

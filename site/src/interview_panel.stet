@@ -11,7 +11,12 @@ import ./copy_row { CopyRow }
 import ./interview_dialogs { OpenDialog }
 import ./parts { Lamps, Needs, RiskBadge, whereabouts }
 
-pub view InterviewPanel(heading: Str, interview: ShownInterview, is_producer: Bool, on.open: OpenDialog) {
+pub view InterviewPanel(
+  heading: Str,
+  interview: ShownInterview,
+  is_producer: Bool,
+  on.open: OpenDialog,
+) {
   live details = interview.details
 
   <article class="card stack interview">
@@ -26,7 +31,11 @@ pub view InterviewPanel(heading: Str, interview: ShownInterview, is_producer: Bo
       <div class="row end">
         <Lamps interview={interview}/>
         <RiskBadge risk={interview.risk}/>
-        <InterviewMenu interview={interview} is_producer={is_producer} on.edit={on.open(:editing(interview))}/>
+        <InterviewMenu
+          interview={interview}
+          is_producer={is_producer}
+          on.edit={on.open(:editing(interview))}
+        />
       </div>
     </header>
     if not @details.note.is_blank() { <p>{@details.note}</p> }

@@ -17,7 +17,12 @@ view InterviewScreen(id: Text) at "/interviews/{id}" in Shell {
     <h1>{@interview.details.title}</h1>
     <p><Original interview={@interview}/></p>
   </hgroup>
-  <InterviewPanel heading="Copies" interview={@interview} is_producer={@me.is_producer} on.open={@open = value}/>
+  <InterviewPanel
+    heading="Copies"
+    interview={@interview}
+    is_producer={@me.is_producer}
+    on.open={@open = value}
+  />
   <HistorySection subject_id={id}/>
   <InterviewDialog open={edit @open}/>
 }
