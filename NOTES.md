@@ -3,15 +3,15 @@
 ## Open questions
 The brief and the tickets don't settle these. Each says what the app does today.
 
-- **Whose is an invitation that one producer sent, and another sent again?** Both of theirs, so it ends if either is disabled or demoted. An older one whose sender isn't known stays so when it's sent again. The alternative is that it belongs to whoever sent it last.
-- **Should a dismissal from before senders were recorded end an invitation?** It doesn't, since the app can't tell who sent one then, or who was demoted. So rule 15 doesn't cover that case, and README.md says to look through Team once after the upgrade. The alternative is for the upgrade to end every pending invitation.
-- **Should a title stay locked once its check is taken back?** It doesn't. An assistant can take back every check, retitle the interview and mark the copies good again, all under her name in the history. The alternative is to lock it from its first good check on.
+- **Is a drive that's kept with a wiped card preferred for a copy?** It isn't. The preference only applies while the card is the source, since a wiped card's place says nothing about the interview. The alternative is to prefer it anyway.
+- **Should the plan carry a drive just to have room in a second place?** It doesn't, since work is counted as if there were always room, and such a carry saves none (case 7). For the same reason, a carry may take the last drive with room out of a second place, and the plan then lists what it can't fix. The alternative is to count a lack of room as work.
+- **Which of two unheard copies is listened to, if either would do?** The one that the advice names, which is on the drive that was listed first, and not the first by name. The alternative is to change the advice on every screen.
 
 ## Who may see and do what
 | Who | May |
 |-|-|
 | A visitor, or someone who has been disabled | See nothing of the register, and change nothing. Nobody joins without an invitation |
-| An assistant | See the whole register. List places, cards and drives, and mark cards and drives moved, lost or found. Note and correct interviews, within rule 17. Record copies, and how they sounded |
+| An assistant | See the whole register. List places, cards and drives, and mark cards and drives moved, lost or found. See the plan, and set or take off the marks that steer it. Note and correct interviews, within rule 17. Record copies, and how they sounded |
 | The producer | All of that. Mark a card wiped, remove an interview, and correct any title or date. See email addresses, invite people, give roles and disable accounts |
 
 ## Rules that must always hold
@@ -29,9 +29,13 @@ The brief and the tickets don't settle these. Each says what the app does today.
 12. No card is left off the list of cards, and no interview that isn't safe is left off the list of those at risk.
 13. Nobody is asked to listen to a copy that's faulty, or is on a lost drive.
 14. The producer is only told to erase a card if it's safe then, however late the answer to her wipe comes.
-15. Nobody joins on an invitation from someone who has been disabled or demoted since sending it.
+15. Nobody joins on an invitation from someone who has been disabled or demoted since sending it, unless that dismissal was before senders were recorded.
 16. No card is shown as empty without a warning while an interview from its latest wipe is at risk, and no other card has that warning.
 17. Only a producer changes the title or date of an interview that has a copy marked good, even on a lost drive.
+18. Following the plan in order never puts a safe interview at risk, or adds to any interview's work, which is the fewest new copies plus listens that would make it safe.
+19. Doing all of the plan, with each copy found good, leaves every interview safe, except those that it says it can't fix.
+20. The plan never uses anything lost, copies from a wiped card or a faulty copy, or goes against a mark.
+21. A mark only steers the plan, and refuses no copy or move. Nothing in the plan counts until it's recorded.
 
 ## Other rules
 - A card with no interviews noted on it is shown as empty.
@@ -42,7 +46,7 @@ The brief and the tickets don't settle these. Each says what the app does today.
 - A wipe is refused if the card's label, its interviews or their titles aren't the ones that the producer was shown, even if they're all safe.
 - An interview can be noted on a lost card, to record what went missing. It can't be dated on a day that hasn't begun anywhere on Earth.
 - An interview that was noted on the wrong card is noted again on the right one, and the producer removes the first. Removing an interview removes the record of its copies.
-- Whether a title or a date may change is judged on saving. An assistant who is refused has nothing of that edit saved, and is told to note a new interview or to ask the producer. She may always change the program and the note. A correction keeps the checks.
+- Whether a title or a date may change is judged on saving. An assistant who is refused has nothing of that edit saved, and is told to note a new interview or to ask the producer. She may always change the program and the note. A correction keeps the checks. Once every check is taken back, an assistant may change the title and the date again.
 - A drive has at most one copy of an interview. A faulty one can be made again, from a screen that has shown it as faulty, and then has to be heard again.
 - Several interviews can be recorded as copied at once, but each copy is checked by itself. Anyone can take a check back, or remove a copy.
 - A drive that's broken, stolen or retired is marked lost too. When a lost drive is found, its copies count again at once, with the checks that they had.
@@ -52,5 +56,18 @@ The brief and the tickets don't settle these. Each says what the app does today.
 - A place, card or drive can't be given the name of another of its kind, whatever the capitals, spaces and invisible characters. A name has to have something visible in it. Nobody can be invited under a colleague's name, or rename themselves to it, even if that colleague has been disabled. If "Producer" is taken, a new ADMIN_EMAIL adds "Producer 2".
 - A producer can give someone else that role. Producers can demote or disable each other.
 - When a producer is disabled or made an assistant, every unaccepted invitation that she sent, or sent again, is deleted, whatever its role. Restoring her doesn't revive it. Someone who has only been invited as a producer doesn't count as one for this, since she can't have sent any.
+- An invitation that one producer sent and another sent again ends if either is disabled or demoted. An older one whose sender isn't known stays so when it's sent again.
 - People may rename themselves to any name that nobody has now, even one that was given up. The history then gives the old name and the new, and saving the same name adds nothing. Every entry shows its maker's present name.
 - Edit and Record copying stay open on a card's screen if the card is wiped meanwhile, and save as they would from the interview's own screen. If the interview has been removed, saving says so.
+
+## The plan
+- A drive can be marked *full* or *staying put*, and a place *temporary*. Marks start off, go in the history, and stay through a move, a loss or a new name. Setting one that's already set adds nothing to the history.
+- A carry takes a drive that's neither lost nor staying put to another place that isn't temporary. It must save some work, add to no interview's work, and leave no interview newly all in one place, as the fire warning judges that. The plan takes the carry that saves most, supposes it done, and repeats, carrying no drive twice. The rest of the plan supposes them all done.
+- A new copy's source is the card, unless that's wiped or lost, or else a checked copy, or else the unheard one that's to be listened to. Its drive is neither lost nor full, and is in a place with no checked, unheard or planned copy of that interview. That place may be temporary. A drive kept with the card is preferred, and a faulty copy on it is made again. Copies with the same source and drive are one job.
+- The listens are those that each interview's advice would name after the carries, and one for each planned copy. Each drive's listens are one job.
+- Among copies, and among listens, jobs with an interview whose card is wiped or lost come first. Every other tie goes by name, with 2 before 10: the card or drive, then the place or source. Within a job, and in what the plan can't fix, interviews whose card is wiped or lost come first, and then they go by title.
+- Cards that are "Don't wipe yet" show the plan's copies and listens for what's on them now, fewest in all first. Those that it can't free come last.
+- An interview that it can't fix has no copy left, or no drive with room in a second place. It still gets any copy or listen that's possible.
+- Only the first carry has a button, which opens Move, filled in. A copying job opens Record copying, filled in. Both stay open if the plan changes. A copy has its listening buttons once it's recorded.
+- Where the carries save an interview work, its advice says so and links to the plan, as does its row under a drive's "Worth copying here".
+- With 2,000 interviews at risk, 20 drives and 5 places, the plan comes within a second.
