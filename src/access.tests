@@ -8,6 +8,7 @@ import ./helpers { Team, add_device, details_of }
 import ./history
 import ./interviews
 import ./main { play }
+import ./marks
 import ./people { assistant, invited, producer }
 import ./places
 import ./risks
@@ -119,14 +120,19 @@ const only_for_the_team = "/_calls/* except /_calls/account/sign_in /_calls/acco
 fn set_up_users(name: Str) -> Customer {
   (user, signed_out, host) = (assistant(name), assistant("old-{name}"), producer())
   expect signed_out.post("/_calls/sign_out", "").status() == 204
-  card_id = add_device(user, :card, name, user.send(Server.places.add(name)))
+  place_id = user.send(Server.places.add(name))
+  card_id = add_device(user, :card, name, place_id)
+  drive_id = add_device(user, :drive, name, place_id)
+  user.send(Server.marks.set(drive_id, :staying_put, true))
+  user.send(Server.marks.set(place_id, :temporary, true))
 
   // She's listed as `refused`, since `leavers` may go on using whatever is shared.
   (leaver, leaver_id) = invited("left-{name}", :producer)
   _ = leaver.send(Server.interviews.add(card_id, details_of(name)))
   host.send(Server.people.set_disabled(leaver_id, true))
 
-  user.send(Server.devices.mark_lost(card_id))  // so that the test can remove its place
+  // So that the test can remove their place.
+  for id in [card_id, drive_id] { user.send(Server.devices.mark_lost(id)) }
   Customer {
     people: [user],
     staff: [host],

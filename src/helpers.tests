@@ -6,6 +6,7 @@ import ./cards { CardStatus }
 import ./copies
 import ./devices
 import ./interviews
+import ./marks { Mark }
 import ./people { assistant, producer }
 import ./places
 import ./records { DeviceDetails, InterviewDetails, Kind }
@@ -53,6 +54,10 @@ pub fn Team.move(self, id: Str, place_id: Str) {
 }
 
 pub fn Team.lose(self, id: Str) { @ann.send(Server.devices.mark_lost(id)) }
+
+pub fn Team.mark(self, id: Str, mark: Mark, is_on: Bool = true) {
+  @ann.send(Server.marks.set(id, mark, is_on))
+}
 
 pub fn Team.relabel(self, id: Str, label: Str) {
   _ = @ann.send(Server.devices.update(id, Edit.of(@device(id).details, DeviceDetails { label })))

@@ -26,11 +26,11 @@ export mutation rename(
   id: Text,
   change: Edit<Label>,
 ) -> Label {
-  old_name = db.place(user, id).name
-  name = change.over(old_name)
+  saved = db.place(user, id)
+  name = change.over(saved.name)
   check_name_is_free(db, id, name)
-  db.places.put(id, Place { name })
-  if name != old_name { db.log(edit tx, "renamed the place {old_name} to {name}") }
+  db.places.put(id, Place { ..saved, name })
+  if name != saved.name { db.log(edit tx, "renamed the place {saved.name} to {name}") }
   name
 }
 

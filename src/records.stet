@@ -42,7 +42,7 @@ pub fn Stamp.new(tx: Tx) -> Stamp { Stamp { user_id: tx.user_id, at: tx.now } }
 
 // ## Places
 
-pub data Place { name: Label }
+pub data Place { name: Label, is_temporary: Bool = false }
 
 pub data PlaceIndexes { name: store.Index<Text> }
 
@@ -57,8 +57,16 @@ pub type Whereabouts = kept(place_id: Text) | lost
 
 pub data DeviceDetails { label: Label, note: Note = "" }
 
-// A card or a drive. `placed` is the last change to its whereabouts.
-pub data Device { kind: Kind, details: DeviceDetails, whereabouts: Whereabouts, placed: Stamp }
+// A card or a drive. `placed` is the last change to its whereabouts. Only a drive is marked full or
+// staying put.
+pub data Device {
+  kind: Kind,
+  details: DeviceDetails,
+  whereabouts: Whereabouts,
+  placed: Stamp,
+  is_full: Bool = false,
+  is_staying_put: Bool = false,
+}
 
 pub data DeviceIndexes { label: store.Index<(Text, Text)>, place: store.Index<Text> }
 

@@ -10,6 +10,7 @@ import ./devices
 import ./drives
 import ./history
 import ./interviews
+import ./marks
 import ./people
 import ./places
 import ./reset
@@ -33,6 +34,7 @@ pub fn add(edit router: backend.Router) {
   drives.add_routes(edit router)
   history.add_routes(edit router)
   interviews.add_routes(edit router)
+  marks.add_routes(edit router)
   people.add_routes(edit router)
   places.add_routes(edit router)
   reset.add_routes(edit router)

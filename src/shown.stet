@@ -29,7 +29,7 @@ pub fn device(db: State, user: User, id: Str) -> ShownDevice {
   claim if succeeds { result.id == id and result.is_true_to(db) }
   claim if db.is_consistent() and db.devices.row(id) is not none { succeeds }
 
-  Device { kind, details, whereabouts, placed } = db.device(user, id)
+  Device { kind, details, whereabouts, placed, is_full: _, is_staying_put: _ } = db.device(user, id)
   place: ShownPlace? = match whereabouts {
     :kept(place_id) => ShownPlace { id: place_id, name: db.place(user, place_id).name }
     :lost => none

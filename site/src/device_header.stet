@@ -7,6 +7,7 @@ import widgets/menus
 import ../../src/devices
 import ../../src/shown { ShownDevice, ShownPlace }
 import ./device_dialogs { EditDeviceDialog }
+import ./mark_parts { DriveMarkItems, MarkBadges }
 import ./parts { signed }
 import ./whereabouts_dialogs { LostDialog, MoveDialog }
 
@@ -32,11 +33,12 @@ pub view DeviceHeader(device: ShownDevice, places: [ShownPlace]) {
   <title>{device.details.label}</title>
   <header>
     <hgroup>
-      <h1>{device.details.label}</h1>
+      <h1>{device.details.label}<MarkBadges id={device.id}/></h1>
       <p>
         <strong id="whereabouts">
           if device.place is some(place) { "Kept at {place.name}" } else { "Lost" }
         </strong>
+        if device.place is some(place) { <MarkBadges id={place.id}/> }
         " · noted by {signed(device.placed)}"
       </p>
       if not device.details.note.is_blank() { <p>{device.details.note}</p> }
@@ -51,6 +53,7 @@ pub view DeviceHeader(device: ShownDevice, places: [ShownPlace]) {
     <menus.Menu class="ghost icon" aria-label="More for this {device.kind.name}">
       view label() { <Icon name={icons.ellipsis}/> }
       <menus.MenuItem on.click={@open = :editing}>"Edit label or note"</menus.MenuItem>
+      if device.kind is :drive { <DriveMarkItems id={device.id}/> }
       <menus.MenuItem on.click={await remove()}>"Remove"</menus.MenuItem>
     </menus.Menu>
   </header>

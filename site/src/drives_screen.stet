@@ -1,5 +1,6 @@
 // The drives, grouped by the place where they're kept.
 import icons { Icon }
+import widgets/menus
 import ../../src/devices
 import ../../src/drives { DriveSummary }
 import ../../src/places
@@ -7,6 +8,7 @@ import ../../src/risks { Exposure }
 import ../../src/shown { ShownDevice }
 import ./device_dialogs { AddDeviceButton }
 import ./layout { Shell }
+import ./mark_parts { DriveMarkItems, MarkBadges }
 import ./place_dialogs { AddPlaceButton, PlaceMenu }
 
 view DrivesScreen() at "/drives" in Shell {
@@ -36,6 +38,7 @@ view DrivesScreen() at "/drives" in Shell {
         <header class="row">
           <Icon name={icons.map_pin}/>
           <h2>{place.name}</h2>
+          <MarkBadges id={place.id}/>
           <PlaceMenu place={place}/>
         </header>
         <DriveList listed={@all_drives.filter(drive => drive.device.place?.id == place.id)}/>
@@ -60,8 +63,13 @@ view DriveList(listed: [DriveSummary]) {
         <Icon name={icons.hard_drive}/>
         <div>
           <a class="what" href="/drives/{drive.device.id}">{drive.device.details.label}</a>
+          <MarkBadges id={drive.device.id}/>
           <small>{describe_copies(drive)}</small>
         </div>
+        <menus.Menu class="ghost icon small" aria-label="More for {drive.device.details.label}">
+          view label() { <Icon name={icons.ellipsis}/> }
+          <DriveMarkItems id={drive.device.id}/>
+        </menus.Menu>
       </li>
     }
   </ul>

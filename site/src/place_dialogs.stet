@@ -6,6 +6,7 @@ import widgets/menus
 import ../../src/places
 import ../../src/shown { ShownPlace }
 import ./forms { Field, FormButtons, FormDialog }
+import ./mark_parts { MarkItem }
 
 pub view AddPlaceButton() {
   var is_open = false
@@ -38,6 +39,7 @@ pub view PlaceMenu(place: ShownPlace) {
   <menus.Menu class="ghost icon small end" aria-label="More for {place.name}">
     view label() { <Icon name={icons.ellipsis}/> }
     <menus.MenuItem on.click={@is_renaming = true}>"Rename"</menus.MenuItem>
+    <MarkItem id={place.id} mark={:temporary}/>
     <menus.MenuItem on.click={await Server.places.remove(@decision.seen)}>"Remove"</menus.MenuItem>
   </menus.Menu>
   if @is_renaming {
