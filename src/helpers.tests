@@ -103,6 +103,14 @@ pub fn Team.note_safely(self, title: Str) -> Text {
   id
 }
 
+// Notes an interview that has copies on these drives. It's on SD 1 unless another card is given.
+pub fn Team.note_with(self, title: Str, card_id: Text? = none, checked: [Text] = [], unheard: [Text] = []) -> Text {
+  id = @ann.send(Server.interviews.add(card_id else @card, details_of(title)))
+  for drive_id in checked { @copy_and_check(id, drive_id) }
+  for drive_id in unheard { @copy_to(id, drive_id) }
+  id
+}
+
 pub fn Team.status(self) -> CardStatus { @ann.send(Server.cards.one(@card)).status }
 
 // The call that the wipe button would make, on a screen that was drawn just now.

@@ -13,6 +13,7 @@ import ./interviews
 import ./marks
 import ./people
 import ./places
+import ./plan
 import ./reset
 import ./risks
 import ./state { database }
@@ -37,6 +38,7 @@ pub fn add(edit router: backend.Router) {
   marks.add_routes(edit router)
   people.add_routes(edit router)
   places.add_routes(edit router)
+  plan.add_routes(edit router)
   reset.add_routes(edit router)
   risks.add_routes(edit router)
   backend.add_sign_out(edit router, database)

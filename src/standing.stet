@@ -110,7 +110,7 @@ pub spec fn State.ids_at_risk(self) -> [Text] {
 
 pub fn State.is_safe(self, id: Text) -> Bool { @needs(id).is_empty() }
 
-fn State.usable_copies(self, id: Text) -> List<UsableCopy> {
+pub fn State.usable_copies(self, id: Text) -> List<UsableCopy> {
   // The checked ones are exactly those that the rule counts.
   claim every held in result {
     if held.is_checked { @place_of_checked_copy(id, held.drive_id) == held.place_id }
