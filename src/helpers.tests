@@ -104,7 +104,13 @@ pub fn Team.note_safely(self, title: Str) -> Text {
 }
 
 // Notes an interview that has copies on these drives. It's on SD 1 unless another card is given.
-pub fn Team.note_with(self, title: Str, card_id: Text? = none, checked: [Text] = [], unheard: [Text] = []) -> Text {
+pub fn Team.note_with(
+  self,
+  title: Str,
+  card_id: Text? = none,
+  checked: [Text] = [],
+  unheard: [Text] = [],
+) -> Text {
   id = @ann.send(Server.interviews.add(card_id else @card, details_of(title)))
   for drive_id in checked { @copy_and_check(id, drive_id) }
   for drive_id in unheard { @copy_to(id, drive_id) }

@@ -13,6 +13,7 @@ import ./history_screen
 import ./interview_screen
 import ./listening_screen
 import ./people_screen
+import ./plan_screen
 import ./reset_screens
 import ./risks_screen
 import ./sign_in { SignInForm }

@@ -72,6 +72,9 @@ view Navigation(at_risk: Int) {
     <a href="/" aria-current={if @section == "cards" { "page" }}>
       <Icon name={icons.card_sim}/>"Cards"
     </a>
+    <a href="/plan" aria-current={if @section == "plan" { "page" }}>
+      <Icon name={icons.list_checks}/>"Plan"
+    </a>
     <a href="/at-risk" aria-current={if @section == "at-risk" { "page" }}>
       <Icon name={icons.triangle_alert}/>
       "At risk"

@@ -2,11 +2,24 @@
 import icons { Icon }
 import locale
 import ../../src/shown { Risk, ShownDevice, ShownInterview, Signature }
+import ../../src/stock { Work }
 
 pub fn whereabouts(device: ShownDevice) -> Text { device.place?.name else "Lost" }
 
 pub fn signed(signature: Signature) -> Text {
   "{signature.name}, {locale.moment_date(signature.at)}"
+}
+
+pub fn describe_work(work: Work) -> Text {
+  (copies, listens) =
+    (work.copies.with_noun("copy", "copies"), work.listens.with_noun("listen", "listens"))
+  if work.copies == 0 {
+    listens
+  } else if work.listens == 0 {
+    copies
+  } else {
+    "{copies} and {listens}"
+  }
 }
 
 // Two lamps, one of which lights for each place that has a checked copy.

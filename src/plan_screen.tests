@@ -1,0 +1,112 @@
+// The plan as the page draws it.
+import test_tabs { BrowserTab, css, open_tab }
+import server/scenarios { becomes_true }
+import ./helpers { Team, add_device }
+import ./main { play }
+import ./places
+import ./plan { after_a_loss, three_cards }
+
+with scenarios, test_tabs
+
+fn section(tab: BrowserTab, name: Str) -> List<Text> {
+  tab.texts(css("#plan-{name} :is(h3, .what, small, .status)"))
+}
+
+test "the plan is in the main menu, and says when there's nothing to do" {
+  play(() => {
+    team = Team()
+    _ = team.note_safely("Ferryman")
+    tab = each(team.ann, team.producer).open_tab("/")
+    tab.click("Plan")
+    expect tab.is_visible("There's nothing to do") and tab.count(css("main section")) == 0
+  })
+}
+
+test "a visitor is asked to sign in, and isn't shown the plan" {
+  play(() => {
+    _ = three_cards()
+    tab = open_tab("/plan")
+    expect tab.is_visible("Sign in") and not tab.screen().contains("Choir")
+  })
+}
+
+test "case 3: an open plan follows a colleague's change, and says what it supposes" {
+  play(() => {
+    team = Team()
+    _ = team.note_with("Ferryman", checked: [team.red, team.green])
+    _ = team.note_with("Baker", checked: [team.green, team.blue])
+    _ = team.note_with("Pilot", checked: [team.red, team.blue])
+    tab = team.producer.open_tab("/plan")
+    expect tab.texts(css("main h2")) == ["Cards", "Copy", "Listen"]
+    expect section(tab, "copies") == ["SD 1 (Studio) to Blue (Home)", "Ferryman"]
+    expect section(tab, "listens") == ["Blue (Home)", "Ferryman", "Not copied yet"]
+    expect not tab.screen().contains("suppos")
+
+    _ = team.ann.send(Server.places.add("Bank"))
+    expect becomes_true(2s, () => tab.texts(css("main h2")) == ["Cards", "Carry"])
+    expect section(tab, "cards") == ["SD 1 (Studio)", "Nothing left after the carries"]
+    expect section(tab, "carries") == ["Green from Studio to Bank", "Saves 1 copy and 1 listen"]
+    expect tab.has_text(
+      css("#plan-carries"),
+      "The rest of the plan supposes that they're all done.",
+    )
+    expect not tab.is_visible("There's nothing to do")
+  })
+}
+
+test "case 7: the cards that can't be freed come last, and each interview has its reason" {
+  play(() => {
+    team = Team()
+    team.mark(team.blue, :full)
+    second = add_device(team.ann, :card, "SD 2", team.studio)
+    _ = team.note_with("Baker", checked: [team.red])
+    _ = team.note_with("Choir", card_id: second, unheard: [team.red, team.blue])
+    tab = team.ann.open_tab("/plan")
+    expect section(tab, "cards")
+      == ["SD 2 (Studio)", "2 listens", "SD 1 (Studio)", "The plan can't free it"]
+    expect section(tab, "unfixable") == ["Baker", "No drive with room in a second place"]
+
+    _ = team.note("Pilot")
+    expect becomes_true(
+      2s,
+      () => section(tab, "cards")[3] == "1 copy and 1 listen, but the plan can't free it",
+    )
+  })
+}
+
+test "a plan that can fix nothing doesn't say that there's nothing to do" {
+  play(() => {
+    team = Team()
+    _ = team.note("Ferryman")
+    team.lose(team.card)
+    tab = team.ann.open_tab("/plan")
+    expect section(tab, "unfixable") == ["Ferryman Card gone", "No copy left"]
+    expect not tab.is_visible("There's nothing to do")
+  })
+}
+
+test "only a copy that's recorded has listening buttons" {
+  play(() => {
+    (team, pilot) = after_a_loss()
+    tab = team.ann.open_tab("/plan")
+    expect tab.count(css("#plan-listens button")) == 0
+    team.copy_to(pilot, team.green)
+    team.move(team.green, team.home)
+    expect becomes_true(2s, () => tab.is_visible("Faulty: Pilot on Green"))
+    tab.click("Sounds good: Pilot on Green")
+    expect team.interview(pilot).risk is :safe and not tab.screen().contains("Pilot")
+  })
+}
+
+test "a long job is shown a part at a time" {
+  play(() => {
+    team = Team()
+    team.mark(team.blue, :full)
+    for number in 1..=23 { _ = team.note("Take {number}") }
+    tab = team.ann.open_tab("/plan")
+    expect tab.texts(css("#plan-copies hgroup p")) == ["23 copies"]
+    expect tab.count(css("#plan-copies li")) == 20
+    tab.click(css("#plan-copies button", text: "Show more (3 left)"))
+    expect tab.texts(css("#plan-copies li"))[19..] == ["Take 20", "Take 21", "Take 22", "Take 23"]
+  })
+}
