@@ -13,6 +13,10 @@ export query one(user: User, db: State, id: Text) -> ShownInterview {
   shown.interview(db, user, id)
 }
 
+export query several(user: User, db: State, ids: List<Text>) -> List<ShownInterview> {
+  ids.map(id => shown.interview(db, user, id))
+}
+
 // A lost card takes one too, so that the register can say what went missing with it.
 export mutation add(
   user: User,

@@ -1,14 +1,17 @@
 // What to carry, copy and listen to, in the order that it's best done.
 import icons { Icon }
+import ../../src/interviews
 import ../../src/plan { CardWork, CopyJob, ListenJob, PlannedCarry, Station, Subject, Unfixable }
 import ../../src/remedies { Obstacle }
 import ./copy_row { CopyRow }
 import ./layout { Shell }
 import ./parts { describe_work, whereabouts }
+import ./plan_dialogs { OpenDialog, PlanDialog }
 
 view PlanScreen() at "/plan" in Shell {
   live whole = await Server.plan.whole()
   live has_carries = not @whole.carries.is_empty()
+  var open: OpenDialog? = none
 
   <title>"Plan"</title>
   <hgroup>
@@ -27,10 +30,13 @@ view PlanScreen() at "/plan" in Shell {
   if not @whole.cards.is_empty() {
     <Cards listed={@whole.cards} has_carries={@has_carries}/>
   }
-  if @has_carries { <Carries listed={@whole.carries}/> }
-  if not @whole.copies.is_empty() { <Copies jobs={@whole.copies}/> }
+  if @has_carries {
+    <Carries listed={@whole.carries} on.open={@open = value}/>
+  }
+  if not @whole.copies.is_empty() { <Copies jobs={@whole.copies} on.open={@open = value}/> }
   if not @whole.listens.is_empty() { <Listens jobs={@whole.listens}/> }
   if not @whole.unfixable.is_empty() { <CannotFix listed={@whole.unfixable}/> }
+  <PlanDialog open={edit @open}/>
 }
 
 view Cards(listed: [CardWork], has_carries: Bool) {
@@ -73,14 +79,14 @@ fn describe_card(row: CardWork) -> Text {
   }
 }
 
-view Carries(listed: [PlannedCarry]) {
+view Carries(listed: [PlannedCarry], on.open: OpenDialog) {
   <section id="plan-carries">
     <hgroup>
       <h2>"Carry"</h2>
       <p>"Do these in order. The rest of the plan supposes that they're all done."</p>
     </hgroup>
     <ol class="list">
-      for carry in listed key carry.drive.id {
+      for i, carry in listed key carry.drive.id {
         <li>
           <Icon name={icons.luggage}/>
           <div>
@@ -90,31 +96,58 @@ view Carries(listed: [PlannedCarry]) {
             </span>
             <small>"Saves {describe_work(carry.saved)}"</small>
           </div>
+          // A later carry may only be harmless once this one is done.
+          if i == 0 {
+            <button
+              class="small"
+              aria-label="Move {carry.drive.details.label} to {carry.to.name}"
+              on.click={on.open(:moving(carry))}
+            >
+              <Icon name={icons.map_pin}/>
+              "Move"
+            </button>
+          }
         </li>
       }
     </ol>
   </section>
 }
 
-view Copies(jobs: [CopyJob]) {
+view Copies(jobs: [CopyJob], on.open: OpenDialog) {
   <section id="plan-copies">
     <h2>"Copy"</h2>
     <Paged count={jobs.size}>
       view rows(limit) {
         for job in jobs.first_items(limit) key "{job.source.id} {job.drive.id}" {
-          <CopyTile job={job}/>
+          <CopyTile job={job} on.open={on.open(value)}/>
         }
       }
     </Paged>
   </section>
 }
 
-view CopyTile(job: CopyJob) {
+view CopyTile(job: CopyJob, on.open: OpenDialog) {
+  fn open_dialog() {
+    drive_id = job.drive.id
+    listed = await Server.interviews.several(job.interviews.map(it => it.id))
+    await on.open(:copying(listed, drive_id))
+  }
+
   <article class="card stack">
-    <hgroup>
-      <h3><StationLink station={job.source}/>" to "<StationLink station={job.drive}/></h3>
-      <p>{job.interviews.size.with_noun("copy", "copies")}</p>
-    </hgroup>
+    <header class="row">
+      <hgroup>
+        <h3><StationLink station={job.source}/>" to "<StationLink station={job.drive}/></h3>
+        <p>{job.interviews.size.with_noun("copy", "copies")}</p>
+      </hgroup>
+      <button
+        class="small"
+        aria-label="Record copying from {job.source.label} to {job.drive.label}"
+        on.click={await open_dialog()}
+      >
+        <Icon name={icons.copy_plus}/>
+        "Record copying"
+      </button>
+    </header>
     <Paged count={job.interviews.size}>
       view rows(limit) {
         <ul class="list">

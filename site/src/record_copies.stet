@@ -1,14 +1,14 @@
 // Recording that one or more interviews have been copied to a drive.
 import ../../src/copies
 import ../../src/devices
-import ../../src/shown { ShownInterview }
+import ../../src/shown { ShownCopy, ShownInterview }
 import ./forms { FormButtons, FormDialog }
 
 data Offer { interview: ShownInterview, is_ticked: Bool = true }
 
-pub view RecordCopiesDialog(interviews: [ShownInterview], on.close) {
+pub view RecordCopiesDialog(interviews: [ShownInterview], suggested_id: Text = "", on.close) {
   live drives = Server.devices.list(:drive)
-  var drive_id = ""
+  var drive_id = suggested_id
 
   // These are as they were when this opened, so that nobody else's change can tick a box.
   var offers = interviews.map(interview => Offer { interview })
@@ -22,7 +22,7 @@ pub view RecordCopiesDialog(interviews: [ShownInterview], on.close) {
         await Server.copies.record(
           @drive_id,
           @copied.map(it => it.id),
-          @copied.flat_map(it => it.copies),
+          @copied.filter_map(it => faulty_copy(it, @drive_id)),
         )
         on.close()
       }
@@ -51,6 +51,11 @@ pub view RecordCopiesDialog(interviews: [ShownInterview], on.close) {
             <input type="checkbox" checked={edit @offers[i].is_ticked}/>
             {interview.details.title}
           </label>
+          if faulty_copy(interview, @drive_id) is not none {
+            <p class="muted">
+              "This replaces the faulty copy of {interview.details.title} on that drive."
+            </p>
+          }
         }
       }
       <p class="muted">"A copy only counts once someone has listened to it."</p>
@@ -61,4 +66,8 @@ pub view RecordCopiesDialog(interviews: [ShownInterview], on.close) {
 
 fn is_on(interview: ShownInterview, drive_id: Str) -> Bool {
   interview.copies.any(it => it.drive.id == drive_id and it.sound != :faulty)
+}
+
+fn faulty_copy(interview: ShownInterview, drive_id: Str) -> ShownCopy? {
+  interview.copies.first_where(it => it.drive.id == drive_id and it.sound is :faulty)
 }

@@ -8,9 +8,9 @@ import ./device_dialogs { PlaceSelect }
 import ./forms { FormButtons, FormDialog }
 import ./parts { RiskBadge }
 
-pub view MoveDialog(device: ShownDevice, places: [ShownPlace], on.close) {
+pub view MoveDialog(device: ShownDevice, places: [ShownPlace], suggested_id: Text = "", on.close) {
   live decision = calls.deciding_on(device)
-  var chosen_id = ""
+  var chosen_id = suggested_id
 
   <FormDialog title="Where is {device.details.label} now?" on.close={on.close()}>
     <form
@@ -21,6 +21,7 @@ pub view MoveDialog(device: ShownDevice, places: [ShownPlace], on.close) {
     >
       <PlaceSelect
         places={places.filter(place => place.id != device.place?.id)}
+        value={suggested_id}
         on.change={@chosen_id = value}
       />
       if not @chosen_id.is_empty() {
