@@ -53,6 +53,12 @@ export query whole(user: User, db: State) -> Plan {
   }
 }
 
+// The work that the carries would save each interview, by its id, for those that they help.
+export query savings(user: User, db: State) -> Map<Text, Work> {
+  helped = Outline(db, user).cases.filter(case => case.saved.total() > 0)
+  Map.of(helped, case => (case.holding.interview_id, case.saved))
+}
+
 // These are by id.
 type Stations = Map<Text, Station>
 

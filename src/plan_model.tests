@@ -308,7 +308,8 @@ test "following the plan harms nothing, and leaves at risk just what it can't fi
 fn follow_plan(world: World) {
   var register = Register(world)
   var work = register.advised_work()
-  whole = plan.whole(maren(), register.db)
+  (whole, savings) = (plan.whole(maren(), register.db), plan.savings(maren(), register.db))
+  work_at_first = copy work
   for carry in whole.carries {
     expect carry.drive.place is not none
     expect not world.marked.has((carry.drive.details.label, :staying_put))
@@ -317,6 +318,11 @@ fn follow_plan(world: World) {
     devices.move(maren(), edit register.db, edit register.tx, Seen.of(carry.drive), carry.to.id)
     expect register.expect_no_more_work(edit work) == carry.saved.total()
     expect register.in_one_place().all(id => exposed.has(id))
+  }
+
+  for i, id in register.db.interview_ids(maren()) {
+    saved = work_at_first[i] - work[i]
+    expect savings.get(id)?.total() == if saved > 0 { some(saved) } else { none }
   }
 
   for job in whole.copies {

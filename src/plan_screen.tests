@@ -4,7 +4,7 @@ import server/scenarios { becomes_true }
 import ./helpers { Team, add_device }
 import ./main { play }
 import ./places
-import ./plan { after_a_loss, three_cards }
+import ./plan { after_a_loss, back_from_a_trip, three_cards }
 
 with scenarios, test_tabs
 
@@ -108,5 +108,33 @@ test "a long job is shown a part at a time" {
     expect tab.count(css("#plan-copies li")) == 20
     tab.click(css("#plan-copies button", text: "Show more (3 left)"))
     expect tab.texts(css("#plan-copies li"))[19..] == ["Take 20", "Take 21", "Take 22", "Take 23"]
+  })
+}
+
+test "case 1: each interview's advice says what the carry saves, and links to the plan" {
+  play(() => {
+    team = back_from_a_trip()
+    tab = team.ann.open_tab(each("/", "/at-risk", "/cards/{team.card}", "/drives/{team.blue}"))
+    expect tab.texts(css(".carry-hint"))
+      == List.filled(12, "Carrying drives first would save it 1 copy and 1 listen. See the plan")
+    expect tab.count(css(".carry-hint a[href='/plan']")) == 12
+
+    team.mark(team.home, :temporary)
+    expect becomes_true(2s, () => tab.count(css(".carry-hint")) == 0)
+  })
+}
+
+test "only an interview that the carries help has their hint, with its own saving" {
+  play(() => {
+    team = Team()
+    pilot = team.note_with("Pilot", unheard: [team.red, team.green])
+    baker = team.note_with("Baker", checked: [team.green])
+    tab = team.ann.open_tab("/interviews/{baker}")
+    expect tab.count(css(".need")) == 1 and tab.count(css(".carry-hint")) == 0
+    tab.visit("/interviews/{pilot}")
+    expect tab.texts(css(".carry-hint"))
+      == ["Carrying drives first would save it 1 copy. See the plan"]
+    tab.click("See the plan")
+    expect section(tab, "carries") == ["Green from Studio to Home", "Saves 1 copy"]
   })
 }

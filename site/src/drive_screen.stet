@@ -7,7 +7,7 @@ import ./copy_row { CopiesOnDrive }
 import ./device_header { DeviceHeader }
 import ./history_screen { HistorySection }
 import ./layout { Shell }
-import ./parts { Original }
+import ./parts { CarryHint, Original }
 
 view DriveScreen(id: Text) at "/drives/{id}" in Shell {
   live drive = await Server.drives.one(id)
@@ -48,6 +48,7 @@ view Wanted(drive: Drive) {
             if interview.copies.any(it => it.drive.id == drive.device.id and it.sound is :faulty) {
               <small>"Its copy here is faulty."</small>
             }
+            <CarryHint interview_id={interview.id}/>
           </div>
           <button
             class="small"

@@ -3,5 +3,6 @@
 .lamp { width: .7rem; height: .7rem; border: 1.5px solid var(--muted-foreground); border-radius: 50%; opacity: .55 }
 .lamp.lit { border-color: currentColor; background: currentColor; opacity: 1; print-color-adjust: exact }
 
-.need { display: flex; gap: .5rem; font-size: .875rem }
-.need :global(svg) { flex: none; margin-top: .15em; color: var(--warning-mark) }
+.need, .carry-hint { display: flex; gap: .5rem; font-size: .875rem }
+.carry-hint { margin-block: 0 }
+:is(.need, .carry-hint) :global(svg) { flex: none; margin-top: .15em; color: var(--warning-mark) }

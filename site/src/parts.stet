@@ -1,6 +1,7 @@
 // Small things that several screens draw.
 import icons { Icon }
 import locale
+import ../../src/plan
 import ../../src/shown { Risk, ShownDevice, ShownInterview, Signature }
 import ../../src/stock { Work }
 
@@ -44,6 +45,22 @@ pub view Needs(interview: ShownInterview) {
       <span>{step.text}</span>
     </p>
   }
+  if not interview.needs.is_empty() { <CarryHint interview_id={interview.id}/> }
+}
+
+// Every hint on a screen shares one call, which the screen doesn't wait for.
+pub view CarryHint(interview_id: Text) {
+  live savings = Server.plan.savings()
+
+  saved = @savings?.get(interview_id) else return
+
+  <p class="carry-hint">
+    <Icon name={icons.luggage}/>
+    <span>
+      "Carrying drives first would save it {describe_work(saved)}. "
+      <a href="/plan">"See the plan"</a>
+    </span>
+  </p>
 }
 
 pub table tone(risk: Risk) -> Literal {
