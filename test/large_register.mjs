@@ -2,46 +2,10 @@
 // Fills the built server with about ten years' interviews, loses the drive that has half of their
 // copies, and reads back every list. It prints how long each took.
 import assert from "node:assert/strict";
-import { spawn } from "node:child_process";
-import { randomUUID } from "node:crypto";
-import { setTimeout as sleep } from "node:timers/promises";
+import { call, timed, withServer } from "./support/server.mjs";
 
 const rounds = 200;
 const perRound = 10;
-const account = { email: "producer@example.com", password: "a-long-password" };
-let cookie = "";
-
-async function call(name, args = {}) {
-  const reply = await fetch(`${process.env.URL}/_calls/${name}`, {
-    method: "POST",
-    headers: {
-      "content-type": "application/json",
-      "idempotency-key": randomUUID(),
-      origin: process.env.URL,
-      cookie,
-    },
-    body: JSON.stringify(args),
-  });
-  const body = await reply.text();
-  assert(reply.ok, `${name}: ${reply.status} ${body}`);
-  cookie ||= reply.headers.getSetCookie().map((line) => line.split(";")[0]).join("; ");
-  return body && JSON.parse(body);
-}
-
-async function timed(name, args) {
-  const start = performance.now();
-  const result = await call(name, args);
-  console.log(`${name}: ${Math.round(performance.now() - start)} ms`);
-  return result;
-}
-
-async function waitForServer() {
-  for (let tries = 0; tries < 300; tries++) {
-    if (await fetch(`${process.env.URL}/healthz`).then((reply) => reply.ok, () => false)) return;
-    await sleep(100);
-  }
-  assert.fail("the server didn't start");
-}
 
 async function addDevice(kind, label) {
   const place_id = await call("places/add", { name: `${label}'s place` });
@@ -58,8 +22,6 @@ async function noteSafely(card_id, drives) {
 }
 
 async function main() {
-  await waitForServer();
-  await call("account/sign_in", account);
   const card_id = await addDevice("card", "SD 1");
   const [red, blue] = [await addDevice("drive", "Red"), await addDevice("drive", "Blue")];
   for (let round = 0; round < rounds; round++) {
@@ -84,6 +46,4 @@ async function main() {
   assert.equal(card.still_needed.length, perRound); // only its latest wipe
 }
 
-const env = { ...process.env, ADMIN_EMAIL: account.email, ADMIN_PASSWORD: account.password };
-const server = spawn(process.env.PROGRAM, { env, stdio: "ignore", timeout: 300_000 });
-await main().finally(() => server.kill());
+await withServer(main);
