@@ -13,6 +13,11 @@ article.card :is(p, h2, h3, ul, header) { margin-block: 0 }
 
 #risk-count { background: var(--destructive-fill); color: var(--destructive-foreground); border-radius: 1rem }
 .what { font-weight: 550 }
+.mark { font-family: var(--font-sans) }
+
+/* On a tablet, the bar only has room for its six links' words. */
+.shell > header .brand { flex: none }
+@media (48rem < width < 62rem) { .shell > header nav svg { display: none } }
 
 dialog form p { margin-block: 0 }
 dialog .list { max-height: 40vh; overflow-y: auto }

@@ -1,0 +1,2 @@
+article { --gap: .5rem }
+small { white-space: normal }
