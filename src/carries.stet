@@ -1,10 +1,24 @@
 // Chooses the drives that are worth carrying to another place.
-import ./stock { Carry, Holding, Stock, Work }
+import ./safety { UsableCopy }
+import ./stock {
+  Card, Carry, Drive, Holding, Stock, Work, carried, could_all_burn, is_safe, work_left,
+}
 
 pub data Chosen { carry: Carry, saved: Work }
 
 // Returns the carries in the order that they're to be done, and leaves the stock as they would.
 pub fn choose(edit stock: Stock) -> List<Chosen> {
+  claim every it in result { is_allowed(old stock, it.carry) }
+
+  // Each is harmless once those before it are done.
+  claim every n, it in result {
+    every holding in old stock.holdings {
+      does_no_harm(holding.card, after_all(holding.copies, result[..n]), it.carry)
+    }
+  }
+
+  claim is_left_by(stock, old stock, result)
+
   var chosen = List<Chosen>()
   while best(stock, chosen) is some(next) {
     stock.suppose(next.carry)
@@ -15,6 +29,11 @@ pub fn choose(edit stock: Stock) -> List<Chosen> {
 }
 
 fn best(stock: Stock, earlier: [Chosen]) -> Chosen? {
+  claim if result is some(it) {
+    is_allowed(stock, it.carry)
+      and every holding in stock.holdings { does_no_harm(holding.card, holding.copies, it.carry) }
+  }
+
   var leader: Chosen? = none
   for drive in stock.drives {
     if drive.is_staying_put or earlier.any(it => it.carry.drive_id == drive.id) { continue }
@@ -31,6 +50,8 @@ fn best(stock: Stock, earlier: [Chosen]) -> Chosen? {
 
 // Returns none if the carry would harm any interview.
 fn saving(holdings: [Holding], carry: Carry) -> Work? {
+  claim (result is not none) == every it in holdings { does_no_harm(it.card, it.copies, carry) }
+
   after: Carry? = carry
   var saved = Work {}
   for holding in holdings {
@@ -42,4 +63,41 @@ fn saving(holdings: [Holding], carry: Carry) -> Work? {
   }
 
   saved
+}
+
+// ## What the claims mean
+
+spec fn is_allowed(stock: Stock, carry: Carry) -> Bool {
+  (any drive in stock.drives { drive.id == carry.drive_id and not drive.is_staying_put })
+    and any place in stock.places { place.id == carry.place_id and not place.is_temporary }
+}
+
+spec fn does_no_harm(card: Card?, copies: [UsableCopy], carry: Carry) -> Bool {
+  after = carried(copies, carry)
+  work_left(after) <= work_left(copies)
+    and (if is_safe(copies) { is_safe(after) })
+    and (if could_all_burn(card, after) { could_all_burn(card, copies) })
+}
+
+pub spec fn after_all(copies: [UsableCopy], done: [Chosen]) -> [UsableCopy] {
+  claim result.size == copies.size and every i, it in copies {
+    result[i].drive_id == it.drive_id and result[i].is_checked == it.is_checked
+  }
+
+  last = done.last() else return copies
+  carried(after_all(copies, done[..done.size - 1]), last.carry)
+}
+
+spec fn is_left_by(now: Stock, start: Stock, done: [Chosen]) -> Bool {
+  now.places == start.places
+    and now.drives.size == start.drives.size
+    and (every i, it in start.drives {
+      now.drives[i] == Drive { ..it, place_id: now.drives[i].place_id }
+    })
+    and now.holdings.size == start.holdings.size
+    and every i, it in start.holdings {
+      now.holdings[i].interview_id == it.interview_id
+        and now.holdings[i].card == it.card
+        and now.holdings[i].copies == after_all(it.copies, done)
+    }
 }

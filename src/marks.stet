@@ -29,6 +29,12 @@ export query list(user: User, db: State) -> List<Marked> {
 }
 
 export mutation set(user: User, edit db: State, edit tx: Tx, id: Text, mark: Mark, is_on: Bool) {
+  // A mark can't change what's safe.
+  claim identical(db.copies, old db.copies)
+  claim every other: Text {
+    db.devices.row(other)?.whereabouts == (old db).devices.row(other)?.whereabouts
+  }
+
   news = if is_on { "as {mark.words}" } else { "as no longer {mark.words}" }
   if mark is :temporary {
     place = db.place(user, id)

@@ -185,6 +185,10 @@ pub spec fn State.has_original(self, id: Text) -> Bool {
 
 pub spec fn State.is_noted(self, id: Text) -> Bool { @interviews.row(id) is not none }
 
+pub spec fn State.was_noted_on(self, id: Text, card_id: Text) -> Bool {
+  @interviews.row(id) is some(interview) and interview.round.0 == card_id
+}
+
 pub spec fn State.has_details(self, id: Text, details: records.InterviewDetails) -> Bool {
   @interviews.row(id)?.details == details
 }

@@ -30,6 +30,9 @@ pub fn Work.minus(self, other: Work) -> Work {
 // Each of two places needs a copy, and a listen to it. A plan tries a million carries, so this
 // takes the one to suppose, and not a Holding that was built for it.
 pub fn Holding.work(self, after: Carry? = none) -> Work {
+  claim result.copies + result.listens == work_left(carried(@copies, after))
+  claim if after is none { result.copies == 2 - places_holding(@copies) }
+
   Work {
     copies: 2 - @count_places(after, only_checked: false),
     listens: 2 - @count_places(after, only_checked: true),
@@ -38,6 +41,8 @@ pub fn Holding.work(self, after: Carry? = none) -> Work {
 
 // As in the fire warning, the card counts, and so does a copy that hasn't been heard.
 pub fn Holding.is_in_one_place(self, after: Carry? = none) -> Bool {
+  claim result == could_all_burn(@card, carried(@copies, after))
+
   card = @card else return @count_places(after, only_checked: false) == 1
   @copies.all(held => place_of(held, after) == card.place_id)
 }
@@ -59,13 +64,79 @@ fn place_of(held: UsableCopy, after: Carry?) -> Str {
 }
 
 pub fn Stock.suppose(edit self, carry: Carry) {
+  claim @places == old @places
+  claim @drives == (old @drives).map(it => it.after(carry))
+  claim @holdings.size == (old @holdings).size and every i, it in old @holdings {
+    @holdings[i].interview_id == it.interview_id
+      and @holdings[i].card == it.card
+      and @holdings[i].copies == carried(it.copies, carry)
+  }
+
   for edit drive in @drives {
     if drive.id == carry.drive_id { drive.place_id = carry.place_id }
   }
 
-  for edit holding in @holdings {
-    for edit held in holding.copies {
-      if held.drive_id == carry.drive_id { held.place_id = carry.place_id }
-    }
+  for edit holding in @holdings { relocate(edit holding.copies, carry) }
+}
+
+fn relocate(edit copies: List<UsableCopy>, carry: Carry) {
+  claim copies == carried(old copies, carry)
+
+  for edit held in copies {
+    if held.drive_id == carry.drive_id { held.place_id = carry.place_id }
   }
+}
+
+// ## What the claims mean
+
+pub spec fn Drive.after(self, carry: Carry) -> Drive {
+  if @id == carry.drive_id { Drive { ..self, place_id: carry.place_id } } else { self }
+}
+
+pub spec fn carried(copies: [UsableCopy], after: Carry?) -> [UsableCopy] {
+  carry = after else return copies
+  copies.map(it => if it.drive_id == carry.drive_id {
+    UsableCopy { ..it, place_id: carry.place_id }
+  } else {
+    it
+  })
+}
+
+// This is 0 just when the interview is safe.
+pub spec fn work_left(copies: [UsableCopy]) -> Int {
+  checked = if is_safe(copies) { 2 } else if copies.any(it => it.is_checked) { 1 } else { 0 }
+  (2 - places_holding(copies)) + (2 - checked)
+}
+
+pub spec fn is_safe(copies: [UsableCopy]) -> Bool {
+  any a in copies {
+    any b in copies { a.is_checked and b.is_checked and a.place_id != b.place_id }
+  }
+}
+
+// This stops counting at 2.
+pub spec fn places_holding(copies: [UsableCopy]) -> Int {
+  is_spread = any a in copies {
+    any b in copies { a.place_id != b.place_id }
+  }
+
+  if is_spread { 2 } else if copies.is_empty() { 0 } else { 1 }
+}
+
+pub spec fn could_all_burn(card: Card?, copies: [UsableCopy]) -> Bool {
+  if card is some(kept) {
+    every it in copies { it.place_id == kept.place_id }
+  } else {
+    places_holding(copies) == 1
+  }
+}
+
+// The work is just what an interview's advice asks for, which is proved to be the least that would
+// do.
+pub proof fn work_is_what_is_advised(copies: [UsableCopy]) {
+  claim work_left(copies) == safety.needs(copies).sum(need => match need {
+    :listen(_) => 1
+    :copy_away_from(_) => 2
+    :two_copies => 4
+  })
 }
