@@ -26,7 +26,7 @@ pub fn lines_of(plan: Plan) -> List<Text> {
 fn figures(work: Work) -> Text { "{work.copies}+{work.listens}" }
 fn titles(interviews: [Subject]) -> Text { interviews.map(it => it.title).join(", ") }
 
-fn planned(team: Team) -> List<Text> { lines_of(team.ann.send(Server.plan.whole())) }
+pub fn planned(team: Team) -> List<Text> { lines_of(team.ann.send(Server.plan.whole())) }
 
 // Twelve interviews are checked on Red and Green.
 pub fn back_from_a_trip() -> Team {
