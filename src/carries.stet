@@ -1,7 +1,8 @@
 // Chooses the drives that are worth carrying to another place.
 import ./safety { UsableCopy }
 import ./stock {
-  Card, Carry, Drive, Holding, Stock, Work, carried, could_all_burn, is_safe, work_left,
+  Card, Carry, Drive, Holding, Stock, Work, carried, could_all_burn, could_be_made_safe, is_safe,
+  work_left,
 }
 
 pub data Chosen { carry: Carry, saved: Work }
@@ -14,6 +15,21 @@ pub fn choose(edit stock: Stock) -> List<Chosen> {
   claim every n, it in result {
     every holding in old stock.holdings {
       does_no_harm(holding.card, after_all(holding.copies, result[..n]), it.carry)
+    }
+  }
+
+  // Nor does it take away room that an interview needs.
+  claim every n in 0..result.size {
+    every holding in old stock.holdings {
+      if is_fixable_after(holding, old stock.drives, result[..n]) {
+        is_fixable_after(holding, old stock.drives, result[..n + 1])
+      }
+    }
+  }
+
+  claim every i, holding in old stock.holdings {
+    if could_be_made_safe(holding.card, holding.copies, old stock.drives) {
+      could_be_made_safe(holding.card, stock.holdings[i].copies, stock.drives)
     }
   }
 
@@ -31,7 +47,8 @@ pub fn choose(edit stock: Stock) -> List<Chosen> {
 fn best(stock: Stock, earlier: [Chosen]) -> Chosen? {
   claim if result is some(it) {
     is_allowed(stock, it.carry)
-      and every holding in stock.holdings { does_no_harm(holding.card, holding.copies, it.carry) }
+      and (every holding in stock.holdings { does_no_harm(holding.card, holding.copies, it.carry) })
+      and every holding in stock.holdings { stays_fixable(holding, stock.drives, it.carry) }
   }
 
   var leader: Chosen? = none
@@ -79,6 +96,16 @@ spec fn does_no_harm(card: Card?, copies: [UsableCopy], carry: Carry) -> Bool {
     and (if could_all_burn(card, after) { could_all_burn(card, copies) })
 }
 
+spec fn stays_fixable(holding: Holding, drives: [Drive], carry: Carry) -> Bool {
+  if could_be_made_safe(holding.card, holding.copies, drives) {
+    could_be_made_safe(
+      holding.card,
+      carried(holding.copies, carry),
+      drives.map(it => it.after(carry)),
+    )
+  }
+}
+
 pub spec fn after_all(copies: [UsableCopy], done: [Chosen]) -> [UsableCopy] {
   claim result.size == copies.size and every i, it in copies {
     result[i].drive_id == it.drive_id and result[i].is_checked == it.is_checked
@@ -88,8 +115,18 @@ pub spec fn after_all(copies: [UsableCopy], done: [Chosen]) -> [UsableCopy] {
   carried(after_all(copies, done[..done.size - 1]), last.carry)
 }
 
+spec fn drives_after_all(drives: [Drive], done: [Chosen]) -> [Drive] {
+  last = done.last() else return drives
+  drives_after_all(drives, done[..done.size - 1]).map(it => it.after(last.carry))
+}
+
+spec fn is_fixable_after(holding: Holding, drives: [Drive], done: [Chosen]) -> Bool {
+  could_be_made_safe(holding.card, after_all(holding.copies, done), drives_after_all(drives, done))
+}
+
 spec fn is_left_by(now: Stock, start: Stock, done: [Chosen]) -> Bool {
   now.places == start.places
+    and now.drives == drives_after_all(start.drives, done)
     and now.drives.size == start.drives.size
     and (every i, it in start.drives {
       now.drives[i] == Drive { ..it, place_id: now.drives[i].place_id }

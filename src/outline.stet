@@ -36,20 +36,35 @@ pub fn Outline.new(db: State, user: User) -> Outline {
     }
   }
 
+  // It gives up on no interview that could be made safe with the drives where they are now.
+  claim if succeeds {
+    every case in result.cases {
+      if db.could_be_made_safe(case.holding.interview_id) { case.remedy.obstacle is none }
+    }
+  }
+
   var stock = Stock {
     drives: drives_by_name(db, user),
     places: places_by_name(db, user),
     holdings: db.interview_ids(user).map(id => holding_of(db, user, id)),
   }
 
+  prove every it in stock.holdings { is_fixable_if_saved_is(db, it, stock.drives) }
+
   work_now = stock.holdings.map(it => it.work())
   chosen = carries.choose(edit stock)
   prove every holding in stock.holdings { holds_only_usable(db, holding) }
   prove every drive in stock.drives { drive_in_use(db, drive.id)?.is_full == drive.is_full }
 
+  prove every it in stock.holdings { is_fixable_if_saved_is(db, it, stock.drives) }
+
   var cases = List<Case>()
   for i, holding in stock.holdings {
     invariant every case in cases { case.uses_only_what_it_may(db) }
+    invariant every case in cases {
+      if db.could_be_made_safe(case.holding.interview_id) { case.remedy.obstacle is none }
+    }
+
     invariant every j in 0..i {
       if work_now[j].total() != 0 {
         any case in cases { case.holding.interview_id == stock.holdings[j].interview_id }
@@ -76,6 +91,14 @@ fn drives_by_name(db: State, user: User) -> List<Drive> {
     }
   }
 
+  claim if succeeds {
+    every id: Text {
+      if db.place_of_room(id) is some(place_id) {
+        any drive in result { drive.place_id == place_id and not drive.is_full }
+      }
+    }
+  }
+
   shown.devices(db, user, :drive).filter_map(drive => {
     saved = db.device(user, drive.id)
     Drive {
@@ -99,6 +122,14 @@ fn holding_of(db: State, user: User, id: Text) -> Holding {
   claim if succeeds { result.interview_id == id and holds_only_usable(db, result) }
   claim if succeeds {
     (stock.work_left(result.copies) == 0) == db.is_safely_copied(id)
+  }
+
+  claim if succeeds {
+    every drive_id: Text {
+      if db.place_of_usable_copy(id, drive_id) is some(place_id) {
+        any held in result.copies { held.place_id == place_id }
+      }
+    }
   }
 
   Holding { interview_id: id, card: card_holding(db, user, id), copies: db.usable_copies(id) }
@@ -135,6 +166,12 @@ spec fn holds_only_usable(db: State, holding: Holding) -> Bool {
         db.place_of_unheard_copy(id, held.drive_id) is not none
       }
     }
+}
+
+spec fn is_fixable_if_saved_is(db: State, holding: Holding, drives: [Drive]) -> Bool {
+  if db.could_be_made_safe(holding.interview_id) {
+    stock.could_be_made_safe(holding.card, holding.copies, drives)
+  }
 }
 
 spec fn Case.uses_only_what_it_may(self, db: State) -> Bool {

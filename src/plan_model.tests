@@ -1,5 +1,6 @@
-// Generates registers, and checks each one's plan in two ways: against a slow model that's written
-// from the ticket's words, and by following it with the real mutations.
+// Generates registers, and checks each one's plan in three ways: against a slow model that's
+// written from the rules' words, by following it with the real mutations, and by trying what it
+// gives up on.
 import calls { Seen }
 import sim
 import server/backend
@@ -56,6 +57,19 @@ fn some_world() -> World {
   world
 }
 
+// Half of the drives are full, and a carry is tempting, since two at the studio share an interview.
+fn crowded_world() -> World {
+  var world = some_world()
+  for name in drive_names {
+    if Sim.below(2) == 0 { _ = world.marked.add((name, :full)) }
+  }
+
+  pair = [sim.one_of(drive_names), sim.one_of(drive_names)]
+  for name in pair { world.kept[name] = "studio" }
+  world.takes[0].copies = Map.of(pair, name => (name, Sound.good))
+  world
+}
+
 // ## The model
 
 fn World.has_card(self, noted: Take) -> Bool { not noted.is_wiped and @kept.has(noted.card) }
@@ -89,6 +103,12 @@ fn World.is_in_one_place(self, noted: Take) -> Bool {
   spots.size == 1
 }
 
+fn World.is_fixable(self, noted: Take) -> Bool {
+  with_copy = @spots_with(noted, [:good, :unheard])
+  with_room = drive_names.filter(it => not @marked.has((it, :full))).filter_map(it => @kept.get(it))
+  (@has_card(noted) or not with_copy.is_empty()) and Set.of(with_copy + with_room).size >= 2
+}
+
 fn World.moved(self, drive: Str, spot: Str) -> World {
   var world = copy self
   world.kept[drive] = spot
@@ -110,6 +130,7 @@ fn World.may_carry(self, drive: Str, spot: Str) -> Bool {
     and total(after.all_work()) < total(@all_work())
     and @takes.all(it => total(after.work(it)) <= total(@work(it)))
     and @takes.all(it => @is_in_one_place(it) or not after.is_in_one_place(it))
+    and @takes.all(it => after.is_fixable(it) or not @is_fixable(it))
 }
 
 // `advised` has the drives that its advice says to listen to.
@@ -196,8 +217,9 @@ fn model_plan(start: World) -> List<Text> {
 test "the plan is the one that a slow model makes" (_run: Int) {
   set_time_limit(5m)
   for _ in 0..10 {
-    world = some_world()
-    expect lines_of(plan.whole(maren(), Register(world).db)) == model_plan(world)
+    for world in [some_world(), crowded_world()] {
+      expect lines_of(plan.whole(maren(), Register(world).db)) == model_plan(world)
+    }
   }
 }
 
@@ -302,7 +324,9 @@ fn is_usable(held: ShownCopy) -> Bool { held.sound != :faulty and held.drive.pla
 
 test "following the plan harms nothing, and leaves at risk just what it can't fix" (_run: Int) {
   set_time_limit(5m)
-  for _ in 0..10 { follow_plan(some_world()) }
+  for _ in 0..10 {
+    for world in [some_world(), crowded_world()] { follow_plan(world) }
+  }
 }
 
 fn follow_plan(world: World) {
@@ -346,4 +370,48 @@ fn follow_plan(world: World) {
 
   expect risks.list(maren(), register.db).map(it => it.id).sorted()
     == whole.unfixable.map(it => it.interview.id).sorted()
+}
+
+// ## Trying everything
+
+// Makes every copy that there's room for, and finds every unheard copy good. This knows no rule of
+// the plan's, and returns the titles that are still at risk.
+fn beyond_help(world: World) -> List<Text> {
+  var register = Register(world)
+  drives = drive_names.filter(it => world.kept.has(it))
+  for noted in world.takes {
+    held = drives.filter(it => noted.copies.get(it) is some(:good | :unheard))
+    if held.is_empty() and not world.has_card(noted) { continue }
+    for drive in drives {
+      is_copied = not held.has(drive) and not world.marked.has((drive, :full))
+      (id, drive_id) = (register.id(noted.title), register.id(drive))
+      if is_copied {
+        seen = interviews.one(maren(), register.db, id).copies
+        copies.record(maren(), edit register.db, edit register.tx, drive_id, [id], seen)
+      }
+
+      if is_copied or noted.copies.get(drive) == :unheard { register.hear(id, drive_id) }
+    }
+  }
+
+  world.takes
+    .map(it => it.title)
+    .filter(title => not register.db.is_safe(register.id(title)))
+    .sorted()
+}
+
+test "no carry puts an interview beyond help, and the plan gives up on no other" (_run: Int) {
+  set_time_limit(5m)
+  for _ in 0..10 {
+    var world = crowded_world()
+    whole = plan.whole(maren(), Register(world).db)
+    var hopeless = beyond_help(world)
+    for carry in whole.carries {
+      world = world.moved(carry.drive.details.label, carry.to.name)
+      before = replace(edit hopeless, beyond_help(world))
+      expect hopeless.filter(title => not before.has(title)) == []
+    }
+
+    expect whole.unfixable.map(it => it.interview.title).sorted() == hopeless
+  }
 }

@@ -15,6 +15,7 @@ pub fn remedy(holding: Holding, drives: [Drive]) -> Remedy {
   // Doing it makes the interview safe, unless it gives a reason, and then that reason is true.
   claim (result.obstacle is none) == stock.is_safe(once_done(holding, result))
   claim (result.obstacle == :no_copy_left) == (holding.card is none and holding.copies.is_empty())
+  claim (result.obstacle is none) == stock.could_be_made_safe(holding.card, holding.copies, drives)
   claim if result.obstacle == :no_room {
     every drive in drives {
       drive.is_full or once_done(holding, result).any(it => it.place_id == drive.place_id)

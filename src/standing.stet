@@ -89,6 +89,34 @@ spec fn State.gains_second_place(self, id: Text, need: Need, first_place: Text) 
   }
 }
 
+// Copies and listens alone could make it safe, with the drives where they are now.
+pub spec fn State.could_be_made_safe(self, id: Text) -> Bool {
+  (@has_original(id) or @has_usable_copy(id)) and any first: Text {
+    any second: Text {
+      @place_that_could_hold(id, first) is some(here)
+        and @place_that_could_hold(id, second) is some(there)
+        and here != there
+    }
+  }
+}
+
+// Where the drive is kept, if it has a usable copy of the interview, or room for one.
+pub spec fn State.place_that_could_hold(self, id: Text, drive_id: Text) -> Text? {
+  if @place_of_usable_copy(id, drive_id) is some(place_id) { return place_id }
+  @place_of_room(drive_id)
+}
+
+pub spec fn State.place_of_room(self, drive_id: Text) -> Text? {
+  if @devices.row(drive_id) is some(drive)
+      and drive.kind is :drive
+      and not drive.is_full
+      and drive.whereabouts is :kept(place_id) {
+    place_id
+  } else {
+    none
+  }
+}
+
 pub fn State.needs(self, id: Text) -> List<Need> {
   claim result.is_empty() == @is_safely_copied(id)
   claim @lacks_exactly(id, result)

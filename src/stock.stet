@@ -131,6 +131,20 @@ pub spec fn could_all_burn(card: Card?, copies: [UsableCopy]) -> Bool {
   }
 }
 
+// Copies and listens alone could make it safe.
+pub spec fn could_be_made_safe(card: Card?, copies: [UsableCopy], drives: [Drive]) -> Bool {
+  takes_no_copy = places_holding(copies) == 2
+  takes_one_copy = any held in copies {
+    any drive in drives { not drive.is_full and drive.place_id != held.place_id }
+  }
+
+  takes_two_copies = card is not none and any a in drives {
+    any b in drives { not a.is_full and not b.is_full and a.place_id != b.place_id }
+  }
+
+  takes_no_copy or takes_one_copy or takes_two_copies
+}
+
 // The work is just what an interview's advice asks for, which is proved to be the least that would
 // do.
 pub proof fn work_is_what_is_advised(copies: [UsableCopy]) {
