@@ -1,11 +1,7 @@
 # Notes
 
 ## Open questions
-The brief and the tickets don't settle these. Each says what the app does today.
-
-- **Is a drive that's kept with a wiped card preferred for a copy?** It isn't. The preference only applies while the card is the source, since a wiped card's place says nothing about the interview. The alternative is to prefer it anyway.
-- **Should the plan carry a drive just to have room in a second place?** It doesn't, since work is counted as if there were always room, and such a carry saves none (case 7). For the same reason, a carry may take the last drive with room out of a second place, and the plan then lists what it can't fix. The alternative is to count a lack of room as work.
-- **Which of two unheard copies is listened to, if either would do?** The one that the advice names, which is on the drive that was listed first, and not the first by name. The alternative is to change the advice on every screen.
+There are none.
 
 ## Who may see and do what
 | Who | May |
@@ -36,6 +32,7 @@ The brief and the tickets don't settle these. Each says what the app does today.
 19. Doing all of the plan, with each copy found good, leaves every interview safe, except those that it says it can't fix.
 20. The plan never uses anything lost, copies from a wiped card or a faulty copy, or goes against a mark.
 21. A mark only steers the plan, and refuses no copy or move. Nothing in the plan counts until it's recorded.
+22. The plan never says that it can't fix an interview that copies and listens could make safe with the drives where they are now.
 
 ## Other rules
 - A card with no interviews noted on it is shown as empty.
@@ -62,9 +59,10 @@ The brief and the tickets don't settle these. Each says what the app does today.
 
 ## The plan
 - A drive can be marked *full* or *staying put*, and a place *temporary*. Marks start off, go in the history, and stay through a move, a loss or a new name. Setting one that's already set adds nothing to the history.
-- A carry takes a drive that's neither lost nor staying put to another place that isn't temporary. It must save some work, add to no interview's work, and leave no interview newly all in one place, as the fire warning judges that. The plan takes the carry that saves most, supposes it done, and repeats, carrying no drive twice. The rest of the plan supposes them all done.
-- A new copy's source is the card, unless that's wiped or lost, or else a checked copy, or else the unheard one that's to be listened to. Its drive is neither lost nor full, and is in a place with no checked, unheard or planned copy of that interview. That place may be temporary. A drive kept with the card is preferred, and a faulty copy on it is made again. Copies with the same source and drive are one job.
-- The listens are those that each interview's advice would name after the carries, and one for each planned copy. Each drive's listens are one job.
+- A carry takes a drive that's neither lost nor staying put to another place that isn't temporary. It must save some work, add to no interview's work, and leave no interview newly all in one place, as the fire warning judges that. Nor may it take away room that an interview needs: if copies and listens alone could make one safe before that carry, they still can after it. The plan takes the carry that saves most, supposes it done, and repeats, carrying no drive twice. The rest of the plan supposes them all done.
+- Work is counted as if there were always room, so the plan never carries a drive just to make room.
+- A new copy's source is the card, unless that's wiped or lost, or else a checked copy, or else the unheard one that's to be listened to. Its drive is neither lost nor full, and is in a place with no checked, unheard or planned copy of that interview. That place may be temporary. While the card is the source, a drive kept with it is preferred, and a faulty copy on it is made again. Copies with the same source and drive are one job.
+- The listens are those that each interview's advice would name after the carries, and one for each planned copy. Where either of two unheard copies would do, that's the one on the drive that was listed first. Each drive's listens are one job.
 - Among copies, and among listens, jobs with an interview whose card is wiped or lost come first. Every other tie goes by name, with 2 before 10: the card or drive, then the place or source. Within a job, and in what the plan can't fix, interviews whose card is wiped or lost come first, and then they go by title.
 - Cards that are "Don't wipe yet" show the plan's copies and listens for what's on them now, fewest in all first. Those that it can't free come last.
 - An interview that it can't fix has no copy left, or no drive with room in a second place. It still gets any copy or listen that's possible.

@@ -58,7 +58,9 @@ fn best(stock: Stock, earlier: [Chosen]) -> Chosen? {
       if place.is_temporary or place.id == drive.place_id { continue }
       carry = Carry { drive_id: drive.id, place_id: place.id }
       saved = saving(stock.holdings, carry) else continue
-      if saved.total() > (leader?.saved.total() else 0) { leader = Chosen { carry, saved } }
+      if saved.total() > (leader?.saved.total() else 0) and leaves_room(stock, carry) {
+        leader = Chosen { carry, saved }
+      }
     }
   }
 
@@ -80,6 +82,18 @@ fn saving(holdings: [Holding], carry: Carry) -> Work? {
   }
 
   saved
+}
+
+// Work is counted as if there were always room. This looks at every interview, since the one that
+// needs a drive's room may have no copy on it.
+fn leaves_room(stock: Stock, carry: Carry) -> Bool {
+  claim result == every it in stock.holdings { stays_fixable(it, stock.drives, carry) }
+
+  after: Carry? = carry
+  (room_before, room_after) = (stock.room(), stock.room(after: after))
+  stock.holdings.all(
+    it => it.is_fixable(room_after, after: after) or not it.is_fixable(room_before)
+  )
 }
 
 // ## What the claims mean

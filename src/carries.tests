@@ -43,3 +43,22 @@ test "each carry is judged as if the earlier ones were done" {
   expect chosen_for(pairs.map(it => holding(checked: it)))
     == ["amber to home saves 2 and 2", "green to van saves 1 and 1"]
 }
+
+test "a full drive isn't carried to the only place with room, if a copy on it needs that room" {
+  var stock = sample_stock([holding(checked: ["red", "green"]), holding(checked: ["red"])])
+  for edit drive in stock.drives { drive.is_full = drive.id != "blue" }
+  stock.drives[2].is_staying_put = true
+  expect described(stock) == ["red to van saves 1 and 1"]
+}
+
+test "an interview that an earlier carry made fixable stays so" {
+  var stock = sample_stock([
+    holding(checked: ["amber", "red"]),
+    holding(checked: ["green", "red"]),
+    holding(),
+  ])
+
+  stock.drives[1].is_full = true
+  stock.drives[3] = Drive { ..stock.drives[3], is_full: true, is_staying_put: true }
+  expect described(stock) == ["amber to home saves 1 and 1", "green to van saves 1 and 1"]
+}

@@ -47,6 +47,25 @@ pub fn Holding.is_in_one_place(self, after: Carry? = none) -> Bool {
   @copies.all(held => place_of(held, after) == card.place_id)
 }
 
+// Where the drives that aren't full are kept.
+pub type Room = nowhere | only_at(place_id: Text) | in_several_places
+
+pub fn Stock.room(self, after: Carry? = none) -> Room {
+  first = @drives.first_where(it => not it.is_full) else return :nowhere
+  here = first.place(after)
+  is_spread = @drives.any(it => not it.is_full and it.place(after) != here)
+  if is_spread { :in_several_places } else { :only_at(here) }
+}
+
+// Says whether copies and listens alone would do. `room` has to suppose the same carry.
+pub fn Holding.is_fixable(self, room: Room, after: Carry? = none) -> Bool {
+  match room {
+    :nowhere => @count_places(after, only_checked: false) == 2
+    :only_at(place_id) => @copies.any(held => place_of(held, after) != place_id)
+    :in_several_places => @card is not none or not @copies.is_empty()
+  }
+}
+
 // This stops counting at 2.
 fn Holding.count_places(self, after: Carry?, only_checked: Bool) -> Int {
   first = @copies.first_where(it => it.is_checked or not only_checked) else return 0
@@ -61,6 +80,10 @@ fn place_of(held: UsableCopy, after: Carry?) -> Str {
   } else {
     held.place_id
   }
+}
+
+fn Drive.place(self, after: Carry?) -> Str {
+  if after is some(carry) and carry.drive_id == @id { carry.place_id } else { @place_id }
 }
 
 pub fn Stock.suppose(edit self, carry: Carry) {
