@@ -57,6 +57,15 @@ test "case 2: the plan copies instead of taking the room, but refuses no move" w
   })
 }
 
+test "case 3: of two carries that save the same, the full drive's is taken" {
+  play(() => {
+    (team, _) = red_is_full()
+    expect planned(team) == ["SD 1: 0+0", "carry Red to Home: 1+1"]
+    team.mark(team.red, :full, is_on: false)
+    expect planned(team) == ["SD 1: 0+0", "carry Green to Home: 1+1"]
+  })
+}
+
 test "case 4: an open plan drops a carry once an interview needs the room" with test_tabs {
   play(() => {
     (team, _) = red_is_full()
