@@ -119,7 +119,9 @@ fn World.next_carry(self, carried: [Text]) -> (Text, Text)? {
   allowed = drive_names
     .flat_map(drive => spot_names.map(spot => (drive, spot)))
     .filter(((drive, spot)) => not carried.has(drive) and @may_carry(drive, spot))
-  try allowed.min_by(((drive, spot)) => (total(@moved(drive, spot).all_work()), drive, spot))
+  try allowed.min_by(((drive, spot)) => {
+    (total(@moved(drive, spot).all_work()), not @marked.has((drive, :full)), drive, spot)
+  })
 }
 
 fn World.may_carry(self, drive: Str, spot: Str) -> Bool {
