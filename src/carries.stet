@@ -51,8 +51,9 @@ fn best(stock: Stock, earlier: [Chosen]) -> Chosen? {
       and every holding in stock.holdings { stays_fixable(holding, stock.drives, it.carry) }
   }
 
+  // A tie goes to the first that's tried. Carrying a full drive leaves the room where it is.
   var leader: Chosen? = none
-  for drive in stock.drives {
+  for drive in stock.drives.sorted_by(it => not it.is_full) {
     if drive.is_staying_put or earlier.any(it => it.carry.drive_id == drive.id) { continue }
     for place in stock.places {
       if place.is_temporary or place.id == drive.place_id { continue }

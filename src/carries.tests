@@ -16,6 +16,15 @@ test "the carry that saves most comes first, and a tie goes by the drive and the
   expect chosen_for([pair, holding(unheard: ["red", "amber"])]) == ["red to home saves 2 and 1"]
 }
 
+test "a full drive comes first only among carries that save the same" {
+  pair = holding(checked: ["red", "green"])
+  var stock = sample_stock([pair])
+  stock.drives[3].is_full = true
+  expect described(stock) == ["red to home saves 1 and 1"]
+  stock.holdings.push(holding(unheard: ["green", "amber"]))
+  expect described(stock) == ["green to home saves 2 and 1"]
+}
+
 test "a carry goes against no mark" {
   var stock = sample_stock([holding(checked: ["red", "green"])])
   stock.drives[2].is_staying_put = true

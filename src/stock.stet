@@ -2,7 +2,7 @@
 // store. Nothing that's lost, wiped or faulty is in it.
 import ./safety { UsableCopy }
 
-// The drives and the places are in the order of their names, which is what settles a tie.
+// The drives and the places are in the order of their names, which is what finally settles a tie.
 pub data Stock { drives: List<Drive>, places: List<Place>, holdings: List<Holding> }
 
 pub data Drive { id: Text, place_id: Text, is_full: Bool = false, is_staying_put: Bool = false }
