@@ -1,7 +1,8 @@
 #!/usr/bin/env node
 // Plans for 2,000 interviews at risk, 20 drives and 5 places, on the built server, and then does
 // the whole plan. Every drive starts in one place, and every pair of drives shares an interview, so
-// there are many carries to weigh. COPIES says how many drives each interview is on.
+// there are many carries to weigh. It then does so again, with room on just two drives. COPIES says
+// how many drives each interview is on.
 import assert from "node:assert/strict";
 import { call, timed, withServer } from "./support/server.mjs";
 
@@ -43,7 +44,7 @@ async function fill() {
     const details = { title: `Passenger ${i}`, recorded_on: "2020-01-01" };
     return call("interviews/add", { card_id: cards[i % cards.length], details });
   });
-  return { drives, ids };
+  return { places, drives, cards, ids };
 }
 
 // Interview i is on drive i % 20, and on a run of the others that begins somewhere else each time.
@@ -67,8 +68,21 @@ async function follow(plan) {
   }
 }
 
+// Brings the drives back to one place, apart from the last. Only the last two have room, so an
+// interview with no copy needs both, in different places.
+async function runShortOfRoom(places, drives, card_id) {
+  for (const seen of await call("devices/list", { kind: "drive" })) {
+    await call("devices/move", { seen, place_id: places[seen.id === drives.at(-1) ? 1 : 0] });
+  }
+  for (const id of drives.slice(0, -2)) await call("marks/set", { id, mark: "full", is_on: true });
+  await inBatches(range(total - (await call("risks/tally")).at_risk), (i) => {
+    const details = { title: `Latecomer ${i}`, recorded_on: "2020-01-02" };
+    return call("interviews/add", { card_id, details });
+  });
+}
+
 await withServer(async () => {
-  const { drives, ids } = await fill();
+  const { places, drives, cards, ids } = await fill();
   const uncopied = await planWithinASecond();
   assert.equal(uncopied.listens.flatMap((job) => job.listens).length, total);
   assert.equal(uncopied.unfixable.length, total); // since no drive is in a second place
@@ -86,4 +100,11 @@ await withServer(async () => {
   await follow(plan);
   assert.equal((await call("risks/tally")).at_risk, 0);
   assert.deepEqual(Object.values(await planWithinASecond()).flat(), []);
+
+  await runShortOfRoom(places, drives, cards[0]);
+  assert.equal((await call("risks/tally")).at_risk, total);
+  const tight = await planWithinASecond();
+  assert.deepEqual(tight.unfixable, []);
+  await follow(tight);
+  assert.equal((await call("risks/tally")).at_risk, 0);
 });
