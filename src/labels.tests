@@ -1,6 +1,7 @@
 // That the words on a copy's row and in a heading say what they mean.
 import test_tabs { css }
 import server/scenarios
+import ./copies
 import ./helpers { Team }
 import ./main { play }
 
@@ -15,5 +16,33 @@ test "case 8: an unheard copy offers two verdicts, and a faulty one's status is 
     tab.click("Sounds faulty: Ferryman on Red")
     tab.click("Mark faulty")
     expect tab.texts(css(".copy :is(.status, button:not(.icon))")) == ["Faulty"]
+  })
+}
+
+// A ghost, link or plain button is just words, which read as part of the row.
+test "wherever a copy is listed, its verdicts look like buttons, and fit on a phone" {
+  set_time_limit(2m)
+  play(() => {
+    team = Team()
+    id = team.note_with("Ferryman", checked: [team.red], unheard: [team.green, team.blue])
+    team.ann.send(Server.copies.mark_faulty(id, team.green, "Hums"))
+    tab = team.ann.open_tab("/interviews/{id}")
+    statuses = tab.texts(css(".copy .status"))
+    tab.resize(320, 640)
+    for address in [
+      "/interviews/{id}",
+      "/cards/{team.card}",
+      "/drives/{team.blue}",
+      "/listening",
+      "/plan",
+    ] {
+      tab.visit(address)
+      expect tab.texts(css("main button")).filter(words => statuses.has(words)) == []
+      expect tab.count(css("main button:not(.icon):is(.ghost, .link, .plain)")) == 0
+
+      [good, faulty] = tab.bounding_boxes(css(".copy button:not(.icon)")) else panic("two verdicts")
+      expect good.y == faulty.y and not good.overlaps(faulty)
+      expect not tab.overflows_horizontally(css("html, .copy, .copy .actions"))
+    }
   })
 }
