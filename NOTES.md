@@ -45,6 +45,7 @@ There are none.
 - An interview that was noted on the wrong card is noted again on the right one, and the producer removes the first. Removing an interview removes the record of its copies.
 - Whether a title or a date may change is judged on saving. An assistant who is refused has nothing of that edit saved, and is told to note a new interview or to ask the producer. She may always change the program and the note. A correction keeps the checks. Once every check is taken back, an assistant may change the title and the date again.
 - A drive has at most one copy of an interview. A faulty one can be made again, from a screen that has shown it as faulty, and then has to be heard again. Record copying says which faulty copies it would replace.
+- An unheard copy offers two buttons, "Sounds good" and "Sounds faulty". The bare word "Faulty" is only ever a status.
 - Several interviews can be recorded as copied at once, but each copy is checked by itself. Anyone can take a check back, or remove a copy.
 - A drive that's broken, stolen or retired is marked lost too. When a lost drive is found, its copies count again at once, with the checks that they had.
 - The person who made a copy may be the one who listens to it. Both names are shown.

@@ -161,7 +161,7 @@ test "a fault can still be reported if someone else finds the copy good meanwhil
     team.copy_and_check(id, team.red)
     team.copy_to(id, team.blue)
     tab = team.producer.open_tab("/listening")
-    tab.click("Faulty: Ferryman on Blue")
+    tab.click("Sounds faulty: Ferryman on Blue")
     team.listen(id, team.blue)
     wait(5s)
     tab.click("Mark faulty")
@@ -179,7 +179,7 @@ test "a report of a fault outlasts whatever happens to the screen behind it" wit
     team.copy_to(id, team.blue)
     addresses = ["/cards/{team.card}", "/drives/{team.blue}", "/interviews/{id}", "/listening"]
     tab = team.producer.open_tab(addresses[screen])
-    tab.click("Faulty: Ferryman on Blue")
+    tab.click("Sounds faulty: Ferryman on Blue")
     tab.type("What's wrong with it", "Cuts out")
 
     match change {

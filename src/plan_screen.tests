@@ -92,7 +92,7 @@ test "only a copy that's recorded has listening buttons" {
     expect tab.count(css("#plan-listens button")) == 0
     team.copy_to(pilot, team.green)
     team.move(team.green, team.home)
-    expect becomes_true(2s, () => tab.is_visible("Faulty: Pilot on Green"))
+    expect becomes_true(2s, () => tab.is_visible("Sounds faulty: Pilot on Green"))
     tab.click("Sounds good: Pilot on Green")
     expect team.interview(pilot).risk is :safe and not tab.screen().contains("Pilot")
   })

@@ -63,17 +63,20 @@ view CopyButtons(held: ShownCopy, name: Str) {
   }
 
   if @can_be_played and held.sound is :unheard {
-    <button
-      class="small"
-      aria-label="Sounds good: {name}"
-      on.click={await Server.copies.mark_good(@decision.seen)}
-    >
-      <Icon name={icons.headphones}/>
-      "Sounds good"
-    </button>
-    <button class="small ghost" aria-label="Faulty: {name}" on.click={report_fault(held, name)}>
-      "Faulty"
-    </button>
+    // The two stay side by side when a phone's row wraps.
+    <div class="row verdicts">
+      <button
+        class="small"
+        aria-label="Sounds good: {name}"
+        on.click={await Server.copies.mark_good(@decision.seen)}
+      >
+        <Icon name={icons.headphones}/>
+        "Sounds good"
+      </button>
+      <button class="small" aria-label="Sounds faulty: {name}" on.click={report_fault(held, name)}>
+        "Sounds faulty"
+      </button>
+    </div>
   }
   <menus.Menu class="ghost icon small" aria-label="More for {name}">
     view label() { <Icon name={icons.ellipsis}/> }
