@@ -1,6 +1,6 @@
 // That the words on a copy's row and in a heading say what they mean.
-import test_tabs { css }
-import server/scenarios
+import test_tabs { BrowserTab, css }
+import server/scenarios { becomes_true }
 import ./copies
 import ./helpers { Team }
 import ./main { play }
@@ -44,5 +44,20 @@ test "wherever a copy is listed, its verdicts look like buttons, and fit on a ph
       expect good.y == faulty.y and not good.overlaps(faulty)
       expect not tab.overflows_horizontally(css("html, .copy, .copy .actions"))
     }
+  })
+}
+
+fn heading(tab: BrowserTab) -> Text { tab.texts(css("main hgroup p:has(#whereabouts)")).join("") }
+
+test "case 8: a heading says who placed a drive, or who marked it lost" {
+  play(() => {
+    team = Team()
+    tab = team.producer.open_tab("/drives/{team.blue}")
+    tab.click("Move")
+    tab.type("Kept at", "Studio")
+    tab.click("Save")
+    expect heading(tab) == "Kept at Studio · placed by Producer, Mar 1, 2027"
+    team.lose(team.blue)
+    expect becomes_true(2s, () => heading(tab) == "Lost · marked by Ann, Mar 1, 2027")
   })
 }
