@@ -1,9 +1,12 @@
 // That the words on a copy's row and in a heading say what they mean.
+import calls { Edit, Seen }
 import test_tabs { BrowserTab, css }
 import server/scenarios { becomes_true }
 import ./copies
+import ./devices
 import ./helpers { Team }
 import ./main { play }
+import ./records { DeviceDetails, Kind }
 
 with scenarios, test_tabs
 
@@ -59,5 +62,48 @@ test "case 8: a heading says who placed a drive, or who marked it lost" {
     expect heading(tab) == "Kept at Studio · placed by Producer, Mar 1, 2027"
     team.lose(team.blue)
     expect becomes_true(2s, () => heading(tab) == "Lost · marked by Ann, Mar 1, 2027")
+  })
+}
+
+type Deed = put_at_studio | put_at_home | lose | edit_note
+data Turn { is_anns: Bool, deed: Deed }
+type Turns = List<Turn> where it.size <= 6
+
+test "a heading credits whoever last changed where it is, with what they did" (
+  kind: Kind,
+  turns: Turns,
+) {
+  set_time_limit(5m)
+  play(() => {
+    team = Team()
+    id = if kind is :card { team.card } else { team.red }
+    tab = team.ann.open_tab("/{kind.name}s/{id}")
+    var told = "Kept at Studio · placed", credited = "Ann"
+    for i, turn in turns {
+      (person, name) = if turn.is_anns { (team.ann, "Ann") } else { (team.producer, "Producer") }
+      (seen, before) = (team.device(id), copy told)
+      match turn.deed {
+        :put_at_studio => {
+          person.send(Server.devices.move(Seen.of(seen), team.studio))
+          told = "Kept at Studio · placed"
+        }
+        :put_at_home => {
+          person.send(Server.devices.move(Seen.of(seen), team.home))
+          told = "Kept at Home · placed"
+        }
+        :lose => {
+          person.send(Server.devices.mark_lost(id))
+          told = "Lost · marked"
+        }
+        :edit_note => {
+          edited = DeviceDetails { ..seen.details, note: "Note {i}" }
+          _ = person.send(Server.devices.update(id, Edit.of(seen.details, edited)))
+        }
+      }
+
+      if told != before { credited = name }
+      tab.reload()
+      expect heading(tab) == "{told} by {credited}, Mar 1, 2027"
+    }
   })
 }
