@@ -48,6 +48,7 @@ There are none.
 - An unheard copy offers two buttons, "Sounds good" and "Sounds faulty". The bare word "Faulty" is only ever a status.
 - Several interviews can be recorded as copied at once, but each copy is checked by itself. Anyone can take a check back, or remove a copy.
 - A drive that's broken, stolen or retired is marked lost too. When a lost drive is found, its copies count again at once, with the checks that they had.
+- A card's or drive's heading says "placed by" of whoever last listed, moved or found it, or "marked by" of whoever marked it lost.
 - The person who made a copy may be the one who listens to it. Both names are shown.
 - Two places are different when they're two entries in the list of places, so the app asks for one place for each building. It doesn't notice a letter from another alphabet that looks the same, or merge two places that are already listed.
 - A loss or a fault is always accepted. A move, a good check or a removal is refused if someone else has changed the thing meanwhile.

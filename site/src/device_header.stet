@@ -39,7 +39,8 @@ pub view DeviceHeader(device: ShownDevice, places: [ShownPlace]) {
           if device.place is some(place) { "Kept at {place.name}" } else { "Lost" }
         </strong>
         if device.place is some(place) { <MarkBadges id={place.id}/> }
-        " · noted by {signed(device.placed)}"
+        if device.place is none { " · marked by " } else { " · placed by " }
+        {signed(device.placed)}
       </p>
       if not device.details.note.is_blank() { <p>{device.details.note}</p> }
     </hgroup>
