@@ -66,23 +66,21 @@ test "case 8: a heading says who placed a drive, or who marked it lost" {
 }
 
 type Deed = put_at_studio | put_at_home | lose | edit_note
-data Turn { is_anns: Bool, deed: Deed }
-type Turns = List<Turn> where it.size <= 6
 
-test "a heading credits whoever last changed where it is, with what they did" (
-  kind: Kind,
-  turns: Turns,
-) {
+// Each deed of Ann's is followed by each of the producer's.
+test "a heading credits whoever last changed where it is, with what they did" {
   set_time_limit(5m)
+  kind = each(Kind.card, Kind.drive)
+  turns = Deed.all.flat_map(first => Deed.all.flat_map(second => [first, second]))
   play(() => {
     team = Team()
     id = if kind is :card { team.card } else { team.red }
     tab = team.ann.open_tab("/{kind.name}s/{id}")
     var told = "Kept at Studio · placed", credited = "Ann"
-    for i, turn in turns {
-      (person, name) = if turn.is_anns { (team.ann, "Ann") } else { (team.producer, "Producer") }
+    for i, deed in turns {
+      (person, name) = if i % 2 == 0 { (team.ann, "Ann") } else { (team.producer, "Producer") }
       (seen, before) = (team.device(id), copy told)
-      match turn.deed {
+      match deed {
         :put_at_studio => {
           person.send(Server.devices.move(Seen.of(seen), team.studio))
           told = "Kept at Studio · placed"
