@@ -63,7 +63,7 @@ There are none.
 - A drive can be marked *full* or *staying put*, and a place *temporary*. Marks start off, go in the history, and stay through a move, a loss or a new name. Setting one that's already set adds nothing to the history.
 - A carry takes a drive that's neither lost nor staying put to another place that isn't temporary. It must save some work, add to no interview's work, and leave no interview newly all in one place, as the fire warning judges that. Nor may it take away room that an interview needs: if copies and listens alone could make one safe before that carry, they still can after it. The plan takes the carry that saves most, supposes it done, and repeats, carrying no drive twice. Among carries that save the same, a full drive's comes first. The rest of the plan supposes them all done.
 - Work is counted as if there were always room, so the plan never carries a drive just to make room.
-- A new copy's source is the card, unless that's wiped or lost, or else a checked copy, or else the unheard one that's to be listened to. Its drive is neither lost nor full, and is in a place with no checked, unheard or planned copy of that interview. That place may be temporary. While the card is the source, a drive kept with it is preferred, and a faulty copy on it is made again. Copies with the same source and drive are one job.
+- A new copy's source is the card, unless that's wiped or lost, or else a checked copy, or else the unheard one that's to be listened to. Its drive is neither lost nor full, and is in a place with no checked, unheard or planned copy of that interview. That place may be temporary. While the card is the source, a drive kept with it is preferred. A faulty copy on the chosen drive is made again. Copies with the same source and drive are one job.
 - The listens are those that each interview's advice would name after the carries, and one for each planned copy. Where either of two unheard copies would do, that's the one on the drive that was listed first. Each drive's listens are one job.
 - Among copies, and among listens, jobs with an interview whose card is wiped or lost come first. Every other tie goes by name, with 2 before 10: the card or drive, then the place or source. Within a job, and in what the plan can't fix, interviews whose card is wiped or lost come first, and then they go by title.
 - Cards that are "Don't wipe yet" show the plan's copies and listens for what's on them now, fewest in all first. Those that it can't free come last.
