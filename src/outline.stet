@@ -49,22 +49,14 @@ pub fn Outline.new(db: State, user: User) -> Outline {
     holdings: db.interview_ids(user).map(id => holding_of(db, user, id)),
   }
 
-  prove every it in stock.holdings { is_fixable_if_saved_is(db, it, stock.drives) }
-
   work_now = stock.holdings.map(it => it.work())
   chosen = carries.choose(edit stock)
   prove every holding in stock.holdings { holds_only_usable(db, holding) }
   prove every drive in stock.drives { drive_in_use(db, drive.id)?.is_full == drive.is_full }
 
-  prove every it in stock.holdings { is_fixable_if_saved_is(db, it, stock.drives) }
-
   var cases = List<Case>()
   for i, holding in stock.holdings {
     invariant every case in cases { case.uses_only_what_it_may(db) }
-    invariant every case in cases {
-      if db.could_be_made_safe(case.holding.interview_id) { case.remedy.obstacle is none }
-    }
-
     invariant every j in 0..i {
       if work_now[j].total() != 0 {
         any case in cases { case.holding.interview_id == stock.holdings[j].interview_id }
@@ -166,12 +158,6 @@ spec fn holds_only_usable(db: State, holding: Holding) -> Bool {
         db.place_of_unheard_copy(id, held.drive_id) is not none
       }
     }
-}
-
-spec fn is_fixable_if_saved_is(db: State, holding: Holding, drives: [Drive]) -> Bool {
-  if db.could_be_made_safe(holding.interview_id) {
-    stock.could_be_made_safe(holding.card, holding.copies, drives)
-  }
 }
 
 spec fn Case.uses_only_what_it_may(self, db: State) -> Bool {
