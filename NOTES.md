@@ -1,14 +1,14 @@
 # Notes
 
 ## Open questions
-There are none.
+- **What if a written-off interview turns up?** The ticket doesn't say. Its card or a drive may be found, or a copy recorded, or a fault taken back. Leaving it written off would break rules 7 and 22, so that change ends the write-off, even if an assistant makes it (rule 24). If it's lost again, the banner counts it until a producer writes it off afresh. Should the old write-off come back by itself instead? That would save a step after a card is marked found by mistake, but could hide a real second loss.
 
 ## Who may see and do what
 | Who | May |
 |-|-|
 | A visitor, or someone who has been disabled | See nothing of the register, and change nothing. Nobody joins without an invitation |
 | An assistant | See the whole register. List places, cards and drives, and mark cards and drives moved, lost or found. See the plan, and set or take off the marks that steer it. Note and correct interviews, within rule 17. Record copies, and how they sounded |
-| The producer | All of that. Mark a card wiped, remove an interview, and correct any title or date. See email addresses, invite people, give roles and disable accounts |
+| The producer | All of that. Mark a card wiped, remove an interview, write one off or take that back, and correct any title or date. See email addresses, invite people, give roles and disable accounts |
 
 ## Rules that must always hold
 1. A card is marked wiped only if, at that moment, every interview on it has checked copies on two drives kept in different places.
@@ -18,7 +18,7 @@ There are none.
 5. An interview that's noted after a wipe is never covered by that wipe.
 6. When a card is wiped, losing any one drive, or everything in any one place, would still leave a checked copy of each of its interviews.
 7. What's shown as safe or at risk follows where the drives are now, even for interviews whose card was wiped long ago.
-8. Nobody records an interview, a copy, a check, a move, a loss or a wipe in someone else's name.
+8. Nobody records an interview, a copy, a check, a move, a loss, a wipe or a write-off in someone else's name.
 9. Nothing that the register relies on disappears: not a place where something is kept, a drive that has copies, or a card that an interview in the register was noted on.
 10. Every change to the register, and every change of one's own name, is in the history, which says truly who made it and when, and is only ever added to.
 11. A lost or empty card is never marked wiped. No copy is recorded on a lost drive, or found good there.
@@ -33,6 +33,8 @@ There are none.
 20. The plan never uses anything lost, copies from a wiped card or a faulty copy, or goes against a mark.
 21. A mark only steers the plan, and refuses no copy or move. Nothing in the plan counts until it's recorded.
 22. The plan never says that it can't fix an interview that copies and listens could make safe with the drives where they are now.
+23. Only a producer writes an interview off, and only when it has no copy left at that moment. A write-off removes no record, and changes no other interview's status.
+24. An interview is only written off while it has no copy left. A change that gives it a card or a usable copy ends the write-off, and otherwise only a producer can.
 
 ## Other rules
 - A card with no interviews noted on it is shown as empty.
@@ -45,7 +47,7 @@ There are none.
 - An interview that was noted on the wrong card is noted again on the right one, and the producer removes the first. Removing an interview removes the record of its copies.
 - Whether a title or a date may change is judged on saving. An assistant who is refused has nothing of that edit saved, and is told to note a new interview or to ask the producer. She may always change the program and the note. A correction keeps the checks. Once every check is taken back, an assistant may change the title and the date again.
 - A drive has at most one copy of an interview. A faulty one can be made again, from a screen that has shown it as faulty, and then has to be heard again. Record copying says which faulty copies it would replace.
-- An unheard copy offers two buttons, "Sounds good" and "Sounds faulty". The bare word "Faulty" is only ever a status.
+- An unheard copy offers two buttons, "Sounds good" and "Sounds faulty". Its "…" menu stays beside them on a phone. The bare word "Faulty" is only ever a status.
 - Several interviews can be recorded as copied at once, but each copy is checked by itself. Anyone can take a check back, or remove a copy.
 - A drive that's broken, stolen or retired is marked lost too. When a lost drive is found, its copies count again at once, with the checks that they had.
 - A card's or drive's heading says "placed by" of whoever last listed, moved or found it, or "marked by" of whoever marked it lost.
@@ -59,6 +61,12 @@ There are none.
 - People may rename themselves to any name that nobody has now, even one that was given up. The history then gives the old name and the new, and saving the same name adds nothing. Every entry shows its maker's present name.
 - Edit and Record copying stay open on a card's screen if the card is wiped meanwhile, and save as they would from the interview's own screen. If the interview has been removed, saving says so.
 
+## Write-offs
+- A producer writes off an interview that's "No copy left" from its menu, and confirms. If it has a copy or its card by then, she's refused and told which. "Take back the write-off" asks for no confirmation.
+- A written-off interview has the status "Written off", which isn't red, in the catalog's filter and download too. In place of its advice it says who wrote it off, and when.
+- The red banner, the number beside At risk and its card's "At risk: 1 of 2" don't count it as at risk. The banner and the number go when they have nothing to count. It comes last on the At risk screen, under "Written off", oldest recording first. An empty card's warning still names it, and no drive lists it as "Worth copying here".
+- Writing off, taking back and the end of a write-off under rule 24 each go in the interview's history, under whoever made the change. Writing off or taking back a second time is accepted and adds nothing, so the first name and date stay.
+
 ## The plan
 - A drive can be marked *full* or *staying put*, and a place *temporary*. Marks start off, go in the history, and stay through a move, a loss or a new name. Setting one that's already set adds nothing to the history.
 - A carry takes a drive that's neither lost nor staying put to another place that isn't temporary. It must save some work, add to no interview's work, and leave no interview newly all in one place, as the fire warning judges that. Nor may it take away room that an interview needs: if copies and listens alone could make one safe before that carry, they still can after it. The plan takes the carry that saves most, supposes it done, and repeats, carrying no drive twice. Among carries that save the same, a full drive's comes first. The rest of the plan supposes them all done.
@@ -67,7 +75,7 @@ There are none.
 - The listens are those that each interview's advice would name after the carries, and one for each planned copy. Where either of two unheard copies would do, that's the one on the drive that was listed first. Each drive's listens are one job.
 - Among copies, and among listens, jobs with an interview whose card is wiped or lost come first. Every other tie goes by name, with 2 before 10: the card or drive, then the place or source. Within a job, and in what the plan can't fix, interviews whose card is wiped or lost come first, and then they go by title.
 - Cards that are "Don't wipe yet" show the plan's copies and listens for what's on them now, fewest in all first. Those that it can't free come last.
-- An interview that it can't fix has no copy left, or no drive with room in a second place. It still gets any copy or listen that's possible.
+- An interview that it can't fix has no copy left, or no drive with room in a second place. It still gets any copy or listen that's possible. Those that are written off get no jobs, and come after the rest, by title, with the reason "Written off" and no red "Card gone".
 - Only the first carry has a button, which opens Move, filled in. A copying job opens Record copying, filled in. Both stay open if the plan changes. A copy has its listening buttons once it's recorded.
 - Where the carries save an interview work, its advice says so and links to the plan, as does its row under a drive's "Worth copying here".
 - With 2,000 interviews at risk, 20 drives and 5 places, the plan comes within a second.
