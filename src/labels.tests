@@ -50,6 +50,31 @@ test "wherever a copy is listed, its verdicts look like buttons, and fit on a ph
   })
 }
 
+test "on a phone, an unheard copy's menu stays beside its two verdicts" {
+  set_time_limit(2m)
+  play(() => {
+    team = Team()
+    id = team.note_with("Ferryman", unheard: [team.blue])
+    tab = team.ann.open_tab("/")
+    for width in [390, 320] {
+      tab.resize(width, 800)
+      for address in [
+        "/listening",
+        "/drives/{team.blue}",
+        "/interviews/{id}",
+        "/cards/{team.card}",
+        "/plan",
+      ] {
+        tab.visit(address)
+        [good, faulty, menu] = tab.bounding_boxes(css(".copy button")) else panic("three buttons")
+        expect good.y == faulty.y and menu.y == good.y
+        expect good.x + good.width <= faulty.x and faulty.x + faulty.width <= menu.x
+        expect not tab.overflows_horizontally(css("html, .copy, .copy .actions, .copy button"))
+      }
+    }
+  })
+}
+
 fn heading(tab: BrowserTab) -> Text { tab.texts(css("main hgroup p:has(#whereabouts)")).join("") }
 
 test "case 8: a heading says who placed a drive, or who marked it lost" {

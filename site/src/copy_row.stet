@@ -62,9 +62,9 @@ view CopyButtons(held: ShownCopy, name: Str) {
     }
   }
 
-  if @can_be_played and held.sound is :unheard {
-    // The two stay side by side when a phone's row wraps.
-    <div class="row verdicts">
+  // These stay side by side when a phone's row wraps.
+  <div class="row buttons">
+    if @can_be_played and held.sound is :unheard {
       <button
         class="small"
         aria-label="Sounds good: {name}"
@@ -76,19 +76,19 @@ view CopyButtons(held: ShownCopy, name: Str) {
       <button class="small" aria-label="Sounds faulty: {name}" on.click={report_fault(held, name)}>
         "Sounds faulty"
       </button>
-    </div>
-  }
-  <menus.Menu class="ghost icon small" aria-label="More for {name}">
-    view label() { <Icon name={icons.ellipsis}/> }
-    if @can_be_played and held.sound != :unheard {
-      <menus.MenuItem on.click={await Server.copies.mark_good(@decision.seen)}>
-        "I listened again, and it's good"
-      </menus.MenuItem>
-      <menus.MenuItem on.click={report_fault(held, name)}>"Report a fault"</menus.MenuItem>
-      <menus.MenuItem on.click={await Server.copies.mark_unheard(@decision.seen)}>
-        "Nobody has listened to it"
-      </menus.MenuItem>
     }
-    <menus.MenuItem on.click={await remove()}>"Remove this copy"</menus.MenuItem>
-  </menus.Menu>
+    <menus.Menu class="ghost icon small" aria-label="More for {name}">
+      view label() { <Icon name={icons.ellipsis}/> }
+      if @can_be_played and held.sound != :unheard {
+        <menus.MenuItem on.click={await Server.copies.mark_good(@decision.seen)}>
+          "I listened again, and it's good"
+        </menus.MenuItem>
+        <menus.MenuItem on.click={report_fault(held, name)}>"Report a fault"</menus.MenuItem>
+        <menus.MenuItem on.click={await Server.copies.mark_unheard(@decision.seen)}>
+          "Nobody has listened to it"
+        </menus.MenuItem>
+      }
+      <menus.MenuItem on.click={await remove()}>"Remove this copy"</menus.MenuItem>
+    </menus.Menu>
+  </div>
 }
