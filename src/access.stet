@@ -101,6 +101,8 @@ pub fn State.last_wipe(self, _user: User, card_id: Str) -> Stamp? {
   @wipes.all().under(card_id).reversed().limit(1).values().first()
 }
 
+pub fn State.write_off_of(self, _user: User, id: Str) -> Stamp? { @write_offs.get(id) }
+
 pub fn State.interviews_at_risk(self, _user: User) -> List<Text> {
   claim every id: Text {
     result.has(id) == (@interviews.row(id) is not none and not @is_safely_copied(id))

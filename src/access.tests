@@ -14,6 +14,7 @@ import ./places
 import ./risks
 import ./cards
 import ./drives
+import ./write_offs
 
 // The whole team shares the register, so this is about everyone else. It finds each export by
 // itself.
@@ -29,6 +30,9 @@ test "only a producer can tell what someone's email address is" with scenarios {
   two_worlds.run(play, worlds => {
     team = Team()
     _ = team.note_safely("Ferryman")
+    lost_card = add_device(team.ann, :card, "SD 2", team.studio)
+    choir = team.note_with("Choir", card_id: lost_card)
+    team.lose(lost_card)
     (host, outsiders) = (team.producer, [assistant("Bo"), anonymous()])
     _ = worlds.secretly_either(
       owner: host,
@@ -37,7 +41,9 @@ test "only a producer can tell what someone's email address is" with scenarios {
       () => host.post_call(Server.people.invite("Cy", "si@example.com", :assistant)),
     )
 
-    for outsider in outsiders { _ = outsider.post_call(team.wiping()) }
+    for call in [team.wiping(), Server.write_offs.add(choir)] {
+      for outsider in outsiders { _ = outsider.post_call(call) }
+    }
   })
 }
 
@@ -107,6 +113,8 @@ test "a producer who has left can't use the ids that she knew, or repeat an old 
       Server.copies.mark_faulty(id, team.red, ""),
       Server.devices.mark_lost(team.red),
       Server.interviews.remove(Seen.of(team.interview(id))),
+      Server.write_offs.add(id),
+      Server.write_offs.take_back(id),
       Server.people.set_disabled(leaver_id, false),
     ]
     for call in decisions_about(team, id) + others { expect leaver.post_call(call).status() == 401 }

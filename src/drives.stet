@@ -112,6 +112,6 @@ fn is_wanted_on(drive: ShownDevice, interview: ShownInterview) -> Bool {
   interview.needs.any(step => match step.need {
     :listen(_) => false
     :copy_away_from(place_id) => place_id != place.id
-    :two_copies => interview.risk != :no_copy_left
+    :two_copies => interview.risk is :still_on_card
   })
 }

@@ -11,6 +11,7 @@ import ./people { assistant, producer }
 import ./places
 import ./records { DeviceDetails, InterviewDetails, Kind }
 import ./shown { ShownCopy, ShownDevice, ShownInterview }
+import ./write_offs
 
 // The producer and her assistant Ann, with the ids of two places, a card and three drives. Red and
 // Green are in the studio with the card, and Blue is at home.
@@ -125,3 +126,5 @@ pub fn Team.wiping(self) -> ExportCall<()> {
 }
 
 pub fn Team.wipe(self) { @producer.send(@wiping()) }
+
+pub fn Team.write_off(self, id: Str) { @producer.send(Server.write_offs.add(id)) }

@@ -4,7 +4,7 @@ import ./records { Device, Whereabouts }
 import ./shown { Risk, ShownInterview }
 import ./state { State }
 
-// The most urgent come first, and then the oldest.
+// The most urgent come first, and then the oldest. Those that are written off come last.
 export query list(user: User, db: State) -> List<ShownInterview> {
   claim if db.is_consistent() { succeeds }
   claim if succeeds { is_permutation(result.map(it => it.id), db.ids_at_risk()) }
@@ -34,21 +34,31 @@ spec fn may_come_before(first: ShownInterview, second: ShownInterview) -> Bool {
     return first.details.recorded_on <= second.details.recorded_on
   }
 
-  first.risk is :no_copy_left or second.risk is :still_on_card
+  if first.risk is :written_off { return false }
+  first.risk is :no_copy_left or second.risk is :still_on_card | :written_off
 }
 
-// `without_card` is how many of those at risk have no original to fall back on.
+// `without_card` is how many of those at risk have no original to fall back on. Neither counts
+// one that's written off.
 pub data Tally { at_risk: Int, without_card: Int }
 
 export query tally(user: User, db: State) -> Tally {
   claim if db.is_consistent() { succeeds }
-  claim if succeeds { result.at_risk == db.ids_at_risk().size }
+  claim if succeeds { result.at_risk == db.ids_at_risk().count(id => not db.is_written_off(id)) }
   claim if succeeds {
-    result.without_card == db.ids_at_risk().count(id => not db.has_original(id))
+    result.without_card == db.ids_at_risk().count(id => not db.has_original(id) and not db.is_written_off(id))
+  }
+
+  // No write-off silences the alarm for an interview that could still be rescued.
+  claim if succeeds {
+    result.at_risk >= db.ids_at_risk().count(id => db.has_original(id) or db.has_usable_copy(id))
   }
 
   risks = db.interviews_at_risk(user).map(id => shown.interview(db, user, id).risk)
-  Tally { at_risk: risks.size, without_card: risks.count(risk => risk != :still_on_card) }
+  Tally {
+    at_risk: risks.count(risk => risk != :written_off),
+    without_card: risks.count(risk => risk is :card_gone | :no_copy_left),
+  }
 }
 
 // An interview that a fire in one place would destroy.

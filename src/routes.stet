@@ -17,6 +17,7 @@ import ./plan
 import ./reset
 import ./risks
 import ./state { database }
+import ./write_offs
 
 // To keep one user from filling the server, add `calls_per_tenant` (`stet doc OVERLOAD`).
 pub fn config() -> http.Config {
@@ -41,6 +42,7 @@ pub fn add(edit router: backend.Router) {
   plan.add_routes(edit router)
   reset.add_routes(edit router)
   risks.add_routes(edit router)
+  write_offs.add_routes(edit router)
   backend.add_sign_out(edit router, database)
   router.background(() => account_mail.send_links(database))
 }

@@ -10,8 +10,17 @@ pub State is saved_state.Stored {
   // nothing is saved. Each `proved require` shows that no mutation can break that rule.
   fn rules(before: State, after: State, edit tx: saved_state.Tx) {
     // A new table won't compile until it's listed here.
-    State { names, history, places: _, devices: _, copies: _, wipes: _, interviews: _, inviters } =
-      after
+    State {
+      names,
+      history,
+      inviters,
+      places: _,
+      devices: _,
+      copies: _,
+      wipes: _,
+      write_offs: _,
+      interviews: _,
+    } = after
 
     only_own_name = names.all_changes(before.names, (member_id, _, _) => member_id == tx.user_id)
     tx.guard_rule(
@@ -39,6 +48,12 @@ pub State is saved_state.Stored {
     kept_in_hand =
       tx.keeps_rule("a lost or empty card isn't wiped", wiped_cards_are_in_use(before, after))
     proved require kept_in_hand
+
+    kept_write_offs = tx.keeps_rule(
+      "only a producer writes off an interview, and only one that has no copy left",
+      producer_writes_off(before, after, tx),
+    )
+    proved require kept_write_offs
 
     kept_on_card = tx.keeps_rule(
       "an interview stays on its card, unless the producer removes it",
@@ -181,6 +196,16 @@ spec fn State.would_outlive(self, id: Text, destroyed: Text) -> Bool {
     })
 }
 
+// ## Write-offs
+
+fn producer_writes_off(before: State, after: State, tx: saved_state.Tx) -> Bool {
+  after.write_offs.all_changes(before.write_offs, (id, old_stamp, new_stamp) => {
+    is_by_producer = tx.role >= Role.producer.rank()
+    if new_stamp is none { return is_by_producer }
+    is_by_producer and old_stamp is none and is_signed(new_stamp, tx) and before.is_gone(id)
+  })
+}
+
 // ## How other rows may change
 
 // A new interview also has to be in its card's current round, which no wipe has covered.
@@ -270,7 +295,8 @@ fn is_signed(stamp: Stamp?, tx: saved_state.Tx) -> Bool {
 
 // People's names and invitations belong to their accounts, and aren't part of the register.
 fn is_logged(before: State, after: State) -> Bool {
-  State { history, places, devices, interviews, copies, wipes, names: _, inviters: _ } = after
+  State { history, places, devices, interviews, copies, wipes, write_offs, names: _, inviters: _ } =
+    after
   if history.size() > before.history.size() { return true }
 
   places.all_changes(before.places, (_, _, _) => false)
@@ -278,6 +304,7 @@ fn is_logged(before: State, after: State) -> Bool {
     and interviews.all_changes(before.interviews, (_, _, _) => false)
     and copies.all_changes(before.copies, (_, _, _) => false)
     and wipes.all_changes(before.wipes, (_, _, _) => false)
+    and write_offs.all_changes(before.write_offs, (_, _, _) => false)
 }
 
 // Every entry shows its maker's present name, so a rename changes how their old ones read.

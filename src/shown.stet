@@ -98,19 +98,21 @@ pub fn copy_of(db: State, user: User, interview_id: Str, drive_id: Str) -> Shown
   }
 }
 
-// These go from best to worst, and all but the first are at risk.
+// These go from the least urgent to the most.
 pub table Risk  | label: Str {
   safe          | "Safe"
+  written_off   | "Written off"
   still_on_card | "At risk"
   card_gone     | "At risk, card gone"
   no_copy_left  | "No copy left"
 }
 
-table risk_of(is_safe: Bool, has_card: Bool, has_copy: Bool) -> Risk {
-  true  | _     | _     => :safe
-  false | true  | _     => :still_on_card
-  false | false | true  => :card_gone
-  false | false | false => :no_copy_left
+table risk_of(is_safe: Bool, has_card: Bool, has_copy: Bool, has_write_off: Bool) -> Risk {
+  true  | _     | _     | _     => :safe
+  false | true  | _     | _     => :still_on_card
+  false | false | true  | _     => :card_gone
+  false | false | false | false => :no_copy_left
+  false | false | false | true  => :written_off
 }
 
 pub data ShownNeed { need: Need, text: Text }
@@ -122,6 +124,7 @@ pub data ShownInterview {
   noted: Signature,
   card: ShownDevice,
   wiped: Signature?,
+  written_off: Signature?,
   copies: List<ShownCopy>,
   risk: Risk,
   checked_places: Int,
@@ -134,7 +137,7 @@ pub fn interview(db: State, user: User, id: Text) -> ShownInterview {
   claim if db.is_consistent() { succeeds == db.is_noted(id) }
 
   // Nobody is told to give up on an interview that could be rescued, or to rely on a wiped card.
-  claim if succeeds and result.risk is :no_copy_left {
+  claim if succeeds and result.risk is :no_copy_left | :written_off {
     not db.has_original(id) and not db.has_usable_copy(id)
   }
 
@@ -143,12 +146,14 @@ pub fn interview(db: State, user: User, id: Text) -> ShownInterview {
   saved = db.interview(user, id)
   card = device(db, user, saved.card_id())
   wiped = db.wipe_of(user, saved.round).map(stamp => signature(db, stamp))
+  write_off = db.write_off_of(user, id)
   needs = db.needs(id)
   has_copy = not needs.has(:two_copies)
   risk = risk_of(
     is_safe: needs.is_empty(),
     has_card: wiped is none and card.place is not none,
     has_copy: has_copy,
+    has_write_off: write_off is not none,
   )
 
   ShownInterview {
@@ -157,6 +162,7 @@ pub fn interview(db: State, user: User, id: Text) -> ShownInterview {
     noted: signature(db, saved.noted),
     card,
     wiped,
+    written_off: if risk is :written_off { write_off.map(it => signature(db, it)) } else { none },
     copies: db.drives_holding(user, id).map(drive_id => copy_of(db, user, id, drive_id)),
     risk,
     checked_places: if has_copy { 2 - needs.size } else { 0 },
@@ -172,7 +178,7 @@ fn instruction(db: State, user: User, need: Need, risk: Risk) -> Text {
     }
     :copy_away_from(id) =>
       "Copy it to a drive kept away from {db.place(user, id).name}, and listen."
-    :two_copies if risk is :no_copy_left =>
+    :two_copies if risk is :no_copy_left | :written_off =>
       "No good copy is left, unless a lost card or drive turns up."
     :two_copies => "Copy it to two drives in different places, and listen."
   }

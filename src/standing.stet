@@ -171,6 +171,30 @@ fn State.usable_copy(self, key: CopyKey) -> UsableCopy? {
   UsableCopy { drive_id: key.1, place_id, is_checked: verdict is :good(_) }
 }
 
+// ## What's gone for good
+
+pub spec fn State.has_no_copy_left(self, id: Text) -> Bool {
+  @is_noted(id) and not @has_original(id) and not @has_usable_copy(id)
+}
+
+fn State.is_gone(self, id: Text) -> Bool {
+  claim result == @has_no_copy_left(id)
+
+  noted = @interviews.get(id) else return false
+  is_card_kept = @devices.get(noted.card_id())?.whereabouts is some(:kept(_))
+  (@wipes.has(noted.round) or not is_card_kept) and @usable_copies(id).is_empty()
+}
+
+pub spec fn State.is_written_off(self, id: Text) -> Bool {
+  @write_offs.row(id) is not none and @has_no_copy_left(id)
+}
+
+// Every other record is as it was, apart from the history, so no other interview's status differs.
+pub spec fn State.differs_only_in_write_off(self, before: State, id: Text) -> Bool {
+  @write_offs.differs_only_at(before.write_offs, id)
+    and identical(self, State { ..before, write_offs: @write_offs, history: @history })
+}
+
 // ## What's on a card
 
 pub fn State.current_round(self, card_id: Str) -> Round {

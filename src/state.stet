@@ -24,6 +24,7 @@ pub type State {
   pub devices: store.Table<Text, Device, store.InMemory, DeviceIndexes> = store.Table(),
   pub copies: store.Table<CopyKey, DriveCopy, store.InMemory, CopyIndexes> = store.Table(),
   pub wipes: store.Table<Round, Stamp> = store.Table(),
+  pub write_offs: store.Table<Text, Stamp> = store.Table(),  // by the interview's id
 
   // The ids of all who sent someone's invitation, by the invited person's id. An invitation from
   // before this was saved has no row.
@@ -41,6 +42,7 @@ pub fn State.put_interview(edit self, id: Str, take row: Interview) { @interview
 
 pub fn State.remove_interview(edit self, id: Str) {
   _ = @copies.remove_range(:under(id))
+  @write_offs.remove(id)
   @interviews.remove(id)
 }
 

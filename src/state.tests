@@ -247,6 +247,40 @@ test "an interview can't be slipped in under an earlier wipe" {
   expect broken_by("ann", db => note(edit db, "baker", "card", each(0, 2)), before: wiped) == rule
 }
 
+// The card is lost, with Choir, which has no copy.
+fn after_a_loss() -> State {
+  var db = sample_state()
+  note(edit db, "choir", "card")
+  put_device(edit db, "card", :card, :lost)
+  db
+}
+
+fn write_off(edit db: State, id: Str = "choir", user_id: Str = "maren") {
+  db.write_offs.put(id, stamp(user_id))
+}
+
+test "only a producer writes off an interview, and only one that has no copy left" {
+  rule = "only a producer writes off an interview, and only one that has no copy left"
+  var db = after_a_loss()
+  note(edit db, "baker", "spare")
+  expect broken_by("maren", it => write_off(edit it), before: db) is none
+  expect broken_by(each("ann", "maren"), it => write_off(edit it, user_id: "ann"), before: db)
+    == rule
+  for id in ["ferryman", "baker", "unlisted"] {
+    expect broken_by("maren", it => write_off(edit it, id), before: db) == rule
+  }
+
+  write_off(edit db, user_id: "bo")
+  expect broken_by("maren", it => write_off(edit it), before: db) == rule
+  expect broken_by("maren", it => it.write_offs.remove("choir"), before: db) is none
+  expect broken_by("ann", it => it.write_offs.remove("choir"), before: db) == rule
+}
+
+test "a write-off is in the history" {
+  expect broken_by("maren", db => write_off(edit db), before: after_a_loss(), adds_entry: false)
+    == "every change to the register is in the history"
+}
+
 test "the history is only added to" {
   rule = "the history is only added to"
   event = Event { stamp: stamp("ann"), text: "listed the place Van", subject_ids: [] }

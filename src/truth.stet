@@ -27,6 +27,7 @@ pub spec fn ShownCopy.is_true_to(self, db: State) -> Bool {
 pub spec fn ShownInterview.is_true_to(self, db: State) -> Bool {
   db.has_details(@id, @details)
     and is_right_grade(db, @id, @risk)
+    and @written_off?.at == (if db.is_written_off(@id) { db.write_offs.row(@id)?.at } else { none })
     and @checked_places == lamps_earned(db, @id)
     and db.lacks_exactly(@id, @needs.map(it => it.need))
     and @lists_its_copies(db)
@@ -44,7 +45,8 @@ spec fn ShownInterview.lists_its_copies(self, db: State) -> Bool {
 pub spec fn is_right_grade(db: State, id: Text, risk: Risk) -> Bool {
   if db.is_safely_copied(id) { return risk is :safe }
   if db.has_original(id) { return risk is :still_on_card }
-  if db.has_usable_copy(id) { risk is :card_gone } else { risk is :no_copy_left }
+  if db.has_usable_copy(id) { return risk is :card_gone }
+  if db.write_offs.row(id) is none { risk is :no_copy_left } else { risk is :written_off }
 }
 
 spec fn lamps_earned(db: State, id: Text) -> Int {

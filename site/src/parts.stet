@@ -65,6 +65,7 @@ pub view CarryHint(interview_id: Text) {
 
 pub table tone(risk: Risk) -> Literal {
   :safe                       => "success"
+  :written_off                => "plain"
   :still_on_card              => "warning"
   :card_gone or :no_copy_left => "danger"
 }

@@ -11,6 +11,7 @@ table describe(risk: Risk) -> (Str, Str) {
   :no_copy_left  => ("No copy left", "The card is gone, and no drive has a usable copy.")
   :card_gone     => ("The card is gone, so do these first", "Their copies are all that's left.")
   :still_on_card => ("Still on their cards", "These are why a card can't be wiped yet.")
+  :written_off   => ("Written off", "These are gone for good, and no longer raise the alarm.")
   :safe          => ("Safe", "These are checked in two places.")
 }
 

@@ -1,0 +1,148 @@
+// The ticket's cases, as the server answers them.
+import calls { Seen }
+import server/scenarios { kill, start, wait }
+import ./cards
+import ./drives
+import ./helpers { Team, add_device, details_of }
+import ./history
+import ./interviews
+import ./main { play }
+import ./people { invited }
+import ./risks
+import ./copies
+
+with scenarios
+
+// SD 1 is lost, with Choir, which has no copy, and Baker, which is checked on Red. Ferryman is on
+// SD 2, and has no copy.
+pub data Loss { team: Team, choir: Text, baker: Text, ferryman: Text }
+
+pub fn Loss.new() -> Loss {
+  team = Team()
+  (choir, baker) = (team.note("Choir"), team.note_with("Baker", checked: [team.red]))
+  ferryman = team.note_with("Ferryman", card_id: add_device(team.ann, :card, "SD 2", team.studio))
+  team.lose(team.card)
+  Loss { team, choir, baker, ferryman }
+}
+
+// What the banner counts, and the number beside At risk.
+pub fn counts(team: Team) -> (Int, Int) {
+  tally = team.ann.send(Server.risks.tally())
+  (tally.without_card, tally.at_risk)
+}
+
+// The newest comes first.
+pub fn entries(team: Team, subject_id: Text? = none) -> List<Text> {
+  page = team.ann.send(Server.history.page(subject_id, ""))
+  page.entries.map(it => "{it.signature.name} {it.text}")
+}
+
+fn listed(team: Team) -> List<Text> {
+  team.ann.send(Server.risks.list()).map(it => "{it.details.title}: {it.risk.label}")
+}
+
+test "case 1: a write-off isn't counted, is listed last, and outlasts a restart" {
+  play(() => {
+    Loss { team, choir, .. } = Loss()
+    earlier = entries(team)
+    expect counts(team) == (2, 3)
+    team.write_off(choir)
+    if each(false, true) {
+      kill()
+      start([])
+    }
+
+    expect counts(team) == (1, 2)
+    expect listed(team) == ["Baker: At risk, card gone", "Ferryman: At risk", "Choir: Written off"]
+    expect team.interview(choir).written_off?.name == "Producer"
+    expect entries(team) == ["Producer wrote off “Choir”"] + earlier
+    expect entries(team, choir)[0] == "Producer wrote off “Choir”"
+  })
+}
+
+test "case 4: an assistant's request is refused, and so is one for what could still be saved" {
+  play(() => {
+    Loss { team, choir, baker, ferryman } = Loss()
+    before = (listed(team), entries(team))
+    expect team.ann.send(Server.write_offs.add(choir)) fails e and e.kind is :forbidden
+    expect team.write_off(baker) fails e
+      and e.message == "“Baker” can't be written off, since it has a copy now."
+    expect team.write_off(ferryman) fails e
+      and e.message == "“Ferryman” can't be written off, since it's on SD 2, which isn't lost."
+    expect (listed(team), entries(team)) == before
+
+    team.write_off(choir)
+    after = (listed(team), entries(team))
+    for call in [Server.write_offs.take_back(choir), Server.write_offs.add(choir)] {
+      expect team.ann.send(call) fails e and e.kind is :forbidden
+    }
+
+    expect (listed(team), entries(team)) == after
+  })
+}
+
+test "case 6: writing off or taking back a second time adds nothing" {
+  play(() => {
+    (Loss { team, choir, .. }, (bo, _)) = (Loss(), invited("Bo", :producer))
+    (earlier, as_before) = (entries(team), team.interview(choir))
+    team.write_off(choir)
+    first = team.interview(choir)
+    wait(1h)
+    for person in [team.producer, bo] { person.send(Server.write_offs.add(choir)) }
+    expect team.interview(choir) == first
+
+    for person in [bo, team.producer] { person.send(Server.write_offs.take_back(choir)) }
+    expect team.interview(choir) == as_before and counts(team) == (2, 3)
+    expect entries(team)
+      == ["Bo took back the write-off of “Choir”", "Producer wrote off “Choir”"] + earlier
+  })
+}
+
+// Pilot was checked on Green and Blue, and SD 3 was wiped. Then Green's copy was found faulty, and
+// Blue was lost. This returns Pilot's id.
+pub fn lose_pilot(team: Team) -> Text {
+  card_id = add_device(team.ann, :card, "SD 3", team.studio)
+  id = team.note_with("Pilot", card_id: card_id, checked: [team.green, team.blue])
+  Team { ..team, card: card_id }.wipe()
+  team.ann.send(Server.copies.mark_faulty(id, team.green, "Hums"))
+  team.lose(team.blue)
+  id
+}
+
+test "case 7: a write-off keeps the copies, and the wiped card's warning" {
+  play(() => {
+    team = Loss().team
+    id = lose_pilot(team)
+    before = team.interview(id)
+    expect counts(team) == (3, 4)
+    team.write_off(id)
+    expect counts(team) == (2, 3)
+    expect team.interview(id).copies == before.copies and before.copies.size == 2
+    expect team.ann.send(Server.cards.one(before.card.id)).still_needed.map(it => it.id) == [id]
+  })
+}
+
+test "those that are written off are listed oldest recording first, and no drive asks for them" {
+  play(() => {
+    Loss { team, choir, .. } = Loss()
+    older = team.ann.send(Server.interviews.add(team.card, details_of("Mayor", day: "2026-12-31")))
+    for id in [choir, older] { team.write_off(id) }
+    expect listed(team)[2..] == ["Mayor: Written off", "Choir: Written off"]
+    wanted = team.ann.send(Server.drives.one(team.blue)).wanted
+    expect wanted.map(it => Text(it.details.title)) == ["Baker", "Ferryman"]
+  })
+}
+
+test "one that's written off can be edited, and removed" {
+  play(() => {
+    Loss { team, choir, .. } = Loss()
+    team.write_off(choir)
+    team.correct(team.ann, choir, details_of("Chapel choir"))
+    expect listed(team)[2..] == ["Chapel choir: Written off"]
+    team.producer.send(Server.interviews.remove(Seen.of(team.interview(choir))))
+    expect listed(team).size == 2 and counts(team) == (1, 2)
+    for call in [Server.write_offs.add(choir), Server.write_offs.take_back(choir)] {
+      expect team.producer.send(call) fails e and e.kind is :not_found
+    }
+  })
+}
