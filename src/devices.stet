@@ -104,6 +104,11 @@ fn set_whereabouts(edit db: State, edit tx: Tx, user: User, id: Str, whereabouts
 
   db.devices.put(id, Device { ..saved, whereabouts, placed: Stamp(tx) })
   db.log(edit tx, news, [id])
+  if saved.whereabouts is :lost {
+    for interview_id in db.write_offs.all().keys() {
+      db.end_write_off_if_found(edit tx, interview_id)
+    }
+  }
 }
 
 fn check_label_is_free(db: State, id: Str, kind: Kind, label: Str) {

@@ -55,6 +55,11 @@ pub State is saved_state.Stored {
     )
     proved require kept_write_offs
 
+    tx.guard_rule(
+      "a write-off ends when its interview has a card or a copy again",
+      after.write_offs.all().keys().all(id => after.is_gone(id)),
+    )
+
     kept_on_card = tx.keeps_rule(
       "an interview stays on its card, unless the producer removes it",
       interviews_stay_put(before, after, tx),
@@ -119,6 +124,7 @@ pub State is saved_state.Stored {
 
     if not tx.skips_proof {
       proved require wiping_loses_nothing(before, after)
+      proved require if before.is_consistent() { no_write_off_outlasts_a_find(before, after) }
     }
   }
 
@@ -201,9 +207,19 @@ spec fn State.would_outlive(self, id: Text, destroyed: Text) -> Bool {
 fn producer_writes_off(before: State, after: State, tx: saved_state.Tx) -> Bool {
   after.write_offs.all_changes(before.write_offs, (id, old_stamp, new_stamp) => {
     is_by_producer = tx.role >= Role.producer.rank()
-    if new_stamp is none { return is_by_producer }
+    if new_stamp is none { return is_by_producer or not after.is_gone(id) }
     is_by_producer and old_stamp is none and is_signed(new_stamp, tx) and before.is_gone(id)
   })
+}
+
+// The harm that a write-off could do. One that stayed after its interview turned up would keep the
+// banner down if it were lost again.
+spec fn no_write_off_outlasts_a_find(before: State, after: State) -> Bool {
+  every id: Text {
+    if before.is_written_off(id) and after.write_offs.row(id) is not none {
+      after.has_no_copy_left(id)
+    }
+  }
 }
 
 // ## How other rows may change

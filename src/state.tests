@@ -276,6 +276,27 @@ test "only a producer writes off an interview, and only one that has no copy lef
   expect broken_by("ann", it => it.write_offs.remove("choir"), before: db) == rule
 }
 
+test "a write-off ends when its interview has a card or a copy again" {
+  rule = "a write-off ends when its interview has a card or a copy again"
+  var before = after_a_loss()
+  write_off(edit before)
+  is_card_found = each(true, false)
+  expect broken_by("ann", db => find_choir(edit db, is_card_found), before: before) == rule
+  expect broken_by("maren", db => db.interviews.remove("choir"), before: before) == rule
+  expect broken_by("ann", before: before, db => {
+    find_choir(edit db, is_card_found)
+    db.write_offs.remove("choir")
+  }) is none
+}
+
+fn find_choir(edit db: State, is_card_found: Bool) {
+  if is_card_found {
+    put_device(edit db, "card", :card, :kept("van"))
+  } else {
+    put_copy(edit db, "choir", "red")
+  }
+}
+
 test "a write-off is in the history" {
   expect broken_by("maren", db => write_off(edit db), before: after_a_loss(), adds_entry: false)
     == "every change to the register is in the history"

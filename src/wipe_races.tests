@@ -15,7 +15,7 @@ import ./people { invited }
 with scenarios
 
 // Each call has a turn at being started first, since a simulation only tries some of the orders.
-fn race(one: Call, other: Call) -> (Reply, Reply) {
+pub fn race(one: Call, other: Call) -> (Reply, Reply) {
   is_swapped = each(false, true)
   both = if is_swapped { [other, one] } else { [one, other] }
   replies = simulate(only: [], () => tasks.map_index(2, i => both[i].send()))

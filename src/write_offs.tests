@@ -8,8 +8,11 @@ import ./history
 import ./interviews
 import ./main { play }
 import ./people { invited }
+import ./plan { planned }
 import ./risks
+import ./wipe_races { race }
 import ./copies
+import ./devices
 
 with scenarios
 
@@ -144,5 +147,107 @@ test "one that's written off can be edited, and removed" {
     for call in [Server.write_offs.add(choir), Server.write_offs.take_back(choir)] {
       expect team.producer.send(call) fails e and e.kind is :not_found
     }
+  })
+}
+
+// ## When it turns up
+
+type Find = drive_found | copy_recorded | heard_again | fault_taken_back
+
+test "a usable copy ends a write-off, so a second loss raises the alarm again" {
+  find = Find.all[each(0..Find.all.size)]
+  play(() => {
+    Loss { team, choir, .. } = Loss()
+    id = lose_pilot(team)
+    for gone in [id, choir] { team.write_off(gone) }
+    match find {
+      :drive_found => team.move(team.blue, team.home)
+      :copy_recorded => team.copy_to(id, team.green)
+      :heard_again => team.listen(id, team.green)
+      :fault_taken_back =>
+        team.ann.send(Server.copies.mark_unheard(Seen.of(team.copy_on(id, team.green))))
+    }
+
+    expect team.interview(id).risk is :card_gone and team.interview(id).written_off is none
+    expect counts(team) == (2, 3) and team.interview(choir).risk is :written_off
+    expect entries(team, id)[0]
+      == "Ann ended the write-off of “Pilot”, since it has a card or a copy again"
+
+    team.lose(if find is :drive_found { team.blue } else { team.green })
+    expect team.interview(id).risk is :no_copy_left and counts(team) == (2, 3)
+  })
+}
+
+test "finding its card ends a write-off, and the card can't be wiped until it's copied" {
+  play(() => {
+    Loss { team, choir, baker, .. } = Loss()
+    team.copy_and_check(baker, team.blue)
+    team.write_off(choir)
+    forecast = team.ann.send(Server.risks.forecast(team.card, :kept(team.studio)))
+    expect forecast.map(it => "{it.title}: {it.risk.label}") == ["Choir: At risk"]
+    team.move(team.card, team.studio)
+    expect team.interview(choir).risk is :still_on_card and counts(team) == (0, 2)
+    expect team.wipe() fails e and e.message.contains("“Choir”")
+    expect planned(team).has("copy SD 1 to Blue: Choir")
+
+    team.lose(team.card)
+    expect team.interview(choir).risk is :no_copy_left and counts(team) == (1, 2)
+  })
+}
+
+test "a write-off stands through a find that gives it nothing to copy from" {
+  play(() => {
+    team = Loss().team
+    id = lose_pilot(team)
+    team.write_off(id)
+    before = entries(team, id)
+    for device_id in [team.interview(id).card.id, team.green] {
+      team.lose(device_id)
+      team.move(device_id, team.home)
+    }
+
+    expect entries(team, id) == before
+    team.ann.send(Server.copies.mark_unheard(Seen.of(team.copy_on(id, team.blue))))
+    expect team.interview(id).risk is :written_off
+  })
+}
+
+// ## At the same moment
+
+test "a write-off that races a copy or a find never stands" {
+  set_time_limit(5m)
+  is_card_found = each(false, true)
+  play(() => {
+    Loss { team, choir, .. } = Loss()
+    finding = if is_card_found {
+      Server.devices.move(Seen.of(team.device(team.card)), team.studio)
+    } else {
+      Server.copies.record(team.blue, [choir])
+    }
+
+    (writing_off, found) =
+      race(team.producer.new_call(Server.write_offs.add(choir)), team.ann.new_call(finding))
+    expect found.status() == 200
+    expect team.interview(choir).risk == if is_card_found { :still_on_card } else { :card_gone }
+    logged = entries(team, choir)
+    if writing_off.status() == 200 {
+      expect logged[0].starts_with("Ann ended the write-off")
+      expect logged.has("Producer wrote off “Choir”")
+    } else {
+      expect writing_off.text_at("message").starts_with("“Choir” can't be written off")
+      expect not logged.any(it => it.contains("off"))
+    }
+  })
+}
+
+test "if two producers race to write it off, both are accepted, and one is named" {
+  set_time_limit(5m)
+  play(() => {
+    (Loss { team, choir, .. }, (bo, _)) = (Loss(), invited("Bo", :producer))
+    call = Server.write_offs.add(choir)
+    (hers, bos) = race(team.producer.new_call(call), bo.new_call(call))
+    expect hers.status() == 200 and bos.status() == 200
+    name = team.interview(choir).written_off?.name else panic("not written off")
+    expect entries(team, choir) == ["{name} wrote off “Choir”", "Ann noted “Choir” on SD 1"]
   })
 }
