@@ -53,7 +53,7 @@ view CardScreen(id: Text) at "/cards/{id}" in Shell {
 }
 
 view Verdict(card: Card, is_producer: Bool) {
-  live at_risk = card.interviews.count(it => it.risk != :safe)
+  live at_risk = card.interviews.count(it => it.risk is not :safe | :written_off)
   live tally = "At risk: {@at_risk} of {card.interviews.size.with_noun("interview", "interviews")}."
 
   <div class="banner is-{card.status.name}" role="status">

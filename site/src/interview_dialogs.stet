@@ -5,6 +5,7 @@ import locale
 import ../../src/interviews
 import ../../src/records { InterviewDetails }
 import ../../src/shown { ShownDevice, ShownInterview }
+import ../../src/write_offs
 import ./forms { Field, FormButtons, FormDialog }
 import ./record_copies { RecordCopiesDialog }
 
@@ -38,7 +39,10 @@ view NewInterviewDialog(card: ShownDevice, on.close) {
 }
 
 // The interviews are as they were when the dialog opened.
-pub type OpenDialog = editing(ShownInterview) | copying(List<ShownInterview>)
+pub type OpenDialog =
+  | editing(ShownInterview)
+  | copying(List<ShownInterview>)
+  | writing_off(ShownInterview)
 
 // A screen draws this once. An interview's panel can't, since a wipe takes that off a card's
 // screen.
@@ -49,6 +53,7 @@ pub view InterviewDialog(edit open: OpenDialog?) {
       on.close={@open = none}
     />
     some(:copying(listed)) => <RecordCopiesDialog interviews={listed} on.close={@open = none}/>
+    some(:writing_off(interview)) => <WriteOffDialog interview={interview} on.close={@open = none}/>
     none => {}
   }
 }
@@ -89,4 +94,20 @@ view InterviewFields(edit details: Draft<InterviewDetails>) {
     placeholder="File names, or what to listen for"
     autocomplete="off"
   />
+}
+
+// If a copy is recorded meanwhile, this stays open, and the server's refusal says so.
+view WriteOffDialog(interview: ShownInterview, on.close) {
+  <FormDialog title="Write off “{interview.details.title}”?" on.close={on.close()}>
+    <form
+      on.submit={
+        await Server.write_offs.add(interview.id)
+        on.close()
+      }
+    >
+      <p>"It stays in the catalog, but is no longer counted as at risk."</p>
+      <p class="muted">"You can take this back. It also ends if its card or a copy turns up."</p>
+      <FormButtons submit="Write it off" on.cancel={on.close()}/>
+    </form>
+  </FormDialog>
 }

@@ -7,6 +7,7 @@ import widgets/dialog
 import widgets/menus
 import ../../src/interviews
 import ../../src/shown { ShownInterview }
+import ../../src/write_offs
 import ./copy_row { CopyRow }
 import ./interview_dialogs { OpenDialog }
 import ./parts { Lamps, Needs, RiskBadge, whereabouts }
@@ -34,12 +35,16 @@ pub view InterviewPanel(
         <InterviewMenu
           interview={interview}
           is_producer={is_producer}
-          on.edit={on.open(:editing(interview))}
+          on.open={on.open(value)}
         />
       </div>
     </header>
     if not @details.note.is_blank() { <p>{@details.note}</p> }
-    if interview.risk != :safe { <div class="lacking"><Needs interview={interview}/></div> }
+    if interview.risk != :safe {
+      <div class="lacking" class.is-written-off={interview.risk is :written_off}>
+        <Needs interview={interview}/>
+      </div>
+    }
     if not interview.copies.is_empty() {
       <ul class="list">
         for held in interview.copies key held.drive.id {
@@ -63,7 +68,7 @@ pub view InterviewPanel(
   </article>
 }
 
-view InterviewMenu(interview: ShownInterview, is_producer: Bool, on.edit) {
+view InterviewMenu(interview: ShownInterview, is_producer: Bool, on.open: OpenDialog) {
   live decision = calls.deciding_on(interview)
 
   fn remove() {
@@ -81,8 +86,16 @@ view InterviewMenu(interview: ShownInterview, is_producer: Bool, on.edit) {
 
   <menus.Menu class="ghost icon small" aria-label="More for {interview.details.title}">
     view label() { <Icon name={icons.ellipsis}/> }
-    <menus.MenuItem on.click={on.edit()}>"Edit"</menus.MenuItem>
+    <menus.MenuItem on.click={on.open(:editing(interview))}>"Edit"</menus.MenuItem>
     if is_producer {
+      if interview.risk is :no_copy_left {
+        <menus.MenuItem on.click={on.open(:writing_off(interview))}>"Write off"</menus.MenuItem>
+      }
+      if interview.risk is :written_off {
+        <menus.MenuItem on.click={await Server.write_offs.take_back(interview.id)}>
+          "Take back the write-off"
+        </menus.MenuItem>
+      }
       <menus.MenuItem on.click={await remove()}>"Remove"</menus.MenuItem>
     }
   </menus.Menu>

@@ -6,3 +6,4 @@
 .need, .carry-hint { display: flex; gap: .5rem; font-size: .875rem }
 .carry-hint { margin-block: 0 }
 :is(.need, .carry-hint) :global(svg) { flex: none; margin-top: .15em; color: var(--warning-mark) }
+.need.written-off :global(svg) { color: var(--muted-foreground) }

@@ -39,6 +39,13 @@ pub view Lamps(interview: ShownInterview) {
 }
 
 pub view Needs(interview: ShownInterview) {
+  if interview.written_off is some(signature) {
+    <p class="need written-off">
+      <Icon name={icons.archive}/><span>"Written off by {signed(signature)}."</span>
+    </p>
+    return
+  }
+
   for i, step in interview.needs key i {
     <p class="need">
       <Icon name={if step.need is :listen(_) { icons.headphones } else { icons.copy_plus }}/>
