@@ -43,6 +43,15 @@ pub fn Outline.new(db: State, user: User) -> Outline {
     }
   }
 
+  // Nobody is given work on an interview that's written off.
+  claim if succeeds {
+    every case in result.cases {
+      if db.is_written_off(case.holding.interview_id) {
+        case.remedy.copies.is_empty() and case.remedy.listens.is_empty()
+      }
+    }
+  }
+
   var stock = Stock {
     drives: drives_by_name(db, user),
     places: places_by_name(db, user),

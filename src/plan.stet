@@ -19,7 +19,7 @@ pub data Plan {
 // A card or a drive, with the name of the place where the carries would leave it.
 pub data Station { id: Text, kind: Kind, label: Text, place: Text }
 
-pub data Subject { id: Text, title: Text, is_card_gone: Bool }
+pub data Subject { id: Text, title: Text, is_card_gone: Bool, is_written_off: Bool }
 
 pub data CardWork { card: Station, work: Work, can_be_freed: Bool }
 pub data PlannedCarry { drive: ShownDevice, to: ShownPlace, saved: Work }
@@ -35,7 +35,9 @@ export query whole(user: User, db: State) -> Plan {
   outline = Outline(db, user)
   stations = stations_after(db, user, outline)
   var cases = outline.cases.map(case => (subject_of(db, user, case), case))
-  cases.sort_by(((subject, _)) => (not subject.is_card_gone, text_order.sort_key(subject.title)))
+  cases.sort_by(((subject, _)) => {
+    (subject.is_written_off, not subject.is_card_gone, text_order.sort_key(subject.title))
+  })
 
   Plan {
     cards: card_work(outline.cases, stations),
@@ -79,7 +81,12 @@ fn Station.sort_key(self) -> Text { text_order.sort_key(@label) }
 
 fn subject_of(db: State, user: User, case: Case) -> Subject {
   id = case.holding.interview_id
-  Subject { id, title: db.title_of(user, id), is_card_gone: case.holding.card is none }
+  Subject {
+    id,
+    title: db.title_of(user, id),
+    is_card_gone: case.holding.card is none,
+    is_written_off: db.write_off_of(user, id) is not none,
+  }
 }
 
 fn card_work(cases: [Case], stations: Stations) -> List<CardWork> {

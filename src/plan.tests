@@ -20,7 +20,11 @@ pub fn lines_of(plan: Plan) -> List<Text> {
     + plan.listens.map(
       job => "hear {job.drive.label}: {titles(job.listens.map(it => it.interview))}"
     )
-    + plan.unfixable.map(it => "{it.obstacle.name}: {it.interview.title}")
+    + plan.unfixable.map(it => "{reason(it)}: {it.interview.title}")
+}
+
+fn reason(row: Unfixable) -> Text {
+  if row.interview.is_written_off { "written_off" } else { row.obstacle.name }
 }
 
 fn figures(work: Work) -> Text { "{work.copies}+{work.listens}" }

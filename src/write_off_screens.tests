@@ -84,6 +84,29 @@ test "case 2: the banner and the number go, and the catalog remembers it" {
   })
 }
 
+test "case 3: the plan keeps its jobs, and lists what's written off last, by title" {
+  play(() => {
+    Loss { team, choir, .. } = Loss()
+    team.mark(team.blue, :full)
+    tab = team.ann.open_tab("/plan")
+    (rows, jobs) =
+      (css("#plan-unfixable :is(a, .badge, small)"), css("section:not(#plan-unfixable)"))
+    no_room = "No drive with room in a second place"
+    expect tab.texts(css("#plan-unfixable a")) == ["Baker", "Choir", "Ferryman"]
+    jobs_before = tab.texts(jobs)
+
+    team.write_off(choir)
+    wait(2s)
+    expect tab.texts(rows)
+      == ["Baker", "Card gone", no_room, "Ferryman", no_room, "Choir", "Written off"]
+    expect tab.texts(jobs) == jobs_before and not jobs_before.is_empty()
+
+    team.write_off(team.note("Auction"))
+    wait(2s)
+    expect tab.texts(css("#plan-unfixable a")) == ["Baker", "Ferryman", "Auction", "Choir"]
+  })
+}
+
 test "case 4: only a producer is offered it, and only for what has no copy left" {
   play(() => {
     Loss { team, choir, ferryman, .. } = Loss()

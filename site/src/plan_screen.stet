@@ -194,9 +194,10 @@ view ListenTile(job: ListenJob) {
   </article>
 }
 
-table explain(obstacle: Obstacle) -> Str {
-  :no_copy_left => "No copy left"
-  :no_room      => "No drive with room in a second place"
+table explain(obstacle: Obstacle, is_written_off: Bool) -> Str {
+  _             | true  => "Written off"
+  :no_copy_left | false => "No copy left"
+  :no_room      | false => "No drive with room in a second place"
 }
 
 view CannotFix(listed: [Unfixable]) {
@@ -209,7 +210,7 @@ view CannotFix(listed: [Unfixable]) {
             <li>
               <div>
                 <span class="what"><SubjectLink subject={row.interview}/></span>
-                <small>{explain(row.obstacle)}</small>
+                <small>{explain(row.obstacle, row.interview.is_written_off)}</small>
               </div>
             </li>
           }
@@ -226,7 +227,7 @@ view StationLink(station: Station) {
 
 view SubjectLink(subject: Subject) {
   <a href="/interviews/{subject.id}">{subject.title}</a>
-  if subject.is_card_gone { " " <span class="badge danger">"Card gone"</span> }
+  if subject.is_card_gone and not subject.is_written_off { " " <span class="badge danger">"Card gone"</span> }
 }
 
 // Losing an archive drive can put years of interviews into one job.
