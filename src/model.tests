@@ -19,6 +19,7 @@ import ./risks
 import ./roles { Role }
 import ./shown { Risk, Sound }
 import ./state { State }
+import ./write_offs
 
 type Spot = studio | home | van
 
@@ -41,6 +42,8 @@ type Step =
   | hear(Guest, Thing, Sound)
   | erase(Guest, Thing)
   | wipe(Thing)
+  | write_off(Guest)
+  | take_back(Guest)
 
 // ## The model
 
@@ -48,6 +51,7 @@ data Take {
   card: Thing,
   is_wiped: Bool = false,
   is_in_latest_wipe: Bool = false,
+  is_written_off: Bool = false,
   copies: Map<Thing, Sound> = Map(),
 }
 
@@ -88,9 +92,28 @@ fn Model.apply(edit self, step: Step) -> Bool {
         noted.is_wiped = true
       }
     }
+    :write_off(guest) => {
+      noted = @takes.get(guest) else return false
+      if not @is_gone(noted) { return false }
+      @takes[guest] = Take { ..noted, is_written_off: true }
+    }
+    :take_back(guest) => {
+      edit noted = @takes.get(guest) else return false
+      noted.is_written_off = false
+    }
   }
 
   true
+}
+
+// Returns the titles of those that have turned up.
+fn Model.end_write_offs(edit self) -> List<Text> {
+  found = @titles_where(it => it.is_written_off and not @is_gone(it))
+  for guest, edit noted in @takes {
+    if found.has(guest.name) { noted.is_written_off = false }
+  }
+
+  found
 }
 
 fn Model.spots_with(self, noted: Take, sounds: [Sound]) -> Set<Spot> {
@@ -105,8 +128,11 @@ fn Model.spots_with(self, noted: Take, sounds: [Sound]) -> Set<Spot> {
 fn Model.risk(self, noted: Take) -> Risk {
   if @spots_with(noted, [:good]).size >= 2 { return :safe }
   if not noted.is_wiped and @kept.has(noted.card) { return :still_on_card }
-  if @spots_with(noted, [:good, :unheard]).size > 0 { :card_gone } else { :no_copy_left }
+  if @spots_with(noted, [:good, :unheard]).size > 0 { return :card_gone }
+  if noted.is_written_off { :written_off } else { :no_copy_left }
 }
+
+fn Model.is_gone(self, noted: Take) -> Bool { @risk(noted) is :no_copy_left | :written_off }
 
 fn Model.after(self, steps: [Step]) -> Model {
   var imagined = copy self
@@ -116,14 +142,14 @@ fn Model.after(self, steps: [Step]) -> Model {
 
 fn Model.would_burn(self, noted: Take, spot: Spot) -> Bool {
   losses = Thing.all.filter(it => @kept.get(it) == spot).map(it => Step.put(it, none))
-  @risk(noted) != :no_copy_left and @after(losses).risk(noted) is :no_copy_left
+  not @is_gone(noted) and @after(losses).is_gone(noted)
 }
 
 // A copy there would add a place that's needed, and there's something to copy from.
 fn Model.wants(self, noted: Take, drive: Thing) -> Bool {
   spot = @kept.get(drive) else return false
   covered = @spots_with(noted, [:good, :unheard])
-  covered.size < 2 and not covered.has(spot) and @risk(noted) != :no_copy_left
+  covered.size < 2 and not covered.has(spot) and not @is_gone(noted)
 }
 
 // ## The register
@@ -165,6 +191,8 @@ fn Register.apply(edit self, edit tx: saved_state.Tx, step: Step) {
       seen = Seen.of(cards.one(user, @db, @id(card.name)).contents)
       cards.wipe(user, edit @db, edit tx, seen)
     }
+    :write_off(guest) => write_offs.add(user, edit @db, edit tx, @id(guest.name))
+    :take_back(guest) => write_offs.take_back(user, edit @db, edit tx, @id(guest.name))
   }
 }
 
@@ -177,8 +205,9 @@ fn Register.accepts(edit self, edit tx: saved_state.Tx, step: Step) -> Bool {
   true
 }
 
-fn Register.latest_entry(self, subject_id: Text?) -> Text? {
-  history.page(maren(), @db, subject_id, "").entries.first()?.id
+// The newest comes first.
+fn Register.entry_ids(self, subject_id: Text?) -> List<Text> {
+  history.page(maren(), @db, subject_id, "").entries.map(it => it.id)
 }
 
 // ## Comparing them
@@ -201,6 +230,28 @@ fn expect_same_catalog(register: Register, model: Model) {
       .filter_map(it => "{it.name} ({(try model.kept.get(it)).name})")
     expect entry.risk == model.risk(noted) and entry.card == "{noted.card.name}{fate}"
     expect entry.checked_copies == checked.join(", ")
+  }
+}
+
+fn expect_same_alarms(register: Register, model: Model) {
+  counted = model.takes.values().filter(it => model.risk(it) != :safe and not it.is_written_off)
+  tally = risks.tally(maren(), register.db)
+  expect tally.at_risk == counted.size
+  expect tally.without_card == counted.count(it => it.is_wiped or not model.kept.has(it.card))
+  expect risks.list(maren(), register.db)[counted.size..].map(it => Text(it.details.title)).sorted()
+    == model.titles_where(it => it.is_written_off)
+}
+
+// The step's own entry is followed by one for each write-off that it ended.
+fn expect_logged(register: Register, concerned: [Text], found: [Text]) {
+  newest = register.entry_ids(none)
+  for name in found {
+    expect newest[..found.size].has(register.entry_ids(register.id(name))[0])
+  }
+
+  for name in concerned {
+    own = register.entry_ids(register.id(name))[if found.has(name) { 1 } else { 0 }]
+    expect own == newest[found.size]
   }
 }
 
@@ -274,13 +325,15 @@ fn Model.concerned_by(self, step: Step) -> List<Text> {
     :forget(guest) => if @takes.get(guest) is some(noted) { [noted.card.name] } else { [] }
     :put(thing, spot) => if @kept.get(thing) == spot { [] } else { [thing.name] }
     :wipe(card) => @titles_where(it => it.card == card and not it.is_wiped) + [card.name]
+    :write_off(guest) => if @takes.get(guest)?.is_written_off == false { [guest.name] } else { [] }
+    :take_back(guest) => if @takes.get(guest)?.is_written_off == true { [guest.name] } else { [] }
   }
 }
 
 // Copies are made and found good more often than not, or few cards would ever be safe.
 fn some_steps(model: Model) -> List<Step> {
   (guest, thing) = (sim.one_of(Guest.all), sim.one_of(Thing.all))
-  match Sim.below(12) {
+  match Sim.below(15) {
     0..=3 if not model.takes.has(guest) => [:note(guest, thing)]
     0..=3 => [:record(guest, thing), :hear(guest, thing, :good)]
     4 => [:record(guest, thing)]
@@ -288,7 +341,10 @@ fn some_steps(model: Model) -> List<Step> {
     6 => [sim.one_of([Step.erase(guest, thing), Step.forget(guest)])]
     7 => [:put(thing, none)]
     8 | 9 => [:put(thing, sim.one_of(Spot.all))]
-    else => [:wipe(thing)]
+    10 | 11 => [:wipe(thing)]
+    12 => [:write_off(guest)]
+    13 if model.takes.get(guest) is some(noted) => [:put(noted.card, none), :write_off(guest)]
+    else => [:take_back(guest)]
   }
 }
 
@@ -308,7 +364,7 @@ test "the register agrees with a plain model after every step" (starts: [Spot; 5
     model.kept[thing] = starts[i]
   }
 
-  for _ in 0..80 {
+  for _ in 0..100 {
     for step in some_steps(model) {
       if step is :put(thing, spot) { expect_same_forecast(register, model, thing, spot) }
       concerned = model.concerned_by(step)
@@ -316,11 +372,9 @@ test "the register agrees with a plain model after every step" (starts: [Spot; 5
       expect (step, register.accepts(edit tx, step)) == (step, is_valid)
       if not is_valid { continue }
 
-      for name in concerned {
-        expect register.latest_entry(register.id(name)) == register.latest_entry(none)
-      }
-
+      expect_logged(register, concerned, model.end_write_offs())
       expect_same_catalog(register, model)
+      expect_same_alarms(register, model)
       expect_same_warnings(register, model)
       expect_same_fires(register, model)
       expect_same_drives(register, model)

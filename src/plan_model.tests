@@ -18,6 +18,7 @@ import ./risks
 import ./roles { Role }
 import ./shown { ShownCopy, Sound }
 import ./state { State }
+import ./write_offs
 
 // They're listed in this order, which isn't that of their names. A card's name begins with "c".
 const spot_names: List<Text> = ["studio", "van", "home"]
@@ -32,6 +33,9 @@ data World {
   kept: Map<Text, Text> = Map(),
   marked: Set<(Text, marks.Mark)> = Set(),
   takes: List<Take> = [],
+
+  // These titles are written off if they have no copy left.
+  despaired_of: List<Text> = [],
 }
 
 // Most things are in the studio, or few carries would save anything.
@@ -52,6 +56,7 @@ fn some_world() -> World {
     var held = Map<Text, Sound>()
     for _ in 0..Sim.below(5) { held[sim.one_of(drive_names)] = sim.one_of(Sound.all) }
     world.takes.push(Take { title, card: sim.one_of(card_names), is_wiped: i == 1, copies: held })
+    if Sim.below(2) == 0 { world.despaired_of.push(title) }
   }
 
   world
@@ -78,6 +83,12 @@ fn World.spots_with(self, noted: Take, sounds: [Sound]) -> List<Text> {
   noted.copies.keys()
     .filter(drive => sounds.any(sound => noted.copies.get(drive) == sound))
     .filter_map(drive => @kept.get(drive))
+}
+
+fn World.is_written_off(self, noted: Take) -> Bool {
+  @despaired_of.has(noted.title)
+    and not @has_card(noted)
+    and @spots_with(noted, [:good, :unheard]).is_empty()
 }
 
 // The copies and the listens, for the cheapest of all the pairs of places.
@@ -182,6 +193,7 @@ fn model_plan(start: World) -> List<Text> {
   register = Register(world)
   var copying = List<Chore>(), hearing = List<Chore>(), unfixable = List<(Text, Take)>()
   for noted in world.takes.sorted_by(it => (world.has_card(it), it.title)) {
+    if world.is_written_off(noted) { continue }
     advised = register.advised_listens(noted.title)
     source = world.source(noted, advised) else {
       unfixable.push(("no_copy_left", noted))
@@ -214,6 +226,10 @@ fn model_plan(start: World) -> List<Text> {
     + world.job_lines(copying, it => "copy {it.source} to {it.drive}")
     + world.job_lines(hearing, it => "hear {it.drive}")
     + unfixable.map(((reason, noted)) => "{reason}: {noted.title}")
+    + world.takes
+      .filter(it => world.is_written_off(it))
+      .map(it => "written_off: {it.title}")
+      .sorted()
 }
 
 test "the plan is the one that a slow model makes" (_run: Int) {
@@ -256,6 +272,10 @@ fn Register.fill(edit self, world: World) {
 
   for name in drive_names + card_names {
     if not world.kept.has(name) { devices.mark_lost(maren(), edit @db, edit @tx, @id(name)) }
+  }
+
+  for noted in world.takes.filter(it => world.is_written_off(it)) {
+    write_offs.add(maren(), edit @db, edit @tx, @id(noted.title))
   }
 }
 
