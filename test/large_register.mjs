@@ -1,6 +1,7 @@
 #!/usr/bin/env node
 // Fills the built server with about ten years' interviews, loses the drive that has half of their
-// copies, and reads back every list. It prints how long each took.
+// copies, and reads back every list. It then loses the other, writes everything off, and finds a
+// drive again. It prints how long each took.
 import assert from "node:assert/strict";
 import { call, timed, withServer } from "./support/server.mjs";
 
@@ -44,6 +45,24 @@ async function main() {
   const [card] = await timed("cards/list");
   assert.equal(card.status, "empty");
   assert.equal(card.still_needed.length, perRound); // only its latest wipe
+
+  await call("devices/mark_lost", { id: red });
+  const [last, ...others] = (await call("risks/list")).map(({ id }) => ({ id }));
+  for (let at = 0; at < others.length; at += perRound) {
+    await Promise.all(others.slice(at, at + perRound).map((it) => call("write_offs/add", it)));
+  }
+  await timed("write_offs/add", last);
+  assert.deepEqual(await timed("risks/tally"), { at_risk: 0, without_card: 0 });
+  assert.equal((await timed("risks/list")).filter((it) => it.written_off).length, total);
+  const { unfixable } = await timed("plan/whole");
+  assert.equal(unfixable.filter((it) => it.interview.is_written_off).length, total);
+  await timed("write_offs/take_back", last);
+  assert.deepEqual(await call("risks/tally"), { at_risk: 1, without_card: 1 });
+
+  const { device: seen } = await call("drives/one", { id: red });
+  await timed("devices/move", { seen, place_id: card.device.place.id });
+  await call("devices/mark_lost", { id: red });
+  assert.deepEqual(await call("risks/tally"), { at_risk: total, without_card: total });
 }
 
 await withServer(main);
