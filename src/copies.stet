@@ -20,7 +20,7 @@ export mutation record(
   if interview_ids.is_empty() { fail calls.invalid("Tick the interviews that you copied.") }
 
   for done, id in interview_ids {
-    invariant db.history_size() >= (old db).history_size() + done
+    invariant db.history_size() == (old db).history_size() + done
 
     title = db.title_of(user, id)
     if db.copies.has((id, drive_id)) {
@@ -29,8 +29,9 @@ export mutation record(
 
     db.copies.put((id, drive_id), DriveCopy { made: Stamp(tx) })
     db.log(edit tx, "copied “{title}” to {db.label_of(user, drive_id)}", [id, drive_id])
-    db.end_write_off_if_found(edit tx, id)
   }
+
+  db.end_write_offs_of_found(edit tx)
 }
 
 // If the copy was made again or found faulty since the listener saw it, they have to look again.
@@ -47,7 +48,7 @@ export mutation mark_good(user: User, edit db: State, edit tx: Tx, seen: Seen<Sh
     id,
     drive_id,
   ])
-  db.end_write_off_if_found(edit tx, id)
+  db.end_write_offs_of_found(edit tx)
 }
 
 // For a check that was recorded by mistake.
@@ -63,7 +64,7 @@ export mutation mark_unheard(user: User, edit db: State, edit tx: Tx, seen: Seen
   seen.check_unchanged(shown.copy_of(db, user, id, drive_id))
   db.copies.put((id, drive_id), DriveCopy { ..saved, verdict: :unheard })
   db.log(edit tx, "took back the check of {name_of(db, user, id, drive_id)}", [id, drive_id])
-  db.end_write_off_if_found(edit tx, id)
+  db.end_write_offs_of_found(edit tx)
 }
 
 // As with a lost drive, this is taken even from a screen that's out of date.

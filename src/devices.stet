@@ -62,6 +62,7 @@ export mutation move(
   id = seen.value.id
   seen.check_unchanged(shown.device(db, user, id))
   set_whereabouts(edit db, edit tx, user, id, :kept(place_id))
+  db.end_write_offs_of_found(edit tx)
 }
 
 // Bad news is taken even from a screen that's out of date, since it can't make anything look safe.
@@ -104,11 +105,6 @@ fn set_whereabouts(edit db: State, edit tx: Tx, user: User, id: Str, whereabouts
 
   db.devices.put(id, Device { ..saved, whereabouts, placed: Stamp(tx) })
   db.log(edit tx, news, [id])
-  if saved.whereabouts is :lost {
-    for interview_id in db.write_offs.all().keys() {
-      db.end_write_off_if_found(edit tx, interview_id)
-    }
-  }
 }
 
 fn check_label_is_free(db: State, id: Str, kind: Kind, label: Str) {

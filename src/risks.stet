@@ -44,9 +44,13 @@ pub data Tally { at_risk: Int, without_card: Int }
 
 export query tally(user: User, db: State) -> Tally {
   claim if db.is_consistent() { succeeds }
-  claim if succeeds { result.at_risk == db.ids_at_risk().count(id => not db.is_written_off(id)) }
   claim if succeeds {
-    result.without_card == db.ids_at_risk().count(id => not db.has_original(id) and not db.is_written_off(id))
+    result.at_risk == db.ids_at_risk().count(id => not db.is_written_off(id))
+  }
+
+  claim if succeeds {
+    result.without_card
+      == db.ids_at_risk().count(id => not db.has_original(id) and not db.is_written_off(id))
   }
 
   // No write-off silences the alarm for an interview that could still be rescued.

@@ -53,12 +53,21 @@ pub fn State.add_wipe(edit self, card_id: Text, take stamp: Stamp) {
   @wipes.insert(@current_round(card_id), stamp)
 }
 
-// Otherwise an old write-off would hide the interview's next loss.
-pub fn State.end_write_off_if_found(edit self, edit tx: saved_state.Tx, id: Text) {
-  if not @write_offs.has(id) or @is_gone(id) { return }
-  title = @interviews.get(id)?.details.title else panic("a write-off goes with its interview")
-  @write_offs.remove(id)
-  @log(edit tx, "ended the write-off of “{title}”, since it has a card or a copy again", [id])
+// A change that may give an interview a card or a copy ends with this. Otherwise an old write-off
+// would hide that interview's next loss.
+pub fn State.end_write_offs_of_found(edit self, edit tx: saved_state.Tx) {
+  found = @write_offs.all().keys().filter(id => not @is_gone(id))
+  for done, id in found {
+    invariant @history_size() == (old self).history_size() + done
+    invariant every other: Text {
+      @write_offs.row(other)
+        == if found[..done].has(other) { none } else { (old self).write_offs.row(other) }
+    }
+
+    title = @interviews.get(id)?.details.title else panic("a write-off goes with its interview")
+    @write_offs.remove(id)
+    @log(edit tx, "ended the write-off of “{title}”, since it has a card or a copy again", [id])
+  }
 }
 
 pub fn State.log(edit self, edit tx: saved_state.Tx, text: Str, subject_ids: [Text] = []) {

@@ -32,11 +32,7 @@ pub view InterviewPanel(
       <div class="row end">
         <Lamps interview={interview}/>
         <RiskBadge risk={interview.risk}/>
-        <InterviewMenu
-          interview={interview}
-          is_producer={is_producer}
-          on.open={on.open(value)}
-        />
+        <InterviewMenu interview={interview} is_producer={is_producer} on.open={on.open(value)}/>
       </div>
     </header>
     if not @details.note.is_blank() { <p>{@details.note}</p> }

@@ -227,7 +227,9 @@ view StationLink(station: Station) {
 
 view SubjectLink(subject: Subject) {
   <a href="/interviews/{subject.id}">{subject.title}</a>
-  if subject.is_card_gone and not subject.is_written_off { " " <span class="badge danger">"Card gone"</span> }
+  if subject.is_card_gone and not subject.is_written_off {
+    " " <span class="badge danger">"Card gone"</span>
+  }
 }
 
 // Losing an archive drive can put years of interviews into one job.
