@@ -35,6 +35,7 @@
 22. The plan never says that it can't fix an interview that copies and listens could make safe with the drives where they are now.
 23. Only a producer writes an interview off, and only when it has no copy left at that moment. A write-off removes no record, and changes no other interview's status.
 24. An interview is only written off while it has no copy left. A change that gives it a card or a usable copy ends the write-off, and otherwise only a producer can.
+25. A window that showed a copy never checks someone else's replacement of it without first saying so.
 
 ## Other rules
 - A card with no interviews noted on it is shown as empty.
@@ -48,6 +49,7 @@
 - Whether a title or a date may change is judged on saving. An assistant who is refused has nothing of that edit saved, and is told to note a new interview or to ask the producer. She may always change the program and the note. A correction keeps the checks. Once every check is taken back, an assistant may change the title and the date again.
 - A drive has at most one copy of an interview. A faulty one can be made again, from a screen that has shown it as faulty, and then has to be heard again. Record copying says which faulty copies it would replace.
 - An unheard copy offers two buttons, "Sounds good" and "Sounds faulty". Its "…" menu stays beside them on a phone. The bare word "Faulty" is only ever a status.
+- Once a window has shown a copy, its first good check of a replacement is refused, on any screen, with who made it again. The next press is accepted. Advice to listen to a copy counts as showing it. Only a replacement that was recorded in that same window is checked at once, so one's own from another window is refused once too.
 - Several interviews can be recorded as copied at once, but each copy is checked by itself. Anyone can take a check back, or remove a copy.
 - A drive that's broken, stolen or retired is marked lost too. When a lost drive is found, its copies count again at once, with the checks that they had.
 - A card's or drive's heading says "placed by" of whoever last listed, moved or found it, or "marked by" of whoever marked it lost.

@@ -108,8 +108,8 @@ test "a producer who has left can't use the ids that she knew, or repeat an old 
     history_before = team.ann.send(Server.history.page(none, ""))
     for call in reads { expect call.send().status() == 401 }
     expect repeating.post_call(noting).status() == 401
+    expect leaver.post_call(Server.copies.record(team.green, [id])).status() == 401
     others: List<ExportCall<()>> = [
-      Server.copies.record(team.green, [id]),
       Server.copies.mark_faulty(id, team.red, ""),
       Server.devices.mark_lost(team.red),
       Server.interviews.remove(Seen.of(team.interview(id))),

@@ -7,7 +7,8 @@ import ./state { State }
 
 // This takes the interviews and not their card, so that one which is noted meanwhile isn't counted
 // as copied. A new copy takes the place of a faulty one, if the person was shown that fault.
-// Otherwise theirs may be the very copy that has just been found faulty.
+// Otherwise theirs may be the very copy that has just been found faulty. It returns the time that
+// the new copies bear, which tells them from any that replace them.
 export mutation record(
   user: User,
   edit db: State,
@@ -15,7 +16,7 @@ export mutation record(
   drive_id: Text,
   interview_ids: List<Text>,
   shown_copies: List<ShownCopy> = [],
-) {
+) -> Moment {
   check_drive_is_in_use(db, user, drive_id)
   if interview_ids.is_empty() { fail calls.invalid("Tick the interviews that you copied.") }
 
@@ -32,16 +33,33 @@ export mutation record(
   }
 
   db.end_write_offs_of_found(edit tx)
+  tx.now
 }
 
 // If the copy was made again or found faulty since the listener saw it, they have to look again.
-export mutation mark_good(user: User, edit db: State, edit tx: Tx, seen: Seen<ShownCopy>) {
+// `seen` is only what their screen shows now, so `known_at` says when the copy that they knew of
+// before was made.
+export mutation mark_good(
+  user: User,
+  edit db: State,
+  edit tx: Tx,
+  seen: Seen<ShownCopy>,
+  known_at: Moment? = none,
+) {
+  claim if succeeds and known_at is not none {
+    db.copies.row((seen.value.interview_id, seen.value.drive.id))?.made.at == known_at
+  }
+
   // Listening to one copy vouches for no other.
   claim db.copies.differs_only_at(old db.copies, (seen.value.interview_id, seen.value.drive.id))
 
   (id, drive_id) = (seen.value.interview_id, seen.value.drive.id)
   saved = db.copy_of(user, id, drive_id)
   check_drive_is_in_use(db, user, drive_id)
+  if known_at is some(at) {
+    Seen.of(at).check_unchanged(saved.made.at, message: "That copy was made again.")
+  }
+
   seen.check_unchanged(shown.copy_of(db, user, id, drive_id))
   db.copies.put((id, drive_id), DriveCopy { ..saved, verdict: :good(Stamp(tx)) })
   db.log(edit tx, "listened to {name_of(db, user, id, drive_id)}, and found it good", [

@@ -141,7 +141,7 @@ test "a double click checks one copy and not the next, and the check can be take
   play(() => {
     team = Team()
     ids = ["Ferryman", "Baker"].map(title => team.note(title))
-    team.ann.send(Server.copies.record(team.red, ids))
+    _ = team.ann.send(Server.copies.record(team.red, ids))
     tab = team.producer.open_tab("/listening")
     tab.double_click("Sounds good: Ferryman on Red")
     expect ids.map(id => team.copy_on(id, team.red).sound) == [:good, :unheard]

@@ -80,7 +80,7 @@ pub fn Team.correct(self, person: TestClient, id: Str, details: InterviewDetails
 }
 
 pub fn Team.copy_to(self, id: Str, drive_id: Str) {
-  @ann.send(Server.copies.record(drive_id, [id], @interview(id).copies))
+  _ = @ann.send(Server.copies.record(drive_id, [id], @interview(id).copies))
 }
 
 pub fn Team.copy_on(self, id: Str, drive_id: Str) -> ShownCopy {

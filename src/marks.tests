@@ -74,15 +74,15 @@ test "a mark refuses no move, copy or check, even from a screen that was drawn b
     for id in [ferryman, baker] { team.copy_to(id, team.blue) }
     team.ann.send(Server.copies.mark_faulty(baker, team.blue, ""))
     presses = [
-      Server.devices.move(Seen.of(team.device(team.green)), team.home),
-      Server.copies.mark_good(Seen.of(team.copy_on(ferryman, team.blue))),
-      Server.copies.record(team.blue, [baker], team.interview(baker).copies),
+      team.ann.new_call(Server.devices.move(Seen.of(team.device(team.green)), team.home)),
+      team.ann.new_call(Server.copies.mark_good(Seen.of(team.copy_on(ferryman, team.blue)))),
+      team.ann.new_call(Server.copies.record(team.blue, [baker], team.interview(baker).copies)),
     ]
 
     team.mark(team.green, :staying_put)
     team.mark(team.blue, :full)
     team.mark(team.home, :temporary)
-    for press in presses { expect team.ann.send(press) succeeds }
+    for press in presses { expect press.send().status() == 200 }
   })
 }
 

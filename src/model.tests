@@ -179,7 +179,7 @@ fn Register.apply(edit self, edit tx: saved_state.Tx, step: Step) {
     :put(thing, none) => devices.mark_lost(user, edit @db, edit tx, @id(thing.name))
     :record(guest, drive) => {
       seen = interviews.one(user, @db, @id(guest.name))
-      copies.record(user, edit @db, edit tx, @id(drive.name), [seen.id], seen.copies)
+      _ = copies.record(user, edit @db, edit tx, @id(drive.name), [seen.id], seen.copies)
     }
     :hear(guest, drive, :faulty) =>
       copies.mark_faulty(user, edit @db, edit tx, @id(guest.name), @id(drive.name), "")

@@ -283,7 +283,7 @@ fn Register.note(edit self, noted: Take) {
   id = interviews.add(maren(), edit @db, edit @tx, @id(noted.card), details_of(noted.title))
   @ids[noted.title] = id
   for drive, sound in noted.copies {
-    copies.record(maren(), edit @db, edit @tx, @id(drive), [id], [])
+    _ = copies.record(maren(), edit @db, edit @tx, @id(drive), [id], [])
     if sound is :good { @hear(id, @id(drive)) }
     if sound is :faulty {
       copies.mark_faulty(maren(), edit @db, edit @tx, id, @id(drive), "")
@@ -339,7 +339,7 @@ fn Register.make_copy(edit self, id: Str, source_id: Str, drive_id: Str) {
     now.copies.any(it => it.drive.id == source_id and is_usable(it))
   }
 
-  copies.record(maren(), edit @db, edit @tx, drive_id, [id], now.copies)
+  _ = copies.record(maren(), edit @db, edit @tx, drive_id, [id], now.copies)
 }
 
 fn is_usable(held: ShownCopy) -> Bool { held.sound != :faulty and held.drive.place is not none }
@@ -409,7 +409,7 @@ fn beyond_help(world: World) -> List<Text> {
       (id, drive_id) = (register.id(noted.title), register.id(drive))
       if is_copied {
         seen = interviews.one(maren(), register.db, id).copies
-        copies.record(maren(), edit register.db, edit register.tx, drive_id, [id], seen)
+        _ = copies.record(maren(), edit register.db, edit register.tx, drive_id, [id], seen)
       }
 
       if is_copied or noted.copies.get(drive) == :unheard { register.hear(id, drive_id) }

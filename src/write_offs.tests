@@ -220,13 +220,12 @@ test "a write-off that races a copy or a find never stands" {
   play(() => {
     Loss { team, choir, .. } = Loss()
     finding = if is_card_found {
-      Server.devices.move(Seen.of(team.device(team.card)), team.studio)
+      team.ann.new_call(Server.devices.move(Seen.of(team.device(team.card)), team.studio))
     } else {
-      Server.copies.record(team.blue, [choir])
+      team.ann.new_call(Server.copies.record(team.blue, [choir]))
     }
 
-    (writing_off, found) =
-      race(team.producer.new_call(Server.write_offs.add(choir)), team.ann.new_call(finding))
+    (writing_off, found) = race(team.producer.new_call(Server.write_offs.add(choir)), finding)
     expect found.status() == 200
     expect team.interview(choir).risk == if is_card_found { :still_on_card } else { :card_gone }
     logged = entries(team, choir)

@@ -2,6 +2,7 @@
 // import that file here.
 import calls { CallError }
 import site
+import ../../src/copies
 import ./layout { Porch, Shell }
 import ./account_screen
 import ./card_screen
@@ -17,6 +18,9 @@ import ./plan_screen
 import ./reset_screens
 import ./risks_screen
 import ./sign_in { SignInForm }
+
+// No button sends a check without saying which copy the window knows of.
+claim before Server.copies.mark_good(known_at: known_at) { known_at is not none }
 
 // The page's settings, which an ordinary app leaves as they are.
 const config = site.Config {}

@@ -7,6 +7,7 @@ import ../../src/copies
 import ../../src/drives { ListedCopy }
 import ../../src/shown { ShownCopy, Sound }
 import ./fault_dialog { report_fault }
+import ./known_copies { RememberCopy, mark_good }
 import ./parts { RiskBadge, signed }
 
 pub view CopiesOnDrive(listed: [ListedCopy]) {
@@ -34,8 +35,9 @@ pub view CopyRow(held: ShownCopy, title: Str, children: view()) {
     <div class="row actions">
       (word, tone) = status_of(held.sound, is_lost: held.drive.place is none)
       <span class="status {tone}">{word}</span>
-      <CopyButtons held={held} name="{title} on {held.drive.details.label}"/>
+      <CopyButtons held={held} title={title} name="{title} on {held.drive.details.label}"/>
     </div>
+    <RememberCopy held={held}/>
   </li>
 }
 
@@ -46,7 +48,7 @@ table status_of(sound: Sound, is_lost: Bool) -> (Str, Literal) {
   :faulty  | false => ("Faulty", "danger")
 }
 
-view CopyButtons(held: ShownCopy, name: Str) {
+view CopyButtons(held: ShownCopy, title: Str, name: Str) {
   live decision = calls.deciding_on(held)
   live can_be_played = held.drive.place is not none
 
@@ -68,7 +70,7 @@ view CopyButtons(held: ShownCopy, name: Str) {
       <button
         class="small"
         aria-label="Sounds good: {name}"
-        on.click={await Server.copies.mark_good(@decision.seen)}
+        on.click={await mark_good(@decision.seen, title)}
       >
         <Icon name={icons.headphones}/>
         "Sounds good"
@@ -80,7 +82,7 @@ view CopyButtons(held: ShownCopy, name: Str) {
     <menus.Menu class="ghost icon small" aria-label="More for {name}">
       view label() { <Icon name={icons.ellipsis}/> }
       if @can_be_played and held.sound != :unheard {
-        <menus.MenuItem on.click={await Server.copies.mark_good(@decision.seen)}>
+        <menus.MenuItem on.click={await mark_good(@decision.seen, title)}>
           "I listened again, and it's good"
         </menus.MenuItem>
         <menus.MenuItem on.click={report_fault(held, name)}>"Report a fault"</menus.MenuItem>

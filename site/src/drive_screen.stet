@@ -1,11 +1,11 @@
 // One drive, with the copies that are on it.
 import icons { Icon }
-import ../../src/copies
 import ../../src/drives { Drive }
 import ../../src/places
 import ./copy_row { CopiesOnDrive }
 import ./device_header { DeviceHeader }
 import ./history_screen { HistorySection }
+import ./known_copies { record_copies }
 import ./layout { Shell }
 import ./parts { CarryHint, Original }
 
@@ -53,7 +53,7 @@ view Wanted(drive: Drive) {
           <button
             class="small"
             aria-label="I've copied {interview.details.title} here"
-            on.click={await Server.copies.record(drive.device.id, [interview.id], interview.copies)}
+            on.click={await record_copies(drive.device.id, [interview.id], interview.copies)}
           >
             <Icon name={icons.copy_plus}/>
             "I've copied it here"

@@ -4,6 +4,7 @@ import locale
 import ../../src/plan
 import ../../src/shown { Risk, ShownDevice, ShownInterview, Signature }
 import ../../src/stock { Work }
+import ./known_copies { RememberCopy }
 
 pub fn whereabouts(device: ShownDevice) -> Text { device.place?.name else "Lost" }
 
@@ -51,6 +52,9 @@ pub view Needs(interview: ShownInterview) {
       <Icon name={if step.need is :listen(_) { icons.headphones } else { icons.copy_plus }}/>
       <span>{step.text}</span>
     </p>
+    if step.need is :listen(unheard) {
+      for held in interview.copies.filter(it => it.drive.id == unheard.drive_id) key held.drive.id { <RememberCopy held={held}/> }
+    }
   }
   if not interview.needs.is_empty() { <CarryHint interview_id={interview.id}/> }
 }

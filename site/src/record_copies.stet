@@ -1,8 +1,8 @@
 // Recording that one or more interviews have been copied to a drive.
-import ../../src/copies
 import ../../src/devices
 import ../../src/shown { ShownCopy, ShownInterview }
 import ./forms { FormButtons, FormDialog }
+import ./known_copies { record_copies }
 
 data Offer { interview: ShownInterview, is_ticked: Bool = true }
 
@@ -19,7 +19,7 @@ pub view RecordCopiesDialog(interviews: [ShownInterview], suggested_id: Text = "
   <FormDialog title="Record copying" on.close={on.close()}>
     <form
       on.submit={
-        await Server.copies.record(
+        await record_copies(
           @drive_id,
           @copied.map(it => it.id),
           @copied.filter_map(it => faulty_copy(it, @drive_id)),
