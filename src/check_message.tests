@@ -1,7 +1,9 @@
 // A colleague's check moves the rows, so a press may land on another copy than the one that was
 // heard. The person has to be able to see that, and undo it.
+import calls { Seen }
 import test_tabs { css }
 import server/scenarios { wait }
+import ./copies
 import ./helpers { Team }
 import ./history
 import ./main { play }
@@ -29,5 +31,88 @@ test "case 4: a message names what I checked, and takes that check back" {
       "Producer took back the check of “Ferryman” on Blue",
       "Producer listened to “Ferryman” on Blue, and found it good",
     ]
+  })
+}
+
+test "on every screen, the latest check is the one that's named and taken back" {
+  set_time_limit(5m)
+  screen = each(0..5)
+  play(() => {
+    team = Team()
+    id = team.note_with("Pilot", unheard: [team.red, team.blue])
+    baker = team.note_with("Baker", unheard: [team.blue])
+    addresses = [
+      "/listening",
+      "/plan",
+      "/cards/{team.card}",
+      "/drives/{team.blue}",
+      "/interviews/{id}",
+    ]
+    tab = team.producer.open_tab(addresses[screen])
+    (first_id, title, drive_id, label) = if screen == 4 {
+      (id, "Pilot", team.red, "Red")
+    } else {
+      (baker, "Baker", team.blue, "Blue")
+    }
+
+    tab.click("Sounds good: {title} on {label}")
+    expect tab.is_visible("You found “{title}” good on {label}.")
+    wait(1s)
+    tab.click("Sounds good: Pilot on Blue")
+    tab.click(css("nav a[href='/at-risk']"))
+    wait(1m)
+    expect tab.is_visible("You found “Pilot” good on Blue.") and tab.count(take_it_back) == 1
+
+    tab.click(take_it_back)
+    expect team.copy_on(id, team.blue).sound is :unheard
+    expect team.copy_on(first_id, drive_id).sound is :good
+  })
+}
+
+table Since     | is_still_mine: Bool {
+  drive_moved   | true
+  drive_renamed | true
+  card_wiped    | true
+  heard_again   | false
+  taken_back    | false
+  found_faulty  | false
+  replaced      | false
+  removed       | false
+}
+
+fn Since.happen(self, team: Team, id: Str) {
+  seen = Seen.of(team.copy_on(id, team.blue))
+  match self {
+    :drive_moved => team.move(team.blue, team.studio)
+    :drive_renamed => team.relabel(team.blue, "Navy")
+    :card_wiped => team.wipe()
+    :heard_again => team.listen(id, team.blue)
+    :taken_back => team.ann.send(Server.copies.mark_unheard(seen))
+    :found_faulty => team.ann.send(Server.copies.mark_faulty(id, team.blue, "Hums"))
+    :replaced | :removed => {
+      team.ann.send(Server.copies.remove(seen))
+      if self is :replaced { team.copy_and_check(id, team.blue) }
+    }
+  }
+}
+
+test "the message takes back my check while it stands, and never what came after it" {
+  set_time_limit(5m)
+  since = Since.all[each(0..Since.all.size)]
+  play(() => {
+    team = Team()
+    id = team.note_with("Pilot", checked: [team.red], unheard: [team.blue])
+    tab = team.producer.open_tab("/listening")
+    tab.click("Sounds good: Pilot on Blue")
+    since.happen(team, id)
+    before = team.ann.send(Server.history.page(none, ""))
+    wait(2s)
+    tab.click(take_it_back)
+    if since.is_still_mine {
+      expect team.copy_on(id, team.blue).sound is :unheard
+    } else {
+      expect team.ann.send(Server.history.page(none, "")) == before
+      expect tab.screen().contains("has changed since your check")
+    }
   })
 }
