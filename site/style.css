@@ -19,6 +19,10 @@ article.card :is(p, h2, h3, ul, header) { margin-block: 0 }
 .shell > header .brand { flex: none }
 @media (48rem < width < 62rem) { .shell > header nav svg { display: none } }
 
+/* Some messages stay, so they mustn't cover a phone's links, or the last row of a screen. */
+@media (width <= 48rem) { .toasts { --toasts-inset: auto 1rem calc(4.5rem + env(safe-area-inset-bottom)) auto } }
+.shell > main { padding-bottom: 7rem }
+
 dialog form p { margin-block: 0 }
 dialog .list { max-height: 40vh; overflow-y: auto }
 

@@ -61,8 +61,10 @@ test "a visitor, or someone who has left, can't tell who was interviewed" with s
 
     id = noted.text_at("")
     team.copy_to(id, team.red)
-    for call in decisions_about(team, id) {
-      for outsider in [leaver, anonymous()] { _ = outsider.post_call(call) }
+    (checking, others) = (checking_on_red(team, id), decisions_about(team, id))
+    for outsider in [leaver, anonymous()] {
+      _ = outsider.post_call(checking)
+      for call in others { _ = outsider.post_call(call) }
     }
   })
 }
@@ -72,7 +74,6 @@ fn decisions_about(team: Team, id: Str) -> List<ExportCall<()>> {
   held = Seen.of(team.copy_on(id, team.red))
   [
     team.wiping(),
-    Server.copies.mark_good(held),
     Server.copies.mark_unheard(held),
     Server.copies.remove(held),
     Server.devices.move(Seen.of(team.device(team.red)), team.home),
@@ -80,6 +81,10 @@ fn decisions_about(team: Team, id: Str) -> List<ExportCall<()>> {
     Server.devices.remove(Seen.of(team.device(team.red))),
     Server.devices.remove(Seen.of(team.device(team.green))),
   ]
+}
+
+fn checking_on_red(team: Team, id: Str) -> ExportCall<Moment> {
+  Server.copies.mark_good(Seen.of(team.copy_on(id, team.red)))
 }
 
 test "a producer who has left can't use the ids that she knew, or repeat an old call"
@@ -108,7 +113,10 @@ test "a producer who has left can't use the ids that she knew, or repeat an old 
     history_before = team.ann.send(Server.history.page(none, ""))
     for call in reads { expect call.send().status() == 401 }
     expect repeating.post_call(noting).status() == 401
-    expect leaver.post_call(Server.copies.record(team.green, [id])).status() == 401
+    for call in [Server.copies.record(team.green, [id]), checking_on_red(team, id)] {
+      expect leaver.post_call(call).status() == 401
+    }
+
     others: List<ExportCall<()>> = [
       Server.copies.mark_faulty(id, team.red, ""),
       Server.devices.mark_lost(team.red),

@@ -69,6 +69,26 @@ test "on every screen, the latest check is the one that's named and taken back" 
   })
 }
 
+test "on a phone, the message covers neither the links nor the last row's buttons" {
+  set_time_limit(2m)
+  play(() => {
+    team = Team()
+    for number in 1..=9 {
+      _ = team.note_with("Passenger {number}", unheard: [team.blue])
+    }
+
+    tab = team.producer.open_tab("/listening")
+    tab.resize(390, 800)
+    tab.click("Sounds good: Passenger 1 on Blue")
+    tab.scroll_by(css("h1"), 0.0, 5000.0)
+    wait(1s)
+    message = tab.bounding_box(css(".toast"))
+    for target in [css("nav"), "Sounds good: Passenger 9 on Blue"] {
+      expect not message.overlaps(tab.bounding_box(target))
+    }
+  })
+}
+
 table Since     | is_still_mine: Bool {
   drive_moved   | true
   drive_renamed | true

@@ -38,14 +38,14 @@ export mutation record(
 
 // If the copy was made again or found faulty since the listener saw it, they have to look again.
 // `seen` is only what their screen shows now, so `known_at` says when the copy that they knew of
-// before was made.
+// before was made. It returns the time that the check bears.
 export mutation mark_good(
   user: User,
   edit db: State,
   edit tx: Tx,
   seen: Seen<ShownCopy>,
   known_at: Moment? = none,
-) {
+) -> Moment {
   claim if succeeds and known_at is not none {
     db.copies.row((seen.value.interview_id, seen.value.drive.id))?.made.at == known_at
   }
@@ -67,6 +67,7 @@ export mutation mark_good(
     drive_id,
   ])
   db.end_write_offs_of_found(edit tx)
+  tx.now
 }
 
 // For a check that was recorded by mistake.

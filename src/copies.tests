@@ -14,7 +14,7 @@ test "a copy begins unheard, and shows who made it and who listened" {
     id = team.note("Ferryman")
     team.copy_to(id, team.red)
     expect team.copy_on(id, team.red).sound is :unheard
-    team.producer.send(Server.copies.mark_good(Seen.of(team.copy_on(id, team.red))))
+    _ = team.producer.send(Server.copies.mark_good(Seen.of(team.copy_on(id, team.red))))
     checked = team.copy_on(id, team.red)
     expect checked.sound is :good
       and checked.made.name == "Ann"

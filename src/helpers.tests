@@ -88,7 +88,7 @@ pub fn Team.copy_on(self, id: Str, drive_id: Str) -> ShownCopy {
 }
 
 pub fn Team.listen(self, id: Str, drive_id: Str) {
-  @ann.send(Server.copies.mark_good(Seen.of(@copy_on(id, drive_id))))
+  _ = @ann.send(Server.copies.mark_good(Seen.of(@copy_on(id, drive_id))))
 }
 
 pub fn Team.copy_and_check(self, id: Str, drive_id: Str) {

@@ -133,7 +133,7 @@ test "an assistant's new title is judged when she saves it" with test_tabs {
     tab.click("More for Bakers")
     tab.click("Edit")
     tab.type("Who was interviewed", "The bakers")
-    team.producer.send(Server.copies.mark_good(Seen.of(team.copy_on(id, team.red))))
+    _ = team.producer.send(Server.copies.mark_good(Seen.of(team.copy_on(id, team.red))))
     wait(each(0s, 5s))
     tab.click("Save")
     expect tab.has_text(css("dialog"), ask_the_producer)

@@ -183,7 +183,7 @@ fn Register.apply(edit self, edit tx: saved_state.Tx, step: Step) {
     }
     :hear(guest, drive, :faulty) =>
       copies.mark_faulty(user, edit @db, edit tx, @id(guest.name), @id(drive.name), "")
-    :hear(guest, drive, :good) => copies.mark_good(user, edit @db, edit tx, @seen(guest, drive))
+    :hear(guest, drive, :good) => _ = copies.mark_good(user, edit @db, edit tx, @seen(guest, drive))
     :hear(guest, drive, :unheard) =>
       copies.mark_unheard(user, edit @db, edit tx, @seen(guest, drive))
     :erase(guest, drive) => copies.remove(user, edit @db, edit tx, @seen(guest, drive))

@@ -297,7 +297,7 @@ fn Register.note(edit self, noted: Take) {
 fn Register.hear(edit self, id: Str, drive_id: Str) {
   held = shown.copy_of(@db, maren(), id, drive_id)
   expect held.sound is :unheard
-  copies.mark_good(maren(), edit @db, edit @tx, Seen.of(held))
+  _ = copies.mark_good(maren(), edit @db, edit @tx, Seen.of(held))
 }
 
 fn Register.advised_listens(self, title: Str) -> List<Text> {

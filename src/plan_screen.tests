@@ -94,7 +94,7 @@ test "only a copy that's recorded has listening buttons" {
     team.move(team.green, team.home)
     expect becomes_true(2s, () => tab.is_visible("Sounds faulty: Pilot on Green"))
     tab.click("Sounds good: Pilot on Green")
-    expect team.interview(pilot).risk is :safe and not tab.screen().contains("Pilot")
+    expect team.interview(pilot).risk is :safe and not tab.has_text(css("main"), "Pilot")
   })
 }
 

@@ -6,6 +6,7 @@ import widgets/menus
 import ../../src/copies
 import ../../src/drives { ListedCopy }
 import ../../src/shown { ShownCopy, Sound }
+import ./check_message { announce_check }
 import ./fault_dialog { report_fault }
 import ./known_copies { RememberCopy, mark_good }
 import ./parts { RiskBadge, signed }
@@ -52,6 +53,11 @@ view CopyButtons(held: ShownCopy, title: Str, name: Str) {
   live decision = calls.deciding_on(held)
   live can_be_played = held.drive.place is not none
 
+  fn sounds_good() {
+    heard_at = await mark_good(@decision.seen, title)
+    announce_check(held, title, heard_at)
+  }
+
   fn remove() {
     detail = "Do this if it has been deleted from the drive, or was never there."
     if await dialog.confirm(
@@ -67,11 +73,7 @@ view CopyButtons(held: ShownCopy, title: Str, name: Str) {
   // These stay side by side when a phone's row wraps.
   <div class="row buttons">
     if @can_be_played and held.sound is :unheard {
-      <button
-        class="small"
-        aria-label="Sounds good: {name}"
-        on.click={await mark_good(@decision.seen, title)}
-      >
+      <button class="small" aria-label="Sounds good: {name}" on.click={await sounds_good()}>
         <Icon name={icons.headphones}/>
         "Sounds good"
       </button>
@@ -82,7 +84,7 @@ view CopyButtons(held: ShownCopy, title: Str, name: Str) {
     <menus.Menu class="ghost icon small" aria-label="More for {name}">
       view label() { <Icon name={icons.ellipsis}/> }
       if @can_be_played and held.sound != :unheard {
-        <menus.MenuItem on.click={await mark_good(@decision.seen, title)}>
+        <menus.MenuItem on.click={_ = await mark_good(@decision.seen, title)}>
           "I listened again, and it's good"
         </menus.MenuItem>
         <menus.MenuItem on.click={report_fault(held, name)}>"Report a fault"</menus.MenuItem>

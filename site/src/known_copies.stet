@@ -23,8 +23,9 @@ pub fn record_copies(drive_id: Text, interview_ids: List<Text>, shown_copies: Li
   for id in interview_ids { @known[(id, drive_id)] = made_at }
 }
 
-// If this isn't the copy that the window knows of, it's refused once.
-pub fn mark_good(seen: Seen<ShownCopy>, title: Text) {
+// If this isn't the copy that the window knows of, it's refused once. Returns the time of the
+// check.
+pub fn mark_good(seen: Seen<ShownCopy>, title: Text) -> Moment {
   (id, drive_id) = (seen.value.interview_id, seen.value.drive.id)
   known_at = @known.get((id, drive_id)) else seen.value.made.at
   await Server.copies.mark_good(seen, known_at) catch refusal {
@@ -40,7 +41,7 @@ pub fn mark_good(seen: Seen<ShownCopy>, title: Text) {
   }
 }
 
-fn latest_copy(id: Text, drive_id: Text) -> ShownCopy? {
+pub fn latest_copy(id: Text, drive_id: Text) -> ShownCopy? {
   interview = await Server.interviews.one(id)
   interview.copies.first_where(it => it.drive.id == drive_id)
 }

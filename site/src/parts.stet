@@ -53,7 +53,9 @@ pub view Needs(interview: ShownInterview) {
       <span>{step.text}</span>
     </p>
     if step.need is :listen(unheard) {
-      for held in interview.copies.filter(it => it.drive.id == unheard.drive_id) key held.drive.id { <RememberCopy held={held}/> }
+      for held in interview.copies.filter(it => it.drive.id == unheard.drive_id) key held.drive.id {
+        <RememberCopy held={held}/>
+      }
     }
   }
   if not interview.needs.is_empty() { <CarryHint interview_id={interview.id}/> }
