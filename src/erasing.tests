@@ -2,7 +2,7 @@
 // question has been open for a long time.
 import calls { Seen }
 import test_server
-import test_tabs { css }
+import test_tabs { BrowserTab, css }
 import server/scenarios { becomes_true, wait }
 import ./helpers { Team, add_device, details_of }
 import ./interviews
@@ -152,5 +152,64 @@ test "if the last check gets no answer, she isn't told to erase it until one doe
     tab.set_network(:ok)
     tab.click("Test and mark wiped")
     expect tab.is_visible(go_ahead)
+  })
+}
+
+// ## While she's being told to erase it
+
+fn wipe_on_screen(team: Team) -> BrowserTab {
+  tab = team.producer.open_tab("/")
+  tab.click("Mark SD 1 wiped")
+  tab.click("Test and mark wiped")
+  expect tab.is_visible(go_ahead)
+  tab
+}
+
+fn messages(tab: BrowserTab) -> Text { tab.texts(css(".toast")).join(" ") }
+
+test "case 5: a warning takes the place of the go-ahead, and stays until she dismisses it"
+    with test_tabs {
+  set_time_limit(5m)
+  meanwhile =
+    each(Meanwhile.drive_lost, Meanwhile.drive_moved, Meanwhile.fault_found, Meanwhile.card_used)
+  play(() => {
+    team = Team()
+    id = team.note_safely("Pilot")
+    tab = wipe_on_screen(team)
+    wait(1s)
+    meanwhile.happen(team, id)
+    wait(3s)
+    warning = if meanwhile is :card_used {
+      "Don't erase SD 1. “Baker” has been noted on it since it was marked wiped."
+    } else {
+      "Don't erase SD 1. There aren't checked copies in two places of “Pilot”."
+    }
+
+    expect not tab.is_visible(go_ahead) and tab.is_visible(warning)
+    tab.click(css("nav a[href='/plan']"))
+    wait(1m)
+    expect tab.is_visible(warning) and team.interview(id).wiped is not none
+    tab.click("Dismiss")
+    wait(1m)
+    expect messages(tab) == ""
+  })
+}
+
+test "case 5: a harmless loss leaves the go-ahead for its usual time" with test_tabs {
+  play(() => {
+    team = Team()
+    _ = team.note_safely("Pilot")
+    tab = wipe_on_screen(team)
+    wait(1s)
+    team.lose(team.green)
+    wait(13s)
+    expect tab.is_visible(go_ahead)
+    wait(2s)
+    expect messages(tab) == ""
+
+    // Later news is left to the card's own warning.
+    team.lose(team.blue)
+    wait(1m)
+    expect messages(tab) == ""
   })
 }
