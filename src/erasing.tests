@@ -91,6 +91,9 @@ table Meanwhile  | may_erase: Bool {
   drive_lost     | false
   drive_moved    | false
   fault_found    | false
+  check_undone   | false
+  copy_removed   | false
+  card_moved     | true
 }
 
 fn Meanwhile.happen(self, team: Team, id: Str) {
@@ -107,6 +110,9 @@ fn Meanwhile.happen(self, team: Team, id: Str) {
     :drive_lost => team.lose(team.blue)
     :drive_moved => team.move(team.blue, team.studio)
     :fault_found => team.ann.send(Server.copies.mark_faulty(id, team.red, ""))
+    :check_undone => team.ann.send(Server.copies.mark_unheard(Seen.of(team.copy_on(id, team.red))))
+    :copy_removed => team.ann.send(Server.copies.remove(Seen.of(team.copy_on(id, team.red))))
+    :card_moved => team.move(team.card, team.home)
   }
 }
 
@@ -211,5 +217,58 @@ test "case 5: a harmless loss leaves the go-ahead for its usual time" with test_
     team.lose(team.blue)
     wait(1m)
     expect messages(tab) == ""
+  })
+}
+
+// How she spends the time before the change.
+type Waiting = on_another_screen | pointing_at_it | tab_hidden | offline
+
+test "whatever happens, and however she waits, she's told to erase just what's safe"
+    with test_tabs {
+  set_time_limit(5m)
+  (meanwhile, waiting) =
+    (Meanwhile.all[each(0..Meanwhile.all.size)], Waiting.all[each(0..Waiting.all.size)])
+  play(() => {
+    team = Team()
+    id = team.note_safely("Pilot")
+    tab = wipe_on_screen(team)
+    match waiting {
+      :on_another_screen => tab.click(css("nav a[href='/drives']"))
+      :pointing_at_it => {
+        tab.hover(css(".toast"))
+        wait(20s)
+      }
+      :tab_hidden => tab.hide()
+      :offline => tab.set_network(:offline)
+    }
+
+    meanwhile.happen(team, id)
+    if waiting is :tab_hidden | :offline { wait(20s) }
+    if waiting is :tab_hidden { tab.show() }
+    if waiting is :offline { tab.set_network(:ok) }
+    wait(3s)
+    expect messages(tab).contains("Don't erase SD 1.") == not meanwhile.may_erase
+    expect meanwhile.may_erase or not tab.is_visible(go_ahead)
+  })
+}
+
+test "each of two cards has its own go-ahead, and a warning outlasts the danger" with test_tabs {
+  play(() => {
+    team = Team()
+    _ = team.note_safely("Pilot")
+    second = add_device(team.ann, :card, "SD 2", team.studio)
+    _ = team.note_with("Baker", card_id: second, checked: [team.green, team.blue])
+    tab = wipe_on_screen(team)
+    wait(1s)
+    tab.click("Mark SD 2 wiped")
+    tab.click("Test and mark wiped")
+    team.lose(team.red)
+    wait(2s)
+    expect not tab.is_visible(go_ahead) and not messages(tab).contains("Don't erase SD 2")
+    expect tab.is_visible("SD 2 passed the test. You can erase it now.")
+
+    team.move(team.red, team.studio)
+    wait(1m)
+    expect tab.texts(css(".toast")).size == 1 and messages(tab).contains("Don't erase SD 1.")
   })
 }
