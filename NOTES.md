@@ -36,10 +36,12 @@
 23. Only a producer writes an interview off, and only when it has no copy left at that moment. A write-off removes no record, and changes no other interview's status.
 24. An interview is only written off while it has no copy left. A change that gives it a card or a usable copy ends the write-off, and otherwise only a producer can.
 25. A window that showed a copy never checks someone else's replacement of it without first saying so.
+26. No open screen goes on telling the producer to erase a card once it learns that this isn't safe.
 
 ## Other rules
 - A card with no interviews noted on it is shown as empty.
 - The app doesn't ask whether a wiped card has been erased. An empty card's warning, on the first screen and on its own, links to each interview of its latest wipe that's at risk, and says not to erase it or record on it if it hasn't been erased yet. Such cards come first among the empty ones. The wipe stands.
+- "You can erase it now" shows for 15 seconds. If the card fails the same test meanwhile, "Don't erase" and the reason take its place. That's when an interview of that wipe is at risk or removed, another is noted on the card, or the card is relabeled. The warning stays on any screen until it's dismissed or the window is reloaded, even if the danger passes. A window that was hidden or offline is warned as soon as it can ask. The wipe stands.
 - An interview is at risk until it passes the same test as a wipe, even while its card still holds it. The card never counts as a copy. Those whose card is wiped or lost are shown as more urgent.
 - An interview that's noted after its card's last wipe is shown as still on the card, even if it's dated before that wipe.
 - An interview whose card is wiped or lost is shown as "No copy left" if every copy is faulty or on a lost drive. An unheard copy is enough to prevent that.

@@ -87,12 +87,7 @@ export mutation wipe(user: User, edit db: State, edit tx: Tx, seen: Seen<Content
 // A wipe that's sent again is given its first answer, which may be hours old. So the page asks this
 // too, before it tells her to erase the card.
 export query check_erasable(user: User, db: State, wiped: Contents) {
-  claim succeeds
-    == (db.devices.row(wiped.card_id) is some(card)
-      and card.details.label == wiped.label
-      and (every id: Text { not db.is_on_card(id, wiped.card_id) })
-      and wiped.recordings.map(it => it.id) == db.interviews_last_wiped(user, wiped.card_id)
-      and every it in wiped.recordings { db.is_safely_copied(it.id) })
+  claim succeeds == wiped.may_be_erased(db, user)
 
   // Nothing that the real card may still hold is at risk.
   claim if succeeds {
@@ -103,9 +98,14 @@ export query check_erasable(user: User, db: State, wiped: Contents) {
     }
   }
 
+  if db.interviews_on_card(user, wiped.card_id).first() is some(id) {
+    fail calls.invalid(
+      "Don't erase {wiped.label}. “{db.title_of(user, id)}” has been noted on it since it was marked wiped."
+    )
+  }
+
   ids = db.interviews_last_wiped(user, wiped.card_id)
-  if db.label_of(user, wiped.card_id) != wiped.label
-      or not db.interviews_on_card(user, wiped.card_id).is_empty()
+  if db.devices.get(wiped.card_id)?.details.label != wiped.label
       or wiped.recordings.map(it => it.id) != ids {
     fail calls.invalid(
       "Don't erase {wiped.label}. It was marked wiped, but has been used or changed since."
@@ -115,6 +115,15 @@ export query check_erasable(user: User, db: State, wiped: Contents) {
   if not ids.all(id => db.is_safe(id)) {
     fail calls.invalid(why_not_safe(db, user, wiped.card_id, ids))
   }
+}
+
+// The page follows this for as long as it's telling her to erase the card. It's only sent a query's
+// new results, and not its refusals.
+export query warning_against_erasing(user: User, db: State, wiped: Contents) -> Text? {
+  claim succeeds and (result is none) == wiped.may_be_erased(db, user)
+
+  check_erasable(user, db, wiped) catch calls.CallError(refusal) { return refusal.message }
+  none
 }
 
 fn describe(db: State, user: User, id: Text) -> Card {
@@ -201,6 +210,14 @@ spec fn Contents.is_true_to(self, db: State, user: User) -> Bool {
     and card.details.label == @label
     and @recordings.map(it => it.id) == db.interviews_on_card(user, @card_id)
     and every it in @recordings { db.has_title(it.id, it.title) }
+}
+
+spec fn Contents.may_be_erased(self, db: State, user: User) -> Bool {
+  db.devices.row(@card_id) is some(card)
+    and card.details.label == @label
+    and (every id: Text { not db.is_on_card(id, @card_id) })
+    and @recordings.map(it => it.id) == db.interviews_last_wiped(user, @card_id)
+    and every it in @recordings { db.is_safely_copied(it.id) }
 }
 
 spec fn Card.is_true_to(self, db: State, user: User) -> Bool {

@@ -9,6 +9,7 @@ import widgets/tooltips
 import ../../src/account
 import ../../src/risks
 import ./fault_dialog { FaultReport }
+import ./go_ahead { GoAheads }
 import ./sign_in { SignInAgain }
 import ./wipe_button { WipeQuestion }
 
@@ -61,6 +62,7 @@ pub view Shell(children: view()) in Layout {
     </header>
     <main class="flow">children()</main>
     <WipeQuestion/>
+    <GoAheads/>
     <FaultReport/>
   </div>
 }

@@ -1,9 +1,9 @@
 // The producer's button. Nobody else is shown it, and the server would refuse them.
 import calls { Seen }
 import icons { Icon }
-import widgets/toasts
 import ../../src/cards { Card, Contents }
 import ./forms { FormButtons, FormDialog }
+import ./go_ahead { give_go_ahead }
 
 // The card that she's being asked about, as it was when she pressed its button. If it stops being
 // safe meanwhile, the question stays open, and the server's refusal tells her not to erase it.
@@ -40,11 +40,7 @@ view WipeDialog(contents: Contents, on.close) {
     }
 
     await Server.cards.check_erasable(contents)
-    toasts.show(
-      "{contents.label} passed the test. You can erase it now.",
-      kind: :success,
-      duration: 15s,
-    )
+    give_go_ahead(contents)
     on.close()
   }
 
