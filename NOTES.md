@@ -53,7 +53,7 @@
 - An unheard copy offers two buttons, "Sounds good" and "Sounds faulty". Its "…" menu stays beside them on a phone. The bare word "Faulty" is only ever a status.
 - Once a window has shown a copy, its first good check of a replacement is refused, on any screen, with who made it again. The next press is accepted. Advice to listen to a copy counts as showing it. Only a replacement that was recorded in that same window is checked at once, so one's own from another window is refused once too.
 - After "Sounds good", a message names the interview and the drive, and stays on any screen until it's dismissed or there's another. Its "Take it back" undoes that check, even if the drive has moved since. If the copy has been heard again, replaced or removed, it says so and changes nothing. "I listened again, and it's good" has no such message, since the verdict before it can't be put back.
-- Several interviews can be recorded as copied at once, but each copy is checked by itself. Anyone can take a check back, or remove a copy.
+- Several interviews can be recorded as copied at once. Among several, those that are "No copy left" or "Written off" when the dialog opens start unticked, with that status beside them, and can still be ticked. Each copy is checked by itself. Anyone can take a check back, or remove a copy.
 - A drive that's broken, stolen or retired is marked lost too. When a lost drive is found, its copies count again at once, with the checks that they had.
 - A card's or drive's heading says "placed by" of whoever last listed, moved or found it, or "marked by" of whoever marked it lost.
 - The person who made a copy may be the one who listens to it. Both names are shown.

@@ -3,15 +3,21 @@ import ../../src/devices
 import ../../src/shown { ShownCopy, ShownInterview }
 import ./forms { FormButtons, FormDialog }
 import ./known_copies { record_copies }
+import ./parts { RiskBadge }
 
-data Offer { interview: ShownInterview, is_ticked: Bool = true }
+data Offer { interview: ShownInterview, is_ticked: Bool }
+
+// The register knows of nothing to copy it from, and it wasn't picked by itself.
+fn is_doubtful(interview: ShownInterview, offered: Int) -> Bool {
+  offered > 1 and interview.risk is :no_copy_left | :written_off
+}
 
 pub view RecordCopiesDialog(interviews: [ShownInterview], suggested_id: Text = "", on.close) {
   live drives = Server.devices.list(:drive)
   var drive_id = suggested_id
 
   // These are as they were when this opened, so that nobody else's change can tick a box.
-  var offers = interviews.map(interview => Offer { interview })
+  var offers = interviews.map(interview => Offer { interview, is_ticked: not is_doubtful(interview, interviews.size) })
   live copied = @offers
     .filter(it => it.is_ticked and not is_on(it.interview, @drive_id))
     .map(it => it.interview)
@@ -49,7 +55,10 @@ pub view RecordCopiesDialog(interviews: [ShownInterview], suggested_id: Text = "
         } else {
           <label>
             <input type="checkbox" checked={edit @offers[i].is_ticked}/>
-            {interview.details.title}
+            <span>
+              {interview.details.title}
+              if is_doubtful(interview, @offers.size) { " " <RiskBadge risk={interview.risk}/> }
+            </span>
           </label>
           if faulty_copy(interview, @drive_id) is not none {
             <p class="muted">
