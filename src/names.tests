@@ -3,6 +3,7 @@ import calls { Edit }
 import server/scenarios { start }
 import ./account { signed_in }
 import ./helpers { Team, add_device }
+import ./history
 import ./main { play }
 import ./people
 import ./places
@@ -69,6 +70,29 @@ test "a new name has to differ from the others, and from none at all, by somethi
     }
 
     naming.give(team, "{naming.taken}é")
+  })
+}
+
+test "case 7: a braille blank, a line break or writing backward doesn't make a new name" {
+  play(() => {
+    (team, cy) = (Team(), people.assistant("Cy"))
+    history_before = cy.send(Server.history.page(none, ""))
+    for name in ["Studio\u{2800}", "\u{2800}", "\u{202e}oidutS\u{202c}", "Edit\nsuite"] {
+      expect cy.send(Server.places.add(name)) fails e and e.kind is :invalid
+    }
+
+    expect add_device(cy, :drive, "Red\u{2800}", team.home) fails e and e.kind is :invalid
+    for name in ["Ann\u{2800}", "\u{202e}nnA\u{202c}"] {
+      expect cy.send(Server.account.rename(Edit.of("Cy", user_name(name)))) fails e
+        and e.kind is :invalid
+      expect team.producer.send(
+        Server.people.invite(user_name(name), "di@example.com", :assistant)
+      ) fails e and e.kind is :invalid
+    }
+
+    expect cy.send(Server.history.page(none, "")) == history_before
+    expect team.producer.send(Server.people.list()).map(it => it.name) == ["Producer", "Ann", "Cy"]
+    for name in ["אולפן", "Café"] { _ = cy.send(Server.places.add(name)) }
   })
 }
 
