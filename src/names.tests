@@ -53,9 +53,9 @@ fn Naming.give(self, team: Team, name: Text) {
 // The server refuses one that doesn't fit the type as it reads the request.
 fn user_name(name: Text) -> UserName { UserName.of(name) else fail calls.invalid("Enter a name.") }
 
-// A control, a soft hyphen, joiners, a direction mark, a Hangul filler, a variation selector and a
-// tag.
-const unseen = "\u{1}\u{ad}\u{34f}\u{200d}\u{2060}\u{200e}\u{3164}\u{fe0f}\u{e0041}"
+// A control, a soft hyphen, joiners, a direction mark, a Hangul filler, a variation selector a tag,
+// and the braille blank.
+const unseen = "\u{1}\u{ad}\u{34f}\u{200d}\u{2060}\u{200e}\u{3164}\u{fe0f}\u{e0041}\u{2800}"
 
 test "a new name has to differ from the others, and from none at all, by something visible" {
   naming = Naming.all[each(0..Naming.all.size)]
@@ -93,6 +93,32 @@ test "case 7: a braille blank, a line break or writing backward doesn't make a n
     expect cy.send(Server.history.page(none, "")) == history_before
     expect team.producer.send(Server.people.list()).map(it => it.name) == ["Producer", "Ann", "Cy"]
     for name in ["אולפן", "Café"] { _ = cy.send(Server.places.add(name)) }
+  })
+}
+
+// Unicode's controls, its two other line breaks, and what sets the direction of a run of text.
+fn steering_characters() -> List<Char> {
+  var found = List<Char>()
+  for (first, last) in [(0, 0x1f), (0x7f, 0x9f), (0x2028, 0x202e), (0x2066, 0x2069)] {
+    for code in first..=last { found.push(Char.of(code) else panic("not a character")) }
+  }
+
+  found
+}
+
+test "no new name has a character that breaks its line or steers it, even one that's free" {
+  set_time_limit(2m)
+  naming = Naming.all[each(0..Naming.all.size)]
+  play(() => {
+    team = Team()
+    for character in steering_characters() {
+      for name in ["{character}Loft", "Lo{character}ft", "Loft{character}"] {
+        expect naming.give(team, name) fails e and e.kind is :invalid
+      }
+    }
+
+    // Persian needs the non-joiner, and Hebrew the mark.
+    naming.give(team, "אולפן\u{200f} می\u{200c}شود\u{2800}\u{2801}\u{202f}2")
   })
 }
 

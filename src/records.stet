@@ -31,6 +31,16 @@ fn is_visible(character: Char) -> Bool {
     and unicode.category(character) != :control
 }
 
+// It's drawn on one line, and in the order that it's spelled. Only new names have to be.
+pub fn is_plain(name: Str) -> Bool {
+  for character in name.chars {
+    if unicode.category(character) is :control | :line_separator | :paragraph_separator { return false }
+    if character is '\u{202a}'..='\u{202e}' | '\u{2066}'..='\u{2069}' { return false }
+  }
+
+  true
+}
+
 pub fn check_is_readable(name: Str) {
   if label_key(name).is_empty() { fail calls.invalid("Enter a name that can be seen.") }
 }

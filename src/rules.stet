@@ -121,6 +121,10 @@ pub State is saved_state.Stored {
     )
 
     tx.guard_rule("nothing is given a name that's in use", new_names_are_free(before, after))
+    tx.guard_rule(
+      "no new name has a control character, or one that sets its direction",
+      new_names_are_plain(before, after),
+    )
 
     if not tx.skips_proof {
       proved require wiping_loses_nothing(before, after)
@@ -271,6 +275,20 @@ fn new_names_are_free(before: State, after: State) -> Bool {
   )
 
   people_differ and places_differ and devices_differ
+}
+
+fn new_names_are_plain(before: State, after: State) -> Bool {
+  after.names.all_new_values(before.names, name => Text(name), name => records.is_plain(name))
+    and after.places.all_new_values(
+      before.places,
+      place => Text(place.name),
+      name => records.is_plain(name),
+    )
+    and after.devices.all_new_values(
+      before.devices,
+      device => Text(device.details.label),
+      label => records.is_plain(label),
+    )
 }
 
 fn copies_are_own_work(before: State, after: State, tx: saved_state.Tx) -> Bool {

@@ -93,6 +93,18 @@ test "nothing is given a name that's in use, though twins that are saved can sti
   expect broken_by("ann", db => put_device(edit db, "RED", :drive, :lost), before: twins) is none
 }
 
+test "no new name has a control character, though one that's saved can stay" {
+  rule = "no new name has a control character, or one that sets its direction"
+  name = each("Edit\nsuite", "\u{202e}nnA")
+  expect broken_by("ann", db => db.names.put("ann", name)) == rule
+  expect broken_by("ann", db => db.places.put(each("van", "new"), Place { name })) == rule
+  expect broken_by("ann", db => put_device(edit db, name, :drive, :lost)) == rule
+
+  var older = sample_state()
+  put_device(edit older, name, :drive, :kept("van"))
+  expect broken_by("ann", db => put_device(edit db, name, :drive, :lost), before: older) is none
+}
+
 test "a card never becomes a drive" {
   rule = "a card stays a card, and a drive a drive"
   expect broken_by("ann", db => put_device(edit db, "card", :card, :lost)) is none
