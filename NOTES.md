@@ -37,6 +37,7 @@
 24. An interview is only written off while it has no copy left. A change that gives it a card or a usable copy ends the write-off, and otherwise only a producer can.
 25. A window that showed a copy never checks someone else's replacement of it without first saying so.
 26. No open screen goes on telling the producer to erase a card once it learns that this isn't safe.
+27. A register that an earlier release saved still opens, with nothing changed.
 
 ## Other rules
 - A card with no interviews noted on it is shown as empty.
@@ -57,9 +58,9 @@
 - A drive that's broken, stolen or retired is marked lost too. When a lost drive is found, its copies count again at once, with the checks that they had.
 - A card's or drive's heading says "placed by" of whoever last listed, moved or found it, or "marked by" of whoever marked it lost.
 - The person who made a copy may be the one who listens to it. Both names are shown.
-- Two places are different when they're two entries in the list of places, so the app asks for one place for each building. It doesn't notice a letter from another alphabet that looks the same, or merge two places that are already listed.
+- Two places are different when they're two entries in the list of places, so the app asks for one place for each building. It doesn't merge two places that are already listed.
 - A loss or a fault is always accepted. A move, a good check or a removal is refused if someone else has changed the thing meanwhile.
-- A place, card or drive can't be given the name of another of its kind, whatever the capitals, spaces and invisible characters. A name has to have something visible in it. Nobody can be invited under a colleague's name, or rename themselves to it, even if that colleague has been disabled. If "Producer" is taken, a new ADMIN_EMAIL adds "Producer 2".
+- A place, card or drive can't be given the name of another of its kind, whatever the capitals, spaces and invisible characters. The braille blank, U+2800, counts as a space. A new name, a person's too, has to have something visible in it, and no control character, line break (U+2028 and U+2029 included), or any of U+202A to U+202E and U+2066 to U+2069. A saved name that would now be refused stays usable, and is only judged if it's changed. Nobody can be invited under a colleague's name, or rename themselves to it, even if that colleague has been disabled. If "Producer" is taken, a new ADMIN_EMAIL adds "Producer 2".
 - A producer can give someone else that role. Producers can demote or disable each other.
 - When a producer is disabled or made an assistant, every unaccepted invitation that she sent, or sent again, is deleted, whatever its role. Restoring her doesn't revive it. Someone who has only been invited as a producer doesn't count as one for this, since she can't have sent any.
 - An invitation that one producer sent and another sent again ends if either is disabled or demoted. An older one whose sender isn't known stays so when it's sent again.

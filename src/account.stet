@@ -28,6 +28,8 @@ export mutation rename(
 
 // Taking a colleague's name would put it on one's own copies and checks.
 pub fn set_name(edit db: State, edit tx: Tx, user_id: Str, name: UserName) {
+  if db.names.get(user_id) == name { return }
+
   records.check_is_readable(name)
   if is_name_taken(db, user_id, name) {
     fail calls.invalid("Someone else on the team goes by that name.")

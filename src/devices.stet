@@ -34,7 +34,7 @@ export mutation update(
 ) -> DeviceDetails {
   saved = db.device(user, id)
   details = change.over(saved.details)
-  check_label_is_free(db, id, saved.kind, details.label)
+  if details.label != saved.details.label { check_label_is_free(db, id, saved.kind, details.label) }
   db.devices.put(id, Device { ..saved, details })
   if details.label != saved.details.label {
     db.log(edit tx, "relabeled {saved.details.label} as {details.label}", [id])

@@ -28,7 +28,7 @@ export mutation rename(
 ) -> Label {
   saved = db.place(user, id)
   name = change.over(saved.name)
-  check_name_is_free(db, id, name)
+  if name != saved.name { check_name_is_free(db, id, name) }
   db.places.put(id, Place { ..saved, name })
   if name != saved.name { db.log(edit tx, "renamed the place {saved.name} to {name}") }
   name

@@ -25,8 +25,12 @@ pub fn label_key(label: Str) -> Text {
   unicode.name_key(key)
 }
 
+// Unicode doesn't count this as a space, but it's drawn as one.
+const braille_blank = '\u{2800}'
+
 fn is_visible(character: Char) -> Bool {
   not character.is_space()
+    and character != braille_blank
     and not unicode.is_default_ignorable(character)
     and unicode.category(character) != :control
 }
@@ -34,7 +38,10 @@ fn is_visible(character: Char) -> Bool {
 // It's drawn on one line, and in the order that it's spelled. Only new names have to be.
 pub fn is_plain(name: Str) -> Bool {
   for character in name.chars {
-    if unicode.category(character) is :control | :line_separator | :paragraph_separator { return false }
+    if unicode.category(character) is :control | :line_separator | :paragraph_separator {
+      return false
+    }
+
     if character is '\u{202a}'..='\u{202e}' | '\u{2066}'..='\u{2069}' { return false }
   }
 
@@ -43,6 +50,9 @@ pub fn is_plain(name: Str) -> Bool {
 
 pub fn check_is_readable(name: Str) {
   if label_key(name).is_empty() { fail calls.invalid("Enter a name that can be seen.") }
+  if not is_plain(name) {
+    fail calls.invalid("That name has a line break or a hidden control character. Type it afresh.")
+  }
 }
 
 // Who did something, and when.

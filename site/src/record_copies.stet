@@ -17,7 +17,11 @@ pub view RecordCopiesDialog(interviews: [ShownInterview], suggested_id: Text = "
   var drive_id = suggested_id
 
   // These are as they were when this opened, so that nobody else's change can tick a box.
-  var offers = interviews.map(interview => Offer { interview, is_ticked: not is_doubtful(interview, interviews.size) })
+  var offers = interviews.map(interview => Offer {
+    interview,
+    is_ticked: not is_doubtful(interview, interviews.size),
+  })
+
   live copied = @offers
     .filter(it => it.is_ticked and not is_on(it.interview, @drive_id))
     .map(it => it.interview)
