@@ -33,6 +33,32 @@ test "an interview can't be dated on a day that hasn't begun anywhere" {
   })
 }
 
+const check_the_year = "That's before 1900. Check the year."
+
+test "case 8: an interview can't be dated before 1900" with test_tabs {
+  play(() => {
+    team = Team()
+    id = team.note("Baker")
+    for day in ["0027-01-05", "1899-12-31"] {
+      expect team.ann.send(Server.interviews.add(team.card, details_of("Pilot", day: day))) fails e
+        and e.message == check_the_year
+      expect team.correct(team.ann, id, details_of("Baker", day: day)) fails e
+        and e.message == check_the_year
+    }
+
+    tab = team.ann.open_tab("/cards/{team.card}")
+    tab.click("Note an interview")
+    tab.type("Who was interviewed", "Pilot")
+    tab.type("Recorded on", "0027-01-05")
+    tab.click("Note it")
+    expect tab.has_text(css("dialog"), check_the_year)
+    tab.type("Recorded on", "1900-01-01")
+    tab.click("Note it")
+    expect tab.texts(css(".interview hgroup p"))
+      == ["Recorded Feb 26, 2027", "Recorded Jan 1, 1900"]
+  })
+}
+
 test "an interview that's dated before its card's last wipe is still on the card" {
   play(() => {
     team = Team()
