@@ -6,8 +6,10 @@ import server/backend
 import server/saved_state
 import ./account
 import ./devices
+import ./helpers { details_of }
+import ./interviews
 import ./places
-import ./records { Device, DeviceDetails, Place, Stamp }
+import ./records { Device, DeviceDetails, Interview, InterviewDetails, Place, Stamp }
 import ./roles { Role }
 import ./shown
 import ./state { State }
@@ -77,4 +79,54 @@ test "a saved name that would now be refused can be kept when its form is saved"
   })
 
   expect db.devices.get("ann")?.details == noted
+}
+
+// Its card and its interview have the id "old".
+fn with_interview(details: InterviewDetails) -> State {
+  var db = with_twins("Home")
+  stamp = Stamp { user_id: "ann", at: Moment.epoch() }
+  db.devices.put("old", Device {
+    kind: :card,
+    details: DeviceDetails { label: "SD 1" },
+    whereabouts: :lost,
+    placed: stamp,
+  })
+
+  db.add_interview("old", Interview { round: ("old", 0), details, noted: stamp })
+  db
+}
+
+fn correct(edit db: State, details: InterviewDetails) {
+  change = Edit.of(interviews.one(ann(), db, "old").details, details)
+  save(edit db, (rows, tx) => {
+    _ = interviews.update(ann(), edit rows, edit tx, "old", change)
+  })
+
+  expect interviews.one(ann(), db, "old").details == details
+}
+
+test "case 8: an interview from the year 0027 keeps its date until that's corrected" {
+  saved = details_of("Pilot", day: "0027-01-05")
+  var db = with_interview(saved)
+  expect interviews.one(ann(), db, "old").details == saved
+  correct(edit db, InterviewDetails { ..saved, note: "Windy" })
+  correct(edit db, details_of("Pilot", day: "2027-01-05"))
+}
+
+type Year = Int where 1 <= it <= 2026
+
+test "a date is accepted exactly when it's from 1900 on, or is left as it was" (
+  was: Year,
+  now: Year,
+) {
+  (saved, wanted) = (
+    details_of("Pilot", day: "{was.zero_pad(4)}-12-31"),
+    details_of("Pilots", day: "{now.zero_pad(4)}-12-31"),
+  )
+  var db = with_interview(saved)
+  if now >= 1900 or now == was {
+    correct(edit db, wanted)
+  } else {
+    expect correct(edit db, wanted) fails calls.CallError(e) and e.field == "recorded_on"
+  }
 }

@@ -126,6 +126,8 @@ pub State is saved_state.Stored {
       new_names_are_plain(before, after),
     )
 
+    tx.guard_rule("no interview is given a date before 1900", new_dates_are_likely(before, after))
+
     if not tx.skips_proof {
       proved require wiping_loses_nothing(before, after)
       proved require if before.is_consistent() { no_write_off_outlasts_a_find(before, after) }
@@ -244,6 +246,15 @@ fn checked_interviews_keep_identity(before: State, after: State, tx: saved_state
       or tx.role >= Role.producer.rank()
       or not before.has_copy_marked_good(id)
   })
+}
+
+// A `where` on the date would stop the server from starting on one that's already saved.
+fn new_dates_are_likely(before: State, after: State) -> Bool {
+  after.interviews.all_new_values(
+    before.interviews,
+    row => row.details.recorded_on,
+    day => day.year >= 1900,
+  )
 }
 
 fn kinds_stay(before: State, after: State) -> Bool {

@@ -105,6 +105,23 @@ test "no new name has a control character, though one that's saved can stay" {
   expect broken_by("ann", db => put_device(edit db, name, :drive, :lost), before: older) is none
 }
 
+fn redate(edit db: State, day: Str) {
+  _ = db.interviews.update("ferryman", row => { row.details = details_of("ferryman", day: day) })
+}
+
+test "no interview is given a date before 1900, though one that's saved can stay" {
+  rule = "no interview is given a date before 1900"
+  expect broken_by("maren", db => redate(edit db, "1900-01-01")) is none
+  expect broken_by("maren", db => redate(edit db, "1899-12-31")) == rule
+
+  var older = sample_state()
+  redate(edit older, "0027-01-05")
+  expect broken_by("maren", db => redate(edit db, "0027-01-06"), before: older) == rule
+  expect broken_by("ann", db => {
+    _ = db.interviews.update("ferryman", row => { row.details.note = "Windy" })
+  }, before: older) is none
+}
+
 test "a card never becomes a drive" {
   rule = "a card stays a card, and a drive a drive"
   expect broken_by("ann", db => put_device(edit db, "card", :card, :lost)) is none
