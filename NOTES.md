@@ -47,7 +47,7 @@
 - An interview that's noted after its card's last wipe is shown as still on the card, even if it's dated before that wipe.
 - An interview whose card is wiped or lost is shown as "No copy left" if every copy is faulty or on a lost drive. An unheard copy is enough to prevent that.
 - A wipe is refused if the card's label, its interviews or their titles aren't the ones that the producer was shown, even if they're all safe.
-- An interview can be noted on a lost card, to record what went missing. It can't be dated on a day that hasn't begun anywhere on Earth.
+- An interview can be noted on a lost card, to record what went missing. It can't be dated before 1900, or on a day that hasn't begun anywhere on Earth. A saved date is only judged if it's changed.
 - An interview that was noted on the wrong card is noted again on the right one, and the producer removes the first. Removing an interview removes the record of its copies.
 - Whether a title or a date may change is judged on saving. An assistant who is refused has nothing of that edit saved, and is told to note a new interview or to ask the producer. She may always change the program and the note. A correction keeps the checks. Once every check is taken back, an assistant may change the title and the date again.
 - A drive has at most one copy of an interview. A faulty one can be made again, from a screen that has shown it as faulty, and then has to be heard again. Record copying says which faulty copies it would replace.

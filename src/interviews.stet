@@ -26,7 +26,7 @@ export mutation add(
   details: InterviewDetails,
 ) -> Text {
   card = db.device_of_kind(user, card_id, :card)
-  check_day_has_come(details.recorded_on, tx.now)
+  check_new_date(details.recorded_on, tx.now)
   id = tx.new_id()
   db.add_interview(id, Interview { round: db.current_round(card_id), details, noted: Stamp(tx) })
   db.log(edit tx, "noted “{details.title}” on {card.details.label}", [id, card_id])
@@ -49,7 +49,10 @@ export mutation update(
     db.check_may_retitle_or_redate(tx, id)
   }
 
-  check_day_has_come(details.recorded_on, tx.now)
+  if details.recorded_on != saved.details.recorded_on {
+    check_new_date(details.recorded_on, tx.now)
+  }
+
   db.put_interview(id, Interview { ..saved, details })
   if details.title != saved.details.title {
     db.log(edit tx, "renamed “{saved.details.title}” to “{details.title}”", [id])
@@ -69,8 +72,12 @@ export mutation remove(user: User, edit db: State, edit tx: Tx, seen: Seen<Shown
   db.log(edit tx, "removed “{saved.details.title}” from the register", [saved.card_id()])
 }
 
-// The team may be recording anywhere, and no clock is more than 14 hours ahead of UTC.
-fn check_day_has_come(day: time.Date, now: Moment) {
+fn check_new_date(day: time.Date, now: Moment) {
+  if day.year < 1900 {
+    fail calls.invalid("That's before 1900. Check the year.", field: "recorded_on")
+  }
+
+  // The team may be recording anywhere, and no clock is more than 14 hours ahead of UTC.
   if day > time.date(now + 14h) {
     fail calls.invalid("That day hasn't come yet.", field: "recorded_on")
   }

@@ -127,6 +127,13 @@ test "a date is accepted exactly when it's from 1900 on, or is left as it was" (
   if now >= 1900 or now == was {
     correct(edit db, wanted)
   } else {
-    expect correct(edit db, wanted) fails calls.CallError(e) and e.field == "recorded_on"
+    var tx = saved_state.fake_tx("ann", Clock.now(), Role.assistant.rank())
+    expect interviews.update(
+      ann(),
+      edit db,
+      edit tx,
+      "old",
+      Edit.of(saved, wanted),
+    ) fails calls.CallError(e) and e.field == "recorded_on"
   }
 }

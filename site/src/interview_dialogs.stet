@@ -86,7 +86,15 @@ view InterviewFields(edit details: Draft<InterviewDetails>) {
     autofocus
     autocomplete="off"
   />
-  <Field label="Recorded on" type="date" value={edit @details.recorded_on} required/>
+
+  // Without `min`, the field would refuse a short year itself, in other words than the server's.
+  <Field
+    label="Recorded on"
+    type="date"
+    min="0001-01-01"
+    value={edit @details.recorded_on}
+    required
+  />
   <Field label="Program" value={edit @details.program} placeholder="Optional"/>
   <Field
     label="Note"
