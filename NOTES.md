@@ -1,7 +1,7 @@
 # Notes
 
 ## Open questions
-- **What if a written-off interview turns up?** The ticket doesn't say. Its card or a drive may be found, or a copy recorded, or a fault taken back. Leaving it written off would break rules 7 and 22, so that change ends the write-off, even if an assistant makes it (rule 24). If it's lost again, the banner counts it until a producer writes it off afresh. Should the old write-off come back by itself instead? That would save a step after a card is marked found by mistake, but could hide a real second loss.
+None.
 
 ## Who may see and do what
 | Who | May |
@@ -44,12 +44,12 @@
 - The app doesn't ask whether a wiped card has been erased. An empty card's warning, on the first screen and on its own, links to each interview of its latest wipe that's at risk, and says not to erase it or record on it if it hasn't been erased yet. Such cards come first among the empty ones. The wipe stands.
 - "You can erase it now" shows for 15 seconds. If the card fails the same test meanwhile, "Don't erase" and the reason take its place. That's when an interview of that wipe is at risk or removed, another is noted on the card, or the card is relabeled. The warning stays on any screen until it's dismissed or the window is reloaded, even if the danger passes. A window that was hidden or offline is warned as soon as it can ask. The wipe stands.
 - An interview is at risk until it passes the same test as a wipe, even while its card still holds it. The card never counts as a copy. Those whose card is wiped or lost are shown as more urgent.
-- An interview that's noted after its card's last wipe is shown as still on the card, even if it's dated before that wipe.
+- An interview that's noted after its card's last wipe is shown as still on the card, even if it's dated before that wipe. Whoever notes it isn't warned of the wipe.
 - An interview whose card is wiped or lost is shown as "No copy left" if every copy is faulty or on a lost drive. An unheard copy is enough to prevent that.
 - A wipe is refused if the card's label, its interviews or their titles aren't the ones that the producer was shown, even if they're all safe.
 - An interview can be noted on a lost card, to record what went missing. It can't be dated before 1900, or on a day that hasn't begun anywhere on Earth. A saved date is only judged if it's changed.
 - An interview that was noted on the wrong card is noted again on the right one, and the producer removes the first. Removing an interview removes the record of its copies.
-- Whether a title or a date may change is judged on saving. An assistant who is refused has nothing of that edit saved, and is told to note a new interview or to ask the producer. She may always change the program and the note. A correction keeps the checks. Once every check is taken back, an assistant may change the title and the date again.
+- Whether a title or a date may change is judged on saving. An assistant who is refused has nothing of that edit saved, and is told to note a new interview or to ask the producer. She may always change the program and the note. A correction keeps the checks, and a new title doesn't stop a check or a copy from being recorded. The history's entry for a new title doesn't mention a date that changed with it. Once every check is taken back, an assistant may change the title and the date again.
 - A drive has at most one copy of an interview. A faulty one can be made again, from a screen that has shown it as faulty, and then has to be heard again. Record copying says which faulty copies it would replace.
 - An unheard copy offers two buttons, "Sounds good" and "Sounds faulty". Its "…" menu stays beside them on a phone. The bare word "Faulty" is only ever a status.
 - Once a window has shown a copy, its first good check of a replacement is refused, on any screen, with who made it again. The next press is accepted. Advice to listen to a copy counts as showing it. Only a replacement that was recorded in that same window is checked at once, so one's own from another window is refused once too.
@@ -61,7 +61,7 @@
 - Two places are different when they're two entries in the list of places, so the app asks for one place for each building. It doesn't merge two places that are already listed.
 - A loss or a fault is always accepted. A move, a good check or a removal is refused if someone else has changed the thing meanwhile.
 - A place, card or drive can't be given the name of another of its kind, whatever the capitals, spaces and invisible characters. The braille blank, U+2800, counts as a space. A new name, a person's too, has to have something visible in it, and no control character, line break (U+2028 and U+2029 included), or any of U+202A to U+202E and U+2066 to U+2069. A saved name that would now be refused stays usable, and is only judged if it's changed. Nobody can be invited under a colleague's name, or rename themselves to it, even if that colleague has been disabled. If "Producer" is taken, a new ADMIN_EMAIL adds "Producer 2".
-- A producer can give someone else that role. Producers can demote or disable each other.
+- A producer can give someone else that role. Producers can demote or disable each other. A promotion outlasts the dismissal of whoever made it, even for someone who hasn't joined.
 - When a producer is disabled or made an assistant, every unaccepted invitation that she sent, or sent again, is deleted, whatever its role. Restoring her doesn't revive it. Someone who has only been invited as a producer doesn't count as one for this, since she can't have sent any.
 - An invitation that one producer sent and another sent again ends if either is disabled or demoted. An older one whose sender isn't known stays so when it's sent again.
 - People may rename themselves to any name that nobody has now, even one that was given up. The history then gives the old name and the new, and saving the same name adds nothing. Every entry shows its maker's present name.
@@ -71,6 +71,7 @@
 - A producer writes off an interview that's "No copy left" from its menu, and confirms. If it has a copy or its card by then, she's refused and told which. "Take back the write-off" asks for no confirmation.
 - A written-off interview has the status "Written off", which isn't red, in the catalog's filter and download too. In place of its advice it says who wrote it off, and when.
 - The red banner, the number beside At risk and its card's "At risk: 1 of 2" don't count it as at risk. The banner and the number go when they have nothing to count. It comes last on the At risk screen, under "Written off", oldest recording first. An empty card's warning still names it, and no drive lists it as "Worth copying here".
+- An assistant's change ends a write-off too, and one that has ended doesn't come back by itself. If the interview is lost again, the banner counts it until a producer writes it off afresh. Neither writing off nor marking something found gives any further warning.
 - Writing off, taking back and the end of a write-off under rule 24 each go in the interview's history, under whoever made the change. Writing off or taking back a second time is accepted and adds nothing, so the first name and date stay.
 
 ## The plan

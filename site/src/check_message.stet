@@ -28,6 +28,7 @@ action take_back(check: Check) {
 
   found = await latest_copy(check.held.interview_id, check.held.drive.id)
   if found is some(held) and held.sound is :good and held.heard?.at == check.heard_at {
+    // allow(unchecked-edit): the time of the check has just been compared.
     await Server.copies.mark_unheard(Seen.of(held))
   } else {
     fail calls.invalid(
