@@ -23,6 +23,9 @@ article.card :is(p, h2, h3, ul, header) { margin-block: 0 }
 @media (width <= 48rem) { .toasts { --toasts-inset: auto 1rem calc(4.5rem + env(safe-area-inset-bottom)) auto } }
 .shell > main { padding-bottom: 7rem }
 
+/* A warning may name every interview on a card. */
+.toast { max-height: 25vh; overflow-y: auto; align-items: safe center }
+
 dialog form p { margin-block: 0 }
 dialog .list { max-height: 40vh; overflow-y: auto }
 

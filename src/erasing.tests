@@ -272,3 +272,23 @@ test "each of two cards has its own go-ahead, and a warning outlasts the danger"
     expect tab.texts(css(".toast")).size == 1 and messages(tab).contains("Don't erase SD 1.")
   })
 }
+
+test "a warning about a full card leaves most of a phone's screen free" with test_tabs {
+  set_time_limit(2m)
+  play(() => {
+    team = Team()
+    for number in 0..60 { _ = team.note_safely("Harbour passenger {number}") }
+    tab = wipe_on_screen(team)
+    tab.resize(390, 800)
+    team.lose(team.blue)
+    wait(3s)
+    (warning, words) = (
+      tab.bounding_box(css(".toast")),
+      tab.bounding_box(css(".toast > *", showing: "Don't erase SD 1.")),
+    )
+    expect warning.height <= 200.0 and words.y >= warning.y
+    expect not warning.overlaps(tab.bounding_box(css("nav")))
+    tab.click("Dismiss")
+    expect messages(tab) == ""
+  })
+}
