@@ -97,6 +97,9 @@ test "a producer who has left can't use the ids that she knew, or repeat an old 
     for drive_id in [team.red, team.blue] { team.copy_and_check(id, drive_id) }
     reads = [
       leaver.new_call(Server.cards.one(team.card)),
+      leaver.new_call(
+        Server.cards.warning_against_erasing(team.ann.send(Server.cards.one(team.card)).contents)
+      ),
       leaver.new_call(Server.drives.one(team.red)),
       leaver.new_call(Server.interviews.one(id)),
       leaver.new_call(Server.history.page(id, "")),
