@@ -56,6 +56,10 @@ pub fn State.add_wipe(edit self, card_id: Text, take stamp: Stamp) {
 // A change that may give an interview a card or a copy ends with this. Otherwise an old write-off
 // would hide that interview's next loss.
 pub fn State.end_write_offs_of_found(edit self, edit tx: saved_state.Tx) {
+  claim every id: Text {
+    if @write_offs.row(id) is not none { @has_no_copy_left(id) }
+  }
+
   found = @write_offs.all().keys().filter(id => not @is_gone(id))
   for done, id in found {
     invariant @history_size() == (old self).history_size() + done
