@@ -12,7 +12,7 @@ with scenarios, test_tabs
 
 const take_it_back = "Take it back"
 
-test "case 4: a message names what I checked, and takes that check back" {
+test "a message names what I checked, and takes that check back" {
   play(() => {
     team = Team()
     ids = ["Choir", "Keeper", "Ferryman"].map(title => team.note_with(title, unheard: [team.blue]))

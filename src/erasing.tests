@@ -173,8 +173,7 @@ fn wipe_on_screen(team: Team) -> BrowserTab {
 
 fn messages(tab: BrowserTab) -> Text { tab.texts(css(".toast")).join(" ") }
 
-test "case 5: a warning takes the place of the go-ahead, and stays until she dismisses it"
-    with test_tabs {
+test "a warning takes the place of the go-ahead, and stays until she dismisses it" with test_tabs {
   set_time_limit(5m)
   meanwhile =
     each(Meanwhile.drive_lost, Meanwhile.drive_moved, Meanwhile.fault_found, Meanwhile.card_used)
@@ -201,7 +200,7 @@ test "case 5: a warning takes the place of the go-ahead, and stays until she dis
   })
 }
 
-test "case 5: a harmless loss leaves the go-ahead for its usual time" with test_tabs {
+test "a harmless loss leaves the go-ahead for its usual time" with test_tabs {
   play(() => {
     team = Team()
     _ = team.note_safely("Pilot")

@@ -35,7 +35,7 @@ test "an interview can't be dated on a day that hasn't begun anywhere" {
 
 const check_the_year = "That's before 1900. Check the year."
 
-test "case 8: an interview can't be dated before 1900" with test_tabs {
+test "an interview can't be dated before 1900" with test_tabs {
   play(() => {
     team = Team()
     id = team.note("Baker")

@@ -10,7 +10,7 @@ import ./records { DeviceDetails, Kind }
 
 with scenarios, test_tabs
 
-test "case 8: an unheard copy offers two verdicts, and a faulty one's status is still Faulty" {
+test "an unheard copy offers two verdicts, and a faulty one's status is still Faulty" {
   play(() => {
     team = Team()
     tab = team.ann.open_tab("/interviews/{team.note_with("Ferryman", unheard: [team.red])}")
@@ -77,7 +77,7 @@ test "on a phone, an unheard copy's menu stays beside its two verdicts" {
 
 fn heading(tab: BrowserTab) -> Text { tab.texts(css("main hgroup p:has(#whereabouts)")).join("") }
 
-test "case 8: a heading says who placed a drive, or who marked it lost" {
+test "a heading says who placed a drive, or who marked it lost" {
   play(() => {
     team = Team()
     tab = team.producer.open_tab("/drives/{team.blue}")

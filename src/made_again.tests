@@ -46,7 +46,7 @@ fn expect_only_second_press_checks(team: Team, tab: BrowserTab, id: Str) {
   expect team.copy_on(id, team.blue).heard?.name == "Producer" and not is_told_made_again(tab)
 }
 
-test "case 1: on every screen, the first check of a copy that was made again is refused" {
+test "on every screen, the first check of a copy that was made again is refused" {
   set_time_limit(5m)
   (screen, ending) = (each(0..5), each(Ending.found_faulty, Ending.removed))
   play(() => {
@@ -66,7 +66,7 @@ test "case 1: on every screen, the first check of a copy that was made again is 
   })
 }
 
-test "case 2: it's refused after going to another screen and back" {
+test "the first check is still refused after going to another screen and back" {
   play(() => {
     team = Team()
     id = team.note_half_heard("Pilot")
@@ -79,7 +79,7 @@ test "case 2: it's refused after going to another screen and back" {
   })
 }
 
-test "case 2: it's refused after eleven minutes and a check of another copy" {
+test "the first check is still refused after eleven minutes and a check of another copy" {
   play(() => {
     team = Team()
     (id, baker) = (team.note_half_heard("Pilot"), team.note_half_heard("Baker"))
@@ -93,7 +93,7 @@ test "case 2: it's refused after eleven minutes and a check of another copy" {
   })
 }
 
-test "case 2: it's refused after its row has been scrolled out of sight and back" {
+test "the first check is still refused after its row has been scrolled out of sight and back" {
   set_time_limit(5m)
   play(() => {
     team = Team()
@@ -113,7 +113,7 @@ test "case 2: it's refused after its row has been scrolled out of sight and back
   })
 }
 
-test "case 3: a copy that I make again in the same window is checked at once" {
+test "a copy that I make again in the same window is checked at once" {
   is_from_drive = each(false, true)
   play(() => {
     team = Team()
@@ -138,7 +138,7 @@ test "case 3: a copy that I make again in the same window is checked at once" {
   })
 }
 
-test "case 3: so is one that was replaced before the window opened, or if only another was" {
+test "a copy is checked at once if it was replaced before the window opened, or only another was" {
   play(() => {
     team = Team()
     (id, baker) = (team.note_half_heard("Pilot"), team.note_half_heard("Baker"))

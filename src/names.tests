@@ -73,7 +73,7 @@ test "a new name has to differ from the others, and from none at all, by somethi
   })
 }
 
-test "case 7: a braille blank, a line break or writing backward doesn't make a new name" {
+test "a braille blank, a line break or writing backward doesn't make a new name" {
   play(() => {
     (team, cy) = (Team(), people.assistant("Cy"))
     history_before = cy.send(Server.history.page(none, ""))

@@ -44,7 +44,7 @@ fn with_twins(name: Text) -> State {
   db
 }
 
-test "case 7: a drive can be moved to either of two Studios, and either can be renamed" {
+test "a drive can be moved to either of two Studios, and either can be renamed" {
   var db = with_twins("Studio\u{2800}")
   listed = places.list(ann(), db)
   expect listed.map(it => Text(it.name)).sorted() == ["Studio", "Studio\u{2800}"]
@@ -105,7 +105,7 @@ fn correct(edit db: State, details: InterviewDetails) {
   expect interviews.one(ann(), db, "old").details == details
 }
 
-test "case 8: an interview from the year 0027 keeps its date until that's corrected" {
+test "an interview from the year 0027 keeps its date until that's corrected" {
   saved = details_of("Pilot", day: "0027-01-05")
   var db = with_interview(saved)
   expect interviews.one(ann(), db, "old").details == saved

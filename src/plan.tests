@@ -1,4 +1,4 @@
-// The ticket's cases, as the server answers them.
+// Which carries, copies and listens the plan asks for, and in what order.
 import server/scenarios { anonymous, kill, start }
 
 import ./copies
@@ -51,7 +51,7 @@ test "an empty register, or a safe one, has an empty plan" {
   })
 }
 
-test "case 1: one carry saves twelve copies, but doesn't count until it's recorded" {
+test "one carry saves twelve copies, but doesn't count until it's recorded" {
   play(() => {
     team = back_from_a_trip()
     expect planned(team) == ["SD 1: 0+0", "carry Green to Home: 12+12"]
@@ -62,7 +62,7 @@ test "case 1: one carry saves twelve copies, but doesn't count until it's record
   })
 }
 
-test "case 2: marks steer the plan, outlast a restart, and refuse no move" {
+test "marks steer the plan, outlast a restart, and refuse no move" {
   play(() => {
     team = back_from_a_trip()
     team.mark(team.green, :staying_put)
@@ -85,7 +85,7 @@ test "case 2: marks steer the plan, outlast a restart, and refuse no move" {
   })
 }
 
-test "case 3: a carry that would harm another interview waits for a third place" {
+test "a carry that would harm another interview waits for a third place" {
   play(() => {
     team = Team()
     _ = team.note_with("Ferryman", checked: [team.red, team.green])
@@ -97,7 +97,7 @@ test "case 3: a carry that would harm another interview waits for a third place"
   })
 }
 
-test "case 4: no carry leaves all of an interview in one place" {
+test "no carry leaves all of an interview in one place" {
   play(() => {
     team = Team()
     team.mark(team.red, :staying_put)
@@ -125,7 +125,7 @@ test "case 4: no carry leaves all of an interview in one place" {
   })
 }
 
-test "case 5: the carry that saves most is taken first" {
+test "the carry that saves most is taken first" {
   play(() => {
     team = Team()
     amber = add_device(team.ann, :drive, "Amber", team.studio)
@@ -160,7 +160,7 @@ pub fn after_a_loss() -> (Team, Text) {
   (team, pilot)
 }
 
-test "case 6: an interview whose card is gone comes first, and a faulty copy is made again" {
+test "an interview whose card is gone comes first, and a faulty copy is made again" {
   play(() => {
     (team, pilot) = after_a_loss()
     expect planned(team) == [
@@ -184,7 +184,7 @@ test "case 6: an interview whose card is gone comes first, and a faulty copy is 
   })
 }
 
-test "case 7: a full drive is given no copy, though one can still be recorded there" {
+test "a full drive is given no copy, though one can still be recorded there" {
   play(() => {
     team = Team()
     team.mark(team.blue, :full)
@@ -215,7 +215,7 @@ pub fn three_cards() -> Team {
   team
 }
 
-test "case 8: the card that's quickest to free comes first" {
+test "the card that's quickest to free comes first" {
   play(() => {
     expect planned(three_cards()) == [
       "SD 2: 0+1",

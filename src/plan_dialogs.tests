@@ -11,7 +11,7 @@ import ./plan { after_a_loss, back_from_a_trip, three_cards }
 
 with scenarios, test_tabs
 
-test "case 1: the carry's button opens Move, filled in, and saving it makes the card safe" {
+test "the carry's button opens Move, filled in, and saving it makes the card safe" {
   play(() => {
     team = back_from_a_trip()
     tab = team.ann.open_tab("/plan")
@@ -29,7 +29,7 @@ test "case 1: the carry's button opens Move, filled in, and saving it makes the 
   })
 }
 
-test "case 5: only the first carry has a button" {
+test "only the first carry has a button" {
   play(() => {
     team = Team()
     amber = add_device(team.ann, :drive, "Amber", team.studio)
@@ -100,7 +100,7 @@ test "Move saves the place that's chosen, and the next one is filled in afresh" 
   })
 }
 
-test "case 6: Record copying stays open when its job leaves the plan" {
+test "Record copying stays open when its job leaves the plan" {
   play(() => {
     (team, pilot) = after_a_loss()
     tab = team.ann.open_tab("/plan")
@@ -129,7 +129,7 @@ test "a job makes a faulty copy again, and its dialog says so" {
   })
 }
 
-test "case 8: doing the whole plan from its screen makes every card safe" {
+test "doing the whole plan from its screen makes every card safe" {
   play(() => {
     team = three_cards()
     tab = team.ann.open_tab("/plan")

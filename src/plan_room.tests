@@ -16,7 +16,7 @@ fn red_is_full() -> (Team, Text) {
   (team, ferryman)
 }
 
-test "case 1: the drive that has the room stays, and doing the plan frees the card" with test_tabs {
+test "the drive that has the room stays, and doing the plan frees the card" with test_tabs {
   play(() => {
     (team, _) = red_is_full()
     _ = team.note_with("Baker", checked: [team.blue])
@@ -34,7 +34,7 @@ test "case 1: the drive that has the room stays, and doing the plan frees the ca
   })
 }
 
-test "case 2: the plan copies instead of taking the room, but refuses no move" with test_tabs {
+test "the plan copies instead of taking the room, but refuses no move" with test_tabs {
   play(() => {
     (team, ferryman) = red_is_full()
     _ = team.note_with("Baker", checked: [team.blue])
@@ -57,7 +57,7 @@ test "case 2: the plan copies instead of taking the room, but refuses no move" w
   })
 }
 
-test "case 3: of two carries that save the same, the full drive's is taken" {
+test "of two carries that save the same, the full drive's is taken" {
   play(() => {
     (team, _) = red_is_full()
     expect planned(team) == ["SD 1: 0+0", "carry Red to Home: 1+1"]
@@ -66,7 +66,7 @@ test "case 3: of two carries that save the same, the full drive's is taken" {
   })
 }
 
-test "case 4: an open plan drops a carry once an interview needs the room" with test_tabs {
+test "an open plan drops a carry once an interview needs the room" with test_tabs {
   play(() => {
     (team, _) = red_is_full()
     team.mark(team.red, :staying_put)
@@ -83,7 +83,7 @@ test "case 4: an open plan drops a carry once an interview needs the room" with 
   })
 }
 
-test "case 5: the carry that would save most isn't offered if it takes the room" {
+test "the carry that would save most isn't offered if it takes the room" {
   play(() => {
     (team, _) = red_is_full()
     amber = add_device(team.ann, :drive, "Amber", team.studio)
@@ -100,7 +100,7 @@ test "case 5: the carry that would save most isn't offered if it takes the room"
   })
 }
 
-test "case 6: the room is judged with the earlier carries done" {
+test "the room is judged with the earlier carries done" {
   play(() => {
     (team, _) = red_is_full()
     amber = add_device(team.ann, :drive, "Amber", team.studio)
@@ -118,7 +118,7 @@ test "case 6: the room is judged with the earlier carries done" {
   })
 }
 
-test "case 7: the room may go to a third place, and an interview with no copy left needs none" {
+test "the room may go to a third place, and an interview with no copy left needs none" {
   play(() => {
     (team, _) = red_is_full()
     team.mark(team.red, :staying_put)

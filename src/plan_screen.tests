@@ -30,7 +30,7 @@ test "a visitor is asked to sign in, and isn't shown the plan" {
   })
 }
 
-test "case 3: an open plan follows a colleague's change, and says what it supposes" {
+test "an open plan follows a colleague's change, and says what it supposes" {
   play(() => {
     team = Team()
     _ = team.note_with("Ferryman", checked: [team.red, team.green])
@@ -54,7 +54,7 @@ test "case 3: an open plan follows a colleague's change, and says what it suppos
   })
 }
 
-test "case 7: the cards that can't be freed come last, and each interview has its reason" {
+test "the cards that can't be freed come last, and each interview has its reason" {
   play(() => {
     team = Team()
     team.mark(team.blue, :full)
@@ -111,7 +111,7 @@ test "a long job is shown a part at a time" {
   })
 }
 
-test "case 1: each interview's advice says what the carry saves, and links to the plan" {
+test "each interview's advice says what the carry saves, and links to the plan" {
   play(() => {
     team = back_from_a_trip()
     tab = team.ann.open_tab(each("/", "/at-risk", "/cards/{team.card}", "/drives/{team.blue}"))

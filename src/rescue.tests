@@ -7,7 +7,7 @@ import ./main { play }
 
 with scenarios, test_tabs
 
-test "case 6: what has no copy left starts unticked, and can still be ticked" {
+test "what has no copy left starts unticked, and can still be ticked" {
   play(() => {
     team = Team()
     (choir, fair) = (team.note("Choir"), team.note("Fair"))

@@ -1,4 +1,4 @@
-// The ticket's cases, as the page draws them.
+// Writing off an interview from its menu, and how each screen then shows it.
 import test_tabs { BrowserTab, css }
 import server/scenarios { becomes_true, kill, start, wait }
 import ./main { play }
@@ -24,7 +24,7 @@ fn menu_of(tab: BrowserTab, title: Str) -> List<Text> {
   items
 }
 
-test "case 1: a write-off shows at once on a colleague's screen, with a name and a date" {
+test "a write-off shows at once on a colleague's screen, with a name and a date" {
   play(() => {
     Loss { team, choir, .. } = Loss()
     wait(24h)
@@ -61,7 +61,7 @@ test "case 1: a write-off shows at once on a colleague's screen, with a name and
   })
 }
 
-test "case 2: the banner and the number go, and the catalog remembers it" {
+test "the banner and the number stop counting what's written off, and the catalog keeps it" {
   play(() => {
     Loss { team, choir, baker, ferryman } = Loss()
     team.write_off(choir)
@@ -84,7 +84,7 @@ test "case 2: the banner and the number go, and the catalog remembers it" {
   })
 }
 
-test "case 3: the plan keeps its jobs, and lists what's written off last, by title" {
+test "the plan keeps its jobs, and lists what's written off last, by title" {
   play(() => {
     Loss { team, choir, .. } = Loss()
     team.mark(team.blue, :full)
@@ -107,7 +107,7 @@ test "case 3: the plan keeps its jobs, and lists what's written off last, by tit
   })
 }
 
-test "case 4: only a producer is offered it, and only for what has no copy left" {
+test "only a producer is offered Write off, and only for what has no copy left" {
   play(() => {
     Loss { team, choir, ferryman, .. } = Loss()
     (mine, anns) =
@@ -125,7 +125,7 @@ test "case 4: only a producer is offered it, and only for what has no copy left"
   })
 }
 
-test "case 5: if a copy is recorded before she confirms, she's refused and told so" {
+test "if a copy is recorded before she confirms a write-off, she's refused and told so" {
   play(() => {
     Loss { team, choir, .. } = Loss()
     tab = team.producer.open_tab(each("/cards/{team.card}", "/interviews/{choir}"))
@@ -141,7 +141,7 @@ test "case 5: if a copy is recorded before she confirms, she's refused and told 
   })
 }
 
-test "case 6: it's written off from two screens, and then taken back" {
+test "an interview is written off from two screens, and then taken back" {
   play(() => {
     Loss { team, choir, .. } = Loss()
     (first, second) =
@@ -166,7 +166,7 @@ test "case 6: it's written off from two screens, and then taken back" {
   })
 }
 
-test "case 7: its screen still lists its copies, and its wiped card's warning names it" {
+test "a written-off interview still lists its copies, and its wiped card's warning names it" {
   play(() => {
     team = Loss().team
     tab = team.producer.open_tab("/interviews/{lose_pilot(team)}")

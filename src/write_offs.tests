@@ -1,4 +1,4 @@
-// The ticket's cases, as the server answers them.
+// When the server accepts a write-off, what that changes, and what ends it.
 import calls { Seen }
 import server/scenarios { kill, start, wait }
 import ./cards
@@ -44,7 +44,7 @@ fn listed(team: Team) -> List<Text> {
   team.ann.send(Server.risks.list()).map(it => "{it.details.title}: {it.risk.label}")
 }
 
-test "case 1: a write-off isn't counted, is listed last, and outlasts a restart" {
+test "a write-off isn't counted, is listed last, and outlasts a restart" {
   play(() => {
     Loss { team, choir, .. } = Loss()
     earlier = entries(team)
@@ -63,7 +63,7 @@ test "case 1: a write-off isn't counted, is listed last, and outlasts a restart"
   })
 }
 
-test "case 4: an assistant's request is refused, and so is one for what could still be saved" {
+test "an assistant's write-off is refused, and so is one of what could still be saved" {
   play(() => {
     Loss { team, choir, baker, ferryman } = Loss()
     before = (listed(team), entries(team))
@@ -84,7 +84,7 @@ test "case 4: an assistant's request is refused, and so is one for what could st
   })
 }
 
-test "case 6: writing off or taking back a second time adds nothing" {
+test "writing off or taking back a second time adds nothing" {
   play(() => {
     (Loss { team, choir, .. }, (bo, _)) = (Loss(), invited("Bo", :producer))
     (earlier, as_before) = (entries(team), team.interview(choir))
@@ -112,7 +112,7 @@ pub fn lose_pilot(team: Team) -> Text {
   id
 }
 
-test "case 7: a write-off keeps the copies, and the wiped card's warning" {
+test "a write-off keeps the copies, and the wiped card's warning" {
   play(() => {
     team = Loss().team
     id = lose_pilot(team)
