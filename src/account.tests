@@ -44,10 +44,3 @@ test "the producer puts her own name to her account" with scenarios, test_tabs {
     expect tab.has_text(css(".shell > header"), "Maren")
   })
 }
-
-test "an assistant can't take the producer's name" with scenarios {
-  play(() => {
-    expect assistant("Ann").send(Server.account.rename(Edit.of("Ann", "producer"))) fails e
-      and e.message == "Someone else on the team goes by that name."
-  })
-}

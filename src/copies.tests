@@ -4,7 +4,6 @@ import ./devices
 import ./helpers { Team }
 import ./interviews
 import ./main { play }
-import ./shown { Sound }
 
 with scenarios
 
@@ -99,21 +98,6 @@ test "an assistant copies a card to two places and listens, and only then is it 
   })
 }
 
-test "only the interviews that were shown and ticked are recorded as copied" with test_tabs {
-  play(() => {
-    team = Team()
-    (ferryman, baker) = (team.note("Ferryman"), team.note("Baker"))
-    tab = team.producer.open_tab("/cards/{team.card}")
-    tab.click("Record copying them all")
-    latecomer = team.note("Latecomer")
-    wait(5s)
-    tab.click("Baker")
-    tab.type("Copied to", "Red (Studio)")
-    tab.click("Record")
-    expect [ferryman, baker, latecomer].map(id => team.interview(id).copies.size) == [1, 0, 0]
-  })
-}
-
 test "a copy that turns out faulty stops counting, and can be made again or removed"
     with test_tabs {
   play(() => {
@@ -194,66 +178,5 @@ test "a report of a fault outlasts whatever happens to the screen behind it" wit
     wait(5s)
     tab.click("Mark faulty")
     expect team.copy_on(id, team.blue).problem == "Cuts out"
-  })
-}
-
-test "a fault that's found while the dialog is open isn't recorded over" with test_tabs {
-  play(() => {
-    team = Team()
-    ids = ["Ferryman", "Baker"].map(title => team.note(title))
-    team.copy_to(ids[1], team.red)
-    tab = team.producer.open_tab("/cards/{team.card}")
-    tab.click("Record copying them all")
-    tab.type("Copied to", "Red (Studio)")
-    team.ann.send(Server.copies.mark_faulty(ids[1], team.red, "Cuts out"))
-    wait(5s)
-    tab.click("Record")
-    expect ids.map(id => team.copy_on(id, team.red).sound) == [:unheard, :faulty]
-  })
-}
-
-test "a box that has been cleared stays clear when another drive is chosen" with test_tabs {
-  play(() => {
-    team = Team()
-    ids = ["Ferryman", "Baker"].map(title => team.note(title))
-    team.copy_to(ids[1], team.red)
-    tab = team.producer.open_tab("/cards/{team.card}")
-    tab.click("Record copying them all")
-    tab.click("Baker")
-    for drive in ["Red (Studio)", "Blue (Home)"] { tab.type("Copied to", drive) }
-    tab.click("Record")
-    expect ids.map(id => team.interview(id).copies.size) == [1, 1]
-  })
-}
-
-// Has Ann leave the copy on Red like this, where none is no copy.
-fn set_copy(team: Team, id: Str, sound: Sound?) {
-  for held in team.interview(id).copies { team.ann.send(Server.copies.remove(Seen.of(held))) }
-  if sound is not none { team.copy_to(id, team.red) }
-  if sound == :good { team.listen(id, team.red) }
-  if sound == :faulty { team.ann.send(Server.copies.mark_faulty(id, team.red, "")) }
-}
-
-test "a dialog that's out of date adds only what it offered, and replaces nothing" with test_tabs {
-  set_time_limit(5m)
-  at_first = each(none, some(Sound.good), some(Sound.faulty))
-  by_then = each(none, some(Sound.good), some(Sound.faulty))
-  play(() => {
-    team = Team()
-    id = team.note("Ferryman")
-    set_copy(team, id, at_first)
-    tab = team.producer.open_tab("/interviews/{id}")
-    tab.click("Record a copy of Ferryman")
-    tab.type("Copied to", "Red (Studio)")
-    set_copy(team, id, by_then)
-    anns_work = team.interview(id).copies
-
-    wait(5s)
-    tab.click("Record")
-    if at_first != :good and by_then is none {
-      expect team.copy_on(id, team.red).made.name == "Producer"
-    } else {
-      expect team.interview(id).copies == anns_work and tab.is_visible("Record copying")
-    }
   })
 }

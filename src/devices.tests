@@ -14,17 +14,6 @@ test "cards are listed apart from drives, with 2 before 10" {
   })
 }
 
-test "two drives can't share a label, though a card and a drive can" {
-  play(() => {
-    team = Team()
-    expect add_device(team.ann, :drive, " RED", team.home) fails e
-      and e.message == "There's already a drive called Red."
-    renaming = Edit.of(DeviceDetails { label: "Blue" }, DeviceDetails { label: "red" })
-    expect team.ann.send(Server.devices.update(team.blue, renaming)) fails e and e.kind is :invalid
-    _ = add_device(team.ann, :card, "Red", team.home)
-  })
-}
-
 test "a move from a screen that's out of date doesn't bring back a lost drive" {
   play(() => {
     team = Team()

@@ -2,14 +2,33 @@
 import calls { Edit }
 import server/scenarios { start }
 import ./account { signed_in }
+import ./devices
 import ./helpers { Team, add_device }
 import ./history
 import ./main { play }
 import ./people
 import ./places
-import ./records { UserName }
+import ./records { DeviceDetails, UserName }
 
 with scenarios
+
+test "two drives can't share a label, though a card and a drive can" {
+  play(() => {
+    team = Team()
+    expect add_device(team.ann, :drive, " RED", team.home) fails e
+      and e.message == "There's already a drive called Red."
+    renaming = Edit.of(DeviceDetails { label: "Blue" }, DeviceDetails { label: "red" })
+    expect team.ann.send(Server.devices.update(team.blue, renaming)) fails e and e.kind is :invalid
+    _ = add_device(team.ann, :card, "Red", team.home)
+  })
+}
+
+test "an assistant can't take the producer's name" {
+  play(() => {
+    expect people.assistant("Ann").send(Server.account.rename(Edit.of("Ann", "producer"))) fails e
+      and e.message == "Someone else on the team goes by that name."
+  })
+}
 
 test "a pasted zero-width space doesn't make a second Studio, or a second Producer" {
   play(() => {

@@ -1,11 +1,29 @@
-// Recording a whole card's copies, when some of its interviews have nothing to be copied from.
+// The Record copying dialog: which interviews it ticks, and which copies it then records.
+import calls { Seen }
 import test_tabs { css }
-import server/scenarios
+import server/scenarios { wait }
 import ./copies
 import ./helpers { Team }
 import ./main { play }
+import ./shown { Sound }
 
 with scenarios, test_tabs
+
+test "a box that has been cleared stays clear when another drive is chosen" {
+  play(() => {
+    team = Team()
+    ids = ["Ferryman", "Baker"].map(title => team.note(title))
+    team.copy_to(ids[1], team.red)
+    tab = team.producer.open_tab("/cards/{team.card}")
+    tab.click("Record copying them all")
+    tab.click("Baker")
+    for drive in ["Red (Studio)", "Blue (Home)"] { tab.type("Copied to", drive) }
+    tab.click("Record")
+    expect ids.map(id => team.interview(id).copies.size) == [1, 1]
+  })
+}
+
+// ## With nothing to copy from
 
 test "what has no copy left starts unticked, and can still be ticked" {
   play(() => {
@@ -98,5 +116,69 @@ test "an interview that's picked by itself starts ticked, even if it's written o
     tab.type("Copied to", "Blue (Home)")
     tab.click("Record")
     expect team.interview(id).risk is :card_gone
+  })
+}
+
+// ## While the register changes behind it
+
+test "only the interviews that were shown and ticked are recorded as copied" {
+  play(() => {
+    team = Team()
+    (ferryman, baker) = (team.note("Ferryman"), team.note("Baker"))
+    tab = team.producer.open_tab("/cards/{team.card}")
+    tab.click("Record copying them all")
+    latecomer = team.note("Latecomer")
+    wait(5s)
+    tab.click("Baker")
+    tab.type("Copied to", "Red (Studio)")
+    tab.click("Record")
+    expect [ferryman, baker, latecomer].map(id => team.interview(id).copies.size) == [1, 0, 0]
+  })
+}
+
+test "a fault that's found while the dialog is open isn't recorded over" {
+  play(() => {
+    team = Team()
+    ids = ["Ferryman", "Baker"].map(title => team.note(title))
+    team.copy_to(ids[1], team.red)
+    tab = team.producer.open_tab("/cards/{team.card}")
+    tab.click("Record copying them all")
+    tab.type("Copied to", "Red (Studio)")
+    team.ann.send(Server.copies.mark_faulty(ids[1], team.red, "Cuts out"))
+    wait(5s)
+    tab.click("Record")
+    expect ids.map(id => team.copy_on(id, team.red).sound) == [:unheard, :faulty]
+  })
+}
+
+// Has Ann leave the copy on Red like this, where none is no copy.
+fn set_copy(team: Team, id: Str, sound: Sound?) {
+  for held in team.interview(id).copies { team.ann.send(Server.copies.remove(Seen.of(held))) }
+  if sound is not none { team.copy_to(id, team.red) }
+  if sound == :good { team.listen(id, team.red) }
+  if sound == :faulty { team.ann.send(Server.copies.mark_faulty(id, team.red, "")) }
+}
+
+test "a dialog that's out of date adds only what it offered, and replaces nothing" {
+  set_time_limit(5m)
+  at_first = each(none, some(Sound.good), some(Sound.faulty))
+  by_then = each(none, some(Sound.good), some(Sound.faulty))
+  play(() => {
+    team = Team()
+    id = team.note("Ferryman")
+    set_copy(team, id, at_first)
+    tab = team.producer.open_tab("/interviews/{id}")
+    tab.click("Record a copy of Ferryman")
+    tab.type("Copied to", "Red (Studio)")
+    set_copy(team, id, by_then)
+    anns_work = team.interview(id).copies
+
+    wait(5s)
+    tab.click("Record")
+    if at_first != :good and by_then is none {
+      expect team.copy_on(id, team.red).made.name == "Producer"
+    } else {
+      expect team.interview(id).copies == anns_work and tab.is_visible("Record copying")
+    }
   })
 }
