@@ -1,10 +1,10 @@
 import calls { ExportCall, Seen }
 import server/access_test { Customer }
-import server/scenarios { anonymous, kill, start }
+import server/scenarios { anonymous }
 import server/two_worlds
 import ./copies
 import ./devices
-import ./helpers { Team, add_device, details_of }
+import ./helpers { Team, add_device, details_of, restart }
 import ./history
 import ./interviews
 import ./main { play }
@@ -108,12 +108,9 @@ test "a producer who has left can't use the ids that she knew, or repeat an old 
     for call in reads { expect call.send().contains("Ferryman") }
 
     team.producer.send(Server.people.set_disabled(leaver_id, true))
-    if each(false, true) {
-      kill()
-      start([])
-    }
+    if each(false, true) { restart() }
 
-    history_before = team.ann.send(Server.history.page(none, ""))
+    history_before = team.history()
     for call in reads { expect call.send().status() == 401 }
     expect repeating.post_call(noting).status() == 401
     for call in [Server.copies.record(team.green, [id]), checking_on_red(team, id)] {
@@ -129,7 +126,7 @@ test "a producer who has left can't use the ids that she knew, or repeat an old 
       Server.people.set_disabled(leaver_id, false),
     ]
     for call in decisions_about(team, id) + others { expect leaver.post_call(call).status() == 401 }
-    expect team.ann.send(Server.history.page(none, "")) == history_before
+    expect team.history() == history_before
   })
 }
 

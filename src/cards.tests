@@ -1,8 +1,7 @@
 import tasks
 import test_tabs { css }
-import server/scenarios { becomes_true, kill, start, wait }
-import ./copies
-import ./helpers { Team, details_of }
+import server/scenarios { becomes_true, wait }
+import ./helpers { Team, details_of, restart }
 import ./interviews
 import ./main { play }
 import ./people { producer }
@@ -47,8 +46,8 @@ test "the test is repeated when the producer presses the button" {
     match each(0..7) {
       0 => team.lose(team.blue)
       1 => team.move(team.blue, team.studio)
-      2 => team.ann.send(Server.copies.mark_faulty(id, team.red, ""))
-      3 => team.ann.send(Server.copies.remove(Seen.of(team.copy_on(id, team.red))))
+      2 => team.find_faulty(id, team.red)
+      3 => team.remove_copy(id, team.red)
       4 => _ = team.note("Baker")
       5 => _ = team.note_safely("Baker")
       else => team.lose(team.card)
@@ -69,8 +68,7 @@ test "a wipe doesn't cover what's recorded afterward, even if it's sent again" {
     baker = team.note_safely("Baker")
     expect team.producer.send(press) fails e and e.code == "changed_elsewhere"
 
-    kill()
-    start([])
+    restart()
     expect team.ann.send(Server.cards.one(team.card)).interviews.map(it => it.id) == [baker]
     expect team.interview(baker).wiped is none
   })

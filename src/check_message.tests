@@ -5,7 +5,6 @@ import test_tabs { css }
 import server/scenarios { wait }
 import ./copies
 import ./helpers { Team }
-import ./history
 import ./main { play }
 
 with scenarios, test_tabs
@@ -26,8 +25,7 @@ test "a message names what I checked, and takes that check back" {
     tab.click(take_it_back)
     expect ids.map(id => team.copy_on(id, team.blue).sound) == [:good, :unheard, :unheard]
     expect tab.texts(css(".copy .what a")) == ["Keeper", "Ferryman"]
-    entries = team.ann.send(Server.history.page(ids[2], "")).entries
-    expect entries[..2].map(it => "{it.signature.name} {it.text}") == [
+    expect team.entries(ids[2])[..2] == [
       "Producer took back the check of “Ferryman” on Blue",
       "Producer listened to “Ferryman” on Blue, and found it good",
     ]
@@ -108,7 +106,7 @@ fn Since.happen(self, team: Team, id: Str) {
     :card_wiped => team.wipe()
     :heard_again => team.listen(id, team.blue)
     :taken_back => team.ann.send(Server.copies.mark_unheard(seen))
-    :found_faulty => team.ann.send(Server.copies.mark_faulty(id, team.blue, "Hums"))
+    :found_faulty => team.find_faulty(id, team.blue, "Hums")
     :replaced | :removed => {
       team.ann.send(Server.copies.remove(seen))
       if self is :replaced { team.copy_and_check(id, team.blue) }
@@ -125,13 +123,13 @@ test "the message takes back my check while it stands, and never what came after
     tab = team.producer.open_tab("/listening")
     tab.click("Sounds good: Pilot on Blue")
     since.happen(team, id)
-    before = team.ann.send(Server.history.page(none, ""))
+    before = team.history()
     wait(2s)
     tab.click(take_it_back)
     if since.is_still_mine {
       expect team.copy_on(id, team.blue).sound is :unheard
     } else {
-      expect team.ann.send(Server.history.page(none, "")) == before
+      expect team.history() == before
       expect tab.screen().contains("has changed since your check")
     }
   })

@@ -2,7 +2,6 @@ import test_tabs { css }
 import server/scenarios { wait }
 import ./devices
 import ./helpers { Team }
-import ./interviews
 import ./main { play }
 
 with scenarios
@@ -39,7 +38,7 @@ test "a check isn't taken for a copy that has been found faulty or made again si
     id = team.note("Ferryman")
     team.copy_to(id, team.red)
     late_check = Server.copies.mark_good(Seen.of(team.copy_on(id, team.red)))
-    team.ann.send(Server.copies.mark_faulty(id, team.red, "Cuts out"))
+    team.find_faulty(id, team.red, "Cuts out")
     expect team.producer.send(late_check) fails e and e.code == "changed_elsewhere"
     wait(1m)
     team.copy_to(id, team.red)
@@ -67,7 +66,7 @@ test "a drive can't be removed until its copies have gone, as they do with their
     team.copy_to(id, team.red)
     removing_drive = Server.devices.remove(Seen.of(team.device(team.red)))
     expect team.ann.send(removing_drive) fails e and e.kind is :invalid
-    team.producer.send(Server.interviews.remove(Seen.of(team.interview(id))))
+    team.remove_interview(id)
     team.ann.send(removing_drive)
   })
 }
@@ -168,7 +167,7 @@ test "a report of a fault outlasts whatever happens to the screen behind it" wit
 
     match change {
       0 => team.lose(team.blue)
-      1 => team.ann.send(Server.copies.mark_faulty(id, team.blue, "Hums"))
+      1 => team.find_faulty(id, team.blue, "Hums")
       else => {
         team.listen(id, team.blue)
         team.wipe()

@@ -1,7 +1,6 @@
 // The buttons on a copy's row: what they say, and how they fit on a phone.
 import test_tabs { css }
 import server/scenarios
-import ./copies
 import ./helpers { Team }
 import ./main { play }
 
@@ -25,7 +24,7 @@ test "wherever a copy is listed, its verdicts look like buttons, and fit on a ph
   play(() => {
     team = Team()
     id = team.note_with("Ferryman", checked: [team.red], unheard: [team.green, team.blue])
-    team.ann.send(Server.copies.mark_faulty(id, team.green, "Hums"))
+    team.find_faulty(id, team.green, "Hums")
     tab = team.ann.open_tab("/interviews/{id}")
     statuses = tab.texts(css(".copy .status"))
     tab.resize(320, 640)

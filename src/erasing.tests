@@ -7,7 +7,6 @@ import server/scenarios { becomes_true, wait }
 import ./helpers { Team, add_device, details_of }
 import ./interviews
 import ./main { play }
-import ./copies
 
 with scenarios
 
@@ -49,7 +48,7 @@ test "an old question is accepted just when a new one would read the same" with 
       4 => team.correct(team.producer, id, details_of("Ferryman", day: "2027-01-01"))
       5 => team.copy_to(id, team.green)
       6 => _ = team.note_safely("Pilot")
-      else => team.producer.send(Server.interviews.remove(Seen.of(team.interview(baker))))
+      else => team.remove_interview(baker)
     }
 
     fresh = team.producer.open_tab("/")
@@ -104,14 +103,14 @@ fn Meanwhile.happen(self, team: Team, id: Str) {
     :wiped_again => {
       baker = team.note_safely("Baker")
       team.wipe()
-      team.ann.send(Server.copies.mark_faulty(baker, team.red, ""))
+      team.find_faulty(baker, team.red)
     }
     :card_relabeled => team.relabel(team.card, "SD 7")
     :drive_lost => team.lose(team.blue)
     :drive_moved => team.move(team.blue, team.studio)
-    :fault_found => team.ann.send(Server.copies.mark_faulty(id, team.red, ""))
-    :check_undone => team.ann.send(Server.copies.mark_unheard(Seen.of(team.copy_on(id, team.red))))
-    :copy_removed => team.ann.send(Server.copies.remove(Seen.of(team.copy_on(id, team.red))))
+    :fault_found => team.find_faulty(id, team.red)
+    :check_undone => team.take_check_back(id, team.red)
+    :copy_removed => team.remove_copy(id, team.red)
     :card_moved => team.move(team.card, team.home)
   }
 }

@@ -1,15 +1,17 @@
 // What the scenes share. Each helper makes the calls that the page would.
 import calls { Edit, ExportCall, Seen }
+import tasks
 import time
-import server/scenarios { TestClient }
+import server/scenarios { Call, Reply, TestClient, kill, start }
 import ./cards { CardStatus }
 import ./copies
 import ./devices
+import ./history { HistoryPage }
 import ./interviews
 import ./marks { Mark }
 import ./people { assistant, producer }
 import ./places
-import ./records { DeviceDetails, InterviewDetails, Kind }
+import ./records { DeviceDetails, InterviewDetails, Kind, Note }
 import ./shown { ShownCopy, ShownDevice, ShownInterview }
 import ./write_offs
 
@@ -79,6 +81,10 @@ pub fn Team.correct(self, person: TestClient, id: Str, details: InterviewDetails
   _ = person.send(Server.interviews.update(id, Edit.of(@interview(id).details, details)))
 }
 
+pub fn Team.remove_interview(self, id: Str) {
+  @producer.send(Server.interviews.remove(Seen.of(@interview(id))))
+}
+
 pub fn Team.copy_to(self, id: Str, drive_id: Str) {
   _ = @ann.send(Server.copies.record(drive_id, [id], @interview(id).copies))
 }
@@ -89,6 +95,25 @@ pub fn Team.copy_on(self, id: Str, drive_id: Str) -> ShownCopy {
 
 pub fn Team.listen(self, id: Str, drive_id: Str) {
   _ = @ann.send(Server.copies.mark_good(Seen.of(@copy_on(id, drive_id))))
+}
+
+// Ann reports it, unless another person is given.
+pub fn Team.find_faulty(
+  self,
+  id: Str,
+  drive_id: Str,
+  problem: Note = "",
+  person: TestClient? = none,
+) {
+  (person else @ann).send(Server.copies.mark_faulty(id, drive_id, problem))
+}
+
+pub fn Team.take_check_back(self, id: Str, drive_id: Str) {
+  @ann.send(Server.copies.mark_unheard(Seen.of(@copy_on(id, drive_id))))
+}
+
+pub fn Team.remove_copy(self, id: Str, drive_id: Str) {
+  @ann.send(Server.copies.remove(Seen.of(@copy_on(id, drive_id))))
 }
 
 pub fn Team.copy_and_check(self, id: Str, drive_id: Str) {
@@ -128,3 +153,27 @@ pub fn Team.wiping(self) -> ExportCall<()> {
 pub fn Team.wipe(self) { @producer.send(@wiping()) }
 
 pub fn Team.write_off(self, id: Str) { @producer.send(Server.write_offs.add(id)) }
+
+// The newest page of the whole history, or of one thing's.
+pub fn Team.history(self, subject_id: Text? = none) -> HistoryPage {
+  @ann.send(Server.history.page(subject_id, ""))
+}
+
+// That page as a screen words it, with the newest entry first.
+pub fn Team.entries(self, subject_id: Text? = none) -> List<Text> {
+  @history(subject_id).entries.map(it => "{it.signature.name} {it.text}")
+}
+
+// Kills the server, and starts it again on what it had saved.
+pub fn restart() {
+  kill()
+  start([])
+}
+
+// Each call has a turn at being started first, since a simulation only tries some of the orders.
+pub fn race(one: Call, other: Call) -> (Reply, Reply) {
+  is_swapped = each(false, true)
+  both = if is_swapped { [other, one] } else { [one, other] }
+  replies = simulate(only: [], () => tasks.map_index(2, i => both[i].send()))
+  if is_swapped { (replies[1], replies[0]) } else { (replies[0], replies[1]) }
+}

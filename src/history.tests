@@ -3,7 +3,6 @@ import test_tabs { css }
 import server/scenarios
 import ./account
 import ./helpers { Team }
-import ./interviews
 import ./main { play }
 
 with scenarios
@@ -31,7 +30,7 @@ test "each thing's screen has its own history, and the whole outlives what's rem
 
     tab.visit("/interviews/{id}")
     expect tab.texts(css(".event"))[0] == "Producer marked SD 1 wiped"
-    team.producer.send(Server.interviews.remove(Seen.of(team.interview(id))))
+    team.remove_interview(id)
     tab.visit("/history")
     expect tab.texts(css(".event"))[0] == "Producer removed “Ferryman” from the register"
     expect tab.count(css(".event")) == 16

@@ -1,6 +1,6 @@
 import test_tabs { css }
-import server/scenarios { kill, start, wait }
-import ./helpers { Team, details_of }
+import server/scenarios { wait }
+import ./helpers { Team, details_of, restart }
 import ./main { play }
 import ./copies
 import ./devices
@@ -74,8 +74,7 @@ test "an interview is noted once, even if it's sent again after the server is ki
     team = Team()
     same_call = team.ann.with_header("idempotency-key", "first")
     id = same_call.send(Server.interviews.add(team.card, details_of("Baker")))
-    kill()
-    start([])
+    restart()
     expect same_call.send(Server.interviews.add(team.card, details_of("Baker"))) == id
   })
 }
@@ -125,10 +124,8 @@ test "an assistant may correct everything else, whatever has become of the copy"
     id = team.note("Baker")
     _ = team.note_safely("Ferryman")
     if sound is not none { team.copy_and_check(id, team.red) }
-    if sound == :faulty { team.ann.send(Server.copies.mark_faulty(id, team.red, "")) }
-    if sound == :unheard {
-      team.ann.send(Server.copies.mark_unheard(Seen.of(team.copy_on(id, team.red))))
-    }
+    if sound == :faulty { team.find_faulty(id, team.red) }
+    if sound == :unheard { team.take_check_back(id, team.red) }
 
     named = if sound == :good {
       details_of("Baker")
@@ -149,7 +146,7 @@ test "an assistant's new title is judged when she saves it" with test_tabs {
     team = Team()
     id = team.note("Baker")
     for drive_id in [team.red, team.blue] { team.copy_to(id, drive_id) }
-    team.ann.send(Server.copies.mark_faulty(id, team.blue, ""))
+    team.find_faulty(id, team.blue)
     tab = team.ann.open_tab("/cards/{team.card}")
     tab.click("More for Baker")
     tab.click("Edit")

@@ -1,9 +1,9 @@
 // An invitation lasts only as long as those who sent it are producers.
 import sim
-import tasks
 import test_tabs { css }
-import server/scenarios { Call, TestClient, anonymous, checkpoint, kill, start, wait }
+import server/scenarios { TestClient, anonymous, checkpoint, start, wait }
 import ./account { mailed_code, signed_in }
+import ./helpers { race, restart }
 import ./main { play }
 import ./people { invited, producer }
 import ./reset
@@ -148,10 +148,7 @@ fn Office.apply(edit self, step: Step) {
       @me.send(Server.people.set_disabled(@hosts[host].1, is_disabled))
       if not is_disabled { @hosts[host].0 = signed_in(host.name) }
     }
-    :restart => {
-      kill()
-      start([])
-    }
+    :restart => restart()
   }
 }
 
@@ -194,7 +191,7 @@ test "an invitation works just while nobody who sent it has been dismissed" (fir
 
 test "whatever races a dismissal, no invitation of hers is left, and nobody who joined is removed" {
   set_time_limit(5m)
-  (is_joining, is_swapped) = (each(false, true), each(false, true))
+  is_joining = each(false, true)
   play(() => {
     (me, (di, di_id)) = (producer(), invited("Di", :producer))
     code = invite(di, "Eve", :producer)
@@ -207,9 +204,8 @@ test "whatever races a dismissal, no invitation of hers is left, and nobody who 
       di.new_call(Server.people.invite("Fay", "Fay@example.com", :producer))
     }
 
-    both: List<Call> = if is_swapped { [other, dismissing] } else { [dismissing, other] }
-    replies = simulate(only: [], () => tasks.map_index(2, i => both[i].send()))
-    has_joined = is_joining and replies[if is_swapped { 0 } else { 1 }].status() == 200
+    (_, reply) = race(dismissing, other)
+    has_joined = is_joining and reply.status() == 200
     listed = me.send(Server.people.list())
     expect listed.all(it => not it.is_invited)
     expect listed.any(it => it.name == "Eve") == has_joined

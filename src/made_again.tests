@@ -1,11 +1,8 @@
 // A listen takes long enough for a colleague to replace the copy, and nobody has heard the new one.
-import calls { Seen }
 import random
 import test_tabs { BrowserTab, css }
 import server/scenarios { wait }
-import ./copies
 import ./helpers { Team }
-import ./history
 import ./main { play }
 
 with scenarios, test_tabs
@@ -21,8 +18,8 @@ type Ending = found_faulty | removed
 // Ann ends the copy on Blue, and records a new one there.
 fn Team.replace(self, id: Str, ending: Ending = :found_faulty) {
   match ending {
-    :found_faulty => @ann.send(Server.copies.mark_faulty(id, @blue, ""))
-    :removed => @ann.send(Server.copies.remove(Seen.of(@copy_on(id, @blue))))
+    :found_faulty => @find_faulty(id, @blue)
+    :removed => @remove_copy(id, @blue)
   }
 
   wait(2s)
@@ -35,10 +32,10 @@ fn is_told_made_again(tab: BrowserTab, title: Str = "Pilot") -> Bool {
 }
 
 fn expect_only_second_press_checks(team: Team, tab: BrowserTab, id: Str) {
-  history_before = team.ann.send(Server.history.page(none, ""))
+  history_before = team.history()
   tab.click(sounds_good)
   expect team.copy_on(id, team.blue).sound is :unheard and team.status() is :not_safe
-  expect team.ann.send(Server.history.page(none, "")) == history_before
+  expect team.history() == history_before
   expect is_told_made_again(tab)
 
   wait(1s)
@@ -158,7 +155,7 @@ test "a press that Ann's new copy overtakes is refused in the same words, and on
     tab = team.producer.open_tab(screen)
     tab.set_network(:late_request(1500ms))
     tab.click(sounds_good)
-    team.ann.send(Server.copies.mark_faulty(id, team.blue, ""))
+    team.find_faulty(id, team.blue)
     team.copy_to(id, team.blue)
     wait(5s)
     expect team.status() is :not_safe and is_told_made_again(tab)
@@ -186,7 +183,7 @@ test "a good check from the menu is refused once too" {
     id = team.note_safely("Pilot")
     tab = team.producer.open_tab("/drives/{team.blue}")
     team.replace(id, :removed)
-    team.ann.send(Server.copies.mark_faulty(id, team.blue, "Hums"))
+    team.find_faulty(id, team.blue, "Hums")
     for is_first in [true, false] {
       wait(2s)
       tab.click("More for Pilot on Blue")

@@ -1,11 +1,10 @@
 import calls { Edit, Seen }
 import tasks
 import test_tabs { css }
-import server/scenarios { anonymous, becomes_true, kill, start }
+import server/scenarios { anonymous, becomes_true }
 import ./copies
 import ./devices
-import ./helpers { Team }
-import ./history
+import ./helpers { Team, restart }
 import ./main { play }
 import ./places
 
@@ -13,11 +12,6 @@ with scenarios
 
 fn marked(team: Team) -> List<(Text, Mark)> {
   team.producer.send(Server.marks.list()).map(it => (it.id, it.mark))
-}
-
-// The newest comes first.
-fn entries(team: Team) -> List<Text> {
-  team.ann.send(Server.history.page(none, "")).entries.map(it => "{it.signature.name} {it.text}")
 }
 
 test "marks show beside a drive or a place, on every open screen, and come off again"
@@ -42,7 +36,7 @@ test "marks show beside a drive or a place, on every open screen, and come off a
     tab.click("No longer temporary")
     expect tab.texts(css(".mark")) == ["staying put"]
     expect watching.texts(css(".event"))[0] == "Producer marked Blue as no longer full"
-    expect entries(team)[..5] == [
+    expect team.entries()[..5] == [
       "Ann marked the place Home as no longer temporary",
       "Producer marked Blue as no longer full",
       "Ann marked the place Home as temporary",
@@ -61,8 +55,7 @@ test "a mark outlasts a new name, a move, a loss and a restart" {
     _ = team.ann.send(Server.places.rename(team.home, Edit.of("Home", "Hotel")))
     team.lose(team.red)
     team.move(team.red, team.home)
-    kill()
-    start([])
+    restart()
     expect marked(team) == wanted
   })
 }
@@ -72,7 +65,7 @@ test "a mark refuses no move, copy or check, even from a screen that was drawn b
     team = Team()
     (ferryman, baker) = (team.note("Ferryman"), team.note("Baker"))
     for id in [ferryman, baker] { team.copy_to(id, team.blue) }
-    team.ann.send(Server.copies.mark_faulty(baker, team.blue, ""))
+    team.find_faulty(baker, team.blue)
     presses = [
       team.ann.new_call(Server.devices.move(Seen.of(team.device(team.green)), team.home)),
       team.ann.new_call(Server.copies.mark_good(Seen.of(team.copy_on(ferryman, team.blue)))),
@@ -114,6 +107,6 @@ test "when people mark one drive at the same time, each mark is kept, and is in 
     replies = simulate(only: [], () => tasks.map_index(presses.size, i => presses[i].send()))
     expect replies.all(reply => reply.status() == 200)
     expect marked(team) == [(team.red, Mark.full), (team.red, Mark.staying_put)]
-    expect entries(team).count(it => it.contains("marked Red as")) == 2
+    expect team.entries().count(it => it.contains("marked Red as")) == 2
   })
 }

@@ -4,7 +4,6 @@ import server/scenarios { start }
 import ./account { signed_in }
 import ./devices
 import ./helpers { Team, add_device }
-import ./history
 import ./main { play }
 import ./people
 import ./places
@@ -95,7 +94,7 @@ test "a new name has to differ from the others, and from none at all, by somethi
 test "a braille blank, a line break or writing backward doesn't make a new name" {
   play(() => {
     (team, cy) = (Team(), people.assistant("Cy"))
-    history_before = cy.send(Server.history.page(none, ""))
+    history_before = team.history()
     for name in ["Studio\u{2800}", "\u{2800}", "\u{202e}oidutS\u{202c}", "Edit\nsuite"] {
       expect cy.send(Server.places.add(name)) fails e and e.kind is :invalid
     }
@@ -109,7 +108,7 @@ test "a braille blank, a line break or writing backward doesn't make a new name"
       ) fails e and e.kind is :invalid
     }
 
-    expect cy.send(Server.history.page(none, "")) == history_before
+    expect team.history() == history_before
     expect team.producer.send(Server.people.list()).map(it => it.name) == ["Producer", "Ann", "Cy"]
     for name in ["אולפן", "Café"] { _ = cy.send(Server.places.add(name)) }
   })

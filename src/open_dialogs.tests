@@ -4,7 +4,6 @@ import test_tabs { BrowserTab, css }
 import server/scenarios { wait }
 import ./drives
 import ./helpers { Team, details_of }
-import ./interviews
 import ./main { play }
 import ./records { InterviewDetails }
 
@@ -58,10 +57,6 @@ fn Entry.save(self, tab: BrowserTab) {
   tab.click(if self is :correction { "Save" } else { "Record" })
 }
 
-fn remove(team: Team, id: Str) {
-  team.producer.send(Server.interviews.remove(Seen.of(team.interview(id))))
-}
-
 test "each dialog on a card's screen saves what was entered, whatever has become of the card" {
   set_time_limit(5m)
   (entry, change) = (Entry.all[each(0..Entry.all.size)], each(0..4))
@@ -77,7 +72,7 @@ test "each dialog on a card's screen saves what was entered, whatever has become
         for title in ["Pilot", "Keeper"] { _ = team.note(title) }
       }
       2 => team.lose(team.card)
-      else => remove(team, baker)
+      else => team.remove_interview(baker)
     }
 
     wait(5s)
@@ -112,7 +107,7 @@ test "if its interview is removed, a dialog says so when it's saved" {
     (ferryman, _) = (team.note("Ferryman"), team.note("Baker"))
     tab = team.ann.open_tab("/cards/{team.card}")
     entry.begin(tab)
-    remove(team, ferryman)
+    team.remove_interview(ferryman)
     wait(5s)
     entry.save(tab)
     expect tab.has_text(css("dialog"), "That interview is no longer in the register.")

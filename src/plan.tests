@@ -1,9 +1,7 @@
 // Which carries, copies and listens the plan asks for, and in what order.
-import server/scenarios { anonymous, kill, start }
+import server/scenarios { anonymous }
 
-import ./copies
-import ./helpers { Team, add_device }
-import ./history
+import ./helpers { Team, add_device, restart }
 import ./main { play }
 import ./marks
 import ./places
@@ -68,15 +66,11 @@ test "marks steer the plan, outlast a restart, and refuse no move" {
     team.mark(team.green, :staying_put)
     expect planned(team) == ["SD 1: 0+0", "carry Red to Home: 12+12"]
     team.mark(team.home, :temporary)
-    if each(false, true) {
-      kill()
-      start([])
-    }
+    if each(false, true) { restart() }
 
     twelve = List.filled_by(12, i => "Take {i + 1}").join(", ")
     expect planned(team) == ["SD 1: 12+12", "copy SD 1 to Blue: {twelve}", "hear Blue: {twelve}"]
-    latest = team.producer.send(Server.history.page(none, "")).entries[..2].list()
-    expect latest.map(it => "{it.signature.name} {it.text}")
+    expect team.entries()[..2]
       == ["Ann marked the place Home as temporary", "Ann marked Green as staying put"]
 
     expect anonymous().post_call(Server.plan.whole()).status() == 401
@@ -156,7 +150,7 @@ pub fn after_a_loss() -> (Team, Text) {
   team.wipe()
   team.lose(team.blue)
   choir = team.note_with("Choir", card_id: second, unheard: [teal])
-  team.ann.send(Server.copies.mark_faulty(choir, teal, "Cuts out"))
+  team.find_faulty(choir, teal, "Cuts out")
   (team, pilot)
 }
 
@@ -172,7 +166,7 @@ test "an interview whose card is gone comes first, and a faulty copy is made aga
       "hear Green: Choir",
     ]
 
-    team.producer.send(Server.copies.mark_faulty(pilot, team.red, ""))
+    team.find_faulty(pilot, team.red, person: team.producer)
     expect planned(team) == [
       "SD 2: 2+2",
       "copy SD 2 to Green: Choir",

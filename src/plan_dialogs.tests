@@ -2,9 +2,7 @@
 import test_tabs { css }
 import server/scenarios { wait }
 import ./cards
-import ./copies
 import ./helpers { Team, add_device }
-import ./history
 import ./main { play }
 import ./places
 import ./plan { after_a_loss, back_from_a_trip, three_cards }
@@ -24,8 +22,7 @@ test "the carry's button opens Move, filled in, and saving it makes the card saf
     tab.click("Save")
     expect team.status() is :safe
     expect tab.is_visible("There's nothing to do") and tab.count(css("dialog")) == 0
-    latest = team.producer.send(Server.history.page(none, "")).entries[0]
-    expect "{latest.signature.name} {latest.text}" == "Ann moved Green from Studio to Home"
+    expect team.entries()[0] == "Ann moved Green from Studio to Home"
   })
 }
 
@@ -105,7 +102,7 @@ test "Record copying stays open when its job leaves the plan" {
     (team, pilot) = after_a_loss()
     tab = team.ann.open_tab("/plan")
     tab.click("Record copying from Red to Teal")
-    team.producer.send(Server.copies.mark_faulty(pilot, team.red, ""))
+    team.find_faulty(pilot, team.red, person: team.producer)
     wait(5s)
     expect tab.texts(css("#plan-unfixable :is(a, small)")) == ["Pilot", "No copy left"]
     expect tab.texts(css("#plan-copies li")) == ["Choir", "Choir"]
@@ -161,8 +158,7 @@ test "a job that two people record from their plans is saved once" {
       css("dialog"),
       "A copy of “Pilot” has already been recorded on that drive.",
     )
-    entries = team.ann.send(Server.history.page(team.green, "")).entries
-    expect entries.filter(it => it.text.starts_with("copied")).map(it => it.signature.name)
-      == ["Ann"]
+    expect team.entries(team.green).filter(it => it.contains(" copied "))
+      == ["Ann copied “Pilot” to Green"]
   })
 }

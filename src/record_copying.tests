@@ -1,8 +1,6 @@
 // The Record copying dialog: which interviews it ticks, and which copies it then records.
-import calls { Seen }
 import test_tabs { css }
 import server/scenarios { wait }
-import ./copies
 import ./helpers { Team }
 import ./main { play }
 import ./shown { Sound }
@@ -66,7 +64,7 @@ fn Holding.note(self, team: Team) -> Text {
     :nothing => {}
     :faulty_copy => {
       team.copy_to(id, team.red)
-      team.ann.send(Server.copies.mark_faulty(id, team.red, ""))
+      team.find_faulty(id, team.red)
     }
     :on_lost_drive => {
       team.copy_and_check(id, team.green)
@@ -144,7 +142,7 @@ test "a fault that's found while the dialog is open isn't recorded over" {
     tab = team.producer.open_tab("/cards/{team.card}")
     tab.click("Record copying them all")
     tab.type("Copied to", "Red (Studio)")
-    team.ann.send(Server.copies.mark_faulty(ids[1], team.red, "Cuts out"))
+    team.find_faulty(ids[1], team.red, "Cuts out")
     wait(5s)
     tab.click("Record")
     expect ids.map(id => team.copy_on(id, team.red).sound) == [:unheard, :faulty]
@@ -153,10 +151,10 @@ test "a fault that's found while the dialog is open isn't recorded over" {
 
 // Has Ann leave the copy on Red like this, where none is no copy.
 fn set_copy(team: Team, id: Str, sound: Sound?) {
-  for held in team.interview(id).copies { team.ann.send(Server.copies.remove(Seen.of(held))) }
+  for held in team.interview(id).copies { team.remove_copy(id, held.drive.id) }
   if sound is not none { team.copy_to(id, team.red) }
   if sound == :good { team.listen(id, team.red) }
-  if sound == :faulty { team.ann.send(Server.copies.mark_faulty(id, team.red, "")) }
+  if sound == :faulty { team.find_faulty(id, team.red) }
 }
 
 test "a dialog that's out of date adds only what it offered, and replaces nothing" {

@@ -1,6 +1,5 @@
 // A register in the middle of a production, with an interview in each state. It's for page tests
 // that read back a whole screen, and for screenshots.
-import ./copies
 import ./helpers { Team, add_device, details_of }
 import ./interviews
 import ./records { InterviewDetails }
@@ -37,7 +36,7 @@ pub fn busy_week() -> Team {
   // SD 4's only copy is faulty.
   choir = note(team, add_device(team.ann, :card, "SD 4", team.studio), "Chapel choir", 26)
   team.copy_to(choir, team.blue)
-  team.ann.send(Server.copies.mark_faulty(choir, team.blue, "Cuts out after 12 minutes"))
+  team.find_faulty(choir, team.blue, "Cuts out after 12 minutes")
 
   // SD 5 was lost before it was copied.
   fifth = add_device(team.ann, :card, "SD 5", team.home)

@@ -3,29 +3,15 @@
 import calls { ExportCall, Seen }
 import tasks
 import test_tabs { css }
-import server/scenarios { Call, Reply, wait }
+import server/scenarios { Call, wait }
 import ./copies
 import ./devices
-import ./helpers { Team }
-import ./history
+import ./helpers { Team, race }
 import ./interviews
 import ./main { play }
 import ./people { invited }
 
 with scenarios
-
-// Each call has a turn at being started first, since a simulation only tries some of the orders.
-pub fn race(one: Call, other: Call) -> (Reply, Reply) {
-  is_swapped = each(false, true)
-  both = if is_swapped { [other, one] } else { [one, other] }
-  replies = simulate(only: [], () => tasks.map_index(2, i => both[i].send()))
-  if is_swapped { (replies[1], replies[0]) } else { (replies[0], replies[1]) }
-}
-
-// The newest comes first.
-fn entries(team: Team) -> List<Text> {
-  team.ann.send(Server.history.page(none, "")).entries.map(it => "{it.signature.name} {it.text}")
-}
 
 type BadNews = drive_lost | drive_moved | fault_found | card_lost
 
@@ -47,7 +33,7 @@ test "a wipe that races a loss, a move or a fault is saved only if it came first
     (wipe, report) =
       race(team.producer.new_call(team.wiping()), team.ann.new_call(reporting(team, id, news)))
 
-    (logged, ferryman) = (entries(team), team.interview(id))
+    (logged, ferryman) = (team.entries(), team.interview(id))
     expect report.status() == 200 and logged[0].starts_with("Ann ")
     if wipe.status() == 200 {
       expect logged[1] == "Producer marked SD 1 wiped" and ferryman.wiped is not none
@@ -69,7 +55,7 @@ test "if two producers race to wipe a card, just one is told that she has" {
     (winner, refusal) = if hers.status() == 200 { ("Producer", bos) } else { ("Bo", hers) }
     expect refusal.text_at("message").starts_with("Nothing is noted on that card.")
     expect team.interview(id).wiped?.name == winner
-    expect entries(team).count(it => it.ends_with("wiped")) == 1
+    expect team.entries().count(it => it.ends_with("wiped")) == 1
   })
 }
 

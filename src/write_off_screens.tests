@@ -1,8 +1,9 @@
 // Writing off an interview from its menu, and how each screen then shows it.
 import test_tabs { BrowserTab, css }
-import server/scenarios { becomes_true, kill, start, wait }
+import server/scenarios { becomes_true, wait }
+import ./helpers { restart }
 import ./main { play }
-import ./write_offs { Loss, entries, lose_pilot }
+import ./write_offs { Loss, lose_pilot }
 
 with scenarios, test_tabs
 
@@ -38,8 +39,7 @@ test "a write-off shows at once on a colleague's screen, with a name and a date"
     mine.click("Write it off")
     expect becomes_true(2s, () => alarms(anns) == ["2", one_in_banner])
     if each(false, true) {
-      kill()
-      start([])
+      restart()
       for tab in [mine, anns] { tab.reload() }
     }
 
@@ -156,7 +156,7 @@ test "an interview is written off from two screens, and then taken back" {
     choose(second, "Choir", "Take back the write-off")
     expect second.texts(css("main .badge.danger, .need"))
       == ["No copy left", "No good copy is left, unless a lost card or drive turns up."]
-    expect entries(team, choir) == [
+    expect team.entries(choir) == [
       "Producer took back the write-off of “Choir”",
       "Producer wrote off “Choir”",
       "Ann noted “Choir” on SD 1",

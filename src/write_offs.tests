@@ -1,16 +1,14 @@
 // When the server accepts a write-off, what that changes, and what ends it.
 import calls { Seen }
-import server/scenarios { kill, start, wait }
+import server/scenarios { wait }
 import ./cards
 import ./drives
-import ./helpers { Team, add_device, details_of }
-import ./history
+import ./helpers { Team, add_device, details_of, race, restart }
 import ./interviews
 import ./main { play }
 import ./people { invited }
 import ./plan { planned }
 import ./risks
-import ./wipe_races { race }
 import ./copies
 import ./devices
 
@@ -34,12 +32,6 @@ pub fn counts(team: Team) -> (Int, Int) {
   (tally.without_card, tally.at_risk)
 }
 
-// The newest comes first.
-pub fn entries(team: Team, subject_id: Text? = none) -> List<Text> {
-  page = team.ann.send(Server.history.page(subject_id, ""))
-  page.entries.map(it => "{it.signature.name} {it.text}")
-}
-
 fn listed(team: Team) -> List<Text> {
   team.ann.send(Server.risks.list()).map(it => "{it.details.title}: {it.risk.label}")
 }
@@ -47,47 +39,44 @@ fn listed(team: Team) -> List<Text> {
 test "a write-off isn't counted, is listed last, and outlasts a restart" {
   play(() => {
     Loss { team, choir, .. } = Loss()
-    earlier = entries(team)
+    earlier = team.entries()
     expect counts(team) == (2, 3)
     team.write_off(choir)
-    if each(false, true) {
-      kill()
-      start([])
-    }
+    if each(false, true) { restart() }
 
     expect counts(team) == (1, 2)
     expect listed(team) == ["Baker: At risk, card gone", "Ferryman: At risk", "Choir: Written off"]
     expect team.interview(choir).written_off?.name == "Producer"
-    expect entries(team) == ["Producer wrote off “Choir”"] + earlier
-    expect entries(team, choir)[0] == "Producer wrote off “Choir”"
+    expect team.entries() == ["Producer wrote off “Choir”"] + earlier
+    expect team.entries(choir)[0] == "Producer wrote off “Choir”"
   })
 }
 
 test "an assistant's write-off is refused, and so is one of what could still be saved" {
   play(() => {
     Loss { team, choir, baker, ferryman } = Loss()
-    before = (listed(team), entries(team))
+    before = (listed(team), team.entries())
     expect team.ann.send(Server.write_offs.add(choir)) fails e and e.kind is :forbidden
     expect team.write_off(baker) fails e
       and e.message == "“Baker” can't be written off, since it has a copy now."
     expect team.write_off(ferryman) fails e
       and e.message == "“Ferryman” can't be written off, since it's on SD 2, which isn't lost."
-    expect (listed(team), entries(team)) == before
+    expect (listed(team), team.entries()) == before
 
     team.write_off(choir)
-    after = (listed(team), entries(team))
+    after = (listed(team), team.entries())
     for call in [Server.write_offs.take_back(choir), Server.write_offs.add(choir)] {
       expect team.ann.send(call) fails e and e.kind is :forbidden
     }
 
-    expect (listed(team), entries(team)) == after
+    expect (listed(team), team.entries()) == after
   })
 }
 
 test "writing off or taking back a second time adds nothing" {
   play(() => {
     (Loss { team, choir, .. }, (bo, _)) = (Loss(), invited("Bo", :producer))
-    (earlier, as_before) = (entries(team), team.interview(choir))
+    (earlier, as_before) = (team.entries(), team.interview(choir))
     team.write_off(choir)
     first = team.interview(choir)
     wait(1h)
@@ -96,7 +85,7 @@ test "writing off or taking back a second time adds nothing" {
 
     for person in [bo, team.producer] { person.send(Server.write_offs.take_back(choir)) }
     expect team.interview(choir) == as_before and counts(team) == (2, 3)
-    expect entries(team)
+    expect team.entries()
       == ["Bo took back the write-off of “Choir”", "Producer wrote off “Choir”"] + earlier
   })
 }
@@ -107,7 +96,7 @@ pub fn lose_pilot(team: Team) -> Text {
   card_id = add_device(team.ann, :card, "SD 3", team.studio)
   id = team.note_with("Pilot", card_id: card_id, checked: [team.green, team.blue])
   Team { ..team, card: card_id }.wipe()
-  team.ann.send(Server.copies.mark_faulty(id, team.green, "Hums"))
+  team.find_faulty(id, team.green, "Hums")
   team.lose(team.blue)
   id
 }
@@ -142,7 +131,7 @@ test "one that's written off can be edited, and removed" {
     team.write_off(choir)
     team.correct(team.ann, choir, details_of("Chapel choir"))
     expect listed(team)[2..] == ["Chapel choir: Written off"]
-    team.producer.send(Server.interviews.remove(Seen.of(team.interview(choir))))
+    team.remove_interview(choir)
     expect listed(team).size == 2 and counts(team) == (1, 2)
     for call in [Server.write_offs.add(choir), Server.write_offs.take_back(choir)] {
       expect team.producer.send(call) fails e and e.kind is :not_found
@@ -164,13 +153,12 @@ test "a usable copy ends a write-off, so a second loss raises the alarm again" {
       :drive_found => team.move(team.blue, team.home)
       :copy_recorded => team.copy_to(id, team.green)
       :heard_again => team.listen(id, team.green)
-      :fault_taken_back =>
-        team.ann.send(Server.copies.mark_unheard(Seen.of(team.copy_on(id, team.green))))
+      :fault_taken_back => team.take_check_back(id, team.green)
     }
 
     expect team.interview(id).risk is :card_gone and team.interview(id).written_off is none
     expect counts(team) == (2, 3) and team.interview(choir).risk is :written_off
-    expect entries(team, id)[0]
+    expect team.entries(id)[0]
       == "Ann ended the write-off of “Pilot”, since it has a card or a copy again"
 
     team.lose(if find is :drive_found { team.blue } else { team.green })
@@ -200,14 +188,14 @@ test "a write-off stands through a find that gives it nothing to copy from" {
     team = Loss().team
     id = lose_pilot(team)
     team.write_off(id)
-    before = entries(team, id)
+    before = team.entries(id)
     for device_id in [team.interview(id).card.id, team.green] {
       team.lose(device_id)
       team.move(device_id, team.home)
     }
 
-    expect entries(team, id) == before
-    team.ann.send(Server.copies.mark_unheard(Seen.of(team.copy_on(id, team.blue))))
+    expect team.entries(id) == before
+    team.take_check_back(id, team.blue)
     expect team.interview(id).risk is :written_off
   })
 }
@@ -228,7 +216,7 @@ test "a write-off that races a copy or a find never stands" {
     (writing_off, found) = race(team.producer.new_call(Server.write_offs.add(choir)), finding)
     expect found.status() == 200
     expect team.interview(choir).risk == if is_card_found { :still_on_card } else { :card_gone }
-    logged = entries(team, choir)
+    logged = team.entries(choir)
     if writing_off.status() == 200 {
       expect logged[0].starts_with("Ann ended the write-off")
       expect logged.has("Producer wrote off “Choir”")
@@ -247,6 +235,6 @@ test "if two producers race to write it off, both are accepted, and one is named
     (hers, bos) = race(team.producer.new_call(call), bo.new_call(call))
     expect hers.status() == 200 and bos.status() == 200
     name = team.interview(choir).written_off?.name else panic("not written off")
-    expect entries(team, choir) == ["{name} wrote off “Choir”", "Ann noted “Choir” on SD 1"]
+    expect team.entries(choir) == ["{name} wrote off “Choir”", "Ann noted “Choir” on SD 1"]
   })
 }
