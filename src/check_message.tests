@@ -4,7 +4,7 @@ import calls { Seen }
 import test_tabs { css }
 import server/scenarios { wait }
 import ./copies
-import ./helpers { Team }
+import ./helpers { CopyScreen, Team }
 import ./main { play }
 
 with scenarios, test_tabs
@@ -34,20 +34,13 @@ test "a message names what I checked, and takes that check back" {
 
 test "on every screen, the latest check is the one that's named and taken back" {
   set_time_limit(5m)
-  screen = each(0..5)
+  screen = CopyScreen.all[each(0..CopyScreen.all.size)]
   play(() => {
     team = Team()
     id = team.note_with("Pilot", unheard: [team.red, team.blue])
     baker = team.note_with("Baker", unheard: [team.blue])
-    addresses = [
-      "/listening",
-      "/plan",
-      "/cards/{team.card}",
-      "/drives/{team.blue}",
-      "/interviews/{id}",
-    ]
-    tab = team.producer.open_tab(addresses[screen])
-    (first_id, title, drive_id, label) = if screen == 4 {
+    tab = team.producer.open_tab(screen.address(team, id))
+    (first_id, title, drive_id, label) = if screen is :interview {
       (id, "Pilot", team.red, "Red")
     } else {
       (baker, "Baker", team.blue, "Blue")

@@ -1,7 +1,7 @@
 import test_tabs { css }
 import server/scenarios { wait }
 import ./devices
-import ./helpers { Team }
+import ./helpers { CopyScreen, Team }
 import ./main { play }
 
 with scenarios
@@ -154,14 +154,13 @@ test "a fault can still be reported if someone else finds the copy good meanwhil
 
 test "a report of a fault outlasts whatever happens to the screen behind it" with test_tabs {
   set_time_limit(5m)
-  (screen, change) = (each(0..4), each(0..3))
+  (screen, change) = (CopyScreen.all[each(0..CopyScreen.all.size)], each(0..3))
   play(() => {
     team = Team()
     id = team.note("Ferryman")
     team.copy_and_check(id, team.red)
     team.copy_to(id, team.blue)
-    addresses = ["/cards/{team.card}", "/drives/{team.blue}", "/interviews/{id}", "/listening"]
-    tab = team.producer.open_tab(addresses[screen])
+    tab = team.producer.open_tab(screen.address(team, id))
     tab.click("Sounds faulty: Ferryman on Blue")
     tab.type("What's wrong with it", "Cuts out")
 

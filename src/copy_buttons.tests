@@ -1,7 +1,7 @@
 // The buttons on a copy's row: what they say, and how they fit on a phone.
 import test_tabs { css }
 import server/scenarios
-import ./helpers { Team }
+import ./helpers { CopyScreen, Team }
 import ./main { play }
 
 with scenarios, test_tabs
@@ -28,14 +28,8 @@ test "wherever a copy is listed, its verdicts look like buttons, and fit on a ph
     tab = team.ann.open_tab("/interviews/{id}")
     statuses = tab.texts(css(".copy .status"))
     tab.resize(320, 640)
-    for address in [
-      "/interviews/{id}",
-      "/cards/{team.card}",
-      "/drives/{team.blue}",
-      "/listening",
-      "/plan",
-    ] {
-      tab.visit(address)
+    for screen in CopyScreen.all {
+      tab.visit(screen.address(team, id))
       expect tab.texts(css("main button")).filter(words => statuses.has(words)) == []
       expect tab.count(css("main button:not(.icon):is(.ghost, .link, .plain)")) == 0
 
@@ -54,14 +48,8 @@ test "on a phone, an unheard copy's menu stays beside its two verdicts" {
     tab = team.ann.open_tab("/")
     for width in [390, 320] {
       tab.resize(width, 800)
-      for address in [
-        "/listening",
-        "/drives/{team.blue}",
-        "/interviews/{id}",
-        "/cards/{team.card}",
-        "/plan",
-      ] {
-        tab.visit(address)
+      for screen in CopyScreen.all {
+        tab.visit(screen.address(team, id))
         [good, faulty, menu] = tab.bounding_boxes(css(".copy button")) else panic("three buttons")
         expect good.y == faulty.y and menu.y == good.y
         expect good.x + good.width <= faulty.x and faulty.x + faulty.width <= menu.x

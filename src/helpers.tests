@@ -154,6 +154,21 @@ pub fn Team.wipe(self) { @producer.send(@wiping()) }
 
 pub fn Team.write_off(self, id: Str) { @producer.send(Server.write_offs.add(id)) }
 
+// Every screen that gives a copy a row, with its buttons. One that's added here is tried by each
+// test of those buttons.
+pub type CopyScreen = listening | plan | card | drive | interview
+
+// Where it shows the copy on Blue of the interview with this id, while that's unheard.
+pub fn CopyScreen.address(self, team: Team, id: Str) -> Text {
+  match self {
+    :listening => "/listening"
+    :plan => "/plan"
+    :card => "/cards/{team.card}"
+    :drive => "/drives/{team.blue}"
+    :interview => "/interviews/{id}"
+  }
+}
+
 // The newest page of the whole history, or of one thing's.
 pub fn Team.history(self, subject_id: Text? = none) -> HistoryPage {
   @ann.send(Server.history.page(subject_id, ""))

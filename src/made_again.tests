@@ -2,7 +2,7 @@
 import random
 import test_tabs { BrowserTab, css }
 import server/scenarios { wait }
-import ./helpers { Team }
+import ./helpers { CopyScreen, Team }
 import ./main { play }
 
 with scenarios, test_tabs
@@ -45,18 +45,12 @@ fn expect_only_second_press_checks(team: Team, tab: BrowserTab, id: Str) {
 
 test "on every screen, the first check of a copy that was made again is refused" {
   set_time_limit(5m)
-  (screen, ending) = (each(0..5), each(Ending.found_faulty, Ending.removed))
+  (screen, ending) =
+    (CopyScreen.all[each(0..CopyScreen.all.size)], each(Ending.found_faulty, Ending.removed))
   play(() => {
     team = Team()
     id = team.note_half_heard("Pilot")
-    addresses = [
-      "/listening",
-      "/plan",
-      "/cards/{team.card}",
-      "/drives/{team.blue}",
-      "/interviews/{id}",
-    ]
-    tab = team.producer.open_tab(addresses[screen])
+    tab = team.producer.open_tab(screen.address(team, id))
     team.replace(id, ending)
     expect_only_second_press_checks(team, tab, id)
     expect team.status() is :safe
