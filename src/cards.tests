@@ -1,6 +1,7 @@
 import tasks
 import test_tabs { css }
 import server/scenarios { becomes_true, wait }
+import ./changes { Change }
 import ./helpers { Team, details_of, restart }
 import ./interviews
 import ./main { play }
@@ -39,20 +40,20 @@ test "an assistant can't mark even a safe card wiped" {
 }
 
 test "the test is repeated when the producer presses the button" {
+  change = each(
+    Change.lost(:blue),
+    :moved(:blue),
+    :found_faulty(:red),
+    :copy_removed(:red),
+    :noted("Baker"),
+    :noted_safely("Baker"),
+    :lost(:card),
+  )
   play(() => {
     team = Team()
     id = team.note_safely("Ferryman")
     press = team.wiping()
-    match each(0..7) {
-      0 => team.lose(team.blue)
-      1 => team.move(team.blue, team.studio)
-      2 => team.find_faulty(id, team.red)
-      3 => team.remove_copy(id, team.red)
-      4 => _ = team.note("Baker")
-      5 => _ = team.note_safely("Baker")
-      else => team.lose(team.card)
-    }
-
+    change.happen(team, id)
     expect team.producer.send(press) fails e and e.kind is :invalid
     expect team.interview(id).wiped is none
   })

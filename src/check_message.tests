@@ -1,9 +1,8 @@
 // A colleague's check moves the rows, so a press may land on another copy than the one that was
 // heard. The person has to be able to see that, and undo it.
-import calls { Seen }
 import test_tabs { css }
 import server/scenarios { wait }
-import ./copies
+import ./changes { Change }
 import ./helpers { CopyScreen, Team }
 import ./main { play }
 
@@ -80,46 +79,28 @@ test "on a phone, the message covers neither the links nor the last row's button
   })
 }
 
-table Since     | is_still_mine: Bool {
-  drive_moved   | true
-  drive_renamed | true
-  card_wiped    | true
-  heard_again   | false
-  taken_back    | false
-  found_faulty  | false
-  replaced      | false
-  removed       | false
-}
-
-fn Since.happen(self, team: Team, id: Str) {
-  seen = Seen.of(team.copy_on(id, team.blue))
-  match self {
-    :drive_moved => team.move(team.blue, team.studio)
-    :drive_renamed => team.relabel(team.blue, "Navy")
-    :card_wiped => team.wipe()
-    :heard_again => team.listen(id, team.blue)
-    :taken_back => team.ann.send(Server.copies.mark_unheard(seen))
-    :found_faulty => team.find_faulty(id, team.blue, "Hums")
-    :replaced | :removed => {
-      team.ann.send(Server.copies.remove(seen))
-      if self is :replaced { team.copy_and_check(id, team.blue) }
-    }
-  }
-}
-
 test "the message takes back my check while it stands, and never what came after it" {
   set_time_limit(5m)
-  since = Since.all[each(0..Since.all.size)]
+  (change, is_still_mine) = each<(Change, Bool)>(
+    (:moved(:blue), true),
+    (:relabeled(:blue), true),
+    (:wiped, true),
+    (:found_good(:blue), false),
+    (:check_taken_back(:blue), false),
+    (:found_faulty(:blue), false),
+    (:copy_replaced_and_checked(:blue), false),
+    (:copy_removed(:blue), false),
+  )
   play(() => {
     team = Team()
     id = team.note_with("Pilot", checked: [team.red], unheard: [team.blue])
     tab = team.producer.open_tab("/listening")
     tab.click("Sounds good: Pilot on Blue")
-    since.happen(team, id)
+    change.happen(team, id)
     before = team.history()
     wait(2s)
     tab.click(take_it_back)
-    if since.is_still_mine {
+    if is_still_mine {
       expect team.copy_on(id, team.blue).sound is :unheard
     } else {
       expect team.history() == before

@@ -1,5 +1,6 @@
 import test_tabs { css }
 import server/scenarios { wait }
+import ./changes { Change }
 import ./devices
 import ./helpers { CopyScreen, Team }
 import ./main { play }
@@ -154,7 +155,9 @@ test "a fault can still be reported if someone else finds the copy good meanwhil
 
 test "a report of a fault outlasts whatever happens to the screen behind it" with test_tabs {
   set_time_limit(5m)
-  (screen, change) = (CopyScreen.all[each(0..CopyScreen.all.size)], each(0..3))
+  screen = CopyScreen.all[each(0..CopyScreen.all.size)]
+  meanwhile =
+    each<List<Change>>([:lost(:blue)], [:found_faulty(:blue)], [:found_good(:blue), :wiped])
   play(() => {
     team = Team()
     id = team.note("Ferryman")
@@ -164,15 +167,7 @@ test "a report of a fault outlasts whatever happens to the screen behind it" wit
     tab.click("Sounds faulty: Ferryman on Blue")
     tab.type("What's wrong with it", "Cuts out")
 
-    match change {
-      0 => team.lose(team.blue)
-      1 => team.find_faulty(id, team.blue, "Hums")
-      else => {
-        team.listen(id, team.blue)
-        team.wipe()
-      }
-    }
-
+    for change in meanwhile { change.happen(team, id) }
     wait(5s)
     tab.click("Mark faulty")
     expect team.copy_on(id, team.blue).problem == "Cuts out"

@@ -4,6 +4,7 @@ import calls { Seen }
 import test_server
 import test_tabs { BrowserTab, css }
 import server/scenarios { becomes_true, wait }
+import ./changes { Change }
 import ./helpers { Team, add_device, details_of }
 import ./interviews
 import ./main { play }
@@ -32,25 +33,24 @@ test "she isn't told to erase SD 1 once that's the label of an uncopied card" wi
 
 test "an old question is accepted just when a new one would read the same" with test_tabs {
   set_time_limit(5m)
-  change = each(0..8)
+  change = each(
+    Change.relabeled(:card),
+    :relabeled(:red),
+    :moved(:card),
+    :retitled("Skipper"),
+    :redated,
+    :copied_to(:green),
+    :noted_safely("Pilot"),
+    :removed("Baker"),
+  )
   play(() => {
     team = Team()
-    (id, baker) = (team.note_safely("Ferryman"), team.note_safely("Baker"))
+    (id, _) = (team.note_safely("Ferryman"), team.note_safely("Baker"))
     tab = team.producer.open_tab("/")
     tab.click("Mark SD 1 wiped")
     question = tab.texts(css("dialog"))
 
-    match change {
-      0 => team.relabel(team.card, "SD 7")
-      1 => team.relabel(team.red, "Crimson")
-      2 => team.move(team.card, team.home)
-      3 => team.correct(team.producer, id, details_of("Skipper"))
-      4 => team.correct(team.producer, id, details_of("Ferryman", day: "2027-01-01"))
-      5 => team.copy_to(id, team.green)
-      6 => _ = team.note_safely("Pilot")
-      else => team.remove_interview(baker)
-    }
-
+    change.happen(team, id)
     fresh = team.producer.open_tab("/")
     fresh.click(css(".tile button"))
     is_same = fresh.texts(css("dialog")) == question
@@ -81,44 +81,26 @@ test "a second press doesn't tell her to erase a card that has been used since" 
   })
 }
 
-table Meanwhile  | may_erase: Bool {
-  nothing        | true
-  harmless_loss  | true
-  card_used      | false
-  wiped_again    | false
-  card_relabeled | false
-  drive_lost     | false
-  drive_moved    | false
-  fault_found    | false
-  check_undone   | false
-  copy_removed   | false
-  card_moved     | true
-}
-
-fn Meanwhile.happen(self, team: Team, id: Str) {
-  match self {
-    :nothing => {}
-    :harmless_loss => team.lose(team.green)
-    :card_used => _ = team.note("Baker")
-    :wiped_again => {
-      baker = team.note_safely("Baker")
-      team.wipe()
-      team.find_faulty(baker, team.red)
-    }
-    :card_relabeled => team.relabel(team.card, "SD 7")
-    :drive_lost => team.lose(team.blue)
-    :drive_moved => team.move(team.blue, team.studio)
-    :fault_found => team.find_faulty(id, team.red)
-    :check_undone => team.take_check_back(id, team.red)
-    :copy_removed => team.remove_copy(id, team.red)
-    :card_moved => team.move(team.card, team.home)
-  }
-}
+// What may follow a wipe, and whether the card may still be erased after it.
+const after_a_wipe: List<(Change, Bool)> = [
+  (:nothing, true),
+  (:lost(:green), true),
+  (:moved(:card), true),
+  (:noted("Baker"), false),
+  (:next_wipe_put_at_risk, false),
+  (:relabeled(:card), false),
+  (:lost(:blue), false),
+  (:moved(:blue), false),
+  (:found_faulty(:red), false),
+  (:check_taken_back(:red), false),
+  (:copy_removed(:red), false),
+]
 
 test "however late a wipe's answer comes, she's told to erase just what's safe then"
     with test_tabs {
   set_time_limit(5m)
-  (meanwhile, is_outage) = (Meanwhile.all[each(0..Meanwhile.all.size)], each(false, true))
+  (change, may_erase) = after_a_wipe[each(0..after_a_wipe.size)]
+  is_outage = each(false, true)
   play(() => {
     team = Team()
     id = team.note_safely("Ferryman")
@@ -131,7 +113,7 @@ test "however late a wipe's answer comes, she's told to erase just what's safe t
     tab.click("Test and mark wiped")
     wait(1m)
     expect team.status() is :empty
-    meanwhile.happen(team, id)
+    change.happen(team, id)
     tab.set_network(:ok)
     if not is_outage { tab.click("Test and mark wiped") }
 
@@ -139,7 +121,7 @@ test "however late a wipe's answer comes, she's told to erase just what's safe t
       tab.is_visible(go_ahead) or tab.screen().contains("Don't erase SD 1.")
     })
 
-    expect tab.is_visible(go_ahead) == meanwhile.may_erase
+    expect tab.is_visible(go_ahead) == may_erase
   })
 }
 
@@ -174,16 +156,15 @@ fn messages(tab: BrowserTab) -> Text { tab.texts(css(".toast")).join(" ") }
 
 test "a warning takes the place of the go-ahead, and stays until she dismisses it" with test_tabs {
   set_time_limit(5m)
-  meanwhile =
-    each(Meanwhile.drive_lost, Meanwhile.drive_moved, Meanwhile.fault_found, Meanwhile.card_used)
+  change = each(Change.lost(:blue), :moved(:blue), :found_faulty(:red), :noted("Baker"))
   play(() => {
     team = Team()
     id = team.note_safely("Pilot")
     tab = wipe_on_screen(team)
     wait(1s)
-    meanwhile.happen(team, id)
+    change.happen(team, id)
     wait(3s)
-    warning = if meanwhile is :card_used {
+    warning = if change is :noted(_) {
       "Don't erase SD 1. “Baker” has been noted on it since it was marked wiped."
     } else {
       "Don't erase SD 1. There aren't checked copies in two places of “Pilot”."
@@ -224,8 +205,8 @@ type Waiting = on_another_screen | pointing_at_it | tab_hidden | offline
 test "whatever happens, and however she waits, she's told to erase just what's safe"
     with test_tabs {
   set_time_limit(5m)
-  (meanwhile, waiting) =
-    (Meanwhile.all[each(0..Meanwhile.all.size)], Waiting.all[each(0..Waiting.all.size)])
+  (change, may_erase) = after_a_wipe[each(0..after_a_wipe.size)]
+  waiting = Waiting.all[each(0..Waiting.all.size)]
   play(() => {
     team = Team()
     id = team.note_safely("Pilot")
@@ -240,13 +221,13 @@ test "whatever happens, and however she waits, she's told to erase just what's s
       :offline => tab.set_network(:offline)
     }
 
-    meanwhile.happen(team, id)
+    change.happen(team, id)
     if waiting is :tab_hidden | :offline { wait(20s) }
     if waiting is :tab_hidden { tab.show() }
     if waiting is :offline { tab.set_network(:ok) }
     wait(3s)
-    expect messages(tab).contains("Don't erase SD 1.") == not meanwhile.may_erase
-    expect meanwhile.may_erase or not tab.is_visible(go_ahead)
+    expect messages(tab).contains("Don't erase SD 1.") == not may_erase
+    expect may_erase or not tab.is_visible(go_ahead)
   })
 }
 

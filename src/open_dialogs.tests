@@ -2,6 +2,7 @@
 import calls { Seen }
 import test_tabs { BrowserTab, css }
 import server/scenarios { wait }
+import ./changes { Change }
 import ./drives
 import ./helpers { Team, details_of }
 import ./main { play }
@@ -59,22 +60,19 @@ fn Entry.save(self, tab: BrowserTab) {
 
 test "each dialog on a card's screen saves what was entered, whatever has become of the card" {
   set_time_limit(5m)
-  (entry, change) = (Entry.all[each(0..Entry.all.size)], each(0..4))
+  entry = Entry.all[each(0..Entry.all.size)]
+  meanwhile = each<List<Change>>(
+    [:wiped],
+    [:wiped, :noted("Pilot"), :noted("Keeper")],
+    [:lost(:card)],
+    [:removed("Baker")],
+  )
   play(() => {
     team = Team()
-    (ferryman, baker) = (team.note_safely("Ferryman"), team.note_safely("Baker"))
+    (ferryman, _) = (team.note_safely("Ferryman"), team.note_safely("Baker"))
     tab = team.ann.open_tab("/cards/{team.card}")
     entry.begin(tab)
-    match change {
-      0 => team.wipe()
-      1 => {
-        team.wipe()
-        for title in ["Pilot", "Keeper"] { _ = team.note(title) }
-      }
-      2 => team.lose(team.card)
-      else => team.remove_interview(baker)
-    }
-
+    for change in meanwhile { change.happen(team, ferryman) }
     wait(5s)
     entry.save(tab)
     expect tab.count(css("dialog")) == 0

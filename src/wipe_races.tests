@@ -4,8 +4,7 @@ import calls { ExportCall, Seen }
 import tasks
 import test_tabs { css }
 import server/scenarios { Call, wait }
-import ./copies
-import ./devices
+import ./changes { Change }
 import ./helpers { Team, race }
 import ./interviews
 import ./main { play }
@@ -13,35 +12,24 @@ import ./people { invited }
 
 with scenarios
 
-type BadNews = drive_lost | drive_moved | fault_found | card_lost
-
-fn reporting(team: Team, id: Str, news: BadNews) -> ExportCall<()> {
-  match news {
-    :drive_lost => Server.devices.mark_lost(team.blue)
-    :drive_moved => Server.devices.move(Seen.of(team.device(team.blue)), team.studio)
-    :fault_found => Server.copies.mark_faulty(id, team.red, "Cuts out")
-    :card_lost => Server.devices.mark_lost(team.card)
-  }
-}
-
 test "a wipe that races a loss, a move or a fault is saved only if it came first" {
   set_time_limit(5m)
-  news = each(BadNews.drive_lost, :drive_moved, :fault_found, :card_lost)
+  news = each(Change.lost(:blue), :moved(:blue), :found_faulty(:red), :lost(:card))
   play(() => {
     team = Team()
     id = team.note_safely("Ferryman")
     (wipe, report) =
-      race(team.producer.new_call(team.wiping()), team.ann.new_call(reporting(team, id, news)))
+      race(team.producer.new_call(team.wiping()), team.ann.new_call(news.request(team, id)))
 
     (logged, ferryman) = (team.entries(), team.interview(id))
     expect report.status() == 200 and logged[0].starts_with("Ann ")
     if wipe.status() == 200 {
       expect logged[1] == "Producer marked SD 1 wiped" and ferryman.wiped is not none
-      expect ferryman.risk == if news is :card_lost { :safe } else { :card_gone }
+      expect ferryman.risk == if news is :lost(:card) { :safe } else { :card_gone }
     } else {
       expect not logged.has("Producer marked SD 1 wiped") and ferryman.wiped is none
-      expect ferryman.risk == if news is :card_lost { :safe } else { :still_on_card }
-      reason = if news is :card_lost { "That card is marked lost." } else { "Don't erase SD 1." }
+      expect ferryman.risk == if news is :lost(:card) { :safe } else { :still_on_card }
+      reason = if news is :lost(:card) { "That card is marked lost." } else { "Don't erase SD 1." }
       expect wipe.text_at("message").starts_with(reason)
     }
   })
