@@ -108,3 +108,20 @@ test "the message takes back my check while it stands, and never what came after
     }
   })
 }
+
+test "a check that's taken back while its drive is lost is still unheard once that's found" {
+  play(() => {
+    team = Team()
+    id = team.note_with("Pilot", checked: [team.red], unheard: [team.blue])
+    tab = team.producer.open_tab("/listening")
+    tab.click("Sounds good: Pilot on Blue")
+    team.lose(team.blue)
+    wait(2s)
+    tab.click(take_it_back)
+    expect team.copy_on(id, team.blue).sound is :unheard
+
+    team.move(team.blue, team.home)
+    wait(2s)
+    expect tab.texts(css(".copy .what a")) == ["Pilot"] and team.status() is :not_safe
+  })
+}

@@ -1,7 +1,7 @@
-// The buttons on a copy's row: what they say, and how they fit on a phone.
+// The buttons on a copy's row: what they and their dialogs say, and how they fit on a phone.
 import test_tabs { css }
-import server/scenarios
-import ./helpers { CopyScreen, Team }
+import server/scenarios { wait }
+import ./helpers { CopyScreen, Team, details_of }
 import ./main { play }
 
 with scenarios, test_tabs
@@ -15,6 +15,27 @@ test "an unheard copy offers two verdicts, and a faulty one's status is still Fa
     tab.click("Sounds faulty: Ferryman on Red")
     tab.click("Mark faulty")
     expect tab.texts(css(".copy :is(.status, button:not(.icon))")) == ["Faulty"]
+  })
+}
+
+test "a copy's dialogs name it by the title and the label that it has now" {
+  play(() => {
+    team = Team()
+    id = team.note_with("Pilot", unheard: [team.blue])
+    tab = team.producer.open_tab("/listening")
+    tab.click("More for Pilot on Blue")
+    tab.click("Remove this copy")
+    expect tab.is_visible("Remove the copy of Pilot on Blue?")
+    tab.click("Cancel")
+    tab.click("Sounds faulty: Pilot on Blue")
+    expect tab.is_visible("A fault in Pilot on Blue")
+    tab.click("Cancel")
+
+    team.relabel(team.blue, "Navy")
+    team.correct(team.ann, id, details_of("Skipper"))
+    wait(3s)
+    tab.click("Sounds faulty: Skipper on Navy")
+    expect tab.is_visible("A fault in Skipper on Navy")
   })
 }
 

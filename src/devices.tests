@@ -14,6 +14,26 @@ test "cards are listed apart from drives, with 2 before 10" {
   })
 }
 
+fn edit_red(team: Team, label: Str, note: Str) {
+  change = Edit.of(team.device(team.red).details, DeviceDetails { label, note })
+  _ = team.ann.send(Server.devices.update(team.red, change))
+}
+
+test "an edit adds one entry to the history, or none if it changes nothing or is refused" {
+  play(() => {
+    team = Team()
+    earlier = team.entries()
+    edit_red(team, "Red", "2 TB")
+    expect team.entries() == ["Ann changed the note on Red"] + earlier
+
+    for _ in 0..2 { edit_red(team, "Crimson", "4 TB") }
+    expect edit_red(team, "Blue", "8 TB") fails e and e.kind is :invalid
+    expect team.device(team.red).details == DeviceDetails { label: "Crimson", note: "4 TB" }
+    expect team.entries()
+      == ["Ann relabeled Red as Crimson", "Ann changed the note on Red"] + earlier
+  })
+}
+
 test "a move from a screen that's out of date doesn't bring back a lost drive" {
   play(() => {
     team = Team()

@@ -199,6 +199,34 @@ test "a harmless loss leaves the go-ahead for its usual time" with test_tabs {
   })
 }
 
+test "removing an interview of that wipe takes the go-ahead down too" with test_tabs {
+  play(() => {
+    team = Team()
+    id = team.note_safely("Pilot")
+    tab = wipe_on_screen(team)
+    wait(1s)
+    team.remove_interview(id)
+    wait(3s)
+    expect tab.count(css(".toast")) == 1
+    expect tab.is_visible(
+      "Don't erase SD 1. It was marked wiped, but has been used or changed since."
+    )
+  })
+}
+
+test "once she has pressed OK, bad news is left to the card's own warning" with test_tabs {
+  play(() => {
+    team = Team()
+    _ = team.note_safely("Pilot")
+    tab = wipe_on_screen(team)
+    tab.click("OK")
+    wait(2s)
+    team.lose(team.blue)
+    wait(3s)
+    expect messages(tab) == "" and tab.texts(css(".needed a")) == ["Pilot"]
+  })
+}
+
 // How she spends the time before the change.
 type Waiting = on_another_screen | pointing_at_it | tab_hidden | offline
 

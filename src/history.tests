@@ -49,6 +49,20 @@ test "a long history comes a page at a time" with test_tabs {
   })
 }
 
+test "the whole history comes 50 entries at a time, and Newest goes back" with test_tabs {
+  play(() => {
+    team = Team()
+    for number in 1..=45 { _ = team.note("Take {number}") }
+    tab = team.producer.open_tab("/history")
+    expect tab.count(css(".event")) == 50
+    tab.click("Older")
+    expect tab.texts(css(".event")) == ["Ann listed the place Studio"]
+    expect not tab.is_visible("Older")
+    tab.click("Newest")
+    expect tab.texts(css(".event"))[0] == "Ann noted “Take 45” on SD 1"
+  })
+}
+
 test "a rename is in the history, which explains the names on older entries" with test_tabs {
   play(() => {
     team = Team()

@@ -46,6 +46,29 @@ test "a producer can't get a second account under an assistant's name" {
   })
 }
 
+test "a name can be respelled by the one that has it, but not into another's" {
+  play(() => {
+    team = Team()
+    earlier = team.entries()
+    _ = team.ann.send(Server.places.rename(team.studio, Edit.of("Studio", "STUDIO")))
+    _ = team.ann.send(Server.account.rename(Edit.of("Ann", "ANN")))
+    team.relabel(team.red, "RED")
+
+    expect team.ann.send(Server.places.rename(team.studio, Edit.of("STUDIO", "h ome"))) fails e
+      and (e.message, e.field) == ("Home is already listed.", "name")
+    expect team.ann.send(Server.account.rename(Edit.of("ANN", "pro ducer"))) fails e
+      and (e.message, e.field) == ("Someone else on the team goes by that name.", none)
+    expect team.relabel(team.red, "b lue") fails e
+      and (e.message, e.field) == ("There's already a drive called Blue.", "label")
+    expect team.entries()
+      == [
+        "ANN relabeled Red as RED",
+        "ANN changed their name from Ann to ANN",
+        "ANN renamed the place Studio to STUDIO",
+      ] + earlier.map(it => it.replace("Ann", "ANN"))
+  })
+}
+
 // Each way of giving something a name, with a name that it would clash with.
 table Naming    | taken: Str {
   add_place     | "Studio"

@@ -1,6 +1,6 @@
 // The plan as the page draws it.
 import test_tabs { BrowserTab, css, open_tab }
-import server/scenarios { becomes_true }
+import server/scenarios { becomes_true, wait }
 import ./helpers { Team, add_device }
 import ./main { play }
 import ./places
@@ -108,6 +108,37 @@ test "a long job is shown a part at a time" {
     expect tab.count(css("#plan-copies li")) == 20
     tab.click(css("#plan-copies button", text: "Show more (3 left)"))
     expect tab.texts(css("#plan-copies li"))[19..] == ["Take 20", "Take 21", "Take 22", "Take 23"]
+  })
+}
+
+// How many rows are drawn under Cards, Copy, Listen and "What the plan can't fix".
+fn row_counts(tab: BrowserTab) -> List<Int> {
+  [
+    tab.count(css("#plan-cards li")),
+    tab.count(css("#plan-copies article")),
+    tab.count(css("#plan-listens li")),
+    tab.count(css("#plan-unfixable li")),
+  ]
+}
+
+test "each of the plan's long lists is lengthened by itself, and stays so when the plan refreshes" {
+  set_time_limit(2m)
+  play(() => {
+    team = Team()
+    team.mark(team.blue, :full)
+    for number in 1..=21 {
+      card_id = add_device(team.ann, :card, "Card {number}", team.studio)
+      _ = team.note_with("Take {number}", card_id: card_id)
+    }
+
+    tab = team.producer.open_tab("/plan")
+    expect row_counts(tab) == [20, 20, 20, 20] and tab.count("Show more (1 left)") == 4
+    tab.click(css("#plan-listens button", text: "Show more (1 left)"))
+    expect row_counts(tab) == [20, 20, 21, 20]
+
+    _ = team.ann.send(Server.places.add("Bank"))
+    wait(3s)
+    expect row_counts(tab) == [20, 20, 21, 20] and tab.count("Show more (1 left)") == 3
   })
 }
 

@@ -79,6 +79,19 @@ test "each place shows its cards, and what a fire there would destroy" with test
   })
 }
 
+test "a fire warning names three interviews, and counts the rest" with test_tabs {
+  play(() => {
+    team = Team()
+    for title in ["Pilot", "Baker", "Choir", "Keeper", "Ferryman"] { _ = team.note(title) }
+    expect team.producer.open_tab("/drives").texts(css(".place h2, .fire")) == [
+      "Home",
+      "Nothing is kept only here.",
+      "Studio",
+      "A fire here would destroy all that you have of “Pilot”, “Baker”, “Choir” and 2 more.",
+    ]
+  })
+}
+
 test "a long list says how many more are at risk" with test_tabs {
   play(() => {
     team = Team()
