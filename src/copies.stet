@@ -1,7 +1,7 @@
 // Recording that an interview was copied to a drive, and how the copy sounded.
 import calls { Seen }
 import server/backend { Tx, User }
-import ./records { DriveCopy, Note, Stamp }
+import ./records { CopyKey, DriveCopy, Note, Stamp }
 import ./shown { ShownCopy }
 import ./state { State }
 
@@ -39,6 +39,9 @@ export mutation record(
 // If the copy was made again or found faulty since the listener saw it, they have to look again.
 // `seen` is only what their screen shows now, so `known_at` says when the copy that they knew of
 // before was made. It returns the time that the check bears.
+//
+// `known_at` may be left out by a caller that knows of no copy but `seen`, such as a script, or a
+// page from an earlier release that's still open. This release's page is proved always to give it.
 export mutation mark_good(
   user: User,
   edit db: State,
@@ -47,13 +50,13 @@ export mutation mark_good(
   known_at: Moment? = none,
 ) -> Moment {
   claim if succeeds and known_at is not none {
-    db.copies.row((seen.value.interview_id, seen.value.drive.id))?.made.at == known_at
+    db.copies.row(row_named_by(seen))?.made.at == known_at
   }
 
   // Listening to one copy vouches for no other.
-  claim db.copies.differs_only_at(old db.copies, (seen.value.interview_id, seen.value.drive.id))
+  claim db.copies.differs_only_at(old db.copies, row_named_by(seen))
 
-  (id, drive_id) = (seen.value.interview_id, seen.value.drive.id)
+  (id, drive_id) = ids_of(seen)
   saved = db.copy_of(user, id, drive_id)
   check_drive_is_in_use(db, user, drive_id)
   if known_at is some(at) {
@@ -72,13 +75,11 @@ export mutation mark_good(
 
 // For a check that was recorded by mistake.
 export mutation mark_unheard(user: User, edit db: State, edit tx: Tx, seen: Seen<ShownCopy>) {
-  claim if succeeds {
-    db.copies.row((seen.value.interview_id, seen.value.drive.id))?.verdict == :unheard
-  }
+  claim if succeeds { db.copies.row(row_named_by(seen))?.verdict == :unheard }
 
-  claim db.copies.differs_only_at(old db.copies, (seen.value.interview_id, seen.value.drive.id))
+  claim db.copies.differs_only_at(old db.copies, row_named_by(seen))
 
-  (id, drive_id) = (seen.value.interview_id, seen.value.drive.id)
+  (id, drive_id) = ids_of(seen)
   saved = db.copy_of(user, id, drive_id)
   seen.check_unchanged(shown.copy_of(db, user, id, drive_id))
   db.copies.put((id, drive_id), DriveCopy { ..saved, verdict: :unheard })
@@ -113,17 +114,17 @@ export mutation mark_faulty(
 
 // For a copy that has been deleted from its drive, or was recorded by mistake.
 export mutation remove(user: User, edit db: State, edit tx: Tx, seen: Seen<ShownCopy>) {
-  claim if succeeds {
-    db.copies.row((seen.value.interview_id, seen.value.drive.id)) is none
-  }
+  claim if succeeds { db.copies.row(row_named_by(seen)) is none }
 
-  claim db.copies.differs_only_at(old db.copies, (seen.value.interview_id, seen.value.drive.id))
+  claim db.copies.differs_only_at(old db.copies, row_named_by(seen))
 
-  (id, drive_id) = (seen.value.interview_id, seen.value.drive.id)
+  (id, drive_id) = ids_of(seen)
   seen.check_unchanged(shown.copy_of(db, user, id, drive_id))
   db.copies.remove((id, drive_id))
   db.log(edit tx, "removed the copy of {name_of(db, user, id, drive_id)}", [id, drive_id])
 }
+
+fn ids_of(seen: Seen<ShownCopy>) -> CopyKey { (seen.value.interview_id, seen.value.drive.id) }
 
 fn name_of(db: State, user: User, id: Str, drive_id: Str) -> Text {
   "“{db.title_of(user, id)}” on {db.label_of(user, drive_id)}"
@@ -144,4 +145,11 @@ fn check_drive_is_in_use(db: State, user: User, drive_id: Str) {
   if drive.whereabouts is :lost {
     fail calls.invalid("{drive.details.label} is marked lost. If you have it, mark it found first.")
   }
+}
+
+// ## What the claims mean
+
+// This doesn't call `ids_of`, so that the claims would notice a mistake there.
+spec fn row_named_by(seen: Seen<ShownCopy>) -> CopyKey {
+  (seen.value.interview_id, seen.value.drive.id)
 }

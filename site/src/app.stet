@@ -19,7 +19,8 @@ import ./reset_screens
 import ./risks_screen
 import ./sign_in { SignInForm }
 
-// No button sends a check without saying which copy the window knows of.
+// No button sends a check without saying which copy the window knows of. good_check.stet sends them
+// all, but the claim has to be in this file to cover every screen.
 claim before Server.copies.mark_good(known_at: known_at) { known_at is not none }
 
 // The page's settings, which an ordinary app leaves as they are.

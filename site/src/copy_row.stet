@@ -6,9 +6,8 @@ import widgets/menus
 import ../../src/copies
 import ../../src/drives { ListedCopy }
 import ../../src/shown { ShownCopy, Sound }
-import ./check_message { announce_check }
 import ./fault_dialog { report_fault }
-import ./known_copies { RememberCopy, mark_good }
+import ./good_check { RememberCopy, announce_check, check_known_copy }
 import ./parts { RiskBadge, signed }
 
 pub view CopiesOnDrive(listed: [ListedCopy]) {
@@ -36,7 +35,7 @@ pub view CopyRow(held: ShownCopy, title: Str, children: view()) {
     <div class="row actions">
       (word, tone) = status_of(held.sound, is_lost: held.drive.place is none)
       <span class="status {tone}">{word}</span>
-      <CopyButtons held={held} title={title} name="{title} on {held.drive.details.label}"/>
+      <CopyButtons held={held} title={title}/>
     </div>
     <RememberCopy held={held}/>
   </li>
@@ -49,19 +48,20 @@ table status_of(sound: Sound, is_lost: Bool) -> (Str, Literal) {
   :faulty  | false => ("Faulty", "danger")
 }
 
-view CopyButtons(held: ShownCopy, title: Str, name: Str) {
+view CopyButtons(held: ShownCopy, title: Str) {
+  live name = "{title} on {held.drive.details.label}"
   live decision = calls.deciding_on(held)
   live can_be_played = held.drive.place is not none
 
   fn sounds_good() {
-    heard_at = await mark_good(@decision.seen, title)
+    heard_at = await check_known_copy(@decision.seen, title)
     announce_check(held, title, heard_at)
   }
 
   fn remove() {
     detail = "Do this if it has been deleted from the drive, or was never there."
     if await dialog.confirm(
-      "Remove the copy of {name}?",
+      "Remove the copy of {@name}?",
       detail: detail,
       accept: "Remove it",
       is_destructive: true,
@@ -73,21 +73,26 @@ view CopyButtons(held: ShownCopy, title: Str, name: Str) {
   // These stay side by side when a phone's row wraps.
   <div class="row buttons">
     if @can_be_played and held.sound is :unheard {
-      <button class="small" aria-label="Sounds good: {name}" on.click={await sounds_good()}>
+      <button class="small" aria-label="Sounds good: {@name}" on.click={await sounds_good()}>
         <Icon name={icons.headphones}/>
         "Sounds good"
       </button>
-      <button class="small" aria-label="Sounds faulty: {name}" on.click={report_fault(held, name)}>
+      <button
+        class="small"
+        aria-label="Sounds faulty: {@name}"
+        on.click={report_fault(held, @name)}
+      >
         "Sounds faulty"
       </button>
     }
-    <menus.Menu class="ghost icon small" aria-label="More for {name}">
+    <menus.Menu class="ghost icon small" aria-label="More for {@name}">
       view label() { <Icon name={icons.ellipsis}/> }
       if @can_be_played and held.sound != :unheard {
-        <menus.MenuItem on.click={_ = await mark_good(@decision.seen, title)}>
+        // This isn't announced, since the verdict that it replaces couldn't be put back.
+        <menus.MenuItem on.click={_ = await check_known_copy(@decision.seen, title)}>
           "I listened again, and it's good"
         </menus.MenuItem>
-        <menus.MenuItem on.click={report_fault(held, name)}>"Report a fault"</menus.MenuItem>
+        <menus.MenuItem on.click={report_fault(held, @name)}>"Report a fault"</menus.MenuItem>
         <menus.MenuItem on.click={await Server.copies.mark_unheard(@decision.seen)}>
           "Nobody has listened to it"
         </menus.MenuItem>

@@ -4,8 +4,8 @@ import ../../src/drives { Drive }
 import ../../src/places
 import ./copy_row { CopiesOnDrive }
 import ./device_header { DeviceHeader }
+import ./good_check { record_copies }
 import ./history_screen { HistorySection }
-import ./known_copies { record_copies }
 import ./layout { Shell }
 import ./parts { CarryHint, Original }
 

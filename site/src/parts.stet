@@ -4,7 +4,7 @@ import locale
 import ../../src/plan
 import ../../src/shown { Risk, ShownDevice, ShownInterview, Signature }
 import ../../src/stock { Work }
-import ./known_copies { RememberCopy }
+import ./good_check { RememberCopy }
 
 pub fn whereabouts(device: ShownDevice) -> Text { device.place?.name else "Lost" }
 
@@ -52,10 +52,12 @@ pub view Needs(interview: ShownInterview) {
       <Icon name={if step.need is :listen(_) { icons.headphones } else { icons.copy_plus }}/>
       <span>{step.text}</span>
     </p>
-    if step.need is :listen(unheard) {
-      for held in interview.copies.filter(it => it.drive.id == unheard.drive_id) key held.drive.id {
-        <RememberCopy held={held}/>
-      }
+
+    // Someone may begin a listen on this advice, and only then go to a screen that has the copy's
+    // buttons. The copy may have been made again by then, so the window remembers this one now.
+    if step.need is :listen(unheard)
+        and interview.copies.first_where(it => it.drive.id == unheard.drive_id) is some(held) {
+      <RememberCopy held={held}/>
     }
   }
   if not interview.needs.is_empty() { <CarryHint interview_id={interview.id}/> }

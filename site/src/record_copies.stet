@@ -2,7 +2,7 @@
 import ../../src/devices
 import ../../src/shown { ShownCopy, ShownInterview }
 import ./forms { FormButtons, FormDialog }
-import ./known_copies { record_copies }
+import ./good_check { record_copies }
 import ./parts { RiskBadge }
 
 data Offer { interview: ShownInterview, is_ticked: Bool }
