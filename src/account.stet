@@ -1,7 +1,8 @@
 // Signing in, and a user's own account. Nobody joins by themselves: see people.stet.
 import calls { Edit }
 import server/backend { Password, Session, Tx, User }
-import ./records { UserName, label_key }
+import ./names
+import ./records { UserName }
 import ./state { database, State }
 
 pub data Me { name: UserName, is_producer: Bool }
@@ -28,23 +29,12 @@ export mutation rename(
 
 // Taking a colleague's name would put it on one's own copies and checks.
 pub fn set_name(edit db: State, edit tx: Tx, user_id: Str, name: UserName) {
-  if db.names.get(user_id) == name { return }
-
-  records.check_is_readable(name)
-  if is_name_taken(db, user_id, name) {
-    fail calls.invalid("Someone else on the team goes by that name.")
-  }
-
+  names.check_may_give(db, :person, user_id, name)
   old_name = name_of(db, user_id)
   db.names.put(user_id, name)
   if user_id == tx.user_id and name != old_name {
     db.log(edit tx, "changed their name from {old_name} to {name}")
   }
-}
-
-pub fn is_name_taken(db: State, user_id: Str, name: Str) -> Bool {
-  everyone = db.names.all().to_list()
-  everyone.any(((id, other)) => id != user_id and label_key(other) == label_key(name))
 }
 
 export mutation sign_in(edit session: Session, email: Text, password: Password) by anyone {

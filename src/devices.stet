@@ -1,7 +1,8 @@
 // Listing cards and drives, and saying where they are.
 import calls { Edit, Seen }
 import server/backend { Tx, User }
-import ./records { Device, DeviceDetails, Kind, Stamp, Whereabouts, label_key }
+import ./names
+import ./records { Device, DeviceDetails, Kind, Stamp, Whereabouts }
 import ./shown { ShownDevice }
 import ./state { State }
 
@@ -18,7 +19,7 @@ export mutation add(
   place_id: Text,
 ) -> Text {
   id = tx.new_id()
-  check_label_is_free(db, id, kind, details.label)
+  names.check_may_give(db, :device(kind), id, details.label)
   place = db.place(user, place_id)
   db.devices.insert(id, Device { kind, details, whereabouts: :kept(place_id), placed: Stamp(tx) })
   db.log(edit tx, "listed the {kind.name} {details.label}, kept at {place.name}", [id])
@@ -34,7 +35,7 @@ export mutation update(
 ) -> DeviceDetails {
   saved = db.device(user, id)
   details = change.over(saved.details)
-  if details.label != saved.details.label { check_label_is_free(db, id, saved.kind, details.label) }
+  names.check_may_give(db, :device(saved.kind), id, details.label)
   db.devices.put(id, Device { ..saved, details })
   if details.label != saved.details.label {
     db.log(edit tx, "relabeled {saved.details.label} as {details.label}", [id])
@@ -105,16 +106,4 @@ fn set_whereabouts(edit db: State, edit tx: Tx, user: User, id: Str, whereabouts
 
   db.devices.put(id, Device { ..saved, whereabouts, placed: Stamp(tx) })
   db.log(edit tx, news, [id])
-}
-
-fn check_label_is_free(db: State, id: Str, kind: Kind, label: Str) {
-  records.check_is_readable(label)
-  found = db.devices.all_with_key(it => it.label, (kind.name, label_key(label))).to_list()
-  for (other_id, other) in found {
-    if other_id == id { continue }
-    fail calls.invalid(
-      "There's already a {kind.name} called {other.details.label}.",
-      field: "label",
-    )
-  }
 }

@@ -8,6 +8,7 @@ import server/members
 import server/password_reset
 import ./account
 import ./account_mail
+import ./names
 import ./records { UserName }
 import ./roles
 import ./roles { Role }
@@ -27,7 +28,7 @@ pub fn add_first_producer() {
 
 fn name_new_producer(edit db: State, id: Str) {
   var name: UserName = "Producer", number = 1
-  while account.is_name_taken(db, id, name) {
+  while names.clashing_name(db, :person, id, name) is not none {
     number += 1
     name = "Producer {number}"
   }

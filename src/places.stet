@@ -2,18 +2,20 @@
 // each time, so that a second spelling can't make one place look like two.
 import calls { Edit, Seen }
 import server/backend { Tx, User }
-import ./records { Label, Place, label_key }
+import ./names
+import ./records { Label, Place }
 import ./shown { ShownPlace }
+import ./spelling { name_key }
 import ./state { State }
 
 export query list(user: User, db: State) -> List<ShownPlace> {
   listed = db.all_places(user).map(((id, place)) => ShownPlace { id, name: place.name })
-  listed.sorted_by(place => label_key(place.name))
+  listed.sorted_by(place => name_key(place.name))
 }
 
 export mutation add(_user: User, edit db: State, edit tx: Tx, name: Label) -> Text {
   id = tx.new_id()
-  check_name_is_free(db, id, name)
+  names.check_may_give(db, :place, id, name)
   db.places.insert(id, Place { name })
   db.log(edit tx, "listed the place {name}")
   id
@@ -28,7 +30,7 @@ export mutation rename(
 ) -> Label {
   saved = db.place(user, id)
   name = change.over(saved.name)
-  if name != saved.name { check_name_is_free(db, id, name) }
+  names.check_may_give(db, :place, id, name)
   db.places.put(id, Place { ..saved, name })
   if name != saved.name { db.log(edit tx, "renamed the place {saved.name} to {name}") }
   name
@@ -44,13 +46,4 @@ export mutation remove(user: User, edit db: State, edit tx: Tx, seen: Seen<Shown
 
   db.places.remove(id)
   db.log(edit tx, "removed the place {name}")
-}
-
-fn check_name_is_free(db: State, id: Str, name: Str) {
-  records.check_is_readable(name)
-  for (other_id, other) in db.places.all_with_key(it => it.name, label_key(name)).to_list() {
-    if other_id != id {
-      fail calls.invalid("{other.name} is already listed.", field: "name")
-    }
-  }
 }

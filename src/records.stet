@@ -1,9 +1,9 @@
 // The rows that the register is made of. A form shows the message that follows each `where`.
-import calls
 import time
 import unicode
 import server/saved_state { Tx }
 import server/store
+import ./spelling { name_key }
 
 pub type UserName = Text
   where not it.is_blank() and it.char_count() <= 100, "Enter a name of up to 100 characters."
@@ -13,47 +13,6 @@ pub type Label = Text
     "Enter a name of up to 40 characters."
 
 pub type Note = Text where it.char_count() <= 500, "Keep this to 500 characters."
-
-// Labels that differ only in capitals, spacing or invisible characters have the same key. Otherwise
-// "Edit suite" and "edit  suite" would pass for two places.
-pub fn label_key(label: Str) -> Text {
-  var key = ""
-  for character in label.chars {
-    if is_visible(character) { key.push_char(character) }
-  }
-
-  unicode.name_key(key)
-}
-
-// Unicode doesn't count this as a space, but it's drawn as one.
-const braille_blank = '\u{2800}'
-
-fn is_visible(character: Char) -> Bool {
-  not character.is_space()
-    and character != braille_blank
-    and not unicode.is_default_ignorable(character)
-    and unicode.category(character) != :control
-}
-
-// It's drawn on one line, and in the order that it's spelled. Only new names have to be.
-pub fn is_plain(name: Str) -> Bool {
-  for character in name.chars {
-    if unicode.category(character) is :control | :line_separator | :paragraph_separator {
-      return false
-    }
-
-    if character is '\u{202a}'..='\u{202e}' | '\u{2066}'..='\u{2069}' { return false }
-  }
-
-  true
-}
-
-pub fn check_is_readable(name: Str) {
-  if label_key(name).is_empty() { fail calls.invalid("Enter a name that can be seen.") }
-  if not is_plain(name) {
-    fail calls.invalid("That name has a line break or a hidden control character. Type it afresh.")
-  }
-}
 
 // Who did something, and when.
 pub data Stamp { user_id: Text, at: Moment }
@@ -67,7 +26,7 @@ pub data Place { name: Label, is_temporary: Bool = false }
 pub data PlaceIndexes { name: store.Index<Text> }
 
 pub PlaceIndexes is store.Indexes<Text, Place> {
-  fn add_keys(edit self, _id: Text, place: Place) { @name.add(label_key(place.name)) }
+  fn add_keys(edit self, _id: Text, place: Place) { @name.add(name_key(place.name)) }
 }
 
 // ## Cards and drives
@@ -92,7 +51,7 @@ pub data DeviceIndexes { label: store.Index<(Text, Text)>, place: store.Index<Te
 
 pub DeviceIndexes is store.Indexes<Text, Device> {
   fn add_keys(edit self, _id: Text, device: Device) {
-    @label.add((device.kind.name, label_key(device.details.label)))
+    @label.add((device.kind.name, name_key(device.details.label)))
     if device.whereabouts is :kept(place_id) { @place.add(place_id) }
   }
 }

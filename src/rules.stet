@@ -123,7 +123,7 @@ pub State is saved_state.Stored {
     tx.guard_rule("nothing is given a name that's in use", new_names_are_free(before, after))
     tx.guard_rule(
       "no new name has a control character, or one that sets its direction",
-      new_names_are_plain(before, after),
+      new_names_have_no_controls(before, after),
     )
 
     tx.guard_rule("no interview is given a date before 1900", new_dates_are_likely(before, after))
@@ -264,41 +264,45 @@ fn kinds_stay(before: State, after: State) -> Bool {
 }
 
 // Unique indexes would stop the server from starting on rows that were saved under a looser
-// `label_key`. This lets those be loaded, and renamed.
+// `name_key`. This lets those be loaded, and renamed.
 fn new_names_are_free(before: State, after: State) -> Bool {
   State { names, places, devices, .. } = after
   people_differ = names.all_new_values(
     before.names,
-    name => label_key(name),
-    key => names.all().values().count(name => label_key(name) == key) == 1,
+    name => name_key(name),
+    key => names.all().values().count(name => name_key(name) == key) == 1,
   )
 
   places_differ = places.all_new_values(
     before.places,
-    place => label_key(place.name),
+    place => name_key(place.name),
     key => places.count_by(it => it.name, key) == 1,
   )
 
   devices_differ = devices.all_new_values(
     before.devices,
-    device => (Text(device.kind.name), label_key(device.details.label)),
+    device => (Text(device.kind.name), name_key(device.details.label)),
     key => devices.count_by(it => it.label, key) == 1,
   )
 
   people_differ and places_differ and devices_differ
 }
 
-fn new_names_are_plain(before: State, after: State) -> Bool {
-  after.names.all_new_values(before.names, name => Text(name), name => records.is_plain(name))
+fn new_names_have_no_controls(before: State, after: State) -> Bool {
+  after.names.all_new_values(
+    before.names,
+    name => Text(name),
+    name => not has_control_or_line_break(name),
+  )
     and after.places.all_new_values(
       before.places,
       place => Text(place.name),
-      name => records.is_plain(name),
+      name => not has_control_or_line_break(name),
     )
     and after.devices.all_new_values(
       before.devices,
       device => Text(device.details.label),
-      label => records.is_plain(label),
+      label => not has_control_or_line_break(label),
     )
 }
 

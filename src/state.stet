@@ -12,10 +12,11 @@ import server/saved_state
 import server/store
 import ./records {
   CopyIndexes, CopyKey, Device, DeviceIndexes, DriveCopy, Event, EventIndexes, Interview,
-  InterviewIndexes, Kind, Place, PlaceIndexes, Round, Stamp, UserName, label_key,
+  InterviewIndexes, Kind, Place, PlaceIndexes, Round, Stamp, UserName,
 }
 import ./roles { Role }
 import ./safety { Need, UsableCopy }
+import ./spelling { has_control_or_line_break, name_key }
 
 pub type State {
   // By user id. Show these to others, and not email addresses.
