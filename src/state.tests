@@ -52,95 +52,66 @@ fn broken_by(
   tx.broken_rule.map(broken => "{broken.text()}")
 }
 
-test "only a producer can set someone else's name" {
-  rule = "only a producer can set someone else's name"
-  expect broken_by(each("ann", "maren"), db => db.names.put("ann", "Ann")) is none
-  expect broken_by("bo", db => db.names.put("ann", "Ann")) == rule
+// ## Wipes
+
+fn wipe(edit db: State, user_id: Str = "maren") { db.wipes.put(("card", 0), stamp(user_id)) }
+
+test "only the producer wipes a card, and that's never undone" {
+  rule = "only the producer wipes a card, and that's never undone"
+  expect broken_by("maren", db => wipe(edit db)) is none
+  expect broken_by(each("ann", "maren"), db => wipe(edit db, "ann")) == rule
+
+  var wiped = sample_state()
+  wipe(edit wiped)
+  expect broken_by("maren", db => db.wipes.remove(("card", 0)), before: wiped) == rule
+  later = Stamp { user_id: "maren", at: Moment.epoch() + 1h }
+  expect broken_by("maren", db => db.wipes.put(("card", 0), later), before: wiped) == rule
 }
 
-test "an invitation ends when someone who sent it is disabled or demoted" {
-  var db = sample_state(), tx = saved_state.fake_tx("maren", Moment.epoch(), Role.producer.rank())
-  allowed = members.allowed_by_app()
-  di = members.add_account(edit tx, "di@example.com", members.no_password(), database).id
-  eve = members.add_account(edit tx, "eve@example.com", members.no_password(), database).id
-  members.set_role(edit tx, di, Role.producer.rank(), allowed, database)
-  db.inviters.insert(eve, [di])
-  saved_state.run_rules(db, db, edit tx)
-  expect tx.broken_rule is none
+test "a lost or empty card isn't wiped" {
+  rule = "a lost or empty card isn't wiped"
+  var mislaid = sample_state()
+  put_device(edit mislaid, "card", :card, :lost)
+  expect broken_by("maren", db => wipe(edit db), before: mislaid) == rule
 
-  if each(true, false) {
-    members.disable(edit tx, di, allowed, database)
-  } else {
-    members.set_role(edit tx, di, Role.assistant.rank(), allowed, database)
+  holds_nothing = each("spare", "red", "unlisted")
+  expect broken_by("maren", db => db.wipes.put((holds_nothing, 0), stamp("maren"))) == rule
+
+  var wiped = sample_state()
+  wipe(edit wiped)
+  expect broken_by("maren", db => db.wipes.put(("card", 1), stamp("maren")), before: wiped) == rule
+}
+
+test "a card is only wiped when every interview on it is safe" {
+  var risky = sample_state()
+  match each(0..6) {
+    0 => put_device(edit risky, "blue", :drive, :lost)
+    1 => put_device(edit risky, "blue", :drive, :kept("studio"))
+    2 => put_copy(edit risky, "ferryman", "blue", :unheard)
+    3 => put_copy(edit risky, "ferryman", "blue", :faulty(stamp("ann"), ""))
+    4 => risky.copies.remove(("ferryman", "blue"))
+    else => note(edit risky, "baker", "card")
   }
 
-  saved_state.run_rules(db, db, edit tx)
-  expect tx.broken_rule.map(broken => "{broken.text()}")
-    == "an invitation ends when someone who sent it is disabled or demoted"
+  expect broken_by("maren", db => wipe(edit db), before: risky)
+    == "a card is only wiped when every interview on it is safe"
 }
 
-test "nothing is given a name that's in use, though twins that are saved can still be moved" {
-  rule = "nothing is given a name that's in use"
-  expect broken_by("ann", db => db.places.put(each("van", "new"), Place { name: "Home" })) == rule
-  expect broken_by("ann", db => put_device(edit db, "RED", :drive, :lost)) == rule
-  expect broken_by("ann", db => put_device(edit db, "RED", :card, :lost)) is none
-  expect broken_by("maren", db => {
-    for id in ["ann", "bo"] { db.names.put(id, "Ann") }
-  }) == rule
-
-  var twins = sample_state()
-  put_device(edit twins, "RED", :drive, :kept("van"))
-  expect broken_by("ann", db => put_device(edit db, "RED", :drive, :lost), before: twins) is none
-}
-
-test "no new name has a control character, though one that's saved can stay" {
-  rule = "no new name has a control character, or one that sets its direction"
-  name = each("Edit\nsuite", "\u{202e}nnA")
-  expect broken_by("ann", db => db.names.put("ann", name)) == rule
-  expect broken_by("ann", db => db.places.put(each("van", "new"), Place { name })) == rule
-  expect broken_by("ann", db => put_device(edit db, name, :drive, :lost)) == rule
-
-  var older = sample_state()
-  put_device(edit older, name, :drive, :kept("van"))
-  expect broken_by("ann", db => put_device(edit db, name, :drive, :lost), before: older) is none
-}
-
-fn redate(edit db: State, day: Str) {
-  _ = db.interviews.update("ferryman", row => { row.details = details_of("ferryman", day: day) })
-}
-
-test "no interview is given a date before 1900, though one that's saved can stay" {
-  rule = "no interview is given a date before 1900"
-  expect broken_by("maren", db => redate(edit db, "1900-01-01")) is none
-  expect broken_by("maren", db => redate(edit db, "1899-12-31")) == rule
-
-  var older = sample_state()
-  redate(edit older, "0027-01-05")
-  expect broken_by("maren", db => redate(edit db, "0027-01-06"), before: older) == rule
-  expect broken_by("ann", db => {
-    _ = db.interviews.update("ferryman", row => { row.details.note = "Windy" })
-  }, before: older) is none
-}
-
-test "a card never becomes a drive" {
-  rule = "a card stays a card, and a drive a drive"
-  expect broken_by("ann", db => put_device(edit db, "card", :card, :lost)) is none
-  expect broken_by("ann", db => put_device(edit db, "card", :drive, :lost)) == rule
-}
-
-test "things are only kept in places that are listed" {
-  rule = "things are only kept in listed places"
-  expect broken_by("ann", db => put_device(edit db, "red", :drive, :kept("van"))) is none
-  expect broken_by("ann", db => put_device(edit db, "red", :drive, :kept("moon"))) == rule
-  expect broken_by("ann", db => db.places.remove("van")) is none
-  expect broken_by("ann", db => db.places.remove("home")) == rule
-}
+// ## Interviews
 
 test "an interview stays on its card, unless the producer removes it" {
   rule = "an interview stays on its card, unless the producer removes it"
   expect broken_by("maren", db => db.remove_interview("ferryman")) is none
   expect broken_by("ann", db => db.remove_interview("ferryman")) == rule
   expect broken_by(each("ann", "maren"), db => note(edit db, "ferryman", "spare")) == rule
+}
+
+test "an interview can't be slipped in under an earlier wipe" {
+  rule = "an interview stays on its card, unless the producer removes it"
+  var wiped = sample_state()
+  wipe(edit wiped)
+  expect broken_by("ann", db => note(edit db, "baker", "card", 1), before: wiped) is none
+  expect broken_by("ann", db => note(edit db, "baker", "card", each(0, 2)), before: wiped) == rule
 }
 
 test "only a producer changes the title or date of an interview that has a good copy" {
@@ -162,45 +133,24 @@ fn correct(edit db: State, details: records.InterviewDetails) {
   _ = db.interviews.update("ferryman", row => { row.details = details })
 }
 
-test "each interview's card is listed" {
-  rule = "each interview's card is listed"
-  expect broken_by("ann", db => note(edit db, "baker", "spare")) is none
-  expect broken_by("ann", db => note(edit db, "baker", each("red", "unlisted"))) == rule
-  expect broken_by("ann", db => db.devices.remove("spare")) is none
-  expect broken_by("ann", db => db.devices.remove("card")) == rule
+fn redate(edit db: State, day: Str) {
+  _ = db.interviews.update("ferryman", row => { row.details = details_of("ferryman", day: day) })
 }
 
-test "nobody records a copy or a check in someone else's name" {
-  rule = "nobody records a copy or a check in someone else's name"
-  var uncopied = sample_state()
-  uncopied.copies.remove(("ferryman", "red"))
-  expect broken_by("ann", db => put_copy(edit db, "ferryman", "red"), before: uncopied) is none
-  expect broken_by("bo", db => put_copy(edit db, "ferryman", "red"), before: uncopied) == rule
+test "no interview is given a date before 1900, though one that's saved can stay" {
+  rule = "no interview is given a date before 1900"
+  expect broken_by("maren", db => redate(edit db, "1900-01-01")) is none
+  expect broken_by("maren", db => redate(edit db, "1899-12-31")) == rule
 
-  by_bo = each(Verdict.good(stamp("bo")), Verdict.faulty(stamp("bo"), ""))
-  expect broken_by("bo", db => put_copy(edit db, "ferryman", "red", by_bo)) is none
-  expect broken_by("maren", db => put_copy(edit db, "ferryman", "red", by_bo)) == rule
+  var older = sample_state()
+  redate(edit older, "0027-01-05")
+  expect broken_by("maren", db => redate(edit db, "0027-01-06"), before: older) == rule
+  expect broken_by("ann", db => {
+    _ = db.interviews.update("ferryman", row => { row.details.note = "Windy" })
+  }, before: older) is none
 }
 
-test "a copy that's made again doesn't keep its check" {
-  rule = "nobody records a copy or a check in someone else's name"
-  remade = DriveCopy { made: stamp("bo"), verdict: :good(stamp("bo")) }
-  expect broken_by("bo", db => db.copies.put(("ferryman", "red"), remade)) == rule
-}
-
-test "nobody notes an interview, or moves a card or a drive, in someone else's name" {
-  rule = "nobody notes an interview, or moves a card or a drive, in someone else's name"
-  expect broken_by("bo", db => note(edit db, "baker", "card")) == rule
-  expect broken_by("bo", db => put_device(edit db, each("red", "new"), :drive, :lost)) == rule
-  expect broken_by("bo", db => {
-    _ = db.interviews.update("ferryman", row => { row.noted = stamp("bo") })
-  }) == rule
-
-  expect broken_by("maren", db => {
-    _ = db.interviews.update("ferryman", row => { row.details.title = "Skipper" })
-    _ = db.devices.update("red", row => { row.details.label = "Crimson" })
-  }) is none
-}
+// ## Copies
 
 test "no copy is recorded on a lost drive, or found good there" {
   rule = "no copy is recorded on a lost drive, or found good there"
@@ -217,64 +167,7 @@ test "no copy is recorded on a lost drive, or found good there" {
   expect broken_by("bo", db => db.copies.remove(("ferryman", "red")), before: lost) is none
 }
 
-test "each copy's interview and drive are listed" {
-  rule = "each copy's interview and drive are listed"
-  expect broken_by("ann", db => put_copy(edit db, "unlisted", "red")) == rule
-  expect broken_by("ann", db => put_copy(edit db, "ferryman", each("spare", "unlisted"))) == rule
-  expect broken_by("maren", db => db.devices.remove("red")) == rule
-  expect broken_by("maren", db => db.interviews.remove("ferryman")) == rule
-}
-
-fn wipe(edit db: State, user_id: Str = "maren") { db.wipes.put(("card", 0), stamp(user_id)) }
-
-test "only the producer wipes a card, and that's never undone" {
-  rule = "only the producer wipes a card, and that's never undone"
-  expect broken_by("maren", db => wipe(edit db)) is none
-  expect broken_by(each("ann", "maren"), db => wipe(edit db, "ann")) == rule
-
-  var wiped = sample_state()
-  wipe(edit wiped)
-  expect broken_by("maren", db => db.wipes.remove(("card", 0)), before: wiped) == rule
-  later = Stamp { user_id: "maren", at: Moment.epoch() + 1h }
-  expect broken_by("maren", db => db.wipes.put(("card", 0), later), before: wiped) == rule
-}
-
-test "a card is only wiped when every interview on it is safe" {
-  var risky = sample_state()
-  match each(0..6) {
-    0 => put_device(edit risky, "blue", :drive, :lost)
-    1 => put_device(edit risky, "blue", :drive, :kept("studio"))
-    2 => put_copy(edit risky, "ferryman", "blue", :unheard)
-    3 => put_copy(edit risky, "ferryman", "blue", :faulty(stamp("ann"), ""))
-    4 => risky.copies.remove(("ferryman", "blue"))
-    else => note(edit risky, "baker", "card")
-  }
-
-  expect broken_by("maren", db => wipe(edit db), before: risky)
-    == "a card is only wiped when every interview on it is safe"
-}
-
-test "a lost or empty card isn't wiped" {
-  rule = "a lost or empty card isn't wiped"
-  var mislaid = sample_state()
-  put_device(edit mislaid, "card", :card, :lost)
-  expect broken_by("maren", db => wipe(edit db), before: mislaid) == rule
-
-  holds_nothing = each("spare", "red", "unlisted")
-  expect broken_by("maren", db => db.wipes.put((holds_nothing, 0), stamp("maren"))) == rule
-
-  var wiped = sample_state()
-  wipe(edit wiped)
-  expect broken_by("maren", db => db.wipes.put(("card", 1), stamp("maren")), before: wiped) == rule
-}
-
-test "an interview can't be slipped in under an earlier wipe" {
-  rule = "an interview stays on its card, unless the producer removes it"
-  var wiped = sample_state()
-  wipe(edit wiped)
-  expect broken_by("ann", db => note(edit db, "baker", "card", 1), before: wiped) is none
-  expect broken_by("ann", db => note(edit db, "baker", "card", each(0, 2)), before: wiped) == rule
-}
+// ## Write-offs
 
 // The card is lost, with Choir, which has no copy.
 fn after_a_loss() -> State {
@@ -326,9 +219,38 @@ fn find_choir(edit db: State, is_card_found: Bool) {
   }
 }
 
-test "a write-off is in the history" {
-  expect broken_by("maren", db => write_off(edit db), before: after_a_loss(), adds_entry: false)
-    == "every change to the register is in the history"
+// ## Who did what
+
+test "nobody records a copy or a check in someone else's name" {
+  rule = "nobody records a copy or a check in someone else's name"
+  var uncopied = sample_state()
+  uncopied.copies.remove(("ferryman", "red"))
+  expect broken_by("ann", db => put_copy(edit db, "ferryman", "red"), before: uncopied) is none
+  expect broken_by("bo", db => put_copy(edit db, "ferryman", "red"), before: uncopied) == rule
+
+  by_bo = each(Verdict.good(stamp("bo")), Verdict.faulty(stamp("bo"), ""))
+  expect broken_by("bo", db => put_copy(edit db, "ferryman", "red", by_bo)) is none
+  expect broken_by("maren", db => put_copy(edit db, "ferryman", "red", by_bo)) == rule
+}
+
+test "a copy that's made again doesn't keep its check" {
+  rule = "nobody records a copy or a check in someone else's name"
+  remade = DriveCopy { made: stamp("bo"), verdict: :good(stamp("bo")) }
+  expect broken_by("bo", db => db.copies.put(("ferryman", "red"), remade)) == rule
+}
+
+test "nobody notes an interview, or moves a card or a drive, in someone else's name" {
+  rule = "nobody notes an interview, or moves a card or a drive, in someone else's name"
+  expect broken_by("bo", db => note(edit db, "baker", "card")) == rule
+  expect broken_by("bo", db => put_device(edit db, each("red", "new"), :drive, :lost)) == rule
+  expect broken_by("bo", db => {
+    _ = db.interviews.update("ferryman", row => { row.noted = stamp("bo") })
+  }) == rule
+
+  expect broken_by("maren", db => {
+    _ = db.interviews.update("ferryman", row => { row.details.title = "Skipper" })
+    _ = db.devices.update("red", row => { row.details.label = "Crimson" })
+  }) is none
 }
 
 test "the history is only added to" {
@@ -361,6 +283,11 @@ fn change_table(edit db: State, table_number: Int) {
   }
 }
 
+test "a write-off is in the history" {
+  expect broken_by("maren", db => write_off(edit db), before: after_a_loss(), adds_entry: false)
+    == "every change to the register is in the history"
+}
+
 test "a change of one's own name is in the history" {
   var named = sample_state()
   named.names.put("ann", "Ann")
@@ -380,8 +307,97 @@ test "an entry in the history says truly who made it, and when" {
   expect broken_by("ann", db => db.history.put("1", misdated)) == rule
 }
 
+// ## The team
+
 test "a change that nobody signed in to make can't touch the register" {
   expect broken_by("", db => db.places.remove("van")) == "a visitor doesn't change the register"
+}
+
+test "an invitation ends when someone who sent it is disabled or demoted" {
+  var db = sample_state(), tx = saved_state.fake_tx("maren", Moment.epoch(), Role.producer.rank())
+  allowed = members.allowed_by_app()
+  di = members.add_account(edit tx, "di@example.com", members.no_password(), database).id
+  eve = members.add_account(edit tx, "eve@example.com", members.no_password(), database).id
+  members.set_role(edit tx, di, Role.producer.rank(), allowed, database)
+  db.inviters.insert(eve, [di])
+  saved_state.run_rules(db, db, edit tx)
+  expect tx.broken_rule is none
+
+  if each(true, false) {
+    members.disable(edit tx, di, allowed, database)
+  } else {
+    members.set_role(edit tx, di, Role.assistant.rank(), allowed, database)
+  }
+
+  saved_state.run_rules(db, db, edit tx)
+  expect tx.broken_rule.map(broken => "{broken.text()}")
+    == "an invitation ends when someone who sent it is disabled or demoted"
+}
+
+// ## Names
+
+test "only a producer can set someone else's name" {
+  rule = "only a producer can set someone else's name"
+  expect broken_by(each("ann", "maren"), db => db.names.put("ann", "Ann")) is none
+  expect broken_by("bo", db => db.names.put("ann", "Ann")) == rule
+}
+
+test "nothing is given a name that's in use, though twins that are saved can still be moved" {
+  rule = "nothing is given a name that's in use"
+  expect broken_by("ann", db => db.places.put(each("van", "new"), Place { name: "Home" })) == rule
+  expect broken_by("ann", db => put_device(edit db, "RED", :drive, :lost)) == rule
+  expect broken_by("ann", db => put_device(edit db, "RED", :card, :lost)) is none
+  expect broken_by("maren", db => {
+    for id in ["ann", "bo"] { db.names.put(id, "Ann") }
+  }) == rule
+
+  var twins = sample_state()
+  put_device(edit twins, "RED", :drive, :kept("van"))
+  expect broken_by("ann", db => put_device(edit db, "RED", :drive, :lost), before: twins) is none
+}
+
+test "no new name has a control character, though one that's saved can stay" {
+  rule = "no new name has a control character, or one that sets its direction"
+  name = each("Edit\nsuite", "\u{202e}nnA")
+  expect broken_by("ann", db => db.names.put("ann", name)) == rule
+  expect broken_by("ann", db => db.places.put(each("van", "new"), Place { name })) == rule
+  expect broken_by("ann", db => put_device(edit db, name, :drive, :lost)) == rule
+
+  var older = sample_state()
+  put_device(edit older, name, :drive, :kept("van"))
+  expect broken_by("ann", db => put_device(edit db, name, :drive, :lost), before: older) is none
+}
+
+// ## Saved rows
+
+test "a card never becomes a drive" {
+  rule = "a card stays a card, and a drive a drive"
+  expect broken_by("ann", db => put_device(edit db, "card", :card, :lost)) is none
+  expect broken_by("ann", db => put_device(edit db, "card", :drive, :lost)) == rule
+}
+
+test "things are only kept in places that are listed" {
+  rule = "things are only kept in listed places"
+  expect broken_by("ann", db => put_device(edit db, "red", :drive, :kept("van"))) is none
+  expect broken_by("ann", db => put_device(edit db, "red", :drive, :kept("moon"))) == rule
+  expect broken_by("ann", db => db.places.remove("van")) is none
+  expect broken_by("ann", db => db.places.remove("home")) == rule
+}
+
+test "each interview's card is listed" {
+  rule = "each interview's card is listed"
+  expect broken_by("ann", db => note(edit db, "baker", "spare")) is none
+  expect broken_by("ann", db => note(edit db, "baker", each("red", "unlisted"))) == rule
+  expect broken_by("ann", db => db.devices.remove("spare")) is none
+  expect broken_by("ann", db => db.devices.remove("card")) == rule
+}
+
+test "each copy's interview and drive are listed" {
+  rule = "each copy's interview and drive are listed"
+  expect broken_by("ann", db => put_copy(edit db, "unlisted", "red")) == rule
+  expect broken_by("ann", db => put_copy(edit db, "ferryman", each("spare", "unlisted"))) == rule
+  expect broken_by("maren", db => db.devices.remove("red")) == rule
+  expect broken_by("maren", db => db.interviews.remove("ferryman")) == rule
 }
 
 test "rows are inconsistent if a wipe is missing, or an interview is in a round that hasn't begun" {
