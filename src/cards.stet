@@ -1,4 +1,8 @@
-// Which cards can be reused, and marking one wiped.
+// Which cards can be reused. The two parts mark one wiped, and say whether it may then be erased.
+// The page calls their exports as `Server.cards` too.
+part cards/erasing
+part cards/wiping
+
 import calls { Seen }
 import server/backend { Tx, User }
 import ./records { Stamp }
@@ -8,9 +12,6 @@ import ./state { State }
 
 pub type CardStatus = safe | not_safe | empty | lost
 
-// What the producer means to erase when she marks a card wiped. She knows the real card by its
-// label, and its recordings by their titles.
-pub data Contents { card_id: Text, label: Text, recordings: List<Recording> }
 pub data Recording { key id: Text, title: Text }
 
 // An empty card may not have been erased yet. `still_needed` is what it may then hold that's at
@@ -49,83 +50,6 @@ export query one(user: User, db: State, id: Text) -> Card {
   describe(db, user, id)
 }
 
-// The test is repeated here, in the transaction that saves the wipe.
-export mutation wipe(user: User, edit db: State, edit tx: Tx, seen: Seen<Contents>) {
-  // It's accepted whenever it should be, and not just refused whenever it shouldn't.
-  claim succeeds
-    == ((old tx).role >= Role.producer.rank()
-      and (old db).devices.row(seen.value.card_id)?.kind == :card
-      and right_status(old db, seen.value.card_id) is :safe
-      and seen.value.is_true_to(old db, user))
-
-  // It covers the interviews that she was shown, and no others.
-  claim if succeeds {
-    every id: Text {
-      db.is_wiped(id) == ((old db).is_wiped(id) or seen.value.recordings.map(it => it.id).has(id))
-    }
-  }
-
-  state.check_is_producer(tx, "mark a card wiped")
-  card_id = seen.value.card_id
-  interview_ids = db.interviews_on_card(user, card_id)
-  match status_of(db, user, card_id) {
-    :safe => {}
-    :not_safe => fail calls.invalid(why_not_safe(db, user, card_id, interview_ids))
-    :empty =>
-      fail calls.invalid("Nothing is noted on that card. It may have been marked wiped already.")
-    :lost => fail calls.invalid("That card is marked lost. If you have it, mark it found first.")
-  }
-
-  seen.check_unchanged(
-    contents_of(db, user, card_id),
-    message: "What's on this card has changed. Cancel, and look at it again before you erase it.",
-  )
-  db.add_wipe(card_id, Stamp(tx))
-  db.log(edit tx, "marked {db.label_of(user, card_id)} wiped", interview_ids + [card_id])
-}
-
-// A wipe that's sent again is given its first answer, which may be hours old. So the page asks this
-// too, before it tells her to erase the card.
-export query check_erasable(user: User, db: State, wiped: Contents) {
-  claim succeeds == wiped.may_be_erased(db, user)
-
-  // Nothing that the real card may still hold is at risk.
-  claim if succeeds {
-    every id: Text {
-      if db.is_on_card(id, wiped.card_id) or db.is_in_last_wipe(id, wiped.card_id) {
-        db.is_safely_copied(id)
-      }
-    }
-  }
-
-  if db.interviews_on_card(user, wiped.card_id).first() is some(id) {
-    fail calls.invalid(
-      "Don't erase {wiped.label}. “{db.title_of(user, id)}” has been noted on it since it was marked wiped."
-    )
-  }
-
-  ids = db.interviews_last_wiped(user, wiped.card_id)
-  if db.devices.get(wiped.card_id)?.details.label != wiped.label
-      or wiped.recordings.map(it => it.id) != ids {
-    fail calls.invalid(
-      "Don't erase {wiped.label}. It was marked wiped, but has been used or changed since."
-    )
-  }
-
-  if not ids.all(id => db.is_safe(id)) {
-    fail calls.invalid(why_not_safe(db, user, wiped.card_id, ids))
-  }
-}
-
-// The page follows this for as long as it's telling her to erase the card. It's only sent a query's
-// new results, and not its refusals.
-export query warning_against_erasing(user: User, db: State, wiped: Contents) -> Text? {
-  claim succeeds and (result is none) == wiped.may_be_erased(db, user)
-
-  check_erasable(user, db, wiped) catch calls.CallError(refusal) { return refusal.message }
-  none
-}
-
 fn describe(db: State, user: User, id: Text) -> Card {
   claim if db.is_consistent() { succeeds == (db.devices.row(id)?.kind == :card) }
   claim if succeeds { result.device.id == id and result.is_true_to(db, user) }
@@ -154,18 +78,6 @@ fn at_risk_from_last_wipe(db: State, user: User, card_id: Text) -> List<Recordin
   ids.map(id => Recording { id, title: db.title_of(user, id) })
 }
 
-fn contents_of(db: State, user: User, card_id: Text) -> Contents {
-  claim succeeds == (db.devices.row(card_id) is not none)
-  claim if succeeds { result.card_id == card_id and result.is_true_to(db, user) }
-
-  ids = db.interviews_on_card(user, card_id)
-  Contents {
-    card_id,
-    label: db.label_of(user, card_id),
-    recordings: ids.map(id => Recording { id, title: db.title_of(user, id) }),
-  }
-}
-
 fn status_of(db: State, user: User, card_id: Text) -> CardStatus {
   claim succeeds == (db.devices.row(card_id)?.kind == :card)
   claim if succeeds { result == right_status(db, card_id) }
@@ -185,13 +97,6 @@ fn status_of(db: State, user: User, card_id: Text) -> CardStatus {
   if ids.all(id => db.is_safe(id)) { :safe } else { :not_safe }
 }
 
-fn why_not_safe(db: State, user: User, card_id: Text, ids: [Text]) -> Text {
-  label = db.label_of(user, card_id)
-  at_risk = ids.filter(id => not db.is_safe(id))
-  titles = at_risk.map(id => "“{db.title_of(user, id)}”").join(", ")
-  "Don't erase {label}. There aren't checked copies in two places of {titles}."
-}
-
 // ## What the claims mean
 
 spec fn right_status(db: State, card_id: Text) -> CardStatus {
@@ -203,21 +108,6 @@ spec fn right_status(db: State, card_id: Text) -> CardStatus {
   }
 
   if is_empty { :empty } else if is_safe { :safe } else { :not_safe }
-}
-
-spec fn Contents.is_true_to(self, db: State, user: User) -> Bool {
-  db.devices.row(@card_id) is some(card)
-    and card.details.label == @label
-    and @recordings.map(it => it.id) == db.interviews_on_card(user, @card_id)
-    and every it in @recordings { db.has_title(it.id, it.title) }
-}
-
-spec fn Contents.may_be_erased(self, db: State, user: User) -> Bool {
-  db.devices.row(@card_id) is some(card)
-    and card.details.label == @label
-    and (every id: Text { not db.is_on_card(id, @card_id) })
-    and @recordings.map(it => it.id) == db.interviews_last_wiped(user, @card_id)
-    and every it in @recordings { db.is_safely_copied(it.id) }
 }
 
 spec fn Card.is_true_to(self, db: State, user: User) -> Bool {

@@ -1,6 +1,5 @@
 // The producer erases the real card when the page tells her to, so that has to be right even if her
 // question has been open for a long time.
-import calls { Seen }
 import test_server
 import test_tabs { BrowserTab, css }
 import server/scenarios { becomes_true, wait }

@@ -1,5 +1,4 @@
 // What someone is entering has to outlast whatever a colleague does to the screen behind it.
-import calls { Seen }
 import test_tabs { BrowserTab, css }
 import server/scenarios { wait }
 import ./changes { Change }

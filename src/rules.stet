@@ -476,7 +476,7 @@ fn copies_belong(before: State, after: State) -> Bool {
 // - Rule 13: standing.stet works out what's safe each time that it's asked, and nothing saves that.
 // - Rule 14: the claims on `list` in cards.stet and in risks.stet.
 // - Rule 15: `Card.warns_truly`, in cards.stet.
-// - Rule 16: `check_erasable`, in cards.stet, and site/src/go_ahead.stet.
+// - Rule 16: `check_erasable`, in cards/erasing.stet, and site/src/go_ahead.stet.
 // - Rule 17: the claims on `State.needs`, in standing.stet, and on `to_listen_to`, in drives.stet.
 // - Rule 18: `mark_good`, in copies.stet, and site/src/good_check.stet.
 

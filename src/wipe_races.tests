@@ -1,6 +1,6 @@
 // The producer presses the button just as something else happens. Either may come first, but the
 // replies, the register and the history all have to agree about which did.
-import calls { ExportCall, Seen }
+import calls { Seen }
 import tasks
 import test_tabs { css }
 import server/scenarios { Call, wait }

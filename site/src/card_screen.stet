@@ -4,12 +4,12 @@ import ../../src/account
 import ../../src/cards { Card }
 import ../../src/places
 import ./device_header { DeviceHeader }
-import ./erase_warning { EraseWarning }
 import ./history_screen { HistorySection }
 import ./interview_dialogs { InterviewDialog, NoteInterviewButton, OpenDialog }
 import ./interview_panel { InterviewPanel }
 import ./layout { Shell }
 import ./parts { signed }
+import ./still_needed { StillNeeded }
 import ./wipe_button { WipeButton }
 
 view CardScreen(id: Text) at "/cards/{id}" in Shell {
@@ -19,7 +19,7 @@ view CardScreen(id: Text) at "/cards/{id}" in Shell {
   var open: OpenDialog? = none
 
   <DeviceHeader device={@card.device} places={@all_places}/>
-  <EraseWarning card={@card} role="alert"/>
+  <StillNeeded card={@card} role="alert"/>
   <Verdict card={@card} is_producer={@me.is_producer}/>
   <section>
     <header>

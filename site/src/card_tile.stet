@@ -1,7 +1,7 @@
 // One card on the first screen, with what each of its interviews still lacks.
 import ../../src/cards { Card }
-import ./erase_warning { EraseWarning }
 import ./parts { Lamps, Needs, signed, whereabouts }
+import ./still_needed { StillNeeded }
 import ./wipe_button { WipeButton }
 
 pub view CardTile(card: Card, is_producer: Bool) {
@@ -23,7 +23,7 @@ pub view CardTile(card: Card, is_producer: Bool) {
         </p>
       </div>
     </header>
-    <EraseWarning card={card}/>
+    <StillNeeded card={card}/>
     for interview in card.interviews {
       <div class="recording">
         <p class="title">

@@ -1,9 +1,9 @@
-// The app can't know whether a card that's marked wiped has been erased. If it hasn't, it may be
-// the best way to rescue an interview.
+// What an empty card may still hold that's at risk. The app can't know whether a card that's marked
+// wiped has been erased. If it hasn't, it may be the best way to rescue an interview.
 import icons { Icon }
 import ../../src/cards { Card }
 
-pub view EraseWarning(card: Card, ...div) {
+pub view StillNeeded(card: Card, ...div) {
   if card.still_needed.is_empty() { return }
 
   <div class="needed" ...>
