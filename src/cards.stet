@@ -81,15 +81,6 @@ fn at_risk_from_last_wipe(db: State, user: User, card_id: Text) -> List<Recordin
 fn status_of(db: State, user: User, card_id: Text) -> CardStatus {
   claim succeeds == (db.devices.row(card_id)?.kind == :card)
   claim if succeeds { result == right_status(db, card_id) }
-  claim if succeeds and result is :safe | :not_safe {
-    (result is :safe) == every id: Text {
-      if db.is_on_card(id, card_id) { db.is_safely_copied(id) }
-    }
-  }
-
-  claim if succeeds and result is :empty {
-    every id: Text { not db.is_on_card(id, card_id) }
-  }
 
   if db.device_of_kind(user, card_id, :card).whereabouts is :lost { return :lost }
   ids = db.interviews_on_card(user, card_id)

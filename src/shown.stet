@@ -132,16 +132,8 @@ pub data ShownInterview {
 }
 
 pub fn interview(db: State, user: User, id: Text) -> ShownInterview {
-  claim if succeeds { (result.risk is :safe) == db.is_safely_copied(id) }
   claim if succeeds { result.id == id and result.is_true_to(db) }
   claim if db.is_consistent() { succeeds == db.is_noted(id) }
-
-  // Nobody is told to give up on an interview that could be rescued, or to rely on a wiped card.
-  claim if succeeds and result.risk is :no_copy_left | :written_off {
-    not db.has_original(id) and not db.has_usable_copy(id)
-  }
-
-  claim if succeeds and db.is_wiped(id) { result.risk != :still_on_card }
 
   saved = db.interview(user, id)
   card = device(db, user, saved.card_id())

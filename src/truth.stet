@@ -49,6 +49,16 @@ pub spec fn is_right_grade(db: State, id: Text, risk: Risk) -> Bool {
   if db.write_offs.row(id) is none { risk is :no_copy_left } else { risk is :written_off }
 }
 
+// The harm that a slip in `is_right_grade` could do. Nobody is told to give up on an interview that
+// could be rescued, or to rely on a wiped card.
+pub proof fn a_right_grade_misleads_nobody(db: State, id: Text, risk: Risk) {
+  claim if is_right_grade(db, id, risk) and risk is :no_copy_left | :written_off {
+    not db.has_original(id) and not db.has_usable_copy(id)
+  }
+
+  claim if is_right_grade(db, id, risk) and db.is_wiped(id) { risk != :still_on_card }
+}
+
 spec fn lamps_earned(db: State, id: Text) -> Int {
   if db.is_safely_copied(id) { 2 } else if db.has_checked_copy(id) { 1 } else { 0 }
 }
