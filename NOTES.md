@@ -45,7 +45,6 @@ src/rules.stet has the same headings, and says what keeps each of these.
 ## Other rules
 
 ### Wiping and erasing
-- A wipe is refused if the card's label, its interviews or their titles aren't the ones that the producer was shown, even if they're all safe.
 - "You can erase it now" shows for 15 seconds, or until she presses OK. "Don't erase" and the reason take its place if, meanwhile, an interview of that wipe is at risk or removed, another is noted on the card, or the card is relabeled. That message stays on any screen until it's dismissed, even if the danger passes. A window that was hidden or offline is warned as soon as it can ask. The wipe stands.
 - A card with no interviews noted on it is shown as empty. The warning of rule 15, on the first screen and on the card's own, links to each interview that's at risk, and says not to erase the card or record on it if it hasn't been erased yet. Such cards come first among the empty ones.
 
@@ -64,7 +63,7 @@ src/rules.stet has the same headings, and says what keeps each of these.
 - An unheard copy's "…" menu stays beside "Sounds good" and "Sounds faulty" on a phone. The bare word "Faulty" is only ever a status.
 - Under rule 18, a window's first good check of a replacement is refused, on any screen, with who made it again. The next press is accepted. Advice to listen to a copy counts as showing it. Only a replacement that was recorded in that same window is checked at once, so one's own from another window is refused once too.
 - After "Sounds good", a message names the interview and the drive, and stays on any screen until it's dismissed or there's another. Its "Take it back" undoes that check, even if the drive has moved since. If the copy has been heard again, replaced or removed, it says so and changes nothing. "I listened again, and it's good" has no such message, since the verdict before it can't be put back.
-- A loss or a fault is always accepted. A move, a good check or a removal is refused if someone else has changed the thing meanwhile.
+- A move, a good check or a removal is refused if someone else has changed the thing meanwhile.
 
 ### Moving and losing
 - A drive that's broken, stolen or retired is marked lost too. When a lost drive is found, its copies count again at once, with the checks that they had.
